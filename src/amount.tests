@@ -1,0 +1,17 @@
+test "numbers are read exactly" {
+  expect parse("79000") == 79_000_000
+  expect parse("-0.125") == -125
+  expect parse("100000000") == max_amount
+}
+
+test "a number is never rounded or clamped on the way in" {
+  for word in ["", "-", "kg", "1.0001", "1,000", "NaN", "100000000.001", "99999999999999999999"] {
+    expect parse(word) is none
+  }
+}
+
+test "what's printed reads back the same" (amount: Amount) {
+  expect parse(short(amount)) == amount and parse(fixed(amount)) == amount
+}
+
+expect short(79_000_000) == "79000" and short(-500) == "-0.5" and fixed(0) == "0.000"
