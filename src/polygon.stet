@@ -1,0 +1,142 @@
+// Exact geometry of envelopes. The chart has the arm across and the weight up, and an envelope's
+// vertices run counterclockwise on it, so the inside is to the left of each edge.
+import ./amount { Coordinate, Weight }
+
+pub data Point { weight: Coordinate, arm: Coordinate }
+
+// In gram-micrometers. A load's center of gravity is its moment over its weight, which is left as
+// a fraction so that it's never rounded.
+pub type LoadMoment = i128 where -(1 << 80) <= it <= 1 << 80
+
+pub fn index_before(index: Int, count: Int) -> Int {
+  require 0 <= index < count
+
+  if index == 0 { count - 1 } else { index - 1 }
+}
+
+// Positive if `point` is to the left of the line from `from` to `to`, and zero if it's on it.
+pub fn turn(from: Point, to: Point, point: Point) -> i128 {
+  i128(to.arm - from.arm) * (point.weight - from.weight)
+    - i128(to.weight - from.weight) * (point.arm - from.arm)
+}
+
+// The same as `turn`, for a load, and multiplied by its weight.
+pub fn side(from: Point, to: Point, weight: Weight, moment: LoadMoment) -> i128 {
+  i128(to.arm - from.arm) * (weight - from.weight) * weight
+    - i128(to.weight - from.weight) * (moment - i128(from.arm) * weight)
+}
+
+pub fn is_on_edge(from: Point, to: Point, weight: Weight, moment: LoadMoment) -> Bool {
+  side(from, to, weight, moment) == 0
+    and min(from.weight, to.weight) <= weight <= max(from.weight, to.weight)
+    and i128(min(from.arm, to.arm)) * weight <= moment <= i128(max(from.arm, to.arm)) * weight
+}
+
+// What an edge adds to the winding number: 1 if it rises past the load's weight aft of the load,
+// and -1 if it falls past it there.
+pub fn winding_step(from: Point, to: Point, weight: Weight, moment: LoadMoment) -> Int {
+  if from.weight <= weight < to.weight and side(from, to, weight, moment) > 0 { return 1 }
+  if to.weight <= weight < from.weight and side(from, to, weight, moment) < 0 { return -1 }
+  0
+}
+
+// What it means for an original envelope to accept a load: the load is on an edge, or the edges
+// wind around it.
+pub spec fn encloses(vertices: [Point], weight: Weight, moment: LoadMoment) -> Bool {
+  touches(vertices, vertices.size, weight, moment)
+    or winding(vertices, vertices.size, weight, moment) > 0
+}
+
+// This and `winding` cover the edges that end at the first `count` vertices.
+pub spec fn touches(vertices: [Point], count: Int, weight: Weight, moment: LoadMoment) -> Bool {
+  if count <= 0 or count > vertices.size { return false }
+  touches(vertices, count - 1, weight, moment)
+    or is_on_edge(vertex_before(vertices, count - 1), vertices[count - 1], weight, moment)
+}
+
+pub spec fn winding(vertices: [Point], count: Int, weight: Weight, moment: LoadMoment) -> Int {
+  if count <= 0 or count > vertices.size { return 0 }
+  winding(vertices, count - 1, weight, moment)
+    + winding_step(vertex_before(vertices, count - 1), vertices[count - 1], weight, moment)
+}
+
+pub spec fn vertex_before(vertices: [Point], index: Int) -> Point {
+  require 0 <= index < vertices.size
+
+  vertices[if index == 0 { vertices.size - 1 } else { index - 1 }]
+}
+
+pub fn contains(vertices: [Point], weight: Weight, moment: LoadMoment) -> Bool {
+  claim result == encloses(vertices, weight, moment)
+
+  var total = 0, is_touching = false
+  for at, to in vertices {
+    invariant total == winding(vertices, at, weight, moment)
+    invariant is_touching == touches(vertices, at, weight, moment)
+
+    from = vertices[index_before(at, vertices.size)]
+    if weight < min(from.weight, to.weight) or weight > max(from.weight, to.weight) { continue }
+    if is_on_edge(from, to, weight, moment) { is_touching = true }
+    total += winding_step(from, to, weight, moment)
+  }
+
+  is_touching or total > 0
+}
+
+pub fn contains_point(vertices: [Point], point: Point) -> Bool {
+  weight = Weight.of(point.weight) else return false
+  weight > 0 and contains(vertices, weight, i128(point.arm) * weight)
+}
+
+pub fn is_clockwise(vertices: [Point]) -> Bool {
+  var twice_area = i128(0)
+  for at in 2..vertices.size {
+    twice_area += turn(vertices[0], vertices[at - 1], vertices[at])
+  }
+
+  twice_area < 0
+}
+
+// The point is where one of the edges at fault ends.
+pub type Flaw = too_few_corners | meets_itself(Point)
+
+// Returns none for a simple polygon. A vertex may repeat the one before it, as when a list ends
+// with its first vertex, or when two close vertices round to one point.
+pub fn find_flaw(vertices: [Point]) -> Flaw? {
+  var corners = copy vertices
+  corners.dedup()
+  if corners.size > 1 and corners[0] == corners[corners.size - 1] { _ = corners.pop() }
+  if corners.size < 3 { return :too_few_corners }
+
+  for at, to in corners {
+    from = corners[index_before(at, corners.size)]
+    if doubles_back(from, to, corners[(at + 1) % corners.size]) { return :meets_itself(to) }
+
+    // The edges on either side share a corner with this one, so they're left out.
+    first = if at == corners.size - 1 { 1 } else { 0 }
+    for other in first..at - 1 {
+      if edges_meet(from, to, corners[index_before(other, corners.size)], corners[other]) {
+        return :meets_itself(to)
+      }
+    }
+  }
+
+  none
+}
+
+fn doubles_back(from: Point, corner: Point, to: Point) -> Bool {
+  turn(from, corner, to) == 0
+    and (corner.weight - from.weight).sign() == (corner.weight - to.weight).sign()
+    and (corner.arm - from.arm).sign() == (corner.arm - to.arm).sign()
+}
+
+fn edges_meet(a: Point, b: Point, c: Point, d: Point) -> Bool {
+  spans_overlap(a.weight, b.weight, c.weight, d.weight)
+    and spans_overlap(a.arm, b.arm, c.arm, d.arm)
+    and turn(a, b, c).sign() * turn(a, b, d).sign() <= 0
+    and turn(c, d, a).sign() * turn(c, d, b).sign() <= 0
+}
+
+fn spans_overlap(a: Int, b: Int, c: Int, d: Int) -> Bool {
+  min(a, b) <= max(c, d) and min(c, d) <= max(a, b)
+}
