@@ -1,0 +1,155 @@
+// The check that a packed envelope lies within its original, and the proof that it's enough.
+//
+// Having every vertex inside isn't enough, since an edge between two of them can cut across a
+// notch. So the check looks at the strip that each edge sweeps as it moves. The original's winding
+// number is the packed one's plus those of all the strips. If each strip is made of two
+// counterclockwise triangles, none of those is negative, so packing can only take points away.
+import ./amount { Weight }
+import ./nudge { Nudge, nudged_winding }
+import ./polygon {
+  LoadMoment, Point, contains_point, find_flaw, index_before, is_clockwise, side, turn,
+  vertex_before,
+}
+
+// Whether the edge from `from` to `to` only gave up ground in moving to `new_from` and `new_to`.
+// Either diagonal may split the strip.
+pub fn edge_moved_inward(from: Point, to: Point, new_from: Point, new_to: Point) -> Bool {
+  (turn(from, to, new_to) >= 0 and turn(from, new_to, new_from) >= 0)
+    or (turn(from, to, new_from) >= 0 and turn(new_from, to, new_to) >= 0)
+}
+
+// Whether a vertex is inside the original, and the edge that ends at it moved inward.
+pub fn moved_inward(original: [Point], packed: [Point], at: Int) -> Bool {
+  require 0 <= at < original.size, packed.size == original.size
+
+  before = index_before(at, original.size)
+  edge_moved_inward(original[before], original[at], packed[before], packed[at])
+    and contains_point(original, packed[at])
+}
+
+// The proof doesn't need the packed polygon to be simple. But one that's been turned inside out,
+// even in part, has edges outside the original, which another reader of the file might accept.
+pub fn is_inward(original: [Point], packed: [Point]) -> Bool {
+  packed.size == original.size
+    and every at in 0..original.size { moved_inward(original, packed, at) }
+    and find_flaw(packed) is none
+    and not is_clockwise(packed)
+}
+
+pub proof fn packing_only_shrinks(
+  original: [Point],
+  packed: [Point],
+  weight: Weight,
+  moment: LoadMoment,
+  nudge: Nudge,
+) {
+  require weight > 0, is_inward(original, packed)
+  claim nudged_winding(packed, packed.size, weight, moment, nudge)
+    <= nudged_winding(original, original.size, weight, moment, nudge)
+
+  if original.size > 0 {
+    strips_add_up(original, packed, original.size, weight, moment, nudge)
+  }
+}
+
+// Neighboring strips share a side, the path of one vertex, so only the first and last sides count.
+proof fn strips_add_up(
+  original: [Point],
+  packed: [Point],
+  count: Int,
+  weight: Weight,
+  moment: LoadMoment,
+  nudge: Nudge,
+) {
+  require weight > 0, is_inward(original, packed), 1 <= count <= original.size
+  claim nudged_winding(original, count, weight, moment, nudge)
+      + nudge.step(original[count - 1], packed[count - 1], weight, moment)
+    >= nudged_winding(packed, count, weight, moment, nudge)
+      + nudge.step(original[original.size - 1], packed[original.size - 1], weight, moment)
+
+  at = count - 1
+  prove moved_inward(original, packed, at)
+  strip_winds_forward(
+    vertex_before(original, at),
+    original[at],
+    vertex_before(packed, at),
+    packed[at],
+    weight,
+    moment,
+    nudge,
+  )
+  if count > 1 { strips_add_up(original, packed, at, weight, moment, nudge) }
+}
+
+proof fn strip_winds_forward(
+  from: Point,
+  to: Point,
+  new_from: Point,
+  new_to: Point,
+  weight: Weight,
+  moment: LoadMoment,
+  nudge: Nudge,
+) {
+  require weight > 0, edge_moved_inward(from, to, new_from, new_to)
+  claim nudge.step(from, to, weight, moment) + nudge.step(to, new_to, weight, moment)
+    >= nudge.step(new_from, new_to, weight, moment) + nudge.step(from, new_from, weight, moment)
+
+  reversing_negates(new_from, new_to, weight, moment, nudge)
+  reversing_negates(from, new_from, weight, moment, nudge)
+  if turn(from, to, new_to) >= 0 and turn(from, new_to, new_from) >= 0 {
+    triangle_winds_forward(from, to, new_to, weight, moment, nudge)
+    triangle_winds_forward(from, new_to, new_from, weight, moment, nudge)
+    reversing_negates(from, new_to, weight, moment, nudge)
+  } else {
+    triangle_winds_forward(from, to, new_from, weight, moment, nudge)
+    triangle_winds_forward(new_from, to, new_to, weight, moment, nudge)
+    reversing_negates(to, new_from, weight, moment, nudge)
+  }
+}
+
+proof fn reversing_negates(a: Point, b: Point, weight: Weight, moment: LoadMoment, nudge: Nudge) {
+  claim nudge.step(b, a, weight, moment) == -nudge.step(a, b, weight, moment)
+
+  prove side(b, a, weight, moment) == -side(a, b, weight, moment)
+}
+
+proof fn triangle_winds_forward(
+  a: Point,
+  b: Point,
+  c: Point,
+  weight: Weight,
+  moment: LoadMoment,
+  nudge: Nudge,
+) {
+  require weight > 0, turn(a, b, c) >= 0
+  claim nudge.step(a, b, weight, moment)
+      + nudge.step(b, c, weight, moment)
+      + nudge.step(c, a, weight, moment)
+    >= 0
+
+  prove turn(b, c, a) == turn(a, b, c) and turn(c, a, b) == turn(a, b, c)
+
+  corner_winds_forward(a, b, c, weight, moment, nudge)
+  corner_winds_forward(b, c, a, weight, moment, nudge)
+  corner_winds_forward(c, a, b, weight, moment, nudge)
+}
+
+// If `a` is alone on its side of the load's weight, the rising one of its edges is the further aft.
+proof fn corner_winds_forward(
+  a: Point,
+  b: Point,
+  c: Point,
+  weight: Weight,
+  moment: LoadMoment,
+  nudge: Nudge,
+) {
+  require weight > 0, turn(a, b, c) >= 0
+  claim if nudge.is_below(weight, a) != nudge.is_below(weight, b)
+      and nudge.is_below(weight, a) != nudge.is_below(weight, c) {
+    nudge.step(a, b, weight, moment) + nudge.step(c, a, weight, moment) >= 0
+  }
+
+  prove side(a, b, weight, moment) * (c.weight - a.weight)
+      + side(c, a, weight, moment) * (b.weight - a.weight)
+    == turn(a, b, c) * (weight - a.weight) * weight
+}
