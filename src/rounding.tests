@@ -1,0 +1,74 @@
+import ./inward { is_inward }
+import ./shapes { Cell, grown_polygon, points }
+
+fn rounded(vertices: [Point], grid: Grid) -> List<Point> {
+  List.filled_by(
+    vertices.size,
+    at => grid.point(grid.round_inward(vertices, at) else panic("no room")),
+  )
+}
+
+const zero = Point { weight: 0, arm: 0 }
+
+test "a rectangle's corners each round toward its middle" {
+  // From 4,096 to 8,192, the floats are 4 apart.
+  box = points([(5001, 5001), (5001, 6003), (6003, 6003), (6003, 5001)])
+  expect rounded(box, Grid.of(box, zero))
+    == points([(5004, 5004), (5004, 6000), (6000, 6000), (6000, 5004)])
+}
+
+test "a needle's tip moves as far as it has to" {
+  needle = points([(5002, 5001), (4952, 7000), (5052, 7000)])
+  expect rounded(needle, Grid.of(needle, zero))[0] == Point { weight: 5000, arm: 5084 }
+}
+
+test "an envelope that fits between the floats has no answer" {
+  speck = points([(5001, 5001), (5001, 5003), (5003, 5002)])
+  expect Grid.of(speck, zero).round_inward(speck, 0) is none
+}
+
+test "the search agrees with trying every float" (cells: List<(Cell, Cell)>) {
+  vertices = grown_polygon(cells)
+    .map(cell => Point { weight: 5000 + 13 * cell.weight, arm: 5000 + 7 * cell.arm })
+  grid = Grid.of(vertices, zero)
+  for at, vertex in vertices {
+    corner = corner_at(vertices, at)
+    var candidates = List<Point>()
+    for weight in 5000..5120 by 4 {
+      for arm in 5000..5068 by 4 { candidates.push(Point { weight, arm }) }
+    }
+
+    candidates.retain(point => corner.has_inside(point))
+    found = grid.round_inward(vertices, at).map(place => grid.point(place))
+    if found is some(point) {
+      expect candidates.has(point) and contains_point(vertices, point)
+    }
+
+    // Where a third edge cuts off the closest candidate, the search doesn't promise the next best.
+    if candidates.min_by(point => grid.distance(vertex, point)) is some(best)
+        and contains_point(vertices, best) {
+      expect found.map(point => grid.distance(vertex, point)) == grid.distance(vertex, best)
+    }
+  }
+}
+
+test "an airliner-sized polygon rounds inward, and then stays put" (
+  cells: List<(Cell, Cell)>,
+  extra: u16,
+) {
+  vertices = grown_polygon(cells).map(cell => Point {
+    weight: 35_000_000 + (5_000_001 + Int(extra)) * cell.weight,
+    arm: 18_000_000 + (100_003 + Int(extra)) * cell.arm,
+  })
+
+  grid = Grid.of(vertices, none)
+  packed = rounded(vertices, grid)
+  expect is_inward(vertices, packed)
+  expect rounded(packed, Grid.of(packed, grid.point(GridPoint { weight: 0, arm: 0 }))) == packed
+}
+
+test "a corner that's cut off by less than one float becomes one point" {
+  cut = points([(5001, 5001), (5001, 6003), (6002, 6003), (6003, 6002), (6003, 5001)])
+  packed = rounded(cut, Grid.of(cut, zero))
+  expect packed[2] == packed[3] and is_inward(cut, packed)
+}
