@@ -1,0 +1,50 @@
+// What sources and plans have in common: lines of words, where # begins a comment.
+import ./amount { Amount, Weight }
+
+pub data Mistake { line: Int, message: Text }
+
+Mistake is Shown {
+  fn text(self) -> Text { "line {@line}: {@message}" }
+}
+
+pub data Line { number: Int, words: List<Text> }
+
+// Leaves out the blank lines.
+pub fn split(text: Str) -> List<Line> {
+  var lines = List<Line>()
+  for index, line in text.trim_prefix("\u{feff}").lines() {
+    words = line.cut('#').0.words().map(word => Text(word))
+    if not words.is_empty() { lines.push(Line { number: index + 1, words }) }
+  }
+
+  lines
+}
+
+// Every file begins by naming its aircraft type, so that two types' files can't be mixed up.
+pub fn aircraft_name(lines: [Line]) -> Text {
+  message = "expected `aircraft NAME` first"
+  first = lines.first() else fail Mistake { line: 1, message }
+  ["aircraft", name] = first.words else fail first.mistake(message)
+  first.name(name)
+}
+
+pub fn Line.mistake(self, message: Str) -> Mistake { Mistake { line: @number, message } }
+
+pub fn Line.name(self, word: Str) -> Text {
+  if not is_name(word) { fail @mistake("a name has to be printable ASCII") }
+  word
+}
+
+pub fn is_name(word: [u8]) -> Bool {
+  not word.is_empty() and word.all(byte => '!' <= byte <= '~' and byte != '#')
+}
+
+pub fn Line.amount(self, word: Str) -> Amount {
+  amount.parse(word) else fail @mistake(
+    "expected a number from -100000000 to 100000000 with at most 3 decimal places, not {word}"
+  )
+}
+
+pub fn Line.weight(self, word: Str) -> Weight {
+  Weight.of(@amount(word)) else fail @mistake("a weight can't be negative")
+}

@@ -1,0 +1,119 @@
+// An aircraft type's envelopes and index tables, and the text that engineers keep them in.
+import ./amount { Amount }
+import ./lines { Line }
+import ./polygon { Point, find_flaw, is_clockwise }
+
+// A packed file has no room for more, and it bounds the time that checking a polygon takes.
+const max_vertices = 16_383
+
+pub type Tolerance = Amount where it >= 0
+
+// The vertices make a simple polygon, and run counterclockwise.
+pub data Envelope { origin: Point?, vertices: List<Point> }
+
+// An arm is the moment of one kilogram at that position.
+pub data Table { tolerance: Tolerance, origin: Amount?, arms: Map<Text, Amount> }
+
+pub data Aircraft { name: Text, envelopes: Map<Text, Envelope>, tables: Map<Text, Table> }
+
+// Why one source can't be combined with another.
+pub type Clash = other_aircraft(Text) | envelope(Text) | table(Text)
+
+Clash is Shown {
+  fn text(self) -> Text {
+    match self {
+      :other_aircraft(name) => "it's for {name}, and an earlier source is for another aircraft"
+      :envelope(name) => "an earlier source has envelope {name} too"
+      :table(name) => "an earlier source has table {name} too"
+    }
+  }
+}
+
+pub fn Aircraft.merge(edit self, other: Aircraft) {
+  if other.name != @name { fail Clash.other_aircraft(other.name) }
+  for name, envelope in other.envelopes {
+    if @envelopes.has(name) { fail Clash.envelope(name) }
+    @envelopes[name] = envelope
+  }
+
+  for name, table in other.tables {
+    if @tables.has(name) { fail Clash.table(name) }
+    @tables[name] = table
+  }
+}
+
+pub fn parse(text: Str) -> Aircraft {
+  all = lines.split(text)
+  var aircraft = Aircraft { name: lines.aircraft_name(all), envelopes: Map(), tables: Map() }
+  var start = 1
+  while start < all.size {
+    var end = start + 1
+    while end < all.size and all[end].words[0] is not "envelope" | "table" { end += 1 }
+
+    heading = all[start]
+    match heading.words {
+      ["envelope", name, ..] => {
+        if aircraft.envelopes.has(name) { fail heading.mistake("envelope {name} appears twice") }
+        aircraft.envelopes[heading.name(name)] = parse_envelope(heading, all[start + 1..end])
+      }
+      ["table", name, ..] => {
+        if aircraft.tables.has(name) { fail heading.mistake("table {name} appears twice") }
+        aircraft.tables[heading.name(name)] = parse_table(heading, all[start + 1..end])
+      }
+      else => fail heading.mistake("expected `envelope NAME` or `table NAME tolerance MM`")
+    }
+
+    start = end
+  }
+
+  aircraft
+}
+
+fn parse_envelope(heading: Line, body: [Line]) -> Envelope {
+  origin: Point? = match heading.words[2..] {
+    [] => none
+    ["origin", weight, arm] => Point { weight: heading.amount(weight), arm: heading.amount(arm) }
+    else => fail heading.mistake("expected `envelope NAME` or `envelope NAME origin KG MM`")
+  }
+
+  var vertices = List<Point>()
+  for line in body {
+    ["vertex", weight, arm] = line.words else fail line.mistake("expected `vertex KG MM`")
+    vertex = Point { weight: line.weight(weight), arm: line.amount(arm) }
+    if vertex.weight == 0 { fail line.mistake("a vertex's weight has to be above zero") }
+    if vertices.size == max_vertices { fail line.mistake("too many vertices for a packed file") }
+    vertices.push(vertex)
+  }
+
+  match find_flaw(vertices) {
+    some(:too_few_corners) => fail heading.mistake("an envelope needs three different vertices")
+    some(:meets_itself(vertex)) => {
+      at = vertices.find_last(vertex) else panic("a flaw is at one of the vertices")
+      fail body[at].mistake("the envelope crosses or touches itself at an edge of this vertex")
+    }
+    none => {}
+  }
+
+  if is_clockwise(vertices) { vertices[1..].reverse() }
+  Envelope { origin, vertices }
+}
+
+fn parse_table(heading: Line, body: [Line]) -> Table {
+  (tolerance, origin): (Amount, Amount?) = match heading.words[2..] {
+    ["tolerance", limit] => (heading.amount(limit), none)
+    ["tolerance", limit, "origin", arm] => (heading.amount(limit), heading.amount(arm))
+    else => fail heading.mistake("expected `table NAME tolerance MM`, and perhaps `origin MM`")
+  }
+
+  if tolerance < 0 { fail heading.mistake("a tolerance can't be negative") }
+  if body.is_empty() { fail heading.mistake("a table needs a position") }
+
+  var arms = Map<Text, Amount>()
+  for line in body {
+    ["position", name, arm] = line.words else fail line.mistake("expected `position NAME MM`")
+    if arms.has(name) { fail line.mistake("position {name} appears twice") }
+    arms[line.name(name)] = line.amount(arm)
+  }
+
+  Table { tolerance, origin, arms }
+}

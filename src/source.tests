@@ -1,0 +1,61 @@
+import ./shapes { points }
+
+const triangle = "envelope e\nvertex 1 1\nvertex 1 9\nvertex 9 5\n"
+const cabin = "table t tolerance 1\nposition 1A 5\n"
+
+fn mistake_in(text: Str) -> Text {
+  _ = parse(text) catch mistake { return "{mistake}" }
+  "none"
+}
+
+test "a source with comments, CR LF and a byte-order mark" {
+  aircraft = parse(
+    "\u{feff}# Rev. 3\r\naircraft X-1\r\n\r\ntable t tolerance 0.5 origin -2\r\n\tposition 1A -7.25 # galley\r\n{triangle}"
+  )
+  expect aircraft.name == "X-1"
+  expect aircraft.tables.get("t")
+    == Table { tolerance: 500, origin: -2000, arms: Map.of_pairs([("1A", -7250)]) }
+  expect aircraft.envelopes.get("e")
+    == Envelope { origin: none, vertices: points([(1000, 1000), (1000, 9000), (9000, 5000)]) }
+}
+
+test "a clockwise envelope is turned around" {
+  expect parse("aircraft X\nenvelope e\nvertex 1 1\nvertex 9 5\nvertex 1 9")
+    == parse("aircraft X\n{triangle}")
+}
+
+test "a mistake is reported with its line" {
+  expect mistake_in("") == "line 1: expected `aircraft NAME` first"
+  expect mistake_in("\n{triangle}") == "line 2: expected `aircraft NAME` first"
+  expect mistake_in("aircraft Ä") == "line 1: a name has to be printable ASCII"
+
+  for (rest, expected) in [
+    ("vertex 1 1", "line 2: expected `envelope NAME` or `table"),
+    ("envelope", "line 2: expected `envelope NAME` or `table"),
+    ("envelope e origin 1", "line 2: expected `envelope NAME` or `envelope"),
+    ("envelope e\nvertex 1 1\nvertex 2 2", "line 2: an envelope needs three"),
+    ("{triangle}vertex 1", "line 6: expected `vertex KG MM`"),
+    ("{triangle}vertex 0 1", "line 6: a vertex's weight has to be above zero"),
+    ("{triangle}vertex -1 1", "line 6: a weight can't be negative"),
+    ("{triangle}vertex 1 1.0001", "line 6: expected a number"),
+    ("{triangle}vertex 9 9", "line 5: the envelope crosses"),
+    ("{triangle}{triangle}", "line 6: envelope e appears twice"),
+    ("table t", "line 2: expected `table NAME tolerance MM`"),
+    ("table t tolerance -1", "line 2: a tolerance can't be negative"),
+    ("table t tolerance 1", "line 2: a table needs a position"),
+    ("{cabin}vertex 1 1", "line 4: expected `position NAME MM`"),
+    ("{cabin}position 1A 6", "line 4: position 1A appears twice"),
+    ("{cabin}{cabin}", "line 4: table t appears twice"),
+  ] {
+    expect mistake_in("aircraft X\n{rest}").starts_with(expected)
+  }
+}
+
+test "sources combine only if they're for one aircraft, and share no names" {
+  var aircraft = parse("aircraft X\n{triangle}")
+  aircraft.merge(parse("aircraft X\n{cabin}"))
+  expect aircraft == parse("aircraft X\n{triangle}{cabin}")
+  expect aircraft.merge(parse("aircraft Y")) fails :other_aircraft(_)
+  expect aircraft.merge(parse("aircraft X\n{triangle}")) fails :envelope(_)
+  expect aircraft.merge(parse("aircraft X\n{cabin}")) fails :table(_)
+}
