@@ -1,0 +1,34 @@
+// Packed files for the tests of several modules.
+import crc
+
+// Written out by hand from the format's description. The floats below 0x0800 equal their bits.
+pub fn small_file() -> List<u8> {
+  var bytes = List<u8>()
+  add(edit bytes, "PENV", [1, 70, 2, 2])
+  add(edit bytes, "X\0", [1, 2, 4, 3])
+  add(edit bytes, "e\0", [5, 5, 0x8004, 0x8004, 0x8004, 4, 4, 0])
+  add(edit bytes, "", [2, 2, 6, 2])
+  add(edit bytes, "t\0", [6, 1])
+  add(edit bytes, "1\0\0\0", [0x8002])
+  add(edit bytes, "aft\0", [2])
+  add(edit bytes, "", [0, 0])
+  sealed(bytes)
+}
+
+fn add(edit bytes: List<u8>, name: Str, words: [u16]) {
+  bytes.extend(name)
+  for word in words { bytes.put_le16(word) }
+}
+
+// Puts the checksum right, so that it isn't what catches a change.
+pub fn sealed(take bytes: List<u8>) -> List<u8> {
+  end = bytes.size - 4
+  bytes.store_le32(end, crc.crc32(0, bytes[..end]))
+  bytes
+}
+
+pub fn small_file_with(at: Int, word: u16) -> List<u8> {
+  var bytes = small_file()
+  bytes.store_le16(at, word)
+  sealed(bytes)
+}

@@ -1,0 +1,54 @@
+import ./files { small_file, small_file_with }
+import ./shapes { points }
+
+test "a file that was written by hand" {
+  bytes = small_file()
+  image = open(bytes)
+  expect image.aircraft() == "X".bytes and image.sections().size == 2
+
+  envelope = image.find(:envelope, "e") else panic("it's there")
+  expect List.filled_by(envelope.row_count, at => envelope.vertex(at))
+    == points([(1, 1), (1, 9), (9, 5)])
+
+  table = image.find(:table, "t") else panic("it's there")
+  expect table.tolerance() == 1 and table.find_arm("1") == 4 and table.find_arm("aft") == 8
+  expect table.find_arm("af") is none and table.find_arm("") is none
+  expect image.find(:table, "e") is none and image.find(:envelope, "ee") is none
+}
+
+test "a file that's cut short or added to is refused" {
+  bytes = small_file()
+  for size in 0..4 { expect open(bytes[..size]) fails :not_packed }
+  for size in 4..bytes.size { expect open(bytes[..size]) fails :wrong_length }
+  expect open(bytes + [0, 0]) fails :wrong_length
+}
+
+test "any other version, length or count is refused, even with a good checksum" {
+  bytes = small_file()
+  for word in List.filled_by(300, n => u16(n)) + [0x7fff, 0x8000, 0xffff] {
+    if word != 1 { expect open(small_file_with(4, word)) fails :wrong_version }
+    if word != 70 { expect open(small_file_with(6, word)) fails :wrong_length }
+    for at in [8, 10, 16, 18, 20, 42, 44, 46] {
+      if word != bytes.load_le16(at) { expect open(small_file_with(at, word)) fails :wrong_counts }
+    }
+  }
+}
+
+test "any flipped bit is refused" {
+  for bit in 0..70 * 8 {
+    var bytes = small_file()
+    bytes[bit / 8] ^= u8(1) << (bit % 8)
+    expect open(bytes) fails _
+  }
+}
+
+test "infinities, NaNs, -0, negative tolerances and unprintable names are refused" {
+  for at in [24, 26, 28, 38, 50, 52, 58, 64] {
+    for bits in [u16(0x7c00), 0xfc00, 0x7e00, 0x8000] {
+      expect open(small_file_with(at, bits)) fails :bad_contents
+    }
+  }
+
+  expect open(small_file_with(52, 0x8001)) fails :bad_contents
+  for at in [12, 22, 48, 54] { expect open(small_file_with(at, 0x1b)) fails :bad_contents }
+}
