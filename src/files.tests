@@ -32,3 +32,18 @@ pub fn small_file_with(at: Int, word: u16) -> List<u8> {
   bytes.store_le16(at, word)
   sealed(bytes)
 }
+
+// What `small_file` is packed from.
+pub const small_source = """
+  aircraft X
+
+  envelope e origin 0.005 0.005
+    vertex 0.001 0.001
+    vertex 0.001 0.009
+    vertex 0.009 0.005
+
+  table t tolerance 0.001 origin 0.006
+    position 1 0.004
+    position aft 0.008
+
+  """

@@ -199,7 +199,7 @@ fn Section.has_valid_contents(self) -> Bool {
 
 pub fn Section.name(self) -> [u8] { unpadded(@padded_name) }
 
-// These two are for an envelope.
+// These three are for an envelope.
 pub fn Section.origin(self) -> Point {
   Point { weight: float_at(@floats, 0), arm: float_at(@floats, 2) }
 }
@@ -212,6 +212,12 @@ pub fn Section.vertex(self, at: Int) -> Point {
     weight: float_at(@floats, 0) + float_at(row, 0),
     arm: float_at(@floats, 2) + float_at(row, 2),
   }
+}
+
+pub fn Section.vertices(self) -> List<Point> {
+  claim result.size == @row_count and every at in 0..@row_count { result[at] == @vertex(at) }
+
+  List.filled_by(@row_count, at => @vertex(at))
 }
 
 // The rest are for a table.

@@ -7,8 +7,7 @@ test "a file that was written by hand" {
   expect image.aircraft() == "X".bytes and image.sections().size == 2
 
   envelope = image.find(:envelope, "e") else panic("it's there")
-  expect List.filled_by(envelope.row_count, at => envelope.vertex(at))
-    == points([(1, 1), (1, 9), (9, 5)])
+  expect envelope.vertices() == points([(1, 1), (1, 9), (9, 5)])
 
   table = image.find(:table, "t") else panic("it's there")
   expect table.tolerance() == 1 and table.find_arm("1") == 4 and table.find_arm("aft") == 8

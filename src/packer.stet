@@ -1,0 +1,136 @@
+// Writes the format that's described in image.stet.
+import crc
+import ./amount { Amount, max_amount, short }
+import ./faithful { is_faithful }
+import ./float16 { Rank, bits_of, round_down, round_up, value_of }
+import ./image { Kind, max_file_size }
+import ./inward { is_inward, moved_inward }
+import ./polygon { Point }
+import ./rounding { Axis, Grid }
+import ./source { Aircraft, Envelope, Table }
+
+pub type Unpackable =
+  | no_envelope
+  | too_large
+  | too_narrow(envelope: Text, vertex: Point?)
+  | out_of_tolerance(table: Text, position: Text, needed: Int)
+
+Unpackable is Shown {
+  fn text(self) -> Text {
+    match self {
+      :no_envelope => "the sources have no envelope"
+      :too_large => "the packed file would be larger than {max_file_size} bytes"
+      :too_narrow(name, vertex) => {
+        place = vertex.map(at => " near {short(at.weight)} kg, {short(at.arm)} mm") else ""
+        "envelope {name} has detail{place} that's too fine to round inward in 16 bits"
+      }
+      :out_of_tolerance(name, position, needed) => "table {name} needs a tolerance of {short(needed)} mm for position {position}: raise it, or split the table"
+    }
+  }
+}
+
+pub fn pack(aircraft: Aircraft) -> List<u8> fails Unpackable {
+  claim if succeeds { is_faithful(aircraft, image.open(result)) }
+
+  bytes = encode(aircraft)
+  file = image.open(bytes) catch _ { panic("a file that was just packed can be opened") }
+  if not is_faithful(aircraft, file) { panic("a file that was just packed agrees with its source") }
+  bytes
+}
+
+fn encode(aircraft: Aircraft) -> List<u8> fails Unpackable {
+  if aircraft.envelopes.is_empty() { fail :no_envelope }
+
+  var bytes = copy image.magic.bytes
+  bytes.put_le16(image.version)
+  bytes.put_le16(0)  // The length is filled in below.
+  put_count(edit bytes, aircraft.envelopes.size + aircraft.tables.size)
+  put_count(edit bytes, padded_size(aircraft.name))
+  put_name(edit bytes, aircraft.name, padded_size(aircraft.name))
+  for name, envelope in aircraft.envelopes { put_envelope(edit bytes, name, envelope) }
+  for name, table in aircraft.tables { put_table(edit bytes, name, table) }
+
+  length = u16.of(bytes.size + image.trailer_size) else fail :too_large
+  bytes.store_le16(6, length)
+  bytes.put_le32(crc.crc32(0, bytes))
+  bytes
+}
+
+fn put_envelope(edit bytes: List<u8>, name: Str, envelope: Envelope) fails Unpackable {
+  original = envelope.vertices
+  grid = Grid.of(original, envelope.origin)
+  put_section_header(edit bytes, :envelope, name, 4, original.size)
+  put_floats(edit bytes, [grid.weights.origin, grid.arms.origin])
+
+  var packed = List<Point>()
+  for at, vertex in original {
+    rounded = grid.round_inward(original, at) else fail :too_narrow(name, vertex)
+    put_floats(edit bytes, [rounded.weight, rounded.arm])
+    packed.push(grid.point(rounded))
+  }
+
+  if is_inward(original, packed) { return }
+  for at, vertex in original {
+    if not moved_inward(original, packed, at) { fail :too_narrow(name, vertex) }
+  }
+
+  fail :too_narrow(name, none)
+}
+
+fn put_table(edit bytes: List<u8>, name: Str, table: Table) fails Unpackable {
+  axis = Axis.of(table.arms.map((_, arm) => Int(arm)), table.origin)
+  tolerance = round_down(table.tolerance)
+  position_size = table.arms.map((position, _) => padded_size(position)).max()
+    else panic("a table has a position")
+  put_section_header(edit bytes, :table, name, position_size + 2, table.arms.size)
+  put_floats(edit bytes, [axis.origin, tolerance])
+
+  var worst_position = "", worst_error = 0
+  for position, arm in table.arms {
+    rank = closest_arm(axis, arm)
+    put_name(edit bytes, position, position_size)
+    put_floats(edit bytes, [rank])
+    error = (axis.value(rank) - arm).abs()
+    if error > worst_error {
+      worst_position = position
+      worst_error = error
+    }
+  }
+
+  if worst_error > value_of(tolerance) {
+    fail :out_of_tolerance(name, worst_position, value_of(round_up(worst_error)))
+  }
+}
+
+// An arm beyond `max_amount` couldn't be read again after unpacking, so it's never chosen.
+fn closest_arm(axis: Axis, arm: Amount) -> Rank {
+  [axis.round_down(arm), axis.round_up(arm)]
+      .filter(rank => axis.value(rank).abs() <= max_amount)
+      .min_by(rank => (axis.value(rank) - arm).abs())
+    else panic("the float on the origin's side is in range")
+}
+
+fn put_section_header(edit bytes: List<u8>, kind: Kind, name: Str, row_size: Int, row_count: Int)
+    fails Unpackable {
+  // Stops before the work of rounding rows that have no room.
+  if bytes.size + row_size * row_count > max_file_size { fail :too_large }
+
+  bytes.put_le16(kind.code)
+  for count in [padded_size(name), row_size, row_count] { put_count(edit bytes, count) }
+  put_name(edit bytes, name, padded_size(name))
+}
+
+fn padded_size(name: Str) -> Int { name.size.round_up(2) }
+
+fn put_count(edit bytes: List<u8>, count: Int) fails Unpackable {
+  bytes.put_le16(u16.of(count) else fail :too_large)
+}
+
+fn put_name(edit bytes: List<u8>, name: Str, size: Int) {
+  bytes.extend(name)
+  bytes.grow_by(size - name.size, 0)
+}
+
+fn put_floats(edit bytes: List<u8>, ranks: [Rank]) {
+  for rank in ranks { bytes.put_le16(bits_of(rank)) }
+}

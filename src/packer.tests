@@ -1,0 +1,68 @@
+import ./files { small_file, small_file_with, small_source }
+import ./source
+
+const triangle = "aircraft X\nenvelope e\nvertex 1 1\nvertex 1 9\nvertex 9 5\n"
+
+fn packed(text: Str) -> List<u8> { pack(source.parse(text)) }
+
+test "the bytes are those that were worked out by hand" {
+  expect packed(small_source) == small_file()
+}
+
+test "a file that strays from its source isn't faithful" {
+  aircraft = source.parse(small_source)
+
+  // These move a vertex out, move an arm by 2, loosen the tolerance, and rename each thing.
+  for (at, word) in [(36, 5), (64, 4), (52, 2), (22, 0x66), (48, 0x75), (54, 0x32)] {
+    bytes = small_file_with(at, u16(word))
+    expect not is_faithful(aircraft, image.open(bytes))
+  }
+}
+
+test "weights far beyond 65,504 are packed" {
+  bytes = packed(
+    "aircraft A380\nenvelope e\nvertex 270000 36000\nvertex 270000 38000\nvertex 575000 37500"
+  )
+  top = (image.open(bytes).find(:envelope, "e") else panic("it's there")).vertex(2)
+  expect 574_500_000 <= top.weight <= 575_000_000
+}
+
+test "every arm is within the recorded tolerance" (
+  first: Amount,
+  others: List<Amount>,
+  origin: Amount?,
+) {
+  arms = others + [first]
+  var text = "{triangle}table t tolerance 100000"
+  if origin is some(given) { text.add(" origin {short(given)}") }
+  for at, arm in arms { text.add("\nposition {at} {short(arm)}") }
+
+  bytes = packed(text)
+  table = image.open(bytes).find(:table, "t") else panic("it's there")
+  expect table.tolerance() <= 100_000_000
+  for at, arm in arms { expect (table.arm(at) - arm).abs() <= table.tolerance() }
+}
+
+test "a tolerance that can't be met is refused, with the least that can" {
+  rows = "origin 0\nposition near 1\nposition far 20000"
+  expect packed("{triangle}table t tolerance 4.863 {rows}") fails :out_of_tolerance(
+    "t",
+    "far",
+    4864,
+  )
+  expect packed("{triangle}table t tolerance 4.864 {rows}").size == 70
+}
+
+test "what can't be packed safely is refused" {
+  expect packed("aircraft X") fails :no_envelope
+  expect packed(
+    "aircraft X\nenvelope e origin 0 0\nvertex 50000 9\nvertex 50001 9\nvertex 50001 8"
+  ) fails :too_narrow("e", some(_))
+}
+
+test "the largest file is 65,534 bytes" {
+  expect packed(triangle.replace("X", "X".repeat(65_492))).size == 65_534
+  for size in [65_493, 70_000] {
+    expect packed(triangle.replace("X", "X".repeat(size))) fails :too_large
+  }
+}
