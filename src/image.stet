@@ -38,7 +38,7 @@ pub table Kind | code: u16 {
 }
 
 // Values can be read only through an Image, and only `open` makes one.
-pub type Image { bytes: [u8] }
+pub type Image { pub readonly bytes: [u8] }
   claim is_framed(@bytes)
 
 // Whether the length, version and count fields all agree with the bytes.

@@ -2,12 +2,15 @@
 import cli
 import io
 import system
+import ./image { Image }
 import ./packer
 import ./source { Aircraft }
+import ./unpacker
 
 // Packs balance envelopes and index tables into a file of 16-bit floats.
 type Command =
   | pack(sources: Sources, Output)  // pack one aircraft type's source files
+  | unpack(packed: cli.File)        // print a packed file as source text
 
 type Sources = List<cli.File> where it.size > 0
 
@@ -40,6 +43,18 @@ fn read_sources(files: Sources) -> Aircraft {
   aircraft
 }
 
+fn read_packed(file: cli.File) -> List<u8> { io.read(file.path(), max_bytes: image.max_file_size) }
+
+fn open(file: cli.File, bytes: [u8]) -> Image {
+  image.open(bytes) catch damage { fail trouble(file, "refused: {damage.message}") }
+}
+
+fn unpacked_text(file: cli.File, opened: Image) -> Text {
+  unpacker.unpack(opened) catch _ {
+    fail trouble(file, "refused: no source packs to these bytes")
+  }
+}
+
 fn pack(sources: Sources, out: cli.File) -> u8 {
   for file in sources {
     if io.is_same_file(file.path(), out.path()) { fail trouble(out, "it's one of the sources") }
@@ -55,9 +70,16 @@ fn pack(sources: Sources, out: cli.File) -> u8 {
   0
 }
 
+fn unpack(packed: cli.File) -> u8 {
+  bytes = read_packed(packed)
+  io.write_stdout(unpacked_text(packed, open(packed, bytes)))
+  0
+}
+
 fn run(command: Command) -> u8 {
   match command {
     :pack(sources, output) => pack(sources, output.out)
+    :unpack(packed) => unpack(packed)
   }
 }
 

@@ -3,7 +3,7 @@ import server/scenarios {
   CommandResult, check_all_or_nothing, check_concurrent, read_file, read_file_bytes, run_command,
   write_file,
 }
-import ./files { small_file, small_source }
+import ./files { small_file, small_file_with, small_source }
 
 const envelopes: Str = embed "../examples/envelopes.txt"
 const tables: Str = embed "../examples/tables.txt"
@@ -46,6 +46,30 @@ test "pack says what's wrong, and writes nothing" with scenarios {
   })
 }
 
+test "unpacking and repacking gives back the same bytes" with scenarios {
+  with_tool(() => {
+    expect run_command("pack tables envelopes -o first").exit_code == 0
+    write_file("unpacked", run_command("unpack first").stdout)
+    expect run_command("pack unpacked -o second").exit_code == 0
+    expect read_file_bytes("first") == read_file_bytes("second")
+  })
+}
+
+test "a damaged file is refused, and none of it is printed" with scenarios {
+  with_tool(() => {
+    for (bytes, reason) in [
+      (copy small_source.bytes, "it isn't a packed envelope file"),
+      (small_file_with(4, 2), "its version isn't 1"),
+      (small_file() + [0], "its length isn't the one that its header gives"),
+      (small_file_with(8, 1), "its counts don't agree with its length"),
+      (small_file_with(36, 0x8004), "no source packs to these bytes"),
+    ] {
+      write_file("bad", bytes)
+      expect run_command("unpack bad") == refusal("bad: refused: {reason}")
+    }
+  })
+}
+
 test "whatever fails, the packed file is the old one or the new one" with scenarios {
   with_tool(() => {
     write_file("out", small_file())
@@ -56,6 +80,7 @@ test "whatever fails, the packed file is the old one or the new one" with scenar
 table Concurrent | arguments: Str {
   pack_small     | "pack small -o out"
   pack_large     | "pack envelopes -o out"
+  unpack         | "unpack out"
 }
 
 test "two commands at once act as if one ran after the other" (

@@ -33,13 +33,15 @@ test "every arm is within the recorded tolerance" (
   origin: Amount?,
 ) {
   arms = others + [first]
-  var text = "{triangle}table t tolerance 100000"
+
+  // This is the gap between the largest floats in use, so any arms can meet it.
+  var text = "{triangle}table t tolerance 134217.728"
   if origin is some(given) { text.add(" origin {short(given)}") }
   for at, arm in arms { text.add("\nposition {at} {short(arm)}") }
 
   bytes = packed(text)
   table = image.open(bytes).find(:table, "t") else panic("it's there")
-  expect table.tolerance() <= 100_000_000
+  expect table.tolerance() == 134_217_728
   for at, arm in arms { expect (table.arm(at) - arm).abs() <= table.tolerance() }
 }
 
@@ -51,6 +53,12 @@ test "a tolerance that can't be met is refused, with the least that can" {
     4864,
   )
   expect packed("{triangle}table t tolerance 4.864 {rows}").size == 70
+}
+
+test "an arm at the end of the range is refused if only a float beyond the end is close enough" {
+  expect packed(
+    "{triangle}table t tolerance 100000 origin 43855642.624\nposition a -99991486.465"
+  ) fails :out_of_tolerance("t", "a", 100_007_936)
 }
 
 test "what can't be packed safely is refused" {
