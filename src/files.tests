@@ -1,5 +1,8 @@
 // Packed files for the tests of several modules.
 import crc
+import ./packer
+import ./polygon { Point }
+import ./source { Aircraft, Envelope }
 
 // Written out by hand from the format's description. The floats below 0x0800 equal their bits.
 pub fn small_file() -> List<u8> {
@@ -47,3 +50,9 @@ pub const small_source = """
     position aft 0.008
 
   """
+
+// A file whose only envelope is named e.
+pub fn packed_polygon(vertices: [Point]) -> List<u8> {
+  envelope = Envelope { origin: none, vertices }
+  packer.pack(Aircraft { name: "X", envelopes: Map.of_pairs([("e", envelope)]), tables: Map() })
+}

@@ -1,0 +1,81 @@
+import ./files { packed_polygon }
+import ./polygon { contains }
+import ./shapes { Cell, grown_polygon, points }
+
+fn envelope_in(bytes: [u8]) -> Section {
+  image.open(bytes).find(:envelope, "e") else panic("it's there")
+}
+
+// These polygons are small enough to be packed without rounding.
+test "an exact load is within just when the polygon holds it, even on a limit" (
+  cells: List<(Cell, Cell)>,
+) {
+  vertices = grown_polygon(cells)
+  bytes = packed_polygon(vertices)
+  envelope = envelope_in(bytes)
+  for weight in 1..=10 {
+    for moment in 0..=10 * weight {
+      expect Band { weight, low: moment, high: moment }.is_within(envelope)
+        == contains(vertices, weight, moment)
+    }
+  }
+}
+
+test "a band is within if it's clear of every limit, and only if it's all inside" (
+  cells: List<(Cell, Cell)>,
+  weight: Cell,
+  width: Cell,
+) {
+  vertices = grown_polygon(cells)
+  bytes = packed_polygon(vertices)
+  envelope = envelope_in(bytes)
+  for low in 0..=10 * weight {
+    high = low + width
+    is_inside = every moment in low..=high { contains(vertices, weight, moment) }
+    is_clear = every at in 0..vertices.size {
+      not meets(vertices[at], vertices[(at + 1) % vertices.size], Band { weight, low, high })
+    }
+
+    is_within = Band { weight, low, high }.is_within(envelope)
+    if is_within { expect is_inside }
+    if is_inside and is_clear { expect is_within }
+  }
+}
+
+fn meets(from: Point, to: Point, band: Band) -> Bool {
+  min(from.weight, to.weight) <= band.weight <= max(from.weight, to.weight)
+    and side(from, to, band.weight, band.low) * side(from, to, band.weight, band.high) <= 0
+}
+
+test "a band that bridges a notch is refused, though both its ends are inside" {
+  bytes = packed_polygon(points([(1, 1), (1, 9), (9, 9), (5, 5), (9, 1)]))
+  envelope = envelope_in(bytes)
+  expect Band { weight: 7, low: 7, high: 14 }.is_within(envelope)
+  expect Band { weight: 7, low: 56, high: 63 }.is_within(envelope)
+  expect not Band { weight: 7, low: 14, high: 56 }.is_within(envelope)
+}
+
+test "an airliner's packed envelope admits nothing just outside its original" (
+  cells: List<(Cell, Cell)>,
+  extra: u16,
+) {
+  vertices = grown_polygon(cells).map(cell => Point {
+    weight: 35_000_000 + (5_000_001 + Int(extra)) * cell.weight,
+    arm: 18_000_000 + (100_003 + Int(extra)) * cell.arm,
+  })
+
+  bytes = packed_polygon(vertices)
+  envelope = envelope_in(bytes)
+  for at, from in vertices {
+    to = vertices[(at + 1) % vertices.size]
+    for step in 0..20 {
+      for (heavier, aft) in [(0, -1), (0, 1), (-1, 0), (1, 0)] {
+        weight = from.weight + (to.weight - from.weight) * step / 20 + heavier
+        moment = (from.arm + (to.arm - from.arm) * step / 20 + aft) * weight
+        if Band { weight, low: moment, high: moment }.is_within(envelope) {
+          expect contains(vertices, weight, moment)
+        }
+      }
+    }
+  }
+}
