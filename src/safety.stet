@@ -1,9 +1,44 @@
 // The program's main promises, proved from the parts.
 import ./band { Band, least_is_least }
-import ./image { Section }
+import ./faithful { is_faithful }
+import ./image { Image, Section }
 import ./inward { is_inward, moved_inward, packing_only_shrinks }
+import ./load { Item }
 import ./nudge { Nudge, nudge_keeps_winding }
+import ./onboard { greatest_moment, least_moment }
+import ./original as exact
 import ./polygon { LoadMoment, Point, encloses, touches }
+import ./source { Aircraft }
+
+// A load that the packed file accepts is accepted by its source too.
+pub proof fn accepted_load_is_safe(aircraft: Aircraft, file: Image, envelope: Str, items: [Item]) {
+  require is_faithful(aircraft, file)
+  claim if onboard.check(file, envelope, items) returns packed
+      and exact.check(aircraft, envelope, items) returns truth {
+    truth.is_accepted or not packed.is_accepted
+  }
+
+  if onboard.weigh(file, items) returns band
+      and exact.weigh(aircraft, items) returns (weight, moment) {
+    prove every item in items {
+      least_moment(file, item) <= exact.moment_of(aircraft, item) <= greatest_moment(file, item)
+    } by {
+      moment_is_bracketed(aircraft, file, item)
+    }
+
+    prove band.low <= moment <= band.high
+    if weight > 0
+        and aircraft.envelopes.get(envelope) is some(limits)
+        and file.find(:envelope, envelope) is some(section) {
+      admitted_point_is_in_original(limits.vertices, section, band, moment)
+    }
+  }
+}
+
+proof fn moment_is_bracketed(aircraft: Aircraft, file: Image, item: Item) {
+  require is_faithful(aircraft, file), exact.arm_at(aircraft, item.place) is not none
+  claim least_moment(file, item) <= exact.moment_of(aircraft, item) <= greatest_moment(file, item)
+}
 
 // A packed envelope never admits a point that its original rejects.
 pub proof fn admitted_point_is_in_original(

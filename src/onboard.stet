@@ -1,0 +1,70 @@
+// The load check that the onboard unit runs, straight from the packed file's bytes.
+import ./amount { Weight }
+import ./band { Band }
+import ./image { Image }
+import ./load { Item, Place, Uncheckable }
+
+pub data Verdict { band: Band, is_accepted: Bool }
+
+// Each index value may be off by its table's tolerance, so the load is accepted only if it's inside
+// however those errors add up.
+pub fn check(file: Image, envelope: Str, items: [Item]) -> Verdict fails Uncheckable {
+  claim never allocates
+  claim never frees
+  claim never panics
+  claim terminates
+
+  section = file.find(:envelope, envelope) else fail :unknown_envelope
+  band = weigh(file, items)
+  if band.weight == 0 { fail :no_weight }
+  Verdict { band, is_accepted: band.is_within(section) }
+}
+
+pub fn weigh(file: Image, items: [Item]) -> Band fails Uncheckable {
+  claim if succeeds {
+    result.weight == items.sum(item => item.weight)
+      and result.low == items.sum(item => least_moment(file, item))
+      and result.high == items.sum(item => greatest_moment(file, item))
+  }
+
+  var weight: Weight = 0, low = i128(0), high = i128(0)
+  for at, item in items {
+    invariant low.abs() <= weight * max_arm and high.abs() <= weight * max_arm
+    invariant weight == items[..at].sum(done => done.weight)
+    invariant low == items[..at].sum(done => least_moment(file, done))
+    invariant high == items[..at].sum(done => greatest_moment(file, done))
+
+    arms = arms_at(file, item.place) else fail :unknown_position(at)
+    weight = Weight.of(weight + item.weight) else fail :too_heavy
+    low += i128(item.weight) * arms.least
+    high += i128(item.weight) * arms.greatest
+  }
+
+  Band { weight, low, high }
+}
+
+const max_arm: i128 = 1 << 43
+
+type Arm = Int where -max_arm <= it <= max_arm
+
+// The arms that the source may have had for a place.
+pub data Arms { least: Arm, greatest: Arm }
+
+pub fn arms_at(file: Image, place: Place) -> Arms? {
+  match place {
+    :arm(arm) => Arms { least: arm, greatest: arm }
+    :position(table, name) => {
+      section = try file.find(:table, table)
+      arm = try section.find_arm(name)
+      Arms { least: arm - section.tolerance(), greatest: arm + section.tolerance() }
+    }
+  }
+}
+
+pub spec fn least_moment(file: Image, item: Item) -> Int {
+  if arms_at(file, item.place) is some(arms) { item.weight * arms.least } else { 0 }
+}
+
+pub spec fn greatest_moment(file: Image, item: Item) -> Int {
+  if arms_at(file, item.place) is some(arms) { item.weight * arms.greatest } else { 0 }
+}

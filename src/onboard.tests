@@ -1,0 +1,67 @@
+import ./amount { max_amount }
+import ./original
+import ./packer
+import ./source
+
+// The aft limit is exactly 2,048 thousandths, and the position's 2,049 is packed as 2,048.
+const box = """
+  aircraft X
+  envelope e origin 0 0
+  vertex 0.001 1
+  vertex 0.001 2.048
+  vertex 1 2.048
+  vertex 1 1
+  table t tolerance 0.001 origin 0
+  position front 1.001
+  position back 2.049
+  """
+
+fn at_arm(weight: Weight, arm: Int) -> Item { Item { weight, place: :arm(arm) } }
+fn at_position(weight: Weight, name: Str) -> Item { Item { weight, place: :position("t", name) } }
+
+test "the moments add up, and each position widens the band by its tolerance" {
+  bytes = packer.pack(source.parse(box))
+  expect check(image.open(bytes), "e", [at_arm(100, 1500), at_position(10, "front")])
+    == Verdict { band: Band { weight: 110, low: 160_000, high: 160_020 }, is_accepted: true }
+}
+
+test "a load that's only inside because its arm was rounded is rejected" {
+  aircraft = source.parse(box)
+  bytes = packer.pack(aircraft)
+  file = image.open(bytes)
+  expect file.find(:table, "t")?.find_arm("back") == 2048
+  expect check(file, "e", [at_arm(500, 2048)]).is_accepted
+  expect not check(file, "e", [at_position(500, "back")]).is_accepted
+  expect not original.check(aircraft, "e", [at_position(500, "back")]).is_accepted
+}
+
+test "a load that can't be weighed gets no verdict" {
+  bytes = packer.pack(source.parse(box))
+  file = image.open(bytes)
+  expect check(file, "t", [at_arm(1, 1)]) fails :unknown_envelope
+  expect check(file, "e", [at_arm(1, 1), at_position(0, "roof")]) fails :unknown_position(1)
+  expect check(file, "e", []) fails :no_weight
+  expect check(file, "e", [at_arm(max_amount, 1), at_arm(1, 1)]) fails :too_heavy
+  expect not check(file, "e", [at_arm(max_amount, -max_amount)]).is_accepted
+}
+
+type Small = Int where 0 <= it <= 600
+
+test "a load is accepted when it's clear of the limits, and never outside them" (
+  front: Small,
+  back: Small,
+  loose: Small,
+) {
+  aircraft = source.parse(box)
+  bytes = packer.pack(aircraft)
+  items = [at_arm(loose + 1, 990), at_position(front, "front"), at_position(back, "back")]
+  weight = loose + 1 + front + back
+  moment = (loose + 1) * 990 + front * 1001 + back * 2049
+  is_inside = weight <= 1000 and 1000 * weight <= moment <= 2048 * weight
+  expect original.check(aircraft, "e", items)
+    == original.Verdict { weight, moment, is_accepted: is_inside }
+
+  is_accepted = check(image.open(bytes), "e", items).is_accepted
+  if is_accepted { expect is_inside }
+  if weight <= 1000 and 1002 * weight <= moment <= 2046 * weight { expect is_accepted }
+}
