@@ -3,14 +3,18 @@ import cli
 import io
 import system
 import ./image { Image }
+import ./lines
 import ./packer
+import ./plan
+import ./report { Report }
 import ./source { Aircraft }
 import ./unpacker
 
 // Packs balance envelopes and index tables into a file of 16-bit floats.
 type Command =
-  | pack(sources: Sources, Output)  // pack one aircraft type's source files
-  | unpack(packed: cli.File)        // print a packed file as source text
+  | pack(sources: Sources, Output)           // pack one aircraft type's source files
+  | unpack(packed: cli.File)                 // print a packed file as source text
+  | check(packed: cli.File, plan: cli.File)  // check a planned load
 
 type Sources = List<cli.File> where it.size > 0
 
@@ -76,10 +80,29 @@ fn unpack(packed: cli.File) -> u8 {
   0
 }
 
+fn check(packed: cli.File, plan_file: cli.File) -> u8 {
+  bytes = read_packed(packed)
+  opened = open(packed, bytes)
+  plan_lines = lines.split(io.read_text(plan_file.path()))
+  planned = plan.parse(plan_lines) catch mistake { fail trouble(plan_file, "{mistake}") }
+  if planned.aircraft.bytes != opened.aircraft() {
+    expected = opened.aircraft().utf8_lossy()
+    fail trouble(plan_file, "it's for {planned.aircraft}, but the packed file is for {expected}")
+  }
+
+  print(report.check(opened, planned) catch mistake { fail trouble(plan_file, "{mistake}") })
+}
+
+fn print(findings: Report) -> u8 {
+  io.write_stdout(findings.text)
+  if findings.is_good { 0 } else { 1 }
+}
+
 fn run(command: Command) -> u8 {
   match command {
     :pack(sources, output) => pack(sources, output.out)
     :unpack(packed) => unpack(packed)
+    :check(packed, plan_file) => check(packed, plan_file)
   }
 }
 

@@ -7,12 +7,18 @@ import ./files { small_file, small_file_with, small_source }
 
 const envelopes: Str = embed "../examples/envelopes.txt"
 const tables: Str = embed "../examples/tables.txt"
+const flight: Str = embed "../examples/flight.txt"
 
 fn with_tool(scene: fn()) {
   scenarios.run(
     main,
     autostart: false,
-    files: [("envelopes", envelopes), ("tables", tables), ("small", small_source)],
+    files: [
+      ("envelopes", envelopes),
+      ("tables", tables),
+      ("flight", flight),
+      ("small", small_source),
+    ],
     scene,
   )
 }
@@ -67,6 +73,73 @@ test "a damaged file is refused, and none of it is printed" with scenarios {
       write_file("bad", bytes)
       expect run_command("unpack bad") == refusal("bad: refused: {reason}")
     }
+  })
+}
+
+fn with_packed(scene: fn()) {
+  with_tool(() => {
+    expect run_command("pack envelopes tables -o packed").exit_code == 0
+    scene()
+  })
+}
+
+test "check gives a verdict for each stage, and one rejection fails the plan" with scenarios {
+  with_packed(() => {
+    expect run_command("check packed flight").exit_code == 0
+
+    write_file(
+      "plan",
+      """
+        aircraft NB-180
+        load 63000 at 19000
+        check zero-fuel
+        load 1000.5 at 18000
+        check takeoff
+        """,
+    )
+    expect run_command("check packed plan") == CommandResult {
+      exit_code: 1,
+      stdout: """
+        envelope   weight kg  CG mm from         to  packed
+        zero-fuel  63000.000   19000.000  19000.000  REJECTED
+        takeoff    64000.500   18984.367  18984.368  accepted
+
+        """,
+    }
+  })
+}
+
+test "a plan with a mistake gets no verdict" with scenarios {
+  with_packed(() => {
+    for (rest, reason) in [
+      ("", "line 1: a plan has to end with `check ENVELOPE`"),
+      (
+        "load 1 at 1\ncheck takeoff\nload 1 at 1",
+        "line 4: a plan has to end with `check ENVELOPE`",
+      ),
+      (
+        "load 1 in cabin",
+        "line 2: expected `load KG at MM`, `load KG in TABLE POSITION` or `check ENVELOPE`",
+      ),
+      ("load -1 at 1", "line 2: a weight can't be negative"),
+      ("check takeoff", "line 2: nothing has been loaded"),
+      ("load 1 at 1\ncheck landing", "line 3: there's no such envelope"),
+      (
+        "load 1 at 1\ncheck takeoff\nload 1 in cabin 13\ncheck takeoff",
+        "line 4: there's no such table or position",
+      ),
+      ("load 100000000 at 1\nload 1 at 1\ncheck takeoff", "line 4: the load is over 100000000 kg"),
+    ] {
+      write_file("plan", "aircraft NB-180\n{rest}")
+      expect run_command("check packed plan") == refusal("plan: {reason}")
+    }
+
+    write_file("other", small_file())
+    expect run_command("check other flight")
+      == refusal("flight: it's for NB-180, but the packed file is for X")
+    write_file("other", small_file_with(8, 3))
+    expect run_command("check other flight")
+      == refusal("other: refused: its counts don't agree with its length")
   })
 }
 

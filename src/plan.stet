@@ -1,0 +1,53 @@
+// A planned load, as text. It borrows its names from the lines that it was read from.
+import ./lines { Line, Mistake }
+import ./load { Item, Uncheckable }
+
+// A stage of loading, such as takeoff, which has the plan's first `item_count` items on board.
+pub data Stage { envelope: Str, item_count: Size, line: Int }
+
+pub data Plan { aircraft: Text, items: List<Item>, item_lines: List<Int>, stages: List<Stage> }
+
+pub fn parse(all: [Line]) -> Plan {
+  var plan = Plan { aircraft: lines.aircraft_name(all), items: [], item_lines: [], stages: [] }
+  for line in all[1..] {
+    if line.words is ["check", envelope] {
+      plan.stages.push(Stage { envelope, item_count: plan.items.size, line: line.number })
+    } else {
+      plan.items.push(parse_item(line))
+      plan.item_lines.push(line.number)
+    }
+  }
+
+  // Otherwise a load that was added at the bottom would go unchecked.
+  last = all[all.size - 1]
+  if last.words is not ["check", _] { fail last.mistake("a plan has to end with `check ENVELOPE`") }
+  plan
+}
+
+fn parse_item(line: Line) -> Item {
+  match line.words {
+    ["load", weight, "at", arm] => Item {
+      weight: line.weight(weight),
+      place: :arm(line.amount(arm)),
+    }
+    ["load", weight, "in", table, name] => Item {
+      weight: line.weight(weight),
+      place: :position(table, name),
+    }
+    else =>
+      fail line.mistake("expected `load KG at MM`, `load KG in TABLE POSITION` or `check ENVELOPE`")
+  }
+}
+
+pub fn Plan.items_at(self, stage: Stage) -> [Item] { @items[..stage.item_count] }
+
+pub fn Plan.explain(self, stage: Stage, reason: Uncheckable) -> Mistake {
+  (line, message) = match reason {
+    :unknown_envelope => (stage.line, "there's no such envelope")
+    :unknown_position(at) => (@item_lines[at], "there's no such table or position")
+    :too_heavy => (stage.line, "the load is over 100000000 kg")
+    :no_weight => (stage.line, "nothing has been loaded")
+  }
+
+  Mistake { line, message }
+}
