@@ -2,6 +2,7 @@
 import cli
 import io
 import system
+import ./comparison
 import ./image { Image }
 import ./lines
 import ./packer
@@ -12,9 +13,10 @@ import ./unpacker
 
 // Packs balance envelopes and index tables into a file of 16-bit floats.
 type Command =
-  | pack(sources: Sources, Output)           // pack one aircraft type's source files
-  | unpack(packed: cli.File)                 // print a packed file as source text
-  | check(packed: cli.File, plan: cli.File)  // check a planned load
+  | pack(sources: Sources, Output)               // pack one aircraft type's source files
+  | unpack(packed: cli.File)                     // print a packed file as source text
+  | check(packed: cli.File, plan: cli.File)      // check a planned load
+  | compare(packed: cli.File, sources: Sources)  // print a packed file beside its sources
 
 type Sources = List<cli.File> where it.size > 0
 
@@ -93,6 +95,18 @@ fn check(packed: cli.File, plan_file: cli.File) -> u8 {
   print(report.check(opened, planned) catch mistake { fail trouble(plan_file, "{mistake}") })
 }
 
+fn compare(packed: cli.File, sources: Sources) -> u8 {
+  bytes = read_packed(packed)
+  opened = open(packed, bytes)
+  print(compared(packed, opened, read_sources(sources)))
+}
+
+fn compared(file: cli.File, opened: Image, aircraft: Aircraft) -> Report {
+  comparison.compare(aircraft, opened) catch mismatch {
+    fail trouble(file, "it wasn't packed from these sources: they differ in {mismatch.part}")
+  }
+}
+
 fn print(findings: Report) -> u8 {
   io.write_stdout(findings.text)
   if findings.is_good { 0 } else { 1 }
@@ -103,6 +117,7 @@ fn run(command: Command) -> u8 {
     :pack(sources, output) => pack(sources, output.out)
     :unpack(packed) => unpack(packed)
     :check(packed, plan_file) => check(packed, plan_file)
+    :compare(packed, sources) => compare(packed, sources)
   }
 }
 

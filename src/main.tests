@@ -143,6 +143,17 @@ test "a plan with a mistake gets no verdict" with scenarios {
   })
 }
 
+test "compare's exit code says whether the file still agrees with its sources" with scenarios {
+  with_packed(() => {
+    expect run_command("compare packed tables envelopes").exit_code == 0
+    write_file("lighter", envelopes.replace("78000", "77000"))
+    expect run_command("compare packed tables lighter").exit_code == 1
+    expect run_command("compare packed envelopes") == refusal(
+      "packed: it wasn't packed from these sources: they differ in the number of envelopes and tables"
+    )
+  })
+}
+
 test "whatever fails, the packed file is the old one or the new one" with scenarios {
   with_tool(() => {
     write_file("out", small_file())
