@@ -13,9 +13,9 @@ import ./unpacker
 
 // Packs balance envelopes and index tables into a file of 16-bit floats.
 type Command =
-  | pack(sources: Sources, Output)               // pack one aircraft type's source files
-  | unpack(packed: cli.File)                     // print a packed file as source text
-  | check(packed: cli.File, plan: cli.File)      // check a planned load
+  | pack(sources: Sources, Output)  // pack one aircraft type's source files
+  | unpack(packed: cli.File)  // print a packed file as source text
+  | check(packed: cli.File, plan: cli.File, sources: List<cli.File>)  // check a planned load
   | compare(packed: cli.File, sources: Sources)  // print a packed file beside its sources
 
 type Sources = List<cli.File> where it.size > 0
@@ -39,7 +39,9 @@ fn read_source(file: cli.File) -> Aircraft {
   source.parse(text) catch mistake { fail trouble(file, "{mistake}") }
 }
 
-fn read_sources(files: Sources) -> Aircraft {
+fn read_sources(files: [cli.File]) -> Aircraft {
+  require not files.is_empty()
+
   var aircraft = read_source(files[0])
   for file in files[1..] {
     more = read_source(file)
@@ -82,7 +84,7 @@ fn unpack(packed: cli.File) -> u8 {
   0
 }
 
-fn check(packed: cli.File, plan_file: cli.File) -> u8 {
+fn check(packed: cli.File, plan_file: cli.File, sources: [cli.File]) -> u8 {
   bytes = read_packed(packed)
   opened = open(packed, bytes)
   plan_lines = lines.split(io.read_text(plan_file.path()))
@@ -92,7 +94,17 @@ fn check(packed: cli.File, plan_file: cli.File) -> u8 {
     fail trouble(plan_file, "it's for {planned.aircraft}, but the packed file is for {expected}")
   }
 
-  print(report.check(opened, planned) catch mistake { fail trouble(plan_file, "{mistake}") })
+  aircraft: Aircraft? = if sources.is_empty() { none } else { read_sources(sources) }
+  shifts: Report? = if aircraft is some(exact) { compared(packed, opened, exact) } else { none }
+  verdicts = report.check(opened, planned, aircraft) catch mistake {
+    fail trouble(plan_file, "{mistake}")
+  }
+
+  first = shifts else return print(verdicts)
+  print(Report {
+    text: "{first.text}\n{verdicts.text}",
+    is_good: first.is_good and verdicts.is_good,
+  })
 }
 
 fn compare(packed: cli.File, sources: Sources) -> u8 {
@@ -116,7 +128,7 @@ fn run(command: Command) -> u8 {
   match command {
     :pack(sources, output) => pack(sources, output.out)
     :unpack(packed) => unpack(packed)
-    :check(packed, plan_file) => check(packed, plan_file)
+    :check(packed, plan_file, sources) => check(packed, plan_file, sources)
     :compare(packed, sources) => compare(packed, sources)
   }
 }

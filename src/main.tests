@@ -154,6 +154,27 @@ test "compare's exit code says whether the file still agrees with its sources" w
   })
 }
 
+test "with the sources, check prints the comparison and both verdicts" with scenarios {
+  with_packed(() => {
+    // The original's maximum weight is just above the packed envelope's.
+    write_file("plan", "aircraft NB-180\nload 78000 at 19100\ncheck takeoff")
+    shifts = run_command("compare packed envelopes tables").stdout
+    expect run_command("check packed plan envelopes tables") == CommandResult {
+      exit_code: 1,
+      stdout: """
+        {shifts}
+        envelope  weight kg  CG mm from         to  packed    original CG mm  original
+        takeoff   78000.000   19100.000  19100.000  REJECTED       19100.000  accepted
+
+        """,
+    }
+
+    expect run_command("check packed flight envelopes tables").exit_code == 0
+    write_file("lighter", envelopes.replace("78000", "77000"))
+    expect run_command("check packed flight lighter tables").exit_code == 1
+  })
+}
+
 test "whatever fails, the packed file is the old one or the new one" with scenarios {
   with_tool(() => {
     write_file("out", small_file())
