@@ -23,6 +23,27 @@ examples=$(dirname "$0")/../examples
 expect_exit 0 "$PROGRAM" pack "$examples/envelopes.txt" "$examples/tables.txt" -o nb180.env
 expect_text out "in $(wc -c < nb180.env | tr -d ' ') bytes"
 
+expect_exit 0 "$PROGRAM" check nb180.env "$examples/flight.txt"
+expect_text out 'takeoff    64950.000   18742.991  18744.771  accepted'
+
+printf 'aircraft NB-180\nload 80000 at 19000\ncheck takeoff\n' > heavy.txt
+expect_exit 1 "$PROGRAM" check nb180.env heavy.txt
+expect_text out REJECTED
+
+expect_exit 0 "$PROGRAM" compare nb180.env "$examples/envelopes.txt" "$examples/tables.txt"
+expect_text out 'envelope takeoff: inside the original'
+
+"$PROGRAM" unpack nb180.env > unpacked.txt
+expect_exit 0 "$PROGRAM" pack unpacked.txt -o again.env
+cmp nb180.env again.env
+
+head -c 200 nb180.env > short.env
+expect_exit 2 "$PROGRAM" unpack short.env
+expect_text err 'its length'
+
+head -c 70000 /dev/zero > long.env
+expect_exit 2 "$PROGRAM" unpack long.env
+
 expect_exit 2 "$PROGRAM" pack missing -o other.env
 expect_text err 'no such file or folder'
 

@@ -1,0 +1,42 @@
+#!/bin/sh
+# Runs files of the largest size through every command: one that's all vertices, one that's all
+# positions, and one that's all tables.
+set -eu
+
+# The corners of a box, and with an argument, that many more vertices along its forward limit.
+box() {
+  printf 'aircraft X\nenvelope e\nvertex 30000 18000\nvertex 30000 19000\nvertex 80000 19000\n'
+  awk -v extra="${1:-0}" 'BEGIN { for (i = 0; i <= extra; i++) print "vertex", 80000 - 3 * i, 18000 }'
+}
+
+box 16371 > vertices.txt
+{
+  box
+  echo 'table t tolerance 5'
+  awk 'BEGIN { for (i = 0; i < 10912; i++) printf "position %04x %.1f\n", i, 9000 + 1.7 * i }'
+} > positions.txt
+{
+  box
+  awk 'BEGIN { for (i = 0; i < 3274; i++) printf "table %04x tolerance 5\nposition a %d\n", i, i }'
+} > tables.txt
+
+printf 'aircraft X\nload 50000 at 18500\ncheck e\n' > plan
+for name in vertices positions tables; do
+  "$PROGRAM" pack $name.txt -o $name.env
+  test "$(wc -c < $name.env)" -gt 65520
+  "$PROGRAM" unpack $name.env > unpacked
+  "$PROGRAM" pack unpacked -o again.env
+  cmp $name.env again.env
+  "$PROGRAM" compare $name.env $name.txt > /dev/null
+  "$PROGRAM" check $name.env plan $name.txt > /dev/null
+done
+
+{
+  echo 'aircraft X'
+  awk 'BEGIN { for (i = 0; i < 10912; i++) printf "load 5 in t %04x\n", i; print "check e" }'
+} > plan
+"$PROGRAM" check positions.env plan | grep '54560.000 .* accepted'
+
+box 16372 > over.txt
+"$PROGRAM" pack over.txt -o over.env 2>&1 | grep 'larger than 65535 bytes'
+test ! -e over.env
