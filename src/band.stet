@@ -2,7 +2,7 @@
 import ./amount { Weight }
 import ./image { Section }
 import ./nudge { Nudge, nudged_winding }
-import ./polygon { LoadMoment, Point, side, vertex_before }
+import ./polygon { LoadMoment, Point, vertex_before }
 
 pub data Band { weight: Weight, low: LoadMoment, high: LoadMoment }
 
@@ -71,22 +71,5 @@ pub proof fn least_is_least(
   claim band.least_sum(vertices, count, nudge)
     <= nudged_winding(vertices, count, band.weight, moment, nudge)
 
-  if count > 0 {
-    least_step_is_least(
-      band,
-      vertex_before(vertices, count - 1),
-      vertices[count - 1],
-      moment,
-      nudge,
-    )
-    least_is_least(band, vertices, count - 1, moment, nudge)
-  }
-}
-
-proof fn least_step_is_least(band: Band, from: Point, to: Point, moment: LoadMoment, nudge: Nudge) {
-  require band.low <= moment <= band.high
-  claim band.least_step(from, to, nudge) <= nudge.step(from, to, band.weight, moment)
-
-  end = if from.weight < to.weight { band.high } else { band.low }
-  prove side(from, to, band.weight, end) <= side(from, to, band.weight, moment)
+  if count > 0 { least_is_least(band, vertices, count - 1, moment, nudge) }
 }

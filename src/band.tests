@@ -1,5 +1,5 @@
 import ./files { packed_polygon }
-import ./polygon { contains }
+import ./polygon { contains, side }
 import ./shapes { Cell, grown_polygon, points }
 
 fn envelope_in(bytes: [u8]) -> Section {

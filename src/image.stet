@@ -178,7 +178,6 @@ fn Section.row(self, at: Int) -> [u8] {
   require 0 <= at < @row_count
   claim result.size == @row_size
 
-  proof mul_monotonic(at + 1, @row_count, @row_size)
   @rows[at * @row_size..(at + 1) * @row_size]
 }
 

@@ -68,7 +68,6 @@ proof fn strips_add_up(
       + nudge.step(original[original.size - 1], packed[original.size - 1], weight, moment)
 
   at = count - 1
-  prove moved_inward(original, packed, at)
   strip_winds_forward(
     vertex_before(original, at),
     original[at],
@@ -94,23 +93,13 @@ proof fn strip_winds_forward(
   claim nudge.step(from, to, weight, moment) + nudge.step(to, new_to, weight, moment)
     >= nudge.step(new_from, new_to, weight, moment) + nudge.step(from, new_from, weight, moment)
 
-  reversing_negates(new_from, new_to, weight, moment, nudge)
-  reversing_negates(from, new_from, weight, moment, nudge)
   if turn(from, to, new_to) >= 0 and turn(from, new_to, new_from) >= 0 {
     triangle_winds_forward(from, to, new_to, weight, moment, nudge)
     triangle_winds_forward(from, new_to, new_from, weight, moment, nudge)
-    reversing_negates(from, new_to, weight, moment, nudge)
   } else {
     triangle_winds_forward(from, to, new_from, weight, moment, nudge)
     triangle_winds_forward(new_from, to, new_to, weight, moment, nudge)
-    reversing_negates(to, new_from, weight, moment, nudge)
   }
-}
-
-proof fn reversing_negates(a: Point, b: Point, weight: Weight, moment: LoadMoment, nudge: Nudge) {
-  claim nudge.step(b, a, weight, moment) == -nudge.step(a, b, weight, moment)
-
-  prove side(b, a, weight, moment) == -side(a, b, weight, moment)
 }
 
 proof fn triangle_winds_forward(
@@ -126,8 +115,6 @@ proof fn triangle_winds_forward(
       + nudge.step(b, c, weight, moment)
       + nudge.step(c, a, weight, moment)
     >= 0
-
-  prove turn(b, c, a) == turn(a, b, c) and turn(c, a, b) == turn(a, b, c)
 
   corner_winds_forward(a, b, c, weight, moment, nudge)
   corner_winds_forward(b, c, a, weight, moment, nudge)

@@ -22,9 +22,6 @@ pub fn weigh(aircraft: Aircraft, items: [Item]) -> (Weight, LoadMoment) fails Un
 
   var weight: Weight = 0, moment = i128(0)
   for at, item in items {
-    invariant weight == items[..at].sum(done => done.weight)
-    invariant moment == items[..at].sum(done => moment_of(aircraft, done))
-
     arm = arm_at(aircraft, item.place) else fail :unknown_position(at)
     weight = Weight.of(weight + item.weight) else fail :too_heavy
     moment += i128(item.weight) * arm

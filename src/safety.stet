@@ -68,6 +68,7 @@ proof fn covered_point_is_in_original(
     packing_only_shrinks(original, packed, band.weight, moment, nudge)
     nudge_keeps_winding(original, band.weight, moment, nudge)
   } else if packed.find_where(vertex => band.is_exactly(vertex)) is some(at) {
+    // The load is on a packed vertex, and each of those was checked against the original.
     prove moved_inward(original, packed, at)
   }
 }
