@@ -21,3 +21,25 @@
 4. A file whose length, version or count fields disagree is refused before any value is read.
 5. Unpacking and repacking a file gives back the same bytes.
 6. Checking a load never touches the heap, and never crashes or hangs, whatever the file holds.
+
+## Other rules
+- A packed file is for one aircraft type, and has at least one envelope. Sources and plans that
+  name another type are refused, and so is a name that appears twice.
+- A vertex's weight is above zero, and a load's isn't negative. A plan weighs at most 100,000,000 kg.
+- A number with a fourth decimal place is refused, not rounded.
+- A vertex may repeat the one before it, or the first. Two close vertices may pack to one point.
+- An envelope that's listed clockwise (arm across, weight up) is stored and shown counterclockwise,
+  from the same first vertex.
+- A sharp corner moves as far as it takes to find a float inside it. If a spike, a slit or a neck is
+  too fine for that, the envelope is refused, and no vertex is ever dropped.
+- A load at exactly the original's maximum weight is usually rejected, since that limit moves inward.
+- A range of CG that touches two different limits at once may be rejected.
+- An index value rounds to the nearest float that's in range. The recorded tolerance is the
+  source's, rounded down to a float. If that can't be met, `pack` names the least that can.
+- A stated origin is rounded toward zero to a float.
+- A plan has to end with a `check`, so that no load goes unchecked.
+- `compare` needs the same names and counts on both sides, and otherwise exits with 2. It fails a
+  file that isn't a vertex-by-vertex inward rounding, even if the file is inside the source anyway.
+- `pack` replaces its output all at once, and refuses to write over one of its sources.
+- The checksum catches accidents, not tampering. `check` trusts a well-formed file as the onboard
+  unit does, while `unpack` also refuses one that `pack` couldn't have written.
