@@ -25,14 +25,16 @@
 ## Other rules
 - A packed file is for one aircraft type, and has at least one envelope. Sources and plans that
   name another type are refused, and so is a name that appears twice.
-- A vertex's weight is above zero, and a load's isn't negative. A plan weighs at most 100,000,000 kg.
+- A vertex's weight is above zero, and a load's isn't negative. A plan's total has the same limit as
+  any other number.
 - A number with a fourth decimal place is refused, not rounded.
 - A vertex may repeat the one before it, or the first. Two close vertices may pack to one point.
 - An envelope that's listed clockwise (arm across, weight up) is stored and shown counterclockwise,
   from the same first vertex.
 - A sharp corner moves as far as it takes to find a float inside it. If a spike, a slit or a neck is
   too fine for that, the envelope is refused, and no vertex is ever dropped.
-- A load at exactly the original's maximum weight is usually rejected, since that limit moves inward.
+- A load at exactly the original's maximum weight is usually rejected, since that limit moves
+  inward.
 - A range of CG that touches two different limits at once may be rejected.
 - An index value rounds to the nearest float that's in range. The recorded tolerance is the
   source's, rounded down to a float. If that can't be met, `pack` names the least that can.

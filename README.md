@@ -64,8 +64,8 @@ same bytes.
 
 **Proved.**
 - A packed envelope that passes that test admits no point that the original rejects.
-- If a file passes `pack`'s check, and it accepts a load, then so does the original envelope with
-  the original index values.
+- If a file passes `pack`'s check, it never accepts a load that the original envelope rejects when
+  the load is worked out from the original index values.
 - A file whose length, version or counts disagree is refused before its checksum, names or values
   are looked at.
 - Opening a file and checking a load never allocate, free, crash or hang, whatever the bytes are.
