@@ -1,7 +1,9 @@
 // The table of verdicts for a plan.
 import unicode
 import ./amount { fixed }
+import ./band { Band }
 import ./image { Image }
+import ./load { Item }
 import ./onboard
 import ./original
 import ./plan { Plan }
@@ -11,8 +13,8 @@ pub data Report { text: Text, is_good: Bool }
 
 // The original's verdicts are only shown. Whether the plan is good depends on the packed file.
 pub fn check(file: Image, planned: Plan, aircraft: read Aircraft?) -> Report {
-  claim if succeeds and result.is_good {
-    every stage in planned.stages {
+  claim if succeeds {
+    result.is_good == every stage in planned.stages {
       onboard.check(file, stage.envelope, planned.items_at(stage)).is_accepted
     }
   }
@@ -22,37 +24,53 @@ pub fn check(file: Image, planned: Plan, aircraft: read Aircraft?) -> Report {
 
   var is_good = true
   for stage in planned.stages {
-    verdict = onboard.check(file, stage.envelope, planned.items_at(stage)) catch reason {
+    verdicts = judge(file, aircraft, stage.envelope, planned.items_at(stage)) catch reason {
       fail planned.explain(stage, reason)
     }
 
-    // The band's ends are rounded outward.
-    band = verdict.band
-    low = Int(band.low.floor_div(band.weight))
-    high = -Int((-band.high).floor_div(band.weight))
-    rows.push([
-      stage.envelope,
-      fixed(band.weight),
-      fixed(low),
-      fixed(high),
-      word_for(verdict.is_accepted),
-    ])
-    if not verdict.is_accepted { is_good = false }
-
-    if aircraft is some(exact) {
-      truth = original.check(exact, stage.envelope, planned.items_at(stage)) catch reason {
-        fail planned.explain(stage, reason)
-      }
-
-      arm = truth.moment.div_round(truth.weight, :half_even) else panic("a checked load has weight")
-      rows[rows.size - 1].append([fixed(Int(arm)), word_for(truth.is_accepted)])
-    }
+    rows.push([Text(stage.envelope)] + verdicts.cells())
+    if not verdicts.packed.is_accepted { is_good = false }
   }
 
   Report {
     text: unicode.format_table(rows, [:left, :right, :right, :right, :left, :right]),
     is_good,
   }
+}
+
+data Verdicts { packed: onboard.Verdict, exact: original.Verdict? }
+
+// Both verdicts are on the same items.
+fn judge(file: Image, aircraft: read Aircraft?, envelope: Str, items: [Item]) -> Verdicts {
+  Verdicts {
+    packed: onboard.check(file, envelope, items),
+    exact: if aircraft is some(given) { original.check(given, envelope, items) } else { none },
+  }
+}
+
+fn Verdicts.cells(self) -> List<Text> {
+  (forward, aft) = arm_range(@packed.band)
+  var cells: List<Text> = [
+    fixed(@packed.band.weight),
+    fixed(forward),
+    fixed(aft),
+    word_for(@packed.is_accepted),
+  ]
+  if @exact is some(truth) {
+    arm = truth.moment.div_round(truth.weight, :half_even) else panic("a checked load has weight")
+    cells.append([fixed(Int(arm)), word_for(truth.is_accepted)])
+  }
+
+  cells
+}
+
+// The narrowest range of whole micrometers that holds every center of gravity in the band.
+fn arm_range(band: Band) -> (Int, Int) {
+  require band.weight > 0
+  claim result.0 * band.weight <= band.low < (result.0 + 1) * band.weight
+  claim (result.1 - 1) * band.weight < band.high <= result.1 * band.weight
+
+  (Int(band.low.floor_div(band.weight)), -Int((-band.high).floor_div(band.weight)))
 }
 
 fn word_for(is_accepted: Bool) -> Text {

@@ -1,0 +1,61 @@
+import ./lines
+import ./packer
+import ./source
+
+// The datum is inside the envelope, so arms have both signs. The position's -2.049 packs as -2.050.
+const box = """
+  aircraft X
+  envelope e origin 0 0
+  vertex 0.001 -2.048
+  vertex 0.001 1
+  vertex 1 1
+  vertex 1 -2.048
+  table t tolerance 0.002 origin 0
+  position nose -2.049
+  """
+
+// Packs `box`, and checks a plan against it, beside the source that's given.
+fn checked(plan_text: Str, source_text: Str = box) -> Report {
+  bytes = packer.pack(source.parse(box))
+  all = lines.split("aircraft X\n{plan_text}")
+  aircraft = source.parse(source_text)
+  check(image.open(bytes), plan.parse(all), aircraft)
+}
+
+test "each stage shows both verdicts on the loads above it" {
+  expect checked("""
+    load 0.1 in t nose
+    check e
+    load 0.001 at -1.9
+    check e
+    load 0.2 at 0.5
+    check e
+    load 0.7 at 0
+    check e
+    """)
+    == Report {
+      is_good: false,
+      text: """
+        envelope  weight kg  CG mm from      to  packed    original CG mm  original
+        e             0.100      -2.052  -2.048  REJECTED          -2.049  REJECTED
+        e             0.101      -2.051  -2.046  REJECTED          -2.048  accepted
+        e             0.301      -0.356  -0.354  accepted          -0.355  accepted
+        e             1.001      -0.107  -0.106  REJECTED          -0.107  REJECTED
+
+        """,
+    }
+}
+
+test "the original's verdict doesn't decide whether the plan is good" {
+  findings = checked("load 0.9 at 0\ncheck e", box.replace("vertex 1 ", "vertex 0.5 "))
+  expect findings.is_good and findings.text.ends_with("accepted           0.000  REJECTED\n")
+}
+
+test "a load that the source can't weigh gets no verdict" {
+  plan_text = "load 0.1 at 0\nload 0.1 in t nose\ncheck e"
+  expect checked(plan_text, box.replace("nose", "tail")) fails lines.Mistake { line: 3, .. }
+  expect checked(plan_text, box.replace("envelope e", "envelope f")) fails lines.Mistake {
+    line: 4,
+    ..,
+  }
+}
