@@ -11,6 +11,11 @@ import ./report { Report }
 import ./source { Aircraft }
 import ./unpacker
 
+// The only thing that's ever written is what the packer returned, which it has checked.
+claim before io.save(_, bytes, _) { last packer.pack returned packed and packed == bytes }
+claim never uses files except [files.read, io.save]
+claim never uses io.save except [pack]
+
 // Packs balance envelopes and index tables into a file of 16-bit floats.
 type Command =
   | pack(sources: Sources, Output)  // pack one aircraft type's source files
@@ -64,6 +69,13 @@ fn unpacked_text(file: cli.File, opened: Image) -> Text {
 }
 
 fn pack(sources: Sources, out: cli.File) -> u8 {
+  // No source is written over.
+  claim before io.save(path, _, _) {
+    every file in sources {
+      io.is_same_file(first: file.path(), second: path) returned false
+    }
+  }
+
   for file in sources {
     if io.is_same_file(file.path(), out.path()) { fail trouble(out, "it's one of the sources") }
   }
@@ -79,12 +91,25 @@ fn pack(sources: Sources, out: cli.File) -> u8 {
 }
 
 fn unpack(packed: cli.File) -> u8 {
+  claim before io.write_stdout(printed) {
+    last unpacker.unpack returned text and printed == text.bytes
+  }
+
   bytes = read_packed(packed)
   io.write_stdout(unpacked_text(packed, open(packed, bytes)))
   0
 }
 
 fn check(packed: cli.File, plan_file: cli.File, sources: [cli.File]) -> u8 {
+  // The exit code is 0 just when every stage was accepted, and any sources agree with the file.
+  claim if succeeds {
+    report.check returned _
+      and (sources.is_empty() or comparison.compare returned _)
+      and (result == 0)
+        == (every report.check returned verdicts { verdicts.is_good }
+          and every comparison.compare returned shifts { shifts.is_good })
+  }
+
   bytes = read_packed(packed)
   opened = open(packed, bytes)
   plan_lines = lines.split(io.read_text(plan_file.path()))
@@ -108,6 +133,10 @@ fn check(packed: cli.File, plan_file: cli.File, sources: [cli.File]) -> u8 {
 }
 
 fn compare(packed: cli.File, sources: Sources) -> u8 {
+  claim if succeeds {
+    last comparison.compare returned shifts and (result == 0) == shifts.is_good
+  }
+
   bytes = read_packed(packed)
   opened = open(packed, bytes)
   print(compared(packed, opened, read_sources(sources)))

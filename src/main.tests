@@ -46,9 +46,21 @@ test "pack says what's wrong, and writes nothing" with scenarios {
     expect run_command("pack missing -o out") == refusal("missing: no such file or folder")
     expect run_command("pack -o out").exit_code == 2
     expect read_file_bytes("out") is none
+  })
+}
 
-    expect run_command("pack small -o ./small") == refusal("./small: it's one of the sources")
+test "pack writes over none of its sources" with scenarios {
+  with_tool(() => {
+    for (sources, out) in [
+      ("small", "./small"),
+      ("envelopes tables", "envelopes"),
+      ("envelopes tables", "tables"),
+    ] {
+      expect run_command("pack {sources} -o {out}") == refusal("{out}: it's one of the sources")
+    }
+
     expect read_file("small") == small_source
+    expect read_file("envelopes") == envelopes and read_file("tables") == tables
   })
 }
 

@@ -44,6 +44,16 @@ expect_text err 'its length'
 head -c 70000 /dev/zero > long.env
 expect_exit 2 "$PROGRAM" unpack long.env
 
+# A link is another name for a source.
+cp "$examples/tables.txt" tables.txt
+ln -s tables.txt soft
+ln tables.txt hard
+for link in soft hard; do
+  expect_exit 2 "$PROGRAM" pack "$examples/envelopes.txt" tables.txt -o $link
+  expect_text err 'one of the sources'
+  cmp $link "$examples/tables.txt"
+done
+
 expect_exit 2 "$PROGRAM" pack missing -o other.env
 expect_text err 'no such file or folder'
 
