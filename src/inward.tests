@@ -21,6 +21,16 @@ test "a thin lobe whose sides pass through each other is refused" {
   expect not is_inward(points([(6, 3)]) + rest, points([(6, 4)]) + rest)
 }
 
+test "an envelope whose top and bottom change places is refused" {
+  box = points([(1, 1), (1, 9), (9, 9), (9, 1)])
+  inside_out = points([(6, 1), (6, 9), (4, 9), (4, 1)])
+
+  // Only its direction gives it away.
+  expect every at in 0..4 { moved_inward(box, inside_out, at) }
+  expect find_flaw(inside_out) is none
+  expect not is_inward(box, inside_out)
+}
+
 test "no move that passes the check lets in a new point" (cells: List<(Cell, Cell)>, pick: u8) {
   original = grown_polygon(cells)
   at = Int(pick) % original.size
