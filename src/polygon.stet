@@ -100,21 +100,89 @@ pub fn is_clockwise(vertices: [Point]) -> Bool {
 // The point is where one of the edges at fault ends.
 pub type Flaw = too_few_corners | meets_itself(Point)
 
-// Returns none for a simple polygon. A vertex may repeat the one before it, as when a list ends
-// with its first vertex, or when two close vertices round to one point.
+// Whether no two edges share a point, apart from the corner where one ends and the next begins.
+pub spec fn is_simple(vertices: [Point]) -> Bool {
+  corners = corners_of(vertices)
+  corners.size >= 3 and every later in 0..corners.size {
+    every earlier in 0..later { stay_apart(corners, earlier, later) }
+  }
+}
+
+// A vertex may repeat the one before it, as when a list ends with its first vertex, or when two
+// close vertices round to one point.
+spec fn corners_of(vertices: [Point]) -> [Point] {
+  kept = vertices.deduped()
+  if kept.size > 1 and kept[0] == kept[kept.size - 1] { kept[..kept.size - 1] } else { kept }
+}
+
+// An edge is numbered by the corner that it ends at.
+spec fn stay_apart(corners: [Point], earlier: Int, later: Int) -> Bool {
+  require 0 <= earlier < later < corners.size
+
+  (a, b) = (vertex_before(corners, earlier), corners[earlier])
+  (c, d) = (vertex_before(corners, later), corners[later])
+  if later == earlier + 1 { return share_only_corner(a, b, d) }
+  if earlier == 0 and later == corners.size - 1 { return share_only_corner(c, d, b) }
+  share_nothing(a, b, c, d)
+}
+
+// How far a point is along each of two edges, as fractions of `whole`.
+spec data Along { first: Int, second: Int, whole: Int }
+
+spec fn meet_at(a: Point, b: Point, c: Point, d: Point, along: Along) -> Bool {
+  along.whole > 0
+    and 0 <= along.first <= along.whole
+    and 0 <= along.second <= along.whole
+    and a.weight * along.whole + (b.weight - a.weight) * along.first
+      == c.weight * along.whole + (d.weight - c.weight) * along.second
+    and a.arm * along.whole + (b.arm - a.arm) * along.first
+      == c.arm * along.whole + (d.arm - c.arm) * along.second
+}
+
+spec fn share_nothing(a: Point, b: Point, c: Point, d: Point) -> Bool {
+  opaque
+  every along: Along { not meet_at(a, b, c, d, along) }
+}
+
+spec fn share_only_corner(from: Point, corner: Point, to: Point) -> Bool {
+  opaque
+  every along: Along {
+    if meet_at(from, corner, corner, to, along) { along.first == along.whole and along.second == 0 }
+  }
+}
+
+// Returns none for a simple polygon.
 pub fn find_flaw(vertices: [Point]) -> Flaw? {
+  claim if result is none { is_simple(vertices) }
+
   var corners = copy vertices
   corners.dedup()
   if corners.size > 1 and corners[0] == corners[corners.size - 1] { _ = corners.pop() }
   if corners.size < 3 { return :too_few_corners }
+  prove identical(corners, corners_of(vertices))
+  prove every at in 0..corners.size { vertex_before(corners, at) != corners[at] }
 
   for at, to in corners {
+    invariant every done in 0..at {
+      share_only_corner(
+        vertex_before(corners, done),
+        corners[done],
+        corners[if done == corners.size - 1 { 0 } else { done + 1 }],
+      )
+    }
+
+    invariant every later in 0..at {
+      every earlier in 0..later { stay_apart(corners, earlier, later) }
+    }
+
     from = corners[index_before(at, corners.size)]
     if doubles_back(from, to, corners[(at + 1) % corners.size]) { return :meets_itself(to) }
 
     // The edges on either side share a corner with this one, so they're left out.
     first = if at == corners.size - 1 { 1 } else { 0 }
     for other in first..at - 1 {
+      invariant every earlier in first..other { stay_apart(corners, earlier, at) }
+
       if edges_meet(from, to, corners[index_before(other, corners.size)], corners[other]) {
         return :meets_itself(to)
       }
@@ -125,12 +193,35 @@ pub fn find_flaw(vertices: [Point]) -> Flaw? {
 }
 
 fn doubles_back(from: Point, corner: Point, to: Point) -> Bool {
+  claim if not result and from != corner and corner != to {
+    share_only_corner(from, corner, to)
+  } by {
+    prove every along: Along {
+      if meet_at(from, corner, corner, to, along) {
+        along.first == along.whole and along.second == 0
+      }
+    } by {
+      overlap_doubles_back(from, corner, to, along)
+    }
+  }
+
   turn(from, corner, to) == 0
     and (corner.weight - from.weight).sign() == (corner.weight - to.weight).sign()
     and (corner.arm - from.arm).sign() == (corner.arm - to.arm).sign()
 }
 
 fn edges_meet(a: Point, b: Point, c: Point, d: Point) -> Bool {
+  claim if not result { share_nothing(c, d, a, b) } by {
+    prove every along: Along { not meet_at(c, d, a, b, along) } by {
+      meeting_straddles(c, d, a, b, along)
+      meeting_straddles(a, b, c, d, Along {
+        first: along.second,
+        second: along.first,
+        whole: along.whole,
+      })
+    }
+  }
+
   spans_overlap(a.weight, b.weight, c.weight, d.weight)
     and spans_overlap(a.arm, b.arm, c.arm, d.arm)
     and turn(a, b, c).sign() * turn(a, b, d).sign() <= 0
@@ -139,4 +230,34 @@ fn edges_meet(a: Point, b: Point, c: Point, d: Point) -> Bool {
 
 fn spans_overlap(a: Int, b: Int, c: Int, d: Int) -> Bool {
   min(a, b) <= max(c, d) and min(c, d) <= max(a, b)
+}
+
+// If two edges share a point, their spans overlap, and the second isn't all to one side of the
+// first.
+proof fn meeting_straddles(a: Point, b: Point, c: Point, d: Point, along: Along) {
+  claim if meet_at(a, b, c, d, along) {
+    min(a.weight, b.weight) <= max(c.weight, d.weight)
+      and min(a.arm, b.arm) <= max(c.arm, d.arm)
+      and turn(a, b, c).sign() * turn(a, b, d).sign() <= 0
+  }
+
+  if not meet_at(a, b, c, d, along) { return }
+  prove turn(a, b, c) * (along.whole - along.second) + turn(a, b, d) * along.second == 0
+}
+
+proof fn overlap_doubles_back(from: Point, corner: Point, to: Point, along: Along) {
+  require from != corner, corner != to
+  claim if meet_at(from, corner, corner, to, along)
+      and (along.first < along.whole or along.second > 0) {
+    turn(from, corner, to) == 0
+      and (corner.weight - from.weight).sign() == (corner.weight - to.weight).sign()
+      and (corner.arm - from.arm).sign() == (corner.arm - to.arm).sign()
+  }
+
+  if not meet_at(from, corner, corner, to, along) { return }
+  prove (corner.weight - from.weight) * (along.whole - along.first)
+    == (corner.weight - to.weight) * along.second
+  prove (corner.arm - from.arm) * (along.whole - along.first)
+    == (corner.arm - to.arm) * along.second
+  prove turn(from, corner, to) * along.second == 0
 }

@@ -53,3 +53,12 @@ test "flaws" {
 test "repeated vertices, and ones along an edge, aren't flaws" {
   expect find_flaw(points([(1, 1), (1, 5), (1, 9), (1, 9), (9, 5), (1, 1)])) is none
 }
+
+test "nor are edges that line up, or that pass close by each other" {
+  notched = points([(1, 1), (1, 9), (9, 9), (9, 6), (5, 6), (5, 4), (9, 4), (9, 1)])
+  slit = points([(1, 1), (1, 9), (9, 9), (2, 3), (9, 8)])
+  for simple in [notched, slit] {
+    expect find_flaw(simple) is none and find_flaw(simple.reversed()) is none
+    expect find_flaw(simple.map(point => Point { weight: point.arm, arm: point.weight })) is none
+  }
+}
