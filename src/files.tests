@@ -53,6 +53,6 @@ pub const small_source = """
 
 // A file whose only envelope is named e.
 pub fn packed_polygon(vertices: [Point]) -> List<u8> {
-  envelope = Envelope { origin: none, vertices }
+  envelope = Envelope(vertices, none)
   packer.pack(Aircraft { name: "X", envelopes: Map.of_pairs([("e", envelope)]), tables: Map() })
 }

@@ -7,8 +7,8 @@
 import ./amount { Weight }
 import ./nudge { Nudge, nudged_winding }
 import ./polygon {
-  LoadMoment, Point, contains_point, find_flaw, index_before, is_clockwise, side, turn,
-  vertex_before,
+  LoadMoment, Point, contains_point, find_flaw, index_before, is_clockwise, is_simple, side, turn,
+  twice_area, vertex_before,
 }
 
 // Whether the edge from `from` to `to` only gave up ground in moving to `new_from` and `new_to`.
@@ -27,13 +27,18 @@ pub fn moved_inward(original: [Point], packed: [Point], at: Int) -> Bool {
     and contains_point(original, packed[at])
 }
 
-// The proof doesn't need the packed polygon to be simple. But one that's been turned inside out,
-// even in part, has edges outside the original, which another reader of the file might accept.
+// The safety proof doesn't need the packed polygon to be simple. But one that's been turned inside
+// out, even in part, has edges outside the original, which another reader of the file might accept.
 pub fn is_inward(original: [Point], packed: [Point]) -> Bool {
   packed.size == original.size
     and every at in 0..original.size { moved_inward(original, packed, at) }
     and find_flaw(packed) is none
     and not is_clockwise(packed)
+}
+
+pub proof fn packing_keeps_polygon_simple(original: [Point], packed: [Point]) {
+  require is_inward(original, packed)
+  claim is_simple(packed) and twice_area(packed) >= 0
 }
 
 pub proof fn packing_only_shrinks(

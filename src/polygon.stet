@@ -88,13 +88,63 @@ pub fn contains_point(vertices: [Point], point: Point) -> Bool {
   weight > 0 and contains(vertices, weight, i128(point.arm) * weight)
 }
 
+// The shoelace formula, which is negative for a clockwise polygon.
+pub spec fn twice_area(vertices: [Point]) -> Int {
+  if vertices.size == 0 { return 0 }
+  swept(vertices) + sweep(vertices[vertices.size - 1], vertices[0])
+}
+
+// What the edges along a path add to the area. It leaves out the one that would close it.
+spec fn swept(path: [Point]) -> Int {
+  if path.size < 2 { return 0 }
+  swept(path[..path.size - 1]) + sweep(path[path.size - 2], path[path.size - 1])
+}
+
+spec fn sweep(from: Point, to: Point) -> Int { from.arm * to.weight - to.arm * from.weight }
+
 pub fn is_clockwise(vertices: [Point]) -> Bool {
-  var twice_area = i128(0)
+  claim result == (twice_area(vertices) < 0)
+
+  var total = i128(0)
   for at in 2..vertices.size {
-    twice_area += turn(vertices[0], vertices[at - 1], vertices[at])
+    invariant total == twice_area(vertices[..min(at, vertices.size)])
+
+    total += turn(vertices[0], vertices[at - 1], vertices[at])
   }
 
-  twice_area < 0
+  total < 0
+}
+
+// The same polygon from the same first vertex, turned around if need be.
+pub fn counterclockwise(vertices: [Point]) -> List<Point> {
+  claim twice_area(result) >= 0
+  claim result == vertices or result == vertices[..1] + vertices[1..].reversed()
+
+  var turned = copy vertices
+  if is_clockwise(vertices) {
+    turned[1..].reverse()
+    proof reversing_negates(vertices[1..])
+    proof swept_from_front([vertices[0]] + vertices[1..].reversed())
+    proof swept_from_front(vertices)
+  }
+
+  turned
+}
+
+proof fn reversing_negates(path: [Point]) {
+  claim swept(path.reversed()) == -swept(path)
+
+  if path.size < 2 { return }
+  reversing_negates(path[..path.size - 1])
+  swept_from_front(path.reversed())
+  prove identical(path.reversed()[1..], path[..path.size - 1].reversed())
+}
+
+proof fn swept_from_front(path: [Point]) {
+  require path.size >= 2
+  claim swept(path) == sweep(path[0], path[1]) + swept(path[1..])
+
+  if path.size > 2 { swept_from_front(path[..path.size - 1]) }
 }
 
 // The point is where one of the edges at fault ends.

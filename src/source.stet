@@ -1,15 +1,27 @@
 // An aircraft type's envelopes and index tables, and the text that engineers keep them in.
 import ./amount { Amount }
 import ./lines { Line }
-import ./polygon { Point, find_flaw, is_clockwise }
+import ./polygon { Flaw, Point, counterclockwise, find_flaw, is_simple, twice_area }
 
 // A packed file has no room for more, and it bounds the time that checking a polygon takes.
 const max_vertices = 16_383
 
 pub type Tolerance = Amount where it >= 0
 
-// The vertices make a simple polygon, and run counterclockwise.
-pub data Envelope { origin: Point?, vertices: List<Point> }
+pub type Envelope { pub readonly origin: Point?, pub readonly vertices: List<Point> }
+  // Only for such a polygon does `encloses`, which the safety proof speaks of, mean the inside.
+  claim is_simple(@vertices) and twice_area(@vertices) >= 0
+
+// The vertices may be listed either way around.
+pub fn Envelope.new(listed: [Point], origin: Point?) -> Envelope fails Flaw {
+  claim if succeeds {
+    result.vertices == listed or result.vertices == listed[..1] + listed[1..].reversed()
+  }
+
+  vertices = counterclockwise(listed)
+  if find_flaw(vertices) is some(flaw) { fail flaw }
+  Envelope { origin, vertices }
+}
 
 // An arm is the moment of one kilogram at that position.
 pub data Table { tolerance: Tolerance, origin: Amount?, arms: Map<Text, Amount> }
@@ -85,17 +97,15 @@ fn parse_envelope(heading: Line, body: [Line]) -> Envelope {
     vertices.push(vertex)
   }
 
-  match find_flaw(vertices) {
-    some(:too_few_corners) => fail heading.mistake("an envelope needs three different vertices")
-    some(:meets_itself(vertex)) => {
-      at = vertices.find_last(vertex) else panic("a flaw is at one of the vertices")
-      fail body[at].mistake("the envelope crosses or touches itself at an edge of this vertex")
+  Envelope(vertices, origin) catch flaw {
+    match flaw {
+      :too_few_corners => fail heading.mistake("an envelope needs three different vertices")
+      :meets_itself(vertex) => {
+        at = vertices.find_last(vertex) else panic("a flaw is at one of the vertices")
+        fail body[at].mistake("the envelope crosses or touches itself at an edge of this vertex")
+      }
     }
-    none => {}
   }
-
-  if is_clockwise(vertices) { vertices[1..].reverse() }
-  Envelope { origin, vertices }
 }
 
 fn parse_table(heading: Line, body: [Line]) -> Table {
