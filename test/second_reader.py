@@ -4,6 +4,7 @@
 It uses Python's own 16-bit floats and exact fractions, and compares the two polygons by slicing
 them at many weights, with no winding numbers.
 """
+import bisect
 import math
 import os
 import random
@@ -15,6 +16,30 @@ from fractions import Fraction
 
 def floats(data, at, count):
     return [Fraction(x) * 2**24 / 1000 for x in struct.unpack_from(f"<{count}e", data, at)]
+
+
+POSITIVE_FLOATS = floats(struct.pack("<31744H", *range(0x7C00)), 0, 0x7C00)
+ALL_FLOATS = [-x for x in reversed(POSITIVE_FLOATS[1:])] + POSITIVE_FLOATS
+
+
+def round_down(value):
+    return ALL_FLOATS[bisect.bisect_right(ALL_FLOATS, value) - 1]
+
+
+def round_up(value):
+    return ALL_FLOATS[bisect.bisect_left(ALL_FLOATS, value)]
+
+
+def round_toward_zero(value):
+    return round_up(value) if value < 0 else round_down(value)
+
+
+def thousandths(value):
+    return Fraction(round(value * 1000), 1000)
+
+
+def text(*values):
+    return " ".join(f"{float(value):.3f}" for value in values)
 
 
 def sections(data):
@@ -43,41 +68,76 @@ def spans(polygon, weight):
 
 
 def area(polygon):
+    """Twice the area, which is negative if the polygon is clockwise."""
     edges = zip(polygon, polygon[1:] + polygon[:1])
-    return abs(sum(w0 * a1 - w1 * a0 for (w0, a0), (w1, a1) in edges))
+    return sum(a0 * w1 - a1 * w0 for (w0, a0), (w1, a1) in edges)
 
 
 def random_star(rng):
-    """A polygon with notches, for anything from a drone to a freighter, listed in either order."""
-    weight, arm, count = 10 ** rng.uniform(1, 6), 10 ** rng.uniform(2, 4.6), rng.randint(4, 16)
-    points = []
+    """A polygon with notches, within 1 of zero."""
+    count, points = rng.randint(4, 16), []
     for i in range(count):
         angle, radius = 2 * math.pi * (i + rng.uniform(0, 0.8)) / count, rng.uniform(0.3, 1)
-        points.append((
-            f"{weight * (1 + 0.4 * radius * math.sin(angle)):.3f}",
-            f"{arm * (1 + 0.05 * radius * math.cos(angle)):.3f}",
-        ))
-    return points[:: rng.choice([1, -1])]
+        points.append((radius * math.sin(angle), radius * math.cos(angle)))
+    return points
 
 
-rng = random.Random(1)
-for _ in range(150):
-    vertices = random_star(rng)
-    arms = [f"{rng.uniform(-5000, 60000):.3f}" for _ in range(10)]
+def random_steps(rng):
+    """A level top and bottom, between limits that are upright, step in or out, or slope."""
+    levels = sorted(rng.sample(range(-5, 6), rng.randint(2, 6)))
+
+    def limit(arms):
+        points = [(levels[0], rng.choice(arms))]
+        for level in levels[1:]:
+            is_upright = rng.random() < 0.7
+            points.append((level, points[-1][1] if is_upright else rng.choice(arms)))
+            if level != levels[-1] and rng.random() < 0.6:
+                points.append((level, rng.choice(arms)))
+        return points
+
+    points = limit(range(1, 6)) + limit(range(-5, 0))[::-1]
+    if rng.random() < 0.5:  # Turned on its side, it has notches in its top and bottom.
+        points = [(across, up) for up, across in points]
+    return [(up / 5, across / 5) for up, across in points]
+
+
+def random_envelope(rng, shape):
+    """For anything from a drone to a freighter, listed from any vertex in either order."""
+    weight, arm = 10 ** rng.uniform(1, 6), 10 ** rng.uniform(2, 4.6)
+    middle = arm * rng.choice([1, 1, 0, -1])  # The datum may be ahead, inside or behind.
+    points = [
+        (thousandths(weight * (1 + 0.4 * up)), thousandths(middle + 0.05 * arm * across))
+        for up, across in shape(rng)
+    ]
+    start = rng.randrange(len(points))
+    return (points[start:] + points[:start])[:: rng.choice([1, -1])]
+
+
+def random_origin(rng, polygon):
+    """The datum at no weight, a vertex, or a point that's well outside."""
+    (weight, arm), (_, other_arm) = rng.sample(polygon, 2)
+    return rng.choice([(0, 0), (weight, arm), (2 * weight, 3 * arm - 2 * other_arm)])
+
+
+def run(*arguments):
+    return subprocess.run([os.environ["PROGRAM"], *arguments], capture_output=True, text=True)
+
+
+def pack(listed, origin, arms, table_origin):
     with open("source", "w") as source:
-        source.write("aircraft X\nenvelope e\n")
-        source.writelines(f"vertex {weight} {arm}\n" for weight, arm in vertices)
-        source.write("table t tolerance 10\n")
-        source.writelines(f"position {i} {arm}\n" for i, arm in enumerate(arms))
-    command = [os.environ["PROGRAM"], "pack", "source", "-o", "packed"]
-    subprocess.run(command, check=True, stdout=subprocess.DEVNULL)
+        source.write("aircraft X\nenvelope e")
+        source.write(f" origin {text(*origin)}\n" if origin else "\n")
+        source.writelines(f"vertex {text(*vertex)}\n" for vertex in listed)
+        source.write("table t tolerance 10")
+        source.write("\n" if table_origin is None else f" origin {text(table_origin)}\n")
+        source.writelines(f"position {i} {text(arm)}\n" for i, arm in enumerate(arms))
+    done = run("pack", "source", "-o", "packed")
+    assert done.returncode == 0, done.stderr
     with open("packed", "rb") as file:
-        (origin, rows), ((origin_arm, tolerance), positions) = sections(file.read())
+        return sections(file.read())
 
-    original = [(Fraction(weight), Fraction(arm)) for weight, arm in vertices]
-    packed = [tuple(a + b for a, b in zip(origin, floats(row, 0, 2))) for row in rows]
-    assert area(packed) > area(original) * Fraction(99, 100), vertices
 
+def expect_inside(original, packed):
     # Between two vertices' weights every limit is straight, so it's enough to look near each end.
     weights = sorted({weight for weight, _ in original + packed})
     for low, high in zip(weights, weights[1:]):
@@ -85,8 +145,54 @@ for _ in range(150):
         for weight in (low + margin, high - margin):
             allowed = spans(original, weight)
             for forward, aft in spans(packed, weight):
-                assert any(a <= forward and aft <= b for a, b in allowed), (vertices, weight)
+                assert any(a <= forward and aft <= b for a, b in allowed), weight
 
-    assert tolerance <= 10
-    for arm, row in zip(arms, positions, strict=True):
-        assert abs(origin_arm + floats(row, len(row) - 2, 1)[0] - Fraction(arm)) <= tolerance
+
+def expect_no_waste(original, packed, origin):
+    """Where a level limit meets an upright one, each moves just as far as the next float."""
+    for i, (weight, arm) in enumerate(original):
+        before, after = original[i - 1], original[(i + 1) % len(original)]
+        up, across = after[0] - before[0], after[1] - before[1]
+        if up and across and (weight, arm) in [(before[0], after[1]), (after[0], before[1])]:
+            assert packed[i] == (
+                origin[0] + (round_up if across > 0 else round_down)(weight - origin[0]),
+                origin[1] + (round_down if up > 0 else round_up)(arm - origin[1]),
+            ), i
+
+
+def judge(rng, shape, has_origins):
+    listed = random_envelope(rng, shape)
+    arms = [thousandths(rng.uniform(-5000, 60000)) for _ in range(10)]
+    stated = random_origin(rng, listed) if has_origins else None
+    stated_arm = thousandths(rng.uniform(27000, 28000)) if has_origins else None
+    (origin, rows), ((origin_arm, tolerance), positions) = pack(listed, stated, arms, stated_arm)
+
+    original = listed if area(listed) > 0 else listed[:1] + listed[:0:-1]
+    packed = [tuple(a + b for a, b in zip(origin, floats(row, 0, 2))) for row in rows]
+    expect_inside(original, packed)
+    expect_no_waste(original, packed, origin)
+    if has_origins:
+        assert origin + [origin_arm] == [round_toward_zero(x) for x in (*stated, stated_arm)]
+    else:
+        assert area(packed) > area(original) * Fraction(99, 100)
+
+    packed_arms = [origin_arm + floats(row, len(row) - 2, 1)[0] for row in positions]
+    assert tolerance == round_down(10)
+    for arm, packed_arm in zip(arms, packed_arms, strict=True):
+        offset = arm - origin_arm
+        nearest = min(offset - round_down(offset), round_up(offset) - offset)
+        assert abs(packed_arm - arm) == nearest <= tolerance
+
+
+rng = random.Random(1)
+for shape, has_origins, count in [
+    (random_star, False, 150),
+    (random_steps, False, 75),
+    (random_steps, True, 75),
+]:
+    for _ in range(count):
+        try:
+            judge(rng, shape, has_origins)
+        except AssertionError:
+            print(open("source").read())
+            raise
