@@ -1,8 +1,8 @@
 #!/usr/bin/env python3
-"""Packs random envelopes, and judges the files with a reader that shares no code with the program.
+"""Packs random envelopes, and judges the files and verdicts, sharing no code with the program.
 
-It uses Python's own 16-bit floats and exact fractions, and compares the two polygons by slicing
-them at many weights, with no winding numbers.
+It uses Python's own 16-bit floats and exact fractions, and finds a polygon's inside by slicing it
+at a weight, with no winding numbers.
 """
 import bisect
 import math
@@ -11,7 +11,10 @@ import random
 import struct
 import subprocess
 import zlib
+from collections import Counter
 from fractions import Fraction
+
+STEP = Fraction(1, 1000)  # A gram, or a micrometer.
 
 
 def floats(data, at, count):
@@ -56,15 +59,30 @@ def sections(data):
     assert at == len(data) - 4
 
 
-def spans(polygon, weight):
-    """The ranges of arms that are inside, at a weight that no vertex has."""
+def spans(polygon, weight, from_below=False):
+    """The ranges of arms that are inside just above a weight, or just below it."""
     edges = zip(polygon, polygon[1:] + polygon[:1])
     arms = sorted(
         a0 + (a1 - a0) * (weight - w0) / (w1 - w0)
         for (w0, a0), (w1, a1) in edges
-        if min(w0, w1) < weight < max(w0, w1)
+        if min(w0, w1) <= weight <= max(w0, w1) and weight != (min if from_below else max)(w0, w1)
     )
     return list(zip(arms[::2], arms[1::2]))
+
+
+def spans_at(polygon, weight):
+    """A load on a limit is inside, so it's enough to be in any of these."""
+    return sorted(spans(polygon, weight) + spans(polygon, weight, from_below=True))
+
+
+def holds(polygon, weight, forward, aft):
+    """Whether the spans leave no gap between two arms."""
+    for a, b in spans_at(polygon, weight):
+        if a <= forward <= b:
+            if aft <= b:
+                return True
+            forward = b
+    return False
 
 
 def area(polygon):
@@ -160,6 +178,72 @@ def expect_no_waste(original, packed, origin):
             ), i
 
 
+def random_target(rng, polygon):
+    """A weight and a moment, on a corner or an edge, or as near to one as a plan can get."""
+    i = rng.randrange(len(polygon))
+    along = rng.choice([0, Fraction(rng.randrange(100), 100)])
+    weight, arm = (a + (b - a) * along for a, b in zip(polygon[i - 1], polygon[i]))
+    weight = thousandths(weight) + STEP * rng.choice([-1, 0, 0, 1])
+    moment = round(weight * arm / STEP**2) + rng.choice([-1, 0, 0, 1])
+    return weight, moment * STEP**2
+
+
+def random_loads(rng, polygon, arms, tolerance):
+    """Each is a weight, and either an arm or a position's number."""
+    weight, moment = random_target(rng, polygon)
+    loads = []
+    for position in rng.sample(range(len(arms)), rng.choice([0, 0, 1, 3])):
+        load = thousandths(weight * Fraction(rng.uniform(0, 0.1)))
+        loads.append((load, position))
+        weight -= load
+        moment -= load * (arms[position] + tolerance * rng.choice([-1, 0, 1]))
+
+    # The last gram makes up what the arm's rounding leaves.
+    arm = thousandths(moment / weight)
+    return loads + [(weight - STEP, arm), (STEP, (moment - (weight - STEP) * arm) / STEP)]
+
+
+def weigh(loads, arms):
+    weight = sum(load for load, _ in loads)
+    moment = sum(load * (arms[at] if isinstance(at, int) else at) for load, at in loads)
+    return weight, moment / weight
+
+
+def expect_verdicts(loads, original, arms, packed, packed_arms, tolerance):
+    stages = [loads[:-1], loads]
+    lines = [
+        f"load {text(load)} " + (f"in t {at}" if isinstance(at, int) else f"at {text(at)}")
+        for load, at in loads
+    ]
+    with open("plan", "w") as plan:
+        plan.write("\n".join(["aircraft X", *lines[:-1], "check e", lines[-1], "check e"]))
+    done = run("check", "packed", "plan", "source")
+    rows = [line.split() for line in done.stdout.splitlines()[-2:]]
+    assert done.returncode == any(row[4] == "REJECTED" for row in rows), (lines, done)
+
+    for stage, row in zip(stages, rows, strict=True):
+        weight, arm = weigh(stage, arms)
+        _, forward = weigh(stage, [x - tolerance for x in packed_arms])
+        _, aft = weigh(stage, [x + tolerance for x in packed_arms])
+        is_inside = holds(original, weight, arm, arm)
+        is_accepted = holds(packed, weight, forward, aft)
+
+        # NOTES.md lets a range be rejected if it touches two different limits.
+        limits = {x for span in spans_at(packed, weight) for x in span if forward <= x <= aft}
+        if len(limits) > 1 and row[4] == "REJECTED":
+            is_accepted = False
+
+        assert forward <= arm <= aft and (is_inside or not is_accepted), lines
+        assert row == [
+            "e",
+            *text(weight, forward // STEP * STEP, -(-aft // STEP) * STEP).split(),
+            "accepted" if is_accepted else "REJECTED",
+            text(thousandths(arm)),
+            "accepted" if is_inside else "REJECTED",
+        ], (lines, row)
+        verdicts_seen[is_accepted, is_inside] += 1
+
+
 def judge(rng, shape, has_origins):
     listed = random_envelope(rng, shape)
     arms = [thousandths(rng.uniform(-5000, 60000)) for _ in range(10)]
@@ -183,8 +267,13 @@ def judge(rng, shape, has_origins):
         nearest = min(offset - round_down(offset), round_up(offset) - offset)
         assert abs(packed_arm - arm) == nearest <= tolerance
 
+    for polygon in [original, packed] * 4:
+        loads = random_loads(rng, polygon, packed_arms, tolerance)
+        expect_verdicts(loads, original, arms, packed, packed_arms, tolerance)
+
 
 rng = random.Random(1)
+verdicts_seen = Counter()
 for shape, has_origins, count in [
     (random_star, False, 150),
     (random_steps, False, 75),
@@ -196,3 +285,6 @@ for shape, has_origins, count in [
         except AssertionError:
             print(open("source").read())
             raise
+
+# Loads were inside both envelopes, outside both, and in the sliver between them.
+assert len(verdicts_seen) == 3 and min(verdicts_seen.values()) >= 300, verdicts_seen
