@@ -8,7 +8,18 @@ fn expect_round_trip(bytes: [u8]) { expect packer.pack(source.parse(unpacked(byt
 
 test "the file that was written by hand" { expect unpacked(small_file()) == small_source }
 
-type Scale = Int where 1 <= it <= 11_111_111_111
+fn scaled_envelope(cells: [(Cell, Cell)], weight_scale: Int, arm_scale: Int) -> Text {
+  var text = "envelope e"
+  for cell in grown_polygon(cells) {
+    text.add("\nvertex {short(cell.weight * weight_scale)} {short((cell.arm - 3) * arm_scale)}")
+  }
+
+  text
+}
+
+// Only an envelope that's under a kilogram high or a millimeter wide may be short of floats.
+type Scale = Int where 100 <= it <= 11_111_111_111
+type TinyScale = Int where 1 <= it < 100
 
 test "whatever pack writes can be unpacked and packed again" (
   cells: List<(Cell, Cell)>,
@@ -18,19 +29,43 @@ test "whatever pack writes can be unpacked and packed again" (
 ) {
   var text = "aircraft X\ntable t tolerance 134999.999\nposition last 0.001"
   for at, arm in arms { text.add("\nposition {at} {short(arm)}") }
-  text.add("\nenvelope e")
-  for cell in grown_polygon(cells) {
-    text.add("\nvertex {short(cell.weight * weight_scale)} {short((cell.arm - 3) * arm_scale)}")
-  }
+  text.add("\n{scaled_envelope(cells, weight_scale, arm_scale)}")
+  expect_round_trip(packer.pack(source.parse(text)))
+}
 
-  aircraft = source.parse(text)
-  bytes = packer.pack(aircraft) catch :too_narrow(_, _) {
-    // Only an envelope that's under a kilogram high or a millimeter wide may be short of floats.
-    expect min(weight_scale, arm_scale) < 100
-    return
+test "so can a tiny envelope, unless it's refused" (
+  cells: List<(Cell, Cell)>,
+  tiny: TinyScale,
+  other_tiny: TinyScale,
+  large: Scale,
+) {
+  for (weight_scale, arm_scale) in [(Int(tiny), Int(large)), (large, tiny), (tiny, other_tiny)] {
+    aircraft = source.parse("aircraft X\n{scaled_envelope(cells, weight_scale, arm_scale)}")
+    expect_round_trip(packer.pack(aircraft) catch :too_narrow(_, _) { continue })
   }
+}
 
-  expect_round_trip(bytes)
+test "an envelope that's a few grams high may have no whole gram for a corner to move to" {
+  aircraft = source.parse("aircraft X\n{scaled_envelope([(3, 8), (6, 6)], 1, 8185)}")
+  expect packer.pack(aircraft) fails :too_narrow("e", none)
+}
+
+// From this origin the floats are 16 apart, so some of these pack, with vertices that merge or line
+// up, and the rest are refused.
+test "so can a polygon that's only a few floats across" (cells: List<(Cell, Cell)>) {
+  for scale in 1..=40 {
+    var text = "aircraft X\nenvelope e origin 0 0"
+    for cell in grown_polygon(cells) {
+      text.add("\nvertex {short(20_000 + cell.weight * scale)} {short(20_000 + cell.arm * scale)}")
+    }
+
+    bytes = packer.pack(source.parse(text)) catch :too_narrow(_, _) {
+      expect scale % 16 != 0  // Every vertex would be on a float.
+      continue
+    }
+
+    expect_round_trip(bytes)
+  }
 }
 
 test "so can any triangle that packs, from any origin" (
