@@ -13,8 +13,14 @@ pub type Coordinate = Int where -(1 << 42) <= it <= 1 << 42
 
 type Thousandths = Decimal(3)
 
-// Returns none for a number that's out of range, or that would have to be rounded.
-pub fn parse(word: Str) -> Amount? { Amount.of((try Thousandths.read(word)).units) }
+const digits = ascii_set("0123456789")
+
+// Returns none for a number that's out of range, that has a fourth decimal place, or that would
+// have to be rounded.
+pub fn parse(word: Str) -> Amount? {
+  if word.cut('.').1 is some(places) and places.bytes.skip(0, digits) > 3 { return none }
+  Amount.of((try Thousandths.read(word)).units)
+}
 
 // With all three places, for a column.
 pub fn fixed(amount: Int) -> Text { Thousandths.units(amount).text() }

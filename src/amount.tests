@@ -10,6 +10,11 @@ test "a number is never rounded or clamped on the way in" {
   }
 }
 
+test "a fourth decimal place is refused, even if it's a zero or an exponent hides it" {
+  expect parse("1.500") == 1500 and parse("1.125e3") == 1_125_000
+  expect parse("1.5000") is none and parse("1e-4") is none
+}
+
 test "what's printed reads back the same" (amount: Amount) {
   expect parse(short(amount)) == amount and parse(fixed(amount)) == amount
 }
