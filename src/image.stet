@@ -69,6 +69,11 @@ spec fn holds_sections(bytes: [u8], count: Int) -> Bool {
 
 pub fn open(bytes: [u8]) -> Image fails Damage {
   claim if not is_framed(bytes) { fails and Image.check_contents never called }
+  claim if not is_framed(bytes) {
+    float16.decode never called and float16.is_ordinary never called and is_name never called
+  }
+
+  claim if succeeds { result.bytes == bytes }
   claim never allocates
   claim never frees
   claim never panics

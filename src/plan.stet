@@ -8,8 +8,20 @@ pub data Stage { envelope: Str, item_count: Size, line: Int }
 pub data Plan { aircraft: Text, items: List<Item>, item_lines: List<Int>, stages: List<Stage> }
 
 pub fn parse(all: [Line]) -> Plan {
+  // Each line after the first is a load or a stage, and the last stage has every load on board.
+  claim if succeeds {
+    result.items.size + result.stages.size == all.size - 1
+      and result.stages.last() is some(stage)
+      and stage.item_count == result.items.size
+  }
+
   var plan = Plan { aircraft: lines.aircraft_name(all), items: [], item_lines: [], stages: [] }
-  for line in all[1..] {
+  for at, line in all[1..] {
+    invariant plan.items.size + plan.stages.size == at
+    invariant if at > 0 and all[at].words is ["check", _] {
+      plan.stages.last() is some(stage) and stage.item_count == plan.items.size
+    }
+
     if line.words is ["check", envelope] {
       plan.stages.push(Stage { envelope, item_count: plan.items.size, line: line.number })
     } else {

@@ -18,6 +18,12 @@ pub proof fn accepted_load_is_safe(aircraft: Aircraft, file: Image, envelope: St
     truth.is_accepted or not packed.is_accepted
   }
 
+  // The weight is the true one, and the true center of gravity is in the range that's reported.
+  claim if onboard.check(file, envelope, items) returns packed
+      and exact.check(aircraft, envelope, items) returns truth {
+    packed.band.weight == truth.weight and packed.band.low <= truth.moment <= packed.band.high
+  }
+
   if onboard.weigh(file, items) returns band
       and exact.weigh(aircraft, items) returns (weight, moment) {
     prove every item in items {
@@ -32,6 +38,22 @@ pub proof fn accepted_load_is_safe(aircraft: Aircraft, file: Image, envelope: St
         and file.find(:envelope, envelope) is some(section) {
       admitted_point_is_in_original(limits.vertices, section, band, moment)
     }
+  }
+}
+
+// Every index value is in the file, and within the tolerance that the file records.
+pub proof fn index_value_is_within_tolerance(
+  aircraft: Aircraft,
+  file: Image,
+  name: Str,
+  position: Str,
+) {
+  require is_faithful(aircraft, file)
+  claim if aircraft.tables.get(name) is some(table) and table.arms.get(position) is some(arm) {
+    file.find(:table, name) is some(section)
+      and section.find_arm(position) is some(packed)
+      and arm - section.tolerance() <= packed <= arm + section.tolerance()
+      and section.tolerance() <= table.tolerance
   }
 }
 
