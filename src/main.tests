@@ -31,6 +31,9 @@ test "pack writes one file from its sources" with scenarios {
   with_tool(() => {
     expect run_command("pack envelopes tables -o out")
       == CommandResult { stdout: "NB-180: 2 envelopes and 3 tables in 260 bytes\n" }
+    write_file("galleys", "aircraft NB-180\ntable galley tolerance 1\nposition G1 5200")
+    expect run_command("pack envelopes tables galleys -o out")
+      == CommandResult { stdout: "NB-180: 2 envelopes and 4 tables in 282 bytes\n" }
     expect run_command("pack small -o out").exit_code == 0
     expect read_file_bytes("out") == small_file()
   })
@@ -43,6 +46,23 @@ test "pack says what's wrong, and writes nothing" with scenarios {
     expect run_command("pack tables -o out") == refusal("the sources have no envelope")
     expect run_command("pack tables tables -o out")
       == refusal("tables: an earlier source has table cabin too")
+    expect run_command("pack envelopes envelopes -o out")
+      == refusal("envelopes: an earlier source has envelope zero-fuel too")
+    expect run_command("pack envelopes small -o out")
+      == refusal("small: it's for X, and an earlier source is for another aircraft")
+
+    write_file("bad", "aircraft NB-180\ntable t tolerance 1 origin 0\nposition far 20000")
+    expect run_command("pack envelopes bad -o out") == refusal(
+      "table t needs a tolerance of 4.864 mm for position far: raise it, or split the table"
+    )
+    write_file(
+      "bad",
+      "aircraft X\nenvelope e origin 0 0\nvertex 50000 9\nvertex 50001 8\nvertex 50001 9",
+    )
+    expect run_command("pack bad -o out") == refusal(
+      "envelope e has detail near 50000 kg, 9 mm that's too fine to round inward in 16 bits"
+    )
+
     expect run_command("pack missing -o out") == refusal("missing: no such file or folder")
     expect run_command("pack -o out").exit_code == 2
     expect read_file_bytes("out") is none
@@ -122,6 +142,7 @@ test "check gives a verdict for each stage, and one rejection fails the plan" wi
 }
 
 test "a plan with a mistake gets no verdict" with scenarios {
+  unknown_line = "expected `load KG at MM`, `load KG in TABLE POSITION` or `check ENVELOPE`"
   with_packed(() => {
     for (rest, reason) in [
       ("", "line 1: a plan has to end with `check ENVELOPE`"),
@@ -129,11 +150,12 @@ test "a plan with a mistake gets no verdict" with scenarios {
         "load 1 at 1\ncheck takeoff\nload 1 at 1",
         "line 4: a plan has to end with `check ENVELOPE`",
       ),
-      (
-        "load 1 in cabin",
-        "line 2: expected `load KG at MM`, `load KG in TABLE POSITION` or `check ENVELOPE`",
-      ),
+      ("load 1 in cabin", "line 2: {unknown_line}"),
+      ("load 1 at 18 500\ncheck takeoff", "line 2: {unknown_line}"),
+      ("load 1 in cabin 1 2\ncheck takeoff", "line 2: {unknown_line}"),
+      ("load 1 at 1\ncheck zero-fuel takeoff\ncheck takeoff", "line 3: {unknown_line}"),
       ("load -1 at 1", "line 2: a weight can't be negative"),
+      ("load -1 in cabin 1", "line 2: a weight can't be negative"),
       ("check takeoff", "line 2: nothing has been loaded"),
       ("load 1 at 1\ncheck landing", "line 3: there's no such envelope"),
       (
@@ -152,6 +174,16 @@ test "a plan with a mistake gets no verdict" with scenarios {
     write_file("other", small_file_with(8, 3))
     expect run_command("check other flight")
       == refusal("other: refused: its counts don't agree with its length")
+  })
+}
+
+test "a plan for a variant of the aircraft gets no verdict" with scenarios {
+  with_packed(() => {
+    for name in ["NB-18", "NB-180F", "nb-180"] {
+      write_file("plan", flight.replace("NB-180", name))
+      expect run_command("check packed plan")
+        == refusal("plan: it's for {name}, but the packed file is for NB-180")
+    }
   })
 }
 

@@ -51,6 +51,35 @@ test "a mistake is reported with its line" {
   }
 }
 
+// Otherwise a number with a space in it, such as 18 500, would be read as 18.
+test "a word too many is never ignored" {
+  with_origins = triangle.replace(" e\n", " f origin 1 1\n")
+    + cabin.replace("t tolerance 1", "u tolerance 1 origin 2")
+  text = "aircraft X\n{triangle}{cabin}{with_origins}"
+  expect mistake_in(text) == "none"
+
+  all = text.lines()
+  for at in 0..all.size {
+    var changed = all.map(line => Text(line))
+    changed[at].add(" 500")
+    expect mistake_in(changed.join("\n")).starts_with("line {at + 1}: expected `")
+  }
+}
+
+test "every name has to be printable ASCII" {
+  name = each("Ä", "a\u{7f}", "a\0")
+  message = "a name has to be printable ASCII"
+  expect mistake_in("aircraft X\n{triangle.replace(" e\n", " {name}\n")}") == "line 2: {message}"
+  expect mistake_in("aircraft X\n{cabin.replace(" t ", " {name} ")}") == "line 2: {message}"
+  expect mistake_in("aircraft X\n{cabin.replace("1A", name)}") == "line 3: {message}"
+}
+
+test "more vertices than a file can hold are refused as they're read" {
+  expect mistake_in("aircraft X\n{triangle}{"vertex 9 5\n".repeat(16_380)}") == "none"
+  expect mistake_in("aircraft X\n{triangle}{"vertex 9 5\n".repeat(16_381)}")
+    == "line 16386: too many vertices for a packed file"
+}
+
 test "sources combine only if they're for one aircraft, and share no names" {
   var aircraft = parse("aircraft X\n{triangle}")
   aircraft.merge(parse("aircraft X\n{cabin}"))
