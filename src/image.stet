@@ -126,6 +126,8 @@ fn Image.body_start(self) -> Int { header_size + Int(@bytes.load_le16(10)) }
 fn Image.body(self) -> [u8] { @bytes[@body_start()..@bytes.size - trailer_size] }
 
 pub fn Image.find(self, kind: Kind, name: [u8]) -> Section? {
+  claim if result is some(section) { section.kind == kind and section.name() == name }
+
   var rest = @body()
   while first_section(rest) is some(section) {
     if section.kind == kind and section.name() == name { return section }
@@ -242,6 +244,11 @@ pub fn Section.arm(self, at: Int) -> Coordinate {
 }
 
 pub fn Section.find_arm(self, position: [u8]) -> Coordinate? {
+  claim (result is none) == every at in 0..@row_count { @position(at) != position }
+  claim if result is some(arm) {
+    any at in 0..@row_count { @position(at) == position and @arm(at) == arm }
+  }
+
   for at in 0..@row_count {
     if @position(at) == position { return @arm(at) }
   }

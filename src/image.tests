@@ -15,6 +15,16 @@ test "a file that was written by hand" {
   expect image.find(:table, "e") is none and image.find(:envelope, "ee") is none
 }
 
+test "a name is found only as it's spelled" {
+  bytes = small_file_with(22, 0x3265)  // The envelope is named e2.
+  image = open(bytes)
+  expect image.find(:envelope, "e2") is not none
+  for name in ["", "e", "E2", "e2\0"] { expect image.find(:envelope, name) is none }
+
+  table = image.find(:table, "t") else panic("it's there")
+  for name in ["AFT", "aft\0", "12"] { expect table.find_arm(name) is none }
+}
+
 test "a file that's cut short or added to is refused" {
   bytes = small_file()
   for size in 0..4 { expect open(bytes[..size]) fails :not_packed }
@@ -49,5 +59,9 @@ test "infinities, NaNs, -0, negative tolerances and unprintable names are refuse
   }
 
   expect open(small_file_with(52, 0x8001)) fails :bad_contents
-  for at in [12, 22, 48, 54] { expect open(small_file_with(at, 0x1b)) fails :bad_contents }
+  for at in [12, 22, 48, 54] {
+    for byte in [u16(0), 0x1b, ' ', '#', 0x7f, 0x80] {
+      expect open(small_file_with(at, byte)) fails :bad_contents
+    }
+  }
 }

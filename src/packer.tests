@@ -19,6 +19,15 @@ test "a file that strays from its source isn't faithful" {
   }
 }
 
+test "nor is one that's within the source's tolerance, but not within the one that it records" {
+  bytes = small_file_with(52, 0)
+  expect is_faithful(source.parse(small_source), image.open(bytes))
+  expect not is_faithful(
+    source.parse(small_source.replace("aft 0.008", "aft 0.007")),
+    image.open(bytes),
+  )
+}
+
 test "weights far beyond 65,504 are packed" {
   bytes = packed(
     "aircraft A380\nenvelope e\nvertex 270000 36000\nvertex 270000 38000\nvertex 575000 37500"
@@ -43,6 +52,12 @@ test "every arm is within the recorded tolerance" (
   table = image.open(bytes).find(:table, "t") else panic("it's there")
   expect table.tolerance() == 134_217_728
   for at, arm in arms { expect (table.arm(at) - arm).abs() <= table.tolerance() }
+}
+
+test "a tolerance of zero is met by arms that are floats" {
+  bytes = packed("{triangle}table t tolerance 0 origin 0\nposition a -2.048")
+  table = image.open(bytes).find(:table, "t") else panic("it's there")
+  expect table.tolerance() == 0 and table.find_arm("a") == -2048
 }
 
 test "a tolerance that can't be met is refused, with the least that can" {

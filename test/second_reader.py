@@ -13,6 +13,7 @@ import subprocess
 import zlib
 from collections import Counter
 from fractions import Fraction
+from pathlib import Path
 
 STEP = Fraction(1, 1000)  # A gram, or a micrometer.
 
@@ -178,6 +179,25 @@ def expect_no_waste(original, packed, origin):
             ), i
 
 
+def expect_comparison(original, packed, arms, packed_arms):
+    def beside(before, after):
+        return [text(before), text(after), "+" * (after > before) + text(after - before)]
+
+    done = run("compare", "packed", "source")
+    assert done.returncode == 0, done
+    envelope, table = (
+        [line.split() for line in part.splitlines()[2:]] for part in done.stdout.split("\n\n")
+    )
+    assert envelope == [beside(a[0], b[0]) + beside(a[1], b[1]) for a, b in zip(original, packed)]
+    assert table == [[str(i), *beside(*pair)] for i, pair in enumerate(zip(arms, packed_arms))]
+
+
+def expect_round_trip():
+    Path("unpacked").write_text(run("unpack", "packed").stdout)
+    assert run("pack", "unpacked", "-o", "again").returncode == 0
+    assert Path("again").read_bytes() == Path("packed").read_bytes()
+
+
 def random_target(rng, polygon):
     """A weight and a moment, on a corner or an edge, or as near to one as a plan can get."""
     i = rng.randrange(len(polygon))
@@ -267,6 +287,8 @@ def judge(rng, shape, has_origins):
         nearest = min(offset - round_down(offset), round_up(offset) - offset)
         assert abs(packed_arm - arm) == nearest <= tolerance
 
+    expect_comparison(original, packed, arms, packed_arms)
+    expect_round_trip()
     for polygon in [original, packed] * 4:
         loads = random_loads(rng, polygon, packed_arms, tolerance)
         expect_verdicts(loads, original, arms, packed, packed_arms, tolerance)
