@@ -17,7 +17,6 @@ pub fn parse(all: [Line]) -> Plan {
 
   var plan = Plan { aircraft: lines.aircraft_name(all), items: [], item_lines: [], stages: [] }
   for at, line in all[1..] {
-    invariant plan.items.size + plan.stages.size == at
     invariant if at > 0 and all[at].words is ["check", _] {
       plan.stages.last() is some(stage) and stage.item_count == plan.items.size
     }

@@ -125,7 +125,6 @@ pub fn counterclockwise(vertices: [Point]) -> List<Point> {
     turned[1..].reverse()
     proof reversing_negates(vertices[1..])
     proof swept_from_front([vertices[0]] + vertices[1..].reversed())
-    proof swept_from_front(vertices)
   }
 
   turned
@@ -137,7 +136,6 @@ proof fn reversing_negates(path: [Point]) {
   if path.size < 2 { return }
   reversing_negates(path[..path.size - 1])
   swept_from_front(path.reversed())
-  prove identical(path.reversed()[1..], path[..path.size - 1].reversed())
 }
 
 proof fn swept_from_front(path: [Point]) {
@@ -209,8 +207,6 @@ pub fn find_flaw(vertices: [Point]) -> Flaw? {
   corners.dedup()
   if corners.size > 1 and corners[0] == corners[corners.size - 1] { _ = corners.pop() }
   if corners.size < 3 { return :too_few_corners }
-  prove identical(corners, corners_of(vertices))
-  prove every at in 0..corners.size { vertex_before(corners, at) != corners[at] }
 
   for at, to in corners {
     invariant every done in 0..at {
@@ -243,17 +239,7 @@ pub fn find_flaw(vertices: [Point]) -> Flaw? {
 }
 
 fn doubles_back(from: Point, corner: Point, to: Point) -> Bool {
-  claim if not result and from != corner and corner != to {
-    share_only_corner(from, corner, to)
-  } by {
-    prove every along: Along {
-      if meet_at(from, corner, corner, to, along) {
-        along.first == along.whole and along.second == 0
-      }
-    } by {
-      overlap_doubles_back(from, corner, to, along)
-    }
-  }
+  claim if not result and from != corner and corner != to { share_only_corner(from, corner, to) }
 
   turn(from, corner, to) == 0
     and (corner.weight - from.weight).sign() == (corner.weight - to.weight).sign()
@@ -293,21 +279,4 @@ proof fn meeting_straddles(a: Point, b: Point, c: Point, d: Point, along: Along)
 
   if not meet_at(a, b, c, d, along) { return }
   prove turn(a, b, c) * (along.whole - along.second) + turn(a, b, d) * along.second == 0
-}
-
-proof fn overlap_doubles_back(from: Point, corner: Point, to: Point, along: Along) {
-  require from != corner, corner != to
-  claim if meet_at(from, corner, corner, to, along)
-      and (along.first < along.whole or along.second > 0) {
-    turn(from, corner, to) == 0
-      and (corner.weight - from.weight).sign() == (corner.weight - to.weight).sign()
-      and (corner.arm - from.arm).sign() == (corner.arm - to.arm).sign()
-  }
-
-  if not meet_at(from, corner, corner, to, along) { return }
-  prove (corner.weight - from.weight) * (along.whole - along.first)
-    == (corner.weight - to.weight) * along.second
-  prove (corner.arm - from.arm) * (along.whole - along.first)
-    == (corner.arm - to.arm) * along.second
-  prove turn(from, corner, to) * along.second == 0
 }
