@@ -27,7 +27,9 @@
   name another type are refused, and so is a name that appears twice.
 - A vertex's weight is above zero, and a load's isn't negative. A plan's total has the same limit as
   any other number.
-- A number with a fourth decimal place is refused, not rounded.
+- A number with a fourth decimal place is refused, not rounded, even if that place is a zero. A
+  number may have an exponent, as in `1.5e3`, if it comes to whole thousandths.
+- A line with a word too many is refused. Names have to match exactly, including their case.
 - A vertex may repeat the one before it, or the first. Two close vertices may pack to one point.
 - An envelope that's listed clockwise (arm across, weight up) is stored and shown counterclockwise,
   from the same first vertex.

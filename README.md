@@ -62,18 +62,37 @@ passes an exact test of having only moved inward, and each index value is within
 tolerance. `compare` makes the same check. `unpack` prints nothing unless its text packs to the
 same bytes.
 
-**Proved.**
+**Proved,** for all inputs.
 - A packed envelope that passes that test admits no point that the original rejects.
 - If a file passes `pack`'s check, it never accepts a load that the original envelope rejects when
-  the load is worked out from the original index values.
+  the load is worked out from the original index values. The load's true center of gravity is in
+  the range that's worked out, and rounding that range for the report only widens it.
+- In such a file, each of the source's index values is within the recorded tolerance, which is no
+  looser than the source's.
+- Every envelope that's read from a source, and every packed one that passes the test, runs
+  counterclockwise and never crosses or touches itself.
+- The only file that's ever written holds bytes that passed `pack`'s check. It's written only after
+  the system has said that it isn't any of the sources.
+- A plan's last stage has all of its loads on board. When `check` gives verdicts, its result is
+  success just if the packed file accepts every stage, and passes `pack`'s check against any sources
+  that were named.
 - A file whose length, version or counts disagree is refused before its checksum, names or values
   are looked at.
-- Opening a file and checking a load never allocate, free, crash or hang, whatever the bytes are.
+- The onboard unit's part, opening a file and checking a load, never allocates, frees, crashes or
+  hangs, whatever the bytes are.
+
+**Where the proofs stop.** They begin at the numbers that were read from the text, and end at the
+verdicts, before those are printed. They take a polygon's inside to be its edges and the points that
+they wind around. A program that refused every source, file or load would satisfy them too.
 
 **Only tested.**
-- That the proofs' terms mean what they should: what a float's bits stand for, and which points a
-  polygon holds. A second reader, in Python, judges random files by another method.
-- That sources and plans are read correctly, and the reports and exit codes are right.
-- That ordinary envelopes do pack, each vertex moves little, and a load that's clear of the limits
-  is accepted.
+- That the proofs' terms mean what they should: what a float's bits stand for, where each value is
+  in the file, and which points a polygon holds. test/second_reader.py judges random files by
+  another method, for star-shaped and stepped envelopes. It also judges the rows that `compare`
+  prints, and both of `check`'s verdicts on loads that are on a limit or just beside one.
+- That sources and plans are read correctly, that each command works on the files that it was
+  given, and that the reports, messages and exit codes come out right.
+- That ordinary envelopes do pack, each vertex and index value moves little, and a load that's clear
+  of the limits is accepted.
 - That `unpack` accepts whatever `pack` writes, and that a flipped bit is caught.
+- That a crash or a failing disk leaves the old packed file or the new one.
