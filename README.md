@@ -71,8 +71,8 @@ same bytes.
   looser than the source's.
 - Every envelope that's read from a source, and every packed one that passes the test, runs
   counterclockwise and never crosses or touches itself.
-- The only file that's ever written holds bytes that passed `pack`'s check. It's written only after
-  the system has said that it isn't any of the sources.
+- Nothing is ever saved but bytes that passed `pack`'s check, and only after the system has said
+  that the output isn't any of the sources.
 - A plan's last stage has all of its loads on board. When `check` gives verdicts, its result is
   success just if the packed file accepts every stage, and passes `pack`'s check against any sources
   that were named.
