@@ -36,6 +36,18 @@ test "weights far beyond 65,504 are packed" {
   expect 574_500_000 <= top.weight <= 575_000_000
 }
 
+test "an envelope packs even if a step in one of its limits is smaller than a float" {
+  for corners in [
+    // The maximum weight steps down by 5 kg.
+    "32860 18417,32860 19530,72340 19530,72340 19077,72335 19077,68221 18417",
+    // The forward limit steps by 1 mm, one way and then the other.
+    "233000 33567,233000 36250,358000 36250,358000 34561,352300 33755,352300 33756",
+    "175000 33733,175000 35814,479000 35814,479000 33641,247400 33406,247400 33405",
+  ] {
+    expect packed("aircraft X\nenvelope e\nvertex {corners.replace(",", "\nvertex ")}").size == 56
+  }
+}
+
 test "every arm is within the recorded tolerance" (
   first: Amount,
   others: List<Amount>,
