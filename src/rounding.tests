@@ -38,17 +38,11 @@ test "the search agrees with trying every float" (cells: List<(Cell, Cell)>) {
       for arm in 5000..5068 by 4 { candidates.push(Point { weight, arm }) }
     }
 
-    candidates.retain(point => corner.has_inside(point))
+    candidates.retain(point => corner.has_inside(point) and contains_point(vertices, point))
     found = grid.round_inward(vertices, at).map(place => grid.point(place))
-    if found is some(point) {
-      expect candidates.has(point) and contains_point(vertices, point)
-    }
-
-    // Where a third edge cuts off the closest candidate, the search doesn't promise the next best.
-    if candidates.min_by(point => grid.distance(vertex, point)) is some(best)
-        and contains_point(vertices, best) {
-      expect found.map(point => grid.distance(vertex, point)) == grid.distance(vertex, best)
-    }
+    if found is some(point) { expect candidates.has(point) }
+    expect found.map(point => grid.distance(vertex, point))
+      == candidates.map(point => grid.distance(vertex, point)).min()
   }
 }
 
