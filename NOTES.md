@@ -30,7 +30,8 @@
 - A number with a fourth decimal place is refused, not rounded, even if that place is a zero. A
   number may have an exponent, as in `1.5e3`, if it comes to whole thousandths.
 - A line with a word too many is refused. Names have to match exactly, including their case.
-- A vertex may repeat the one before it, or the first. Two close vertices may pack to one point.
+- A vertex may repeat the one before it, or the first. Close vertices may pack to one point,
+  so a step in a limit that's smaller than a float doesn't stop the envelope from packing.
 - An envelope that's listed clockwise (arm across, weight up) is stored and shown counterclockwise,
   from the same first vertex.
 - A sharp corner moves as far as it takes to find a float inside it. If a spike, a slit or a neck is

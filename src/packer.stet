@@ -6,7 +6,8 @@ import ./float16 { Rank, bits_of, round_down, round_up, value_of }
 import ./image { Kind, max_file_size }
 import ./inward { is_inward, moved_inward }
 import ./polygon { Point }
-import ./rounding { Axis, Grid }
+import ./rounding { Axis, Grid, GridPoint }
+import ./tangles { untangle }
 import ./source { Aircraft, Envelope, Table }
 
 pub type Unpackable =
@@ -62,14 +63,22 @@ fn put_envelope(edit bytes: List<u8>, name: Str, envelope: Envelope) fails Unpac
   put_section_header(edit bytes, :envelope, name, 4, original.size)
   put_floats(edit bytes, [grid.weights.origin, grid.arms.origin])
 
-  var packed = List<Point>()
+  for place in round_envelope(name, original, grid) {
+    put_floats(edit bytes, [place.weight, place.arm])
+  }
+}
+
+fn round_envelope(name: Str, original: [Point], grid: Grid) -> List<GridPoint> fails Unpackable {
+  var separate = List<GridPoint>()
   for at, vertex in original {
-    rounded = grid.round_inward(original, at) else fail :too_narrow(name, vertex)
-    put_floats(edit bytes, [rounded.weight, rounded.arm])
-    packed.push(grid.point(rounded))
+    separate.push(grid.round_inward(original, at) else fail :too_narrow(name, vertex))
   }
 
-  if is_inward(original, packed) { return }
+  if is_inward(original, separate.map(place => grid.point(place))) { return separate }
+
+  joined = untangle(grid, original, separate)
+  packed = joined.map(place => grid.point(place))
+  if is_inward(original, packed) { return joined }
   for at, vertex in original {
     if not moved_inward(original, packed, at) { fail :too_narrow(name, vertex) }
   }

@@ -48,6 +48,15 @@ test "an envelope packs even if a step in one of its limits is smaller than a fl
   }
 }
 
+test "the vertices of a barb share a point if there's one close to both, and not otherwise" {
+  barbed = "aircraft X\nenvelope e\nvertex 74590 19309\nvertex 74690 19309\nvertex 74700 19310"
+    + "\nvertex 74690 18496\nvertex 31490 18605"
+  bytes = packed(barbed)
+  envelope = image.open(bytes).find(:envelope, "e") else panic("it's there")
+  expect envelope.vertex(1) == envelope.vertex(2)
+  expect packed(barbed.replace("19310", "19320")) fails :too_narrow("e", _)
+}
+
 test "every arm is within the recorded tolerance" (
   first: Amount,
   others: List<Amount>,

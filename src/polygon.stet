@@ -246,7 +246,7 @@ fn doubles_back(from: Point, corner: Point, to: Point) -> Bool {
     and (corner.arm - from.arm).sign() == (corner.arm - to.arm).sign()
 }
 
-fn edges_meet(a: Point, b: Point, c: Point, d: Point) -> Bool {
+pub fn edges_meet(a: Point, b: Point, c: Point, d: Point) -> Bool {
   claim if not result { share_nothing(c, d, a, b) } by {
     prove every along: Along { not meet_at(c, d, a, b, along) } by {
       meeting_straddles(c, d, a, b, along)

@@ -5,7 +5,7 @@
 // express, among those on the inner side of both of its edges.
 import ./amount { Amount }
 import ./float16 { Rank, round_down, round_toward_zero, round_up, value_of }
-import ./polygon { Point, contains_point, turn }
+import ./polygon { Point, contains_point, index_before, turn }
 
 // A float is more precise near zero, so each is an offset from an origin, which is a float too.
 pub data Axis { origin: Rank, low: Amount, high: Amount }
@@ -22,6 +22,12 @@ pub fn Axis.value(self, rank: Rank) -> Int { value_of(@origin) + value_of(rank) 
 pub fn Axis.round_down(self, value: Amount) -> Rank { round_down(value - value_of(@origin)) }
 
 pub fn Axis.round_up(self, value: Amount) -> Rank { round_up(value - value_of(@origin)) }
+
+// The widest gap between two floats that are in use.
+fn Axis.gap(self) -> Int {
+  (first, last) = (@round_down(@low), @round_up(@high))
+  max(@value(first + 1) - @value(first), @value(last) - @value(last - 1))
+}
 
 pub data Grid { weights: Axis, arms: Axis }
 pub data GridPoint { weight: Rank, arm: Rank }
@@ -46,61 +52,118 @@ fn Grid.distance(self, a: Point, b: Point) -> i128 {
     + i128((a.arm - b.arm).abs()) * (@weights.high - @weights.low)
 }
 
-data Corner { before: Point, vertex: Point, after: Point }
+// One or more vertices in a row that are to become one point, and all the edges that they're on.
+data Corner { middle: Point, edges: List<(Point, Point)> }
 
-// Skips any repeats of the vertex.
-fn corner_at(vertices: [Point], at: Int) -> Corner {
-  count = vertices.size
-  var before = at, after = at
-  while vertices[before] == vertices[at] { before = (before + count - 1) % count }
-  while vertices[after] == vertices[at] { after = (after + 1) % count }
-  Corner { before: vertices[before], vertex: vertices[at], after: vertices[after] }
+// Skips any repeats of the first and last vertices.
+fn corner_at(vertices: [Point], first: Int, count: Int = 1) -> Corner {
+  size = vertices.size
+  own = List.filled_by(count, step => vertices[(first + step) % size])
+  (start, end) = (own[0], own[count - 1])
+  var before = first, after = (first + count - 1) % size
+  while vertices[before] == start { before = (before + size - 1) % size }
+  while vertices[after] == end { after = (after + 1) % size }
+
+  path = [vertices[before]] + own + [vertices[after]]
+  Corner {
+    middle: Point { weight: (start.weight + end.weight) / 2, arm: (start.arm + end.arm) / 2 },
+    edges: List.filled_by(count + 1, at => (path[at], path[at + 1])),
+  }
 }
 
 fn Corner.has_inside(self, point: Point) -> Bool {
-  turn(@before, @vertex, point) >= 0 and turn(@vertex, @after, point) >= 0
+  @edges.all(((from, to)) => turn(from, to, point) >= 0)
 }
 
-// Returns the arm that's closest to the vertex's, among those that neither sloping edge rules out
-// at this weight.
+// Returns the arm that's closest to the corner's, among those that no sloping edge rules out at
+// this weight.
 fn Corner.closest_arm(self, weight: Int, arms: Axis) -> Amount? {
   var low = i128(arms.low), high = i128(arms.high)
-  for (from, to) in [(@before, @vertex), (@vertex, @after)] {
-    rise = i128(to.weight - from.weight)
-    run = i128(to.arm - from.arm) * (weight - from.weight)
-    if rise > 0 { high = min(high, from.arm + run.floor_div(rise)) }
-    if rise < 0 { low = max(low, from.arm - run.floor_div(-rise)) }
+  for (from, to) in @edges {
+    if from.weight < to.weight { high = min(high, limit_at(from, to, weight)) }
+    if from.weight > to.weight { low = max(low, limit_at(from, to, weight)) }
   }
 
-  if low > high { none } else { Int(i128(@vertex.arm).clamp(low, high)) }
+  if low > high { none } else { Int(i128(@middle.arm).clamp(low, high)) }
+}
+
+// Where the line of a sloping edge is at this weight, rounded toward the edge's inner side.
+fn limit_at(from: Point, to: Point, weight: Int) -> i128 {
+  rise = i128(to.weight - from.weight)
+  run = i128(to.arm - from.arm) * (weight - from.weight)
+  if rise > 0 { from.arm + run.floor_div(rise) } else { from.arm - run.floor_div(-rise) }
 }
 
 // Returns none if there's no such point. `vertices` is a simple polygon, counterclockwise.
 pub fn Grid.round_inward(self, vertices: [Point], at: Int) -> GridPoint? {
-  corner = corner_at(vertices, at)
-  vertex = corner.vertex
-  var best: GridPoint? = none, best_distance = i128.max_value()
+  @closest_inside(vertices, corner_at(vertices, at), i128.max_value())
+}
+
+// How far a vertex may move in order to share a point, in the widest gaps between floats.
+const reach_in_gaps = 8
+
+// Returns one point for `count` vertices in a row, or none unless it's close to all of them.
+pub fn Grid.round_together(self, vertices: [Point], first: Int, count: Int) -> GridPoint? {
+  reach = Point { weight: reach_in_gaps * @weights.gap(), arm: reach_in_gaps * @arms.gap() }
+  corner = corner_at(vertices, first, count)
+  found = try @closest_inside(vertices, corner, @distance(Point { weight: 0, arm: 0 }, reach))
+  point = @point(found)
+  is_close = corner.edges[1..].all(((vertex, _)) => {
+    (vertex.weight - point.weight).abs() <= reach.weight
+      and (vertex.arm - point.arm).abs() <= reach.arm
+  })
+
+  if is_close { found } else { none }
+}
+
+// Looks only at points whose distance is less than `limit`.
+fn Grid.closest_inside(self, vertices: [Point], corner: Corner, limit: i128) -> GridPoint? {
+  middle = corner.middle
+  var best: GridPoint? = none, best_distance = limit
 
   // Takes the grid's weights in order of their distance, until none can do better.
-  var lighter = @weights.round_down(vertex.weight), heavier = lighter + 1
+  var lighter = @weights.round_down(middle.weight), heavier = lighter + 1
   loop {
     (below, above) = (@weights.value(lighter), @weights.value(heavier))
     (has_below, has_above) = (below >= @weights.low, above <= @weights.high)
     if not has_below and not has_above { return best }
 
-    goes_down = has_below and (not has_above or vertex.weight - below <= above - vertex.weight)
+    goes_down = has_below and (not has_above or middle.weight - below <= above - middle.weight)
     (row, weight) = if goes_down { (lighter, below) } else { (heavier, above) }
     if goes_down { lighter -= 1 } else { heavier += 1 }
-    if @distance(vertex, Point { weight, arm: vertex.arm }) >= best_distance { return best }
+    if @distance(middle, Point { weight, arm: middle.arm }) >= best_distance { return best }
 
     arm = corner.closest_arm(weight, @arms) else continue
-    for column in [@arms.round_down(arm), @arms.round_up(arm)] {
+    var columns: List<Rank> = [@arms.round_down(arm), @arms.round_up(arm)], tried = 0
+    while tried < columns.size {
+      column = columns[tried]
+      tried += 1
       point = Point { weight, arm: @arms.value(column) }
-      distance = @distance(vertex, point)
-      if distance < best_distance and corner.has_inside(point) and contains_point(vertices, point) {
+      distance = @distance(middle, point)
+      if distance >= best_distance or not corner.has_inside(point) { continue }
+      if contains_point(vertices, point) {
         best = GridPoint { weight: row, arm: column }
         best_distance = distance
+      } else if columns.size == 2 {
+        // Another edge cuts this point off, as the one after a short edge often does.
+        columns.append(@columns_at_limits(vertices, weight))
       }
     }
   }
+}
+
+// The first float on the inner side of each limit at this weight.
+fn Grid.columns_at_limits(self, vertices: [Point], weight: Int) -> List<Rank> {
+  var columns = Set<Rank>()
+  for at, to in vertices {
+    from = vertices[index_before(at, vertices.size)]
+    (lightest, heaviest) = (min(from.weight, to.weight), max(from.weight, to.weight))
+    if lightest == heaviest or weight < lightest or weight > heaviest { continue }
+    limit = Amount(limit_at(from, to, weight))
+    _ = columns.add(
+      if to.weight == heaviest { @arms.round_down(limit) } else { @arms.round_up(limit) }
+    )
+  }
+
+  columns.keys()
 }
