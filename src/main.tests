@@ -177,6 +177,17 @@ test "a plan with a mistake gets no verdict" with scenarios {
   })
 }
 
+test "a comment that ends in a lone CR doesn't hide the load below it" with scenarios {
+  with_packed(() => {
+    write_file(
+      "plan",
+      "aircraft NB-180\nload 60000 at 19000\n# Cargo\rload 30000 at 19000\ncheck takeoff",
+    )
+    expect run_command("check packed plan")
+      == refusal("plan: line 3: a line has to end with LF or CR LF")
+  })
+}
+
 test "a plan for a variant of the aircraft gets no verdict" with scenarios {
   with_packed(() => {
     for name in ["NB-18", "NB-180F", "nb-180"] {
