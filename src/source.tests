@@ -19,6 +19,28 @@ test "a source with comments, CR LF and a byte-order mark" {
     == Envelope { origin: none, vertices: points([(1000, 1000), (1000, 9000), (9000, 5000)]) }
 }
 
+// Everything that Unicode says ends a line.
+table Ending          | text: Str {
+  lf                  | "\n"
+  cr_lf               | "\r\n"
+  cr                  | "\r"
+  vertical_tab        | "\u{b}"
+  form_feed           | "\u{c}"
+  next_line           | "\u{85}"
+  line_separator      | "\u{2028}"
+  paragraph_separator | "\u{2029}"
+}
+
+test "however a line ends, a file is read in full or refused" {
+  notched = "# Révision 3\naircraft X\nenvelope e # normal\nvertex 1 1\nvertex 1 9\nvertex 9 9\n"
+    + "# The notch\nvertex 5 5 # tip\nvertex 9 1\n{cabin}#\nposition 1B 5\n"
+  ending = each(Ending.all)
+  all = notched.lines()
+  at = each(0..all.size)
+  text = "{all[..at + 1].join("\n")}{ending.text}{all[at + 1..].join("\n")}"
+  if mistake_in(text) == "none" or ending is :lf | :cr_lf { expect parse(text) == parse(notched) }
+}
+
 test "a clockwise envelope is turned around" {
   expect parse("aircraft X\nenvelope e\nvertex 1 1\nvertex 9 5\nvertex 1 9")
     == parse("aircraft X\n{triangle}")
