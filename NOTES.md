@@ -29,6 +29,8 @@
   any other number.
 - A number with a fourth decimal place is refused, not rounded, even if that place is a zero. A
   number may have an exponent, as in `1.5e3`, if it comes to whole thousandths.
+- Lines end with LF or CR LF. Any other line break inside a line, such as a lone CR, is refused,
+  even in a comment.
 - A line with a word too many is refused. Names have to match exactly, including their case.
 - A vertex may repeat the one before it, or the first. Close vertices may pack to one point,
   so a step in a limit that's smaller than a float doesn't stop the envelope from packing.

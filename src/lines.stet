@@ -13,11 +13,20 @@ pub data Line { number: Int, words: List<Text> }
 pub fn split(text: Str) -> List<Line> {
   var lines = List<Line>()
   for index, line in text.trim_prefix("\u{feff}").lines() {
+    if line.trim().chars.any(char => ends_line(char)) {
+      fail Mistake { line: index + 1, message: "a line has to end with LF or CR LF" }
+    }
+
     words = line.cut('#').0.words().map(word => Text(word))
     if not words.is_empty() { lines.push(Line { number: index + 1, words }) }
   }
 
   lines
+}
+
+// An editor may begin a new line at any of these, so a comment could hide what looks like a load.
+fn ends_line(char: Char) -> Bool {
+  char is '\r' | '\u{b}' | '\u{c}' | '\u{85}' | '\u{2028}' | '\u{2029}'
 }
 
 // Every file begins by naming its aircraft type, so that two types' files can't be mixed up.

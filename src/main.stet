@@ -112,7 +112,8 @@ fn check(packed: cli.File, plan_file: cli.File, sources: [cli.File]) -> u8 {
 
   bytes = read_packed(packed)
   opened = open(packed, bytes)
-  plan_lines = lines.split(io.read_text(plan_file.path()))
+  plan_text = io.read_text(plan_file.path())
+  plan_lines = lines.split(plan_text) catch mistake { fail trouble(plan_file, "{mistake}") }
   planned = plan.parse(plan_lines) catch mistake { fail trouble(plan_file, "{mistake}") }
   if planned.aircraft.bytes != opened.aircraft() {
     expected = opened.aircraft().utf8_lossy()
