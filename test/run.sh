@@ -37,6 +37,11 @@ expect_text out 'envelope takeoff: inside the original'
 expect_exit 0 "$PROGRAM" pack unpacked.txt -o again.env
 cmp nb180.env again.env
 
+# The output may be standard output, whether that's a file or a pipe.
+expect_exit 0 "$PROGRAM" pack unpacked.txt -o /dev/stdout
+cmp nb180.env out
+"$PROGRAM" pack unpacked.txt -o /dev/stdout | cmp nb180.env -
+
 head -c 200 nb180.env > short.env
 expect_exit 2 "$PROGRAM" unpack short.env
 expect_text err 'its length'
