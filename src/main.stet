@@ -69,6 +69,10 @@ fn unpacked_text(file: cli.File, opened: Image) -> Text {
 }
 
 fn pack(sources: Sources, out: cli.File) -> u8 {
+  // `out` may be standard output, where anything else would spoil the file.
+  claim never uses Stdout
+  claim never uses Console
+
   // No source is written over.
   claim before io.save(path, _, _) {
     every file in sources {
