@@ -9,7 +9,7 @@
   outside. We took the safer reading: see rule 2. A loose tolerance so costs usable envelope.
 - **Is a load on a limit inside?** We say yes, for the original and for the packed envelope.
 - **How large may the file be?** "A few kilobytes" isn't a number, so only the format's own limit
-  is enforced. `pack` prints the size.
+  is enforced. `pack` prints the size, on standard error.
 
 ## Rules that must always hold
 1. The packed envelope never admits a point that the original rejects: not at a vertex, and not

@@ -90,7 +90,7 @@ fn pack(sources: Sources, out: cli.File) -> u8 {
 
   envelopes = aircraft.envelopes.size.with_noun("envelope", "envelopes")
   tables = aircraft.tables.size.with_noun("table", "tables")
-  io.write_stdout("{aircraft.name}: {envelopes} and {tables} in {bytes.size} bytes\n")
+  io.print_error("{aircraft.name}: {envelopes} and {tables} in {bytes.size} bytes")
   0
 }
 

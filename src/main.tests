@@ -30,10 +30,10 @@ fn refusal(message: Str) -> CommandResult {
 test "pack writes one file from its sources" with scenarios {
   with_tool(() => {
     expect run_command("pack envelopes tables -o out")
-      == CommandResult { stdout: "NB-180: 2 envelopes and 3 tables in 260 bytes\n" }
+      == CommandResult { stderr: "NB-180: 2 envelopes and 3 tables in 260 bytes\n" }
     write_file("galleys", "aircraft NB-180\ntable galley tolerance 1\nposition G1 5200")
     expect run_command("pack envelopes tables galleys -o out")
-      == CommandResult { stdout: "NB-180: 2 envelopes and 4 tables in 282 bytes\n" }
+      == CommandResult { stderr: "NB-180: 2 envelopes and 4 tables in 282 bytes\n" }
     expect run_command("pack small -o out").exit_code == 0
     expect read_file_bytes("out") == small_file()
   })

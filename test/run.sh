@@ -21,7 +21,7 @@ expect_text() {
 examples=$(dirname "$0")/../examples
 
 expect_exit 0 "$PROGRAM" pack "$examples/envelopes.txt" "$examples/tables.txt" -o nb180.env
-expect_text out "in $(wc -c < nb180.env | tr -d ' ') bytes"
+expect_text err "in $(wc -c < nb180.env | tr -d ' ') bytes"
 
 expect_exit 0 "$PROGRAM" check nb180.env "$examples/flight.txt"
 expect_text out 'takeoff    64950.000   18742.991  18744.771  accepted'
