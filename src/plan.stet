@@ -12,7 +12,7 @@ pub fn parse(all: [Line]) -> Plan {
   claim if succeeds {
     result.items.size + result.stages.size == all.size - 1
       and result.stages.last() is some(stage)
-      and stage.item_count == result.items.size
+      and result.items_at(stage) == result.items
   }
 
   var plan = Plan { aircraft: lines.aircraft_name(all), items: [], item_lines: [], stages: [] }
