@@ -1,6 +1,17 @@
 # Notes
 
 ## Open questions about the spec
+- **Should a source or a plan end with a marker?** There's none, so a file that's cut short is used
+  if the rest still parses, and that can accept an unsafe load. Without its last three bytes,
+  examples/envelopes.txt ends in `vertex 53000 184`, packs, and accepts 52,000 kg at 10,000 mm.
+  `compare` agrees, as it reads the same source. A plan that's cut after a `check` passes without
+  its later stages. A required `end` line would stop both, but every existing file would need one.
+- **Must the onboard unit detect tampering?** We say no. A file whose vertex was moved outward, and
+  whose checksum was then put right, accepts loads that the original rejects. Only `compare`, or
+  `check` with the sources, notices. Stopping that would take a signature and a key.
+- **How far may a vertex move?** There's no limit, and only `compare` shows the shifts. A corner
+  that's listed twice, 0.007 kg and 0.4 mm apart, can form a tiny spike that moves it by 750 mm.
+  That's safe, but it rejects many good loads. `pack` could warn, or refuse, above a limit.
 - **What does an index value measure?** The spec says that a table turns a position into a moment.
   Here a value is the moment of one kilogram, in kg·mm, which is the position's arm in mm. Airline
   index units and %MAC have to be converted first.

@@ -81,9 +81,10 @@ same bytes.
 - The onboard unit's part, opening a file and checking a load, never allocates, frees, crashes or
   hangs, whatever the bytes are.
 
-**Where the proofs stop.** They begin at the numbers that were read from the text, and end at the
-verdicts, before those are printed. They take a polygon's inside to be its edges and the points that
-they wind around. A program that refused every source, file or load would satisfy them too.
+**Where the proofs stop.** They begin at the numbers that were read from the text, so they can't
+tell that a source or a plan was cut short. They end at the verdicts, before those are printed. They
+take a polygon's inside to be its edges and the points that they wind around. A program that refused
+every source, file or load would satisfy them too.
 
 **Only tested.**
 - That the proofs' terms mean what they should: what a float's bits stand for, where each value is
@@ -92,7 +93,8 @@ they wind around. A program that refused every source, file or load would satisf
   prints, and both of `check`'s verdicts on loads that are on a limit or just beside one.
 - That sources and plans are read correctly, that each command works on the files that it was
   given, and that the reports, messages and exit codes come out right.
-- That ordinary envelopes do pack, each vertex and index value moves little, and a load that's clear
-  of the limits is accepted.
+- That an envelope with no spike, slit or neck does pack, each vertex and index value moves little,
+  and a load that's clear of the limits is accepted. A vertex at a spike can move far, even if the
+  spike is tiny, so read `compare`'s shifts.
 - That `unpack` accepts whatever `pack` writes, and that a flipped bit is caught.
 - That a crash or a failing disk leaves the old packed file or the new one.
