@@ -93,8 +93,8 @@ every source, file or load would satisfy them too.
   prints, and both of `check`'s verdicts on loads that are on a limit or just beside one.
 - That sources and plans are read correctly, that each command works on the files that it was
   given, and that the reports, messages and exit codes come out right.
-- That an envelope with no spike, slit or neck does pack, each vertex and index value moves little,
-  and a load that's clear of the limits is accepted. A vertex at a spike can move far, even if the
-  spike is tiny, so read `compare`'s shifts.
+- That an ordinary envelope, with no spike, slit or neck, does pack, each vertex and index value
+  moves little, and a load that's clear of the limits is accepted. A vertex at a spike can move far,
+  even if the spike is tiny, so read `compare`'s shifts.
 - That `unpack` accepts whatever `pack` writes, and that a flipped bit is caught.
 - That a crash or a failing disk leaves the old packed file or the new one.
