@@ -188,6 +188,22 @@ test "a comment that ends in a lone CR doesn't hide the load below it" with scen
   })
 }
 
+test "a source that's cut in its last number isn't packed" with scenarios {
+  with_tool(() => {
+    write_file("cut", "{envelopes.cut_last_text("18430").0}184")
+    expect run_command("pack cut -o out").exit_code == 2
+    expect read_file_bytes("out") is none
+  })
+}
+
+test "a plan that's cut after a check gets no verdict" with scenarios {
+  with_packed(() => {
+    write_file("cut", flight.cut_text("load 12000").0)
+    result = run_command("check packed cut")
+    expect result.exit_code == 2 and result.stdout == ""
+  })
+}
+
 test "a plan for a variant of the aircraft gets no verdict" with scenarios {
   with_packed(() => {
     for name in ["NB-18", "NB-180F", "nb-180"] {
