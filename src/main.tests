@@ -204,6 +204,31 @@ test "a plan that's cut after a check gets no verdict" with scenarios {
   })
 }
 
+test "wherever a file is cut, every command that reads it says so and does nothing" with scenarios {
+  set_time_limit(120s)
+  (example, arguments) = each(
+    (envelopes, "pack tables cut -o out"),
+    (tables, "pack cut envelopes -o out"),
+    (envelopes, "compare packed cut tables"),
+    (envelopes, "check packed flight tables cut"),
+    (flight, "check packed cut"),
+  )
+
+  // Some cuts fall inside a character or a CR LF, and each loses at least part of the last word.
+  whole = "# Révision 3\r\n{example.trim()}"
+  with_packed(() => {
+    for size in reverse 0..whole.size {
+      write_file("cut", whole.bytes[..size])
+      result = run_command(arguments)
+      expect result.exit_code == 2 and result.stdout == "" and read_file_bytes("out") is none
+      expect result.stderr.starts_with("envtab: cut: ") and result.stderr.contains("cut short")
+    }
+
+    write_file("cut", whole)
+    expect run_command(arguments).exit_code == 0
+  })
+}
+
 test "a plan for a variant of the aircraft gets no verdict" with scenarios {
   with_packed(() => {
     for name in ["NB-18", "NB-180F", "nb-180"] {
