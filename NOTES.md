@@ -1,11 +1,6 @@
 # Notes
 
 ## Open questions about the spec
-- **Should a source or a plan end with a marker?** There's none, so a file that's cut short is used
-  if the rest still parses, and that can accept an unsafe load. Without its last three bytes,
-  examples/envelopes.txt ends in `vertex 53000 184`, packs, and accepts 52,000 kg at 10,000 mm.
-  `compare` agrees, as it reads the same source. A plan that's cut after a `check` passes without
-  its later stages. A required `end` line would stop both, but every existing file would need one.
 - **Must the onboard unit detect tampering?** We say no. A file whose vertex was moved outward, and
   whose checksum was then put right, accepts loads that the original rejects. Only `compare`, or
   `check` with the sources, notices. Stopping that would take a signature and a key.
@@ -32,6 +27,10 @@
 4. A file whose length, version or count fields disagree is refused before any value is read.
 5. Unpacking and repacking a file gives back the same bytes.
 6. Checking a load never touches the heap, and never crashes or hangs, whatever the file holds.
+7. A source or plan that has lost anything from its end, beyond trailing space and comments, is
+   never used.
+8. A source that packed before `end` was required packs to the same bytes once it has one, and
+   packed files from then give the same verdicts.
 
 ## Other rules
 - A packed file is for one aircraft type, and has at least one envelope. Sources and plans that
@@ -42,6 +41,8 @@
   number may have an exponent, as in `1.5e3`, if it comes to whole thousandths.
 - Lines end with LF or CR LF. Any other line break inside a line, such as a lone CR, is refused,
   even in a comment.
+- The first line that has just the word `end` is the file's end, and `end` may still be a name. A
+  file that stops inside a UTF-8 character is refused as cut short, even in a comment after `end`.
 - A line with a word too many is refused. Names have to match exactly, including their case.
 - A vertex may repeat the one before it, or the first. Close vertices may pack to one point,
   so a step in a limit that's smaller than a float doesn't stop the envelope from packing.
@@ -55,7 +56,7 @@
 - An index value rounds to the nearest float that's in range. The recorded tolerance is the
   source's, rounded down to a float. If that can't be met, `pack` names the least that can.
 - A stated origin is rounded toward zero to a float.
-- A plan has to end with a `check`, so that no load goes unchecked.
+- A plan needs a `check` after its last load, so that no load goes unchecked.
 - `compare` needs the same names and counts on both sides, and otherwise exits with 2. It fails a
   file that isn't a vertex-by-vertex inward rounding, even if the file is inside the source anyway.
 - `pack` replaces its output all at once, and refuses to write over one of its sources.

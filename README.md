@@ -27,7 +27,9 @@ or the command line can't be used.
 
 ## Sources and plans
 Weights are in kg and arms in mm, up to 100,000,000, with at most three decimal places. A name is
-one word of printable ASCII, and `#` begins a comment. Every file begins with its aircraft type.
+one word of printable ASCII, and `#` begins a comment. Every file begins with its aircraft type,
+and finishes with `end`, so that one that was cut short is refused. Only comments and blank lines
+may follow that.
 
     aircraft Trainer
 
@@ -42,12 +44,15 @@ one word of printable ASCII, and `#` begins a comment. Every file begins with it
       position front 940     # the moment of one kilogram there, which is its arm
       position rear 1854
 
+    end
+
 A plan's `check` covers all the loads above it:
 
     aircraft Trainer
     load 770 at 1000
     load 160 in seats front
     check normal
+    end
 
 Floats are stored as offsets from an origin, which is the middle of the values. To choose another,
 end an envelope's heading with `origin KG MM`, or a table's with `origin MM`. The floats are then
@@ -81,8 +86,7 @@ same bytes.
 - The onboard unit's part, opening a file and checking a load, never allocates, frees, crashes or
   hangs, whatever the bytes are.
 
-**Where the proofs stop.** They begin at the numbers that were read from the text, so they can't
-tell that a source or a plan was cut short. They end at the verdicts, before those are printed. They
+**Where the proofs stop.** They begin at the numbers that were read from the text. They end at the verdicts, before those are printed. They
 take a polygon's inside to be its edges and the points that they wind around. A program that refused
 every source, file or load would satisfy them too.
 
@@ -93,6 +97,7 @@ every source, file or load would satisfy them too.
   prints, and both of `check`'s verdicts on loads that are on a limit or just beside one.
 - That sources and plans are read correctly, that each command works on the files that it was
   given, and that the reports, messages and exit codes come out right.
+- That a source or a plan that was cut short is refused. The examples are cut at every byte.
 - That an ordinary envelope, with no spike, slit or neck, does pack, each vertex and index value
   moves little, and a load that's clear of the limits is accepted. A vertex at a spike can move far,
   even if the spike is tiny, so read `compare`'s shifts.

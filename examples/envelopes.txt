@@ -21,3 +21,5 @@ envelope takeoff
   vertex 72000  18560
   vertex 63000  18510
   vertex 53000  18430
+
+end

@@ -12,3 +12,5 @@ check zero-fuel
 
 load 12000 in fuel wings
 check takeoff
+
+end

@@ -24,3 +24,5 @@ table hold tolerance 5
 table fuel tolerance 0.5
   position center  17350
   position wings   18720
+
+end

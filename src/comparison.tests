@@ -44,7 +44,7 @@ test "a source with other names or counts can't be compared" {
     small_source.replace("position aft", "position fwd"),
     small_source.replace("position aft", "# position aft"),
     small_source.replace("\n\ntable", "\nvertex 0.005 0.001\ntable"),
-    Text(small_source.cut_text("table").0),
+    "{small_source.cut_text("table").0}end",
   ] {
     expect compared(text) fails Mismatch { .. }
   }

@@ -48,6 +48,7 @@ pub const small_source = """
   table t tolerance 0.001 origin 0.006
     position 1 0.004
     position aft 0.008
+  end
 
   """
 

@@ -1,4 +1,5 @@
-// What sources and plans have in common: lines of words, where # begins a comment.
+// What sources and plans have in common: lines of words, where # begins a comment, and the last
+// line is `end`.
 import ./amount { Amount, Weight }
 
 pub data Mistake { line: Int, message: Text }
@@ -9,7 +10,9 @@ Mistake is Shown {
 
 pub data Line { number: Int, words: List<Text> }
 
-// Leaves out the blank lines.
+pub const cut_short = "the file may be cut short: if it's whole, add `end` as its last line"
+
+// Returns the lines above the `end`, apart from the blank ones.
 pub fn split(text: Str) -> List<Line> {
   var lines = List<Line>()
   for index, line in text.trim_prefix("\u{feff}").lines() {
@@ -21,6 +24,15 @@ pub fn split(text: Str) -> List<Line> {
     if not words.is_empty() { lines.push(Line { number: index + 1, words }) }
   }
 
+  above_end(lines)
+}
+
+// No other line of a source or a plan begins with these letters, so a cut can't leave a false end.
+fn above_end(take lines: List<Line>) -> List<Line> {
+  end = lines.find_where(line => line.words is ["end"])
+    else fail Mistake { line: lines.last()?.number else 1, message: cut_short }
+  if lines.get(end + 1) is some(extra) { fail extra.mistake("only comments may follow `end`") }
+  lines.truncate(end)
   lines
 }
 

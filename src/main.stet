@@ -39,8 +39,16 @@ fn trouble(file: cli.File, message: Str) -> Trouble {
   Trouble { message: "{file.text()}: {message}" }
 }
 
+// A file that stops inside a character was cut, and isn't just in another encoding.
+fn read_text(file: cli.File) -> Text {
+  bytes = io.read(file.path())
+  text = bytes.trim_partial_char().utf8() else fail io.error(file.path(), :not_utf8)
+  if text.size < bytes.size { fail trouble(file, lines.cut_short) }
+  text
+}
+
 fn read_source(file: cli.File) -> Aircraft {
-  text = io.read_text(file.path())
+  text = read_text(file)
   source.parse(text) catch mistake { fail trouble(file, "{mistake}") }
 }
 
@@ -116,7 +124,7 @@ fn check(packed: cli.File, plan_file: cli.File, sources: [cli.File]) -> u8 {
 
   bytes = read_packed(packed)
   opened = open(packed, bytes)
-  plan_text = io.read_text(plan_file.path())
+  plan_text = read_text(plan_file)
   plan_lines = lines.split(plan_text) catch mistake { fail trouble(plan_file, "{mistake}") }
   planned = plan.parse(plan_lines) catch mistake { fail trouble(plan_file, "{mistake}") }
   if planned.aircraft.bytes != opened.aircraft() {

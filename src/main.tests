@@ -1,4 +1,5 @@
 // These tests run the real main on a simulated machine.
+import codec
 import server/scenarios {
   CommandResult, check_all_or_nothing, check_concurrent, read_file, read_file_bytes, run_command,
   write_file,
@@ -31,7 +32,7 @@ test "pack writes one file from its sources" with scenarios {
   with_tool(() => {
     expect run_command("pack envelopes tables -o out")
       == CommandResult { stderr: "NB-180: 2 envelopes and 3 tables in 260 bytes\n" }
-    write_file("galleys", "aircraft NB-180\ntable galley tolerance 1\nposition G1 5200")
+    write_file("galleys", "aircraft NB-180\ntable galley tolerance 1\nposition G1 5200\nend")
     expect run_command("pack envelopes tables galleys -o out")
       == CommandResult { stderr: "NB-180: 2 envelopes and 4 tables in 282 bytes\n" }
     expect run_command("pack small -o out").exit_code == 0
@@ -39,9 +40,25 @@ test "pack writes one file from its sources" with scenarios {
   })
 }
 
+// What the examples packed to before sources had an `end`.
+const packed_examples = """
+  50454e5601000401050006004e422d31383001000a00040006007a65726f2d6675656c00f141873c03bac4a7
+  03ba0827093a2028093a16a6383328a769aab3a60100080004000a0074616b656f666600de42863cdbbc23a8
+  dbbc5422d1b88c237c242c28943bbd27dc3c2625dc3c8995dd3a4ca625350fa765b423a80200060004000c00
+  636162696e00793ce20c31000fb9320023b8330070b6340098b4350082b136004eab37006c2b38008a313900
+  9c343130733631312538313211390200040006000300686f6c64b73ce20c667764005ab86166740064346275
+  6c6b5b3802000400080002006675656c4c3cf40163656e74657221a977696e67730052297355bb54
+  """
+
+test "the examples pack to the bytes that they always have" with scenarios {
+  with_packed(() => {
+    expect read_file_bytes("packed") == codec.from_hex(packed_examples.replace("\n", ""))
+  })
+}
+
 test "pack says what's wrong, and writes nothing" with scenarios {
   with_tool(() => {
-    write_file("bad", "aircraft NB-180\nenvelope e\nvertex 1")
+    write_file("bad", "aircraft NB-180\nenvelope e\nvertex 1\nend")
     expect run_command("pack tables bad -o out") == refusal("bad: line 3: expected `vertex KG MM`")
     expect run_command("pack tables -o out") == refusal("the sources have no envelope")
     expect run_command("pack tables tables -o out")
@@ -51,13 +68,13 @@ test "pack says what's wrong, and writes nothing" with scenarios {
     expect run_command("pack envelopes small -o out")
       == refusal("small: it's for X, and an earlier source is for another aircraft")
 
-    write_file("bad", "aircraft NB-180\ntable t tolerance 1 origin 0\nposition far 20000")
+    write_file("bad", "aircraft NB-180\ntable t tolerance 1 origin 0\nposition far 20000\nend")
     expect run_command("pack envelopes bad -o out") == refusal(
       "table t needs a tolerance of 4.864 mm for position far: raise it, or split the table"
     )
     write_file(
       "bad",
-      "aircraft X\nenvelope e origin 0 0\nvertex 50000 9\nvertex 50001 8\nvertex 50001 9",
+      "aircraft X\nenvelope e origin 0 0\nvertex 50000 9\nvertex 50001 8\nvertex 50001 9\nend",
     )
     expect run_command("pack bad -o out") == refusal(
       "envelope e has detail near 50000 kg, 9 mm that's too fine to round inward in 16 bits"
@@ -127,6 +144,7 @@ test "check gives a verdict for each stage, and one rejection fails the plan" wi
         check zero-fuel
         load 1000.5 at 18000
         check takeoff
+        end
         """,
     )
     expect run_command("check packed plan") == CommandResult {
@@ -145,10 +163,10 @@ test "a plan with a mistake gets no verdict" with scenarios {
   unknown_line = "expected `load KG at MM`, `load KG in TABLE POSITION` or `check ENVELOPE`"
   with_packed(() => {
     for (rest, reason) in [
-      ("", "line 1: a plan has to end with `check ENVELOPE`"),
+      ("", "line 1: a plan has to end with `check ENVELOPE` and then `end`"),
       (
         "load 1 at 1\ncheck takeoff\nload 1 at 1",
-        "line 4: a plan has to end with `check ENVELOPE`",
+        "line 4: a plan has to end with `check ENVELOPE` and then `end`",
       ),
       ("load 1 in cabin", "line 2: {unknown_line}"),
       ("load 1 at 18 500\ncheck takeoff", "line 2: {unknown_line}"),
@@ -164,7 +182,7 @@ test "a plan with a mistake gets no verdict" with scenarios {
       ),
       ("load 100000000 at 1\nload 1 at 1\ncheck takeoff", "line 4: the load is over 100000000 kg"),
     ] {
-      write_file("plan", "aircraft NB-180\n{rest}")
+      write_file("plan", "aircraft NB-180\n{rest}\nend")
       expect run_command("check packed plan") == refusal("plan: {reason}")
     }
 
@@ -181,17 +199,19 @@ test "a comment that ends in a lone CR doesn't hide the load below it" with scen
   with_packed(() => {
     write_file(
       "plan",
-      "aircraft NB-180\nload 60000 at 19000\n# Cargo\rload 30000 at 19000\ncheck takeoff",
+      "aircraft NB-180\nload 60000 at 19000\n# Cargo\rload 30000 at 19000\ncheck takeoff\nend",
     )
     expect run_command("check packed plan")
       == refusal("plan: line 3: a line has to end with LF or CR LF")
   })
 }
 
+const cut_short = "the file may be cut short: if it's whole, add `end` as its last line"
+
 test "a source that's cut in its last number isn't packed" with scenarios {
   with_tool(() => {
     write_file("cut", "{envelopes.cut_last_text("18430").0}184")
-    expect run_command("pack cut -o out").exit_code == 2
+    expect run_command("pack cut -o out") == refusal("cut: line 23: {cut_short}")
     expect read_file_bytes("out") is none
   })
 }
@@ -199,8 +219,7 @@ test "a source that's cut in its last number isn't packed" with scenarios {
 test "a plan that's cut after a check gets no verdict" with scenarios {
   with_packed(() => {
     write_file("cut", flight.cut_text("load 12000").0)
-    result = run_command("check packed cut")
-    expect result.exit_code == 2 and result.stdout == ""
+    expect run_command("check packed cut") == refusal("cut: line 11: {cut_short}")
   })
 }
 
@@ -229,6 +248,69 @@ test "wherever a file is cut, every command that reads it says so and does nothi
   })
 }
 
+test "a file in another encoding isn't taken for one that was cut" with scenarios {
+  with_tool(() => {
+    write_file("latin", concat([small_source, "# V", [0xe9], "rifi", [0xe9]]))
+    expect run_command("pack latin -o out") == refusal("latin: it isn't UTF-8 text")
+  })
+}
+
+fn with_trainer(scene: fn()) {
+  with_tool(() => {
+    write_file(
+      "trainer",
+      """
+        aircraft Trainer
+        envelope normal
+        vertex 680 889
+        vertex 680 1201
+        vertex 1157 1201
+        vertex 1157 1041
+        vertex 885 889
+        table seats tolerance 0.5
+        position end 1854
+          end  # of revision 4
+
+        # checked against the manual
+        """,
+    )
+    expect run_command("pack trainer -o packed")
+      == CommandResult { stderr: "Trainer: 1 envelope and 1 table in 86 bytes\n" }
+    scene()
+  })
+}
+
+test "unpack prints the end directly under the last row" with scenarios {
+  with_trainer(() => {
+    expect run_command("unpack packed") == CommandResult {
+      stdout: """
+        aircraft Trainer
+
+        envelope normal origin 918.016 1044.992
+          vertex 680.064 889.088
+          vertex 680.064 1200.896
+          vertex 1156.992 1200.896
+          vertex 1156.992 1041
+          vertex 884.992 889.088
+
+        table seats tolerance 0.5 origin 1853.44
+          position end 1854
+        end
+
+        """,
+    }
+  })
+}
+
+test "a plan that goes on after its end gets no verdict" with scenarios {
+  with_trainer(() => {
+    first = "aircraft Trainer\nload 770 at 1000\ncheck normal\nend\n"
+    write_file("plan", "{first}load 900 at 1000\ncheck normal\nend\n")
+    expect run_command("check packed plan")
+      == refusal("plan: line 5: only comments may follow `end`")
+  })
+}
+
 test "a plan for a variant of the aircraft gets no verdict" with scenarios {
   with_packed(() => {
     for name in ["NB-18", "NB-180F", "nb-180"] {
@@ -253,7 +335,7 @@ test "compare's exit code says whether the file still agrees with its sources" w
 test "with the sources, check prints the comparison and both verdicts" with scenarios {
   with_packed(() => {
     // The original's maximum weight is just above the packed envelope's.
-    write_file("plan", "aircraft NB-180\nload 78000 at 19100\ncheck takeoff")
+    write_file("plan", "aircraft NB-180\nload 78000 at 19100\ncheck takeoff\nend")
     shifts = run_command("compare packed envelopes tables").stdout
     expect run_command("check packed plan envelopes tables") == CommandResult {
       exit_code: 1,

@@ -14,6 +14,7 @@ const box = """
   table t tolerance 0.001 origin 0
   position front 1.001
   position back 2.049
+  end
   """
 
 fn at_arm(weight: Weight, arm: Int) -> Item { Item { weight, place: :arm(arm) } }

@@ -3,10 +3,10 @@ import ./source
 
 const triangle = "aircraft X\nenvelope e\nvertex 1 1\nvertex 1 9\nvertex 9 5\n"
 
-fn packed(text: Str) -> List<u8> { pack(source.parse(text)) }
+fn packed(text: Str) -> List<u8> { pack(source.parse("{text}\nend")) }
 
 test "the bytes are those that were worked out by hand" {
-  expect packed(small_source) == small_file()
+  expect pack(source.parse(small_source)) == small_file()
 }
 
 test "a file that strays from its source isn't faithful" {

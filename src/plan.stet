@@ -31,7 +31,10 @@ pub fn parse(all: [Line]) -> Plan {
 
   // Otherwise a load that was added at the bottom would go unchecked.
   last = all[all.size - 1]
-  if last.words is not ["check", _] { fail last.mistake("a plan has to end with `check ENVELOPE`") }
+  if last.words is not ["check", _] {
+    fail last.mistake("a plan has to end with `check ENVELOPE` and then `end`")
+  }
+
   plan
 }
 

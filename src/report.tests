@@ -12,12 +12,13 @@ const box = """
   vertex 1 -2.048
   table t tolerance 0.002 origin 0
   position nose -2.049
+  end
   """
 
 // Packs `box`, and checks a plan against it, beside the source that's given.
 fn checked(plan_text: Str, source_text: Str = box) -> Report {
   bytes = packer.pack(source.parse(box))
-  all = lines.split("aircraft X\n{plan_text}")
+  all = lines.split("aircraft X\n{plan_text}\nend")
   aircraft = source.parse(source_text)
   check(image.open(bytes), plan.parse(all), aircraft)
 }

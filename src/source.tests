@@ -3,13 +3,15 @@ import ./shapes { points }
 const triangle = "envelope e\nvertex 1 1\nvertex 1 9\nvertex 9 5\n"
 const cabin = "table t tolerance 1\nposition 1A 5\n"
 
+fn parsed(text: Str) -> Aircraft { parse("{text}\nend") }
+
 fn mistake_in(text: Str) -> Text {
-  _ = parse(text) catch mistake { return "{mistake}" }
+  _ = parsed(text) catch mistake { return "{mistake}" }
   "none"
 }
 
 test "a source with comments, CR LF and a byte-order mark" {
-  aircraft = parse(
+  aircraft = parsed(
     "\u{feff}# Rev. 3\r\naircraft X-1\r\n\r\ntable t tolerance 0.5 origin -2\r\n\tposition 1A -7.25 # galley\r\n{triangle}"
   )
   expect aircraft.name == "X-1"
@@ -38,12 +40,12 @@ test "however a line ends, a file is read in full or refused" {
   all = notched.lines()
   at = each(0..all.size)
   text = "{all[..at + 1].join("\n")}{ending.text}{all[at + 1..].join("\n")}"
-  if mistake_in(text) == "none" or ending is :lf | :cr_lf { expect parse(text) == parse(notched) }
+  if mistake_in(text) == "none" or ending is :lf | :cr_lf { expect parsed(text) == parsed(notched) }
 }
 
 test "a clockwise envelope is turned around" {
-  expect parse("aircraft X\nenvelope e\nvertex 1 1\nvertex 9 5\nvertex 1 9")
-    == parse("aircraft X\n{triangle}")
+  expect parsed("aircraft X\nenvelope e\nvertex 1 1\nvertex 9 5\nvertex 1 9")
+    == parsed("aircraft X\n{triangle}")
 }
 
 test "a mistake is reported with its line" {
@@ -103,10 +105,10 @@ test "more vertices than a file can hold are refused as they're read" {
 }
 
 test "sources combine only if they're for one aircraft, and share no names" {
-  var aircraft = parse("aircraft X\n{triangle}")
-  aircraft.merge(parse("aircraft X\n{cabin}"))
-  expect aircraft == parse("aircraft X\n{triangle}{cabin}")
-  expect aircraft.merge(parse("aircraft Y")) fails :other_aircraft(_)
-  expect aircraft.merge(parse("aircraft X\n{triangle}")) fails :envelope(_)
-  expect aircraft.merge(parse("aircraft X\n{cabin}")) fails :table(_)
+  var aircraft = parsed("aircraft X\n{triangle}")
+  aircraft.merge(parsed("aircraft X\n{cabin}"))
+  expect aircraft == parsed("aircraft X\n{triangle}{cabin}")
+  expect aircraft.merge(parsed("aircraft Y")) fails :other_aircraft(_)
+  expect aircraft.merge(parsed("aircraft X\n{triangle}")) fails :envelope(_)
+  expect aircraft.merge(parsed("aircraft X\n{cabin}")) fails :table(_)
 }

@@ -20,6 +20,7 @@ pub fn unpack(file: Image) -> Text fails NotRepackable {
     }
   }
 
+  text.add("end\n")
   repacked = packer.pack(source.parse(text)) catch _ { fail NotRepackable {} }
   if repacked != file.bytes { fail NotRepackable {} }
   text

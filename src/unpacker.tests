@@ -29,7 +29,7 @@ test "whatever pack writes can be unpacked and packed again" (
 ) {
   var text = "aircraft X\ntable t tolerance 134999.999\nposition last 0.001"
   for at, arm in arms { text.add("\nposition {at} {short(arm)}") }
-  text.add("\n{scaled_envelope(cells, weight_scale, arm_scale)}")
+  text.add("\n{scaled_envelope(cells, weight_scale, arm_scale)}\nend")
   expect_round_trip(packer.pack(source.parse(text)))
 }
 
@@ -40,13 +40,13 @@ test "so can a tiny envelope, unless it's refused" (
   large: Scale,
 ) {
   for (weight_scale, arm_scale) in [(Int(tiny), Int(large)), (large, tiny), (tiny, other_tiny)] {
-    aircraft = source.parse("aircraft X\n{scaled_envelope(cells, weight_scale, arm_scale)}")
+    aircraft = source.parse("aircraft X\n{scaled_envelope(cells, weight_scale, arm_scale)}\nend")
     expect_round_trip(packer.pack(aircraft) catch :too_narrow(_, _) { continue })
   }
 }
 
 test "an envelope that's a few grams high may have no whole gram for a corner to move to" {
-  aircraft = source.parse("aircraft X\n{scaled_envelope([(3, 8), (6, 6)], 1, 8185)}")
+  aircraft = source.parse("aircraft X\n{scaled_envelope([(3, 8), (6, 6)], 1, 8185)}\nend")
   expect packer.pack(aircraft) fails :too_narrow("e", none)
 }
 
@@ -59,7 +59,7 @@ test "so can a polygon that's only a few floats across" (cells: List<(Cell, Cell
       text.add("\nvertex {short(20_000 + cell.weight * scale)} {short(20_000 + cell.arm * scale)}")
     }
 
-    bytes = packer.pack(source.parse(text)) catch :too_narrow(_, _) {
+    bytes = packer.pack(source.parse("{text}\nend")) catch :too_narrow(_, _) {
       expect scale % 16 != 0  // Every vertex would be on a float.
       continue
     }
@@ -74,7 +74,7 @@ test "so can any triangle that packs, from any origin" (
 ) {
   var text = "aircraft X\nenvelope e origin {short(origin.0)} {short(origin.1)}"
   for (weight, arm) in corners { text.add("\nvertex {short(weight)} {short(arm)}") }
-  aircraft = source.parse(text) catch _ { return }
+  aircraft = source.parse("{text}\nend") catch _ { return }
   expect_round_trip(packer.pack(aircraft) catch :too_narrow(_, _) { return })
 }
 
@@ -89,6 +89,7 @@ test "so can the ends of the range" {
     table t tolerance 100000000 origin -100000000
     position a -100000000
     position b 100000000
+    end
     """)))
 }
 

@@ -9,18 +9,20 @@ box() {
   awk -v extra="${1:-0}" 'BEGIN { for (i = 0; i <= extra; i++) print "vertex", 80000 - 3 * i, 18000 }'
 }
 
-box 16371 > vertices.txt
+{ box 16371; echo end; } > vertices.txt
 {
   box
   echo 'table t tolerance 5'
   awk 'BEGIN { for (i = 0; i < 10912; i++) printf "position %04x %.1f\n", i, 9000 + 1.7 * i }'
+  echo end
 } > positions.txt
 {
   box
   awk 'BEGIN { for (i = 0; i < 3274; i++) printf "table %04x tolerance 5\nposition a %d\n", i, i }'
+  echo end
 } > tables.txt
 
-printf 'aircraft X\nload 50000 at 18500\ncheck e\n' > plan
+printf 'aircraft X\nload 50000 at 18500\ncheck e\nend\n' > plan
 for name in vertices positions tables; do
   "$PROGRAM" pack $name.txt -o $name.env
   test "$(wc -c < $name.env)" -gt 65520
@@ -34,9 +36,10 @@ done
 {
   echo 'aircraft X'
   awk 'BEGIN { for (i = 0; i < 10912; i++) printf "load 5 in t %04x\n", i; print "check e" }'
+  echo end
 } > plan
 "$PROGRAM" check positions.env plan | grep '54560.000 .* accepted'
 
-box 16372 > over.txt
+{ box 16372; echo end; } > over.txt
 "$PROGRAM" pack over.txt -o over.env 2>&1 | grep 'larger than 65535 bytes'
 test ! -e over.env

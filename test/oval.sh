@@ -8,6 +8,7 @@ awk 'BEGIN {
     angle = 6.283185307 * i / 16375
     printf "vertex %.3f %.3f\n", 55000 + 20000 * sin(angle), 18700 + 500 * cos(angle)
   }
+  print "end"
 }' > oval.txt
 
 "$PROGRAM" pack oval.txt -o oval.env

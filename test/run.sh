@@ -26,7 +26,7 @@ expect_text err "in $(wc -c < nb180.env | tr -d ' ') bytes"
 expect_exit 0 "$PROGRAM" check nb180.env "$examples/flight.txt"
 expect_text out 'takeoff    64950.000   18742.991  18744.771  accepted'
 
-printf 'aircraft NB-180\nload 80000 at 19000\ncheck takeoff\n' > heavy.txt
+printf 'aircraft NB-180\nload 80000 at 19000\ncheck takeoff\nend\n' > heavy.txt
 expect_exit 1 "$PROGRAM" check nb180.env heavy.txt
 expect_text out REJECTED
 

@@ -150,6 +150,7 @@ def pack(listed, origin, arms, table_origin):
         source.write("table t tolerance 10")
         source.write("\n" if table_origin is None else f" origin {text(table_origin)}\n")
         source.writelines(f"position {i} {text(arm)}\n" for i, arm in enumerate(arms))
+        source.write("end\n")
     done = run("pack", "source", "-o", "packed")
     assert done.returncode == 0, done.stderr
     with open("packed", "rb") as file:
@@ -236,7 +237,7 @@ def expect_verdicts(loads, original, arms, packed, packed_arms, tolerance):
         for load, at in loads
     ]
     with open("plan", "w") as plan:
-        plan.write("\n".join(["aircraft X", *lines[:-1], "check e", lines[-1], "check e"]))
+        plan.write("\n".join(["aircraft X", *lines[:-1], "check e", lines[-1], "check e", "end"]))
     done = run("check", "packed", "plan", "source")
     rows = [line.split() for line in done.stdout.splitlines()[-2:]]
     assert done.returncode == any(row[4] == "REJECTED" for row in rows), (lines, done)
