@@ -15,6 +15,10 @@ test "a fourth decimal place is refused, even if it's a zero or an exponent hide
   expect parse("1.5000") is none and parse("1e-4") is none
 }
 
+test "a whole number of thousandths is read, even if it's written with more places" {
+  expect parse("1.2345e3") == 1_234_500 and parse("1.5000") == 1500 and parse("15000e-4") == 1500
+}
+
 test "what's printed reads back the same" (amount: Amount) {
   expect parse(short(amount)) == amount and parse(fixed(amount)) == amount
 }
