@@ -19,6 +19,53 @@ test "a whole number of thousandths is read, even if it's written with more plac
   expect parse("1.2345e3") == 1_234_500 and parse("1.5000") == 1500 and parse("15000e-4") == 1500
 }
 
+// Some runs of zeros are longer than an Int, and some need an exponent of four digits.
+type Zeros = Int where 0 <= it <= 1200
+
+data Spelling {
+  leading: Zeros,
+  trailing: Zeros,
+  places: Zeros,
+  in_exponent: Zeros,
+  is_spreadsheet: Bool,
+}
+
+// Writes `units` times 10 to the `power`.
+fn Spelling.of(self, units: Int, power: Int) -> Text {
+  padded = "{"0".repeat(@leading)}{units.abs()}{"0".repeat(@trailing)}".pad_start(@places, '0')
+  point = padded.size - @places
+  exponent = power - @trailing + @places
+  (plus, letter) = if @is_spreadsheet { ("+", "E") } else { ("", "e") }
+
+  var word = "{if units < 0 { "-" } else { plus }}{padded[..point]}"
+  if @places > 0 or @is_spreadsheet { word.add(".{padded[point..]}") }
+  if exponent != 0 or @is_spreadsheet {
+    word.add("{letter}{if exponent < 0 { "-" } else { plus }}")
+    word.add("{"0".repeat(@in_exponent)}{exponent.abs()}")
+  }
+
+  word
+}
+
+test "every amount is read exactly, however it's spelled" (amount: Amount, spelling: Spelling) {
+  expect parse(spelling.of(amount, -3)) == amount
+}
+
+type Digit = Int where 1 <= it <= 9
+
+test "no spelling gets a number rounded, or lets one in that's out of range" (
+  amount: Amount,
+  last: Digit,
+  further: Zeros,
+  spelling: Spelling,
+) {
+  ends_in_digit = amount * 10 + last
+  expect parse(spelling.of(ends_in_digit, -4 - further)) is none
+  expect parse(spelling.of(ends_in_digit, 9 + further)) is none
+  expect parse(spelling.of(max_amount + amount.abs() + 1, -3)) is none
+  expect parse(spelling.of(-max_amount - amount.abs() - 1, -3)) is none
+}
+
 test "what's printed reads back the same" (amount: Amount) {
   expect parse(short(amount)) == amount and parse(fixed(amount)) == amount
 }
