@@ -1,6 +1,10 @@
 # Notes
 
 ## Open questions about the spec
+- **Should `1.23456e2` be refused?** We read it. The ticket that has numbers judged by value also
+  says that this one stays refused, and has a case for it. But it's exactly 123.456, a whole number
+  of thousandths, so the rule and the example can't both hold. We took the example for a slip.
+  `1.23456e1` and `1.234567e2` are refused.
 - **Must the onboard unit detect tampering?** We say no. A file whose vertex was moved outward, and
   whose checksum was then put right, accepts loads that the original rejects. Only `compare`, or
   `check` with the sources, notices. Stopping that would take a signature and a key.
@@ -31,14 +35,15 @@
    never used.
 8. A source that packed before `end` was required packs to the same bytes once it has one, and
    packed files from then give the same verdicts.
+9. A number is read exactly, or refused. It's never rounded.
 
 ## Other rules
 - A packed file is for one aircraft type, and has at least one envelope. Sources and plans that
   name another type are refused, and so is a name that appears twice.
 - A vertex's weight is above zero, and a load's isn't negative. A plan's total has the same limit as
   any other number.
-- A number with a fourth decimal place is refused, not rounded, even if that place is a zero. A
-  number may have an exponent, as in `1.5e3`, if it comes to whole thousandths.
+- A number is judged by its value. It's read if it's in range and is a whole number of thousandths,
+  with any padding or exponent, as in `1.5000` or `1.2345e3`.
 - Lines end with LF or CR LF. Any other line break inside a line, such as a lone CR, is refused,
   even in a comment.
 - The first line that has just the word `end` is the file's end, and `end` may still be a name. A

@@ -26,10 +26,10 @@ The exit code is 0 if all is well, 1 if a load is rejected or a comparison fails
 or the command line can't be used.
 
 ## Sources and plans
-Weights are in kg and arms in mm, up to 100,000,000, with at most three decimal places. A name is
-one word of printable ASCII, and `#` begins a comment. Every file begins with its aircraft type,
-and finishes with `end`, so that one that was cut short is refused. Only comments and blank lines
-may follow that.
+Weights are in kg and arms in mm, up to 100,000,000, in whole thousandths. Only a number's value
+counts, so `1.5000` and `1.2345e3` are read, and `1.0005` is refused. A name is one word of
+printable ASCII, and `#` begins a comment. Every file begins with its aircraft type, and finishes
+with `end`, so that one that was cut short is refused. Only comments and blank lines may follow it.
 
     aircraft Trainer
 
@@ -98,6 +98,7 @@ every source, file or load would satisfy them too.
 - That sources and plans are read correctly, that each command works on the files that it was
   given, and that the reports, messages and exit codes come out right.
 - That a source or a plan that was cut short is refused. The examples are cut at every byte.
+- That a number is read exactly or refused, however it's spelled.
 - That an ordinary envelope, with no spike, slit or neck, does pack, each vertex and index value
   moves little, and a load that's clear of the limits is accepted. A vertex at a spike can move far,
   even if the spike is tiny, so read `compare`'s shifts.

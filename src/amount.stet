@@ -1,5 +1,6 @@
 // Weights and arms, as whole numbers of thousandths: grams and micrometers. Nothing that decides
 // whether a load is inside an envelope uses floating-point arithmetic.
+import decimal
 
 // The largest number in a source or a plan, which is 100,000,000 kg or mm. The limit keeps every
 // difference within a 16-bit float's range, and every product within 128 bits.
@@ -13,13 +14,17 @@ pub type Coordinate = Int where -(1 << 42) <= it <= 1 << 42
 
 type Thousandths = Decimal(3)
 
-const digits = ascii_set("0123456789")
-
-// Returns none for a number that's out of range, that has a fourth decimal place, or that would
-// have to be rounded.
+// Returns none for a number that's out of range, or that would have to be rounded. `Decimal.read`
+// won't do, since it refuses a long exponent whatever the number's value is.
 pub fn parse(word: Str) -> Amount? {
-  if word.cut('.').1 is some(places) and places.bytes.skip(0, digits) > 3 { return none }
-  Amount.of((try Thousandths.read(word)).units)
+  written = try decimal.split(word)
+  (digits, power) = written.significant()
+  if digits.is_empty() { return 0 }
+  if power < -3 { return none }
+
+  scale = try Int(10).checked_pow(power + 3)
+  size = try (try digits.to_int()).checked_mul(scale)
+  Amount.of(if written.is_negative { -size } else { size })
 }
 
 // With all three places, for a column.

@@ -10,13 +10,32 @@ test "a number is never rounded or clamped on the way in" {
   }
 }
 
-test "a fourth decimal place is refused, even if it's a zero or an exponent hides it" {
+test "a part of a thousandth is refused, even if an exponent hides it" {
   expect parse("1.500") == 1500 and parse("1.125e3") == 1_125_000
-  expect parse("1.5000") is none and parse("1e-4") is none
+  for word in ["1.0005", "1.23456e1", "1.234567e2", "1e-4"] { expect parse(word) is none }
 }
 
 test "a whole number of thousandths is read, even if it's written with more places" {
   expect parse("1.2345e3") == 1_234_500 and parse("1.5000") == 1500 and parse("15000e-4") == 1500
+  expect parse("1.5e0003") == 1_500_000
+
+  // See the open question in NOTES.md.
+  expect parse("1.23456e2") == 123_456 and parse("123.456") == 123_456
+}
+
+test "only zero is in range with a huge exponent" {
+  exponent = each("99999999999999999999", "-99999999999999999999", "18446744073709551616")
+  expect parse("0.0e{exponent}") == 0 and parse("1e{exponent}") is none
+}
+
+fn read_by_library(word: Str) -> Amount? { Amount.of((try Thousandths.read(word)).units) }
+
+test "every short word is read as the standard library reads it" {
+  var words: List<Text> = [""]
+  for _ in 0..5 {
+    words = words.flat_map(start => "015.eE+-_".char_list().map(char => "{start}{char}"))
+    for word in words { expect parse(word) == read_by_library(word) }
+  }
 }
 
 // Some runs of zeros are longer than an Int, and some need an exponent of four digits.

@@ -302,6 +302,26 @@ test "unpack prints the end directly under the last row" with scenarios {
   })
 }
 
+test "a plan's numbers may be padded, but are never rounded" with scenarios {
+  with_trainer(() => {
+    plan_text =
+      "aircraft Trainer\nload 770.00000 at 1.0005e3\nload 30 in seats end\ncheck normal\nend"
+    write_file("plan", plan_text)
+    expect run_command("check packed plan") == CommandResult {
+      stdout: """
+        envelope  weight kg  CG mm from        to  packed
+        normal      800.000    1032.487  1032.525  accepted
+
+        """,
+    }
+
+    write_file("plan", plan_text.replace("load 30", "load 1.234567e2"))
+    expect run_command("check packed plan") == refusal(
+      "plan: line 3: expected a number from -100000000 to 100000000 with at most 3 decimal places, not 1.234567e2"
+    )
+  })
+}
+
 test "a plan that goes on after its end gets no verdict" with scenarios {
   with_trainer(() => {
     first = "aircraft Trainer\nload 770 at 1000\ncheck normal\nend\n"
