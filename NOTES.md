@@ -5,27 +5,13 @@
   says that this one stays refused, and has a case for it. But it's exactly 123.456, a whole number
   of thousandths, so the rule and the example can't both hold. We took the example for a slip.
   `1.23456e1` and `1.234567e2` are refused.
-- **Must the onboard unit detect tampering?** We say no. A file whose vertex was moved outward, and
-  whose checksum was then put right, accepts loads that the original rejects. Only `compare`, or
-  `check` with the sources, notices. Stopping that would take a signature and a key.
-- **How far may a vertex move?** There's no limit, and only `compare` shows the shifts. A corner
-  that's listed twice, 0.007 kg and 0.4 mm apart, can form a tiny spike that moves it by 750 mm.
-  That's safe, but it rejects many good loads. `pack` could warn, or refuse, above a limit.
-- **What does an index value measure?** The spec says that a table turns a position into a moment.
-  Here a value is the moment of one kilogram, in kg·mm, which is the position's arm in mm. Airline
-  index units and %MAC have to be converted first.
-- **Does the promise cover the index tables' error too?** The spec promises it for a load *point*,
-  but a point that's worked out from packed index values can be inside when the true one is
-  outside. We took the safer reading: see rule 2. A loose tolerance so costs usable envelope.
-- **Is a load on a limit inside?** We say yes, for the original and for the packed envelope.
-- **How large may the file be?** "A few kilobytes" isn't a number, so only the format's own limit
-  is enforced. `pack` prints the size, on standard error.
 
 ## Rules that must always hold
 1. The packed envelope never admits a point that the original rejects: not at a vertex, and not
    along an edge.
 2. A planned load that the packed file accepts is also within the original envelope when it's
-   worked out from the original index tables.
+   worked out from the original index tables. So the promise covers the tables' error too, and a
+   loose tolerance costs usable envelope.
 3. A packed index value never differs from its source by more than the tolerance that the file
    records.
 4. A file whose length, version or count fields disagree is refused before any value is read.
@@ -40,6 +26,10 @@
 ## Other rules
 - A packed file is for one aircraft type, and has at least one envelope. Sources and plans that
   name another type are refused, and so is a name that appears twice.
+- Only the format limits a packed file's size. `pack` prints the size, on standard error.
+- An index value is an arm in mm, which is the moment of one kilogram. Airline index units and %MAC
+  have to be converted first.
+- A load on a limit is inside, for the original and for the packed envelope.
 - A vertex's weight is above zero, and a load's isn't negative. A plan's total has the same limit as
   any other number.
 - A number is judged by its value. It's read if it's in range and is a whole number of thousandths,
@@ -55,6 +45,10 @@
   from the same first vertex.
 - A sharp corner moves as far as it takes to find a float inside it. If a spike, a slit or a neck is
   too fine for that, the envelope is refused, and no vertex is ever dropped.
+- A vertex moves far if its shift in weight or in arm is more than 1/100 of the source envelope's
+  span, which is its greatest value less its least. Exactly 1/100 isn't far. `pack` still writes
+  the file and exits with 0, but warns of each row of `compare` that moved far, in the same order,
+  before its summary. A `pack` that fails gives no warnings.
 - A load at exactly the original's maximum weight is usually rejected, since that limit moves
   inward.
 - A range of CG that touches two different limits at once may be rejected.
@@ -65,5 +59,6 @@
 - `compare` needs the same names and counts on both sides, and otherwise exits with 2. It fails a
   file that isn't a vertex-by-vertex inward rounding, even if the file is inside the source anyway.
 - `pack` replaces its output all at once, and refuses to write over one of its sources.
-- The checksum catches accidents, not tampering. `check` trusts a well-formed file as the onboard
-  unit does, while `unpack` also refuses one that `pack` couldn't have written.
+- The onboard unit needn't detect tampering, and the checksum only catches accidents. `check` trusts
+  a well-formed file as the unit does, unless it's given the sources. `unpack` also refuses one that
+  `pack` couldn't have written.
