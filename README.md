@@ -11,6 +11,12 @@ original rejects. The made-up airliner in examples/ takes 260 bytes.
     out/envtab compare out/nb180.bin examples/envelopes.txt examples/tables.txt
     out/envtab unpack out/nb180.bin
 
+A vertex at a spike can move far, even if the spike is tiny. That's safe, but good loads are then
+rejected. So `pack` warns, on standard error, of each vertex that moves by more than 1/100 of its
+envelope's span in weight or in arm. It still writes the file, and exits with 0.
+
+    warning: envelope takeoff: the vertex at 37230.000 kg, 18430.000 mm moved far, by +10.832 kg and +619.024 mm
+
 `check` prints a verdict for each stage of a planned load. The center of gravity is a range, since
 each index value may be off by its table's tolerance, and all of the range has to be inside.
 
@@ -81,6 +87,8 @@ same bytes.
 - A plan's last stage has all of its loads on board. When `check` gives verdicts, its result is
   success just if the packed file accepts every stage, and passes `pack`'s check against any sources
   that were named.
+- Given an envelope and its packed vertices, the ones that are picked for a warning are just those
+  that moved far. That `pack` then prints a line for each, in order, is only tested.
 - A file whose length, version or counts disagree is refused before its checksum, names or values
   are looked at.
 - The onboard unit's part, opening a file and checking a load, never allocates, frees, crashes or
@@ -94,13 +102,13 @@ every source, file or load would satisfy them too.
 - That the proofs' terms mean what they should: what a float's bits stand for, where each value is
   in the file, and which points a polygon holds. test/second_reader.py judges random files by
   another method, for star-shaped and stepped envelopes. It also judges the rows that `compare`
-  prints, and both of `check`'s verdicts on loads that are on a limit or just beside one.
+  prints, `pack`'s warnings, and both of `check`'s verdicts on loads that are on a limit or just
+  beside one.
 - That sources and plans are read correctly, that each command works on the files that it was
   given, and that the reports, messages and exit codes come out right.
 - That a source or a plan that was cut short is refused. The examples are cut at every byte.
 - That a number is read exactly or refused, however it's spelled.
 - That an ordinary envelope, with no spike, slit or neck, does pack, each vertex and index value
-  moves little, and a load that's clear of the limits is accepted. A vertex at a spike can move far,
-  even if the spike is tiny, so read `compare`'s shifts.
+  moves little, and a load that's clear of the limits is accepted.
 - That `unpack` accepts whatever `pack` writes, and that a flipped bit is caught.
 - That a crash or a failing disk leaves the old packed file or the new one.

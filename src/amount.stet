@@ -30,4 +30,7 @@ pub fn parse(word: Str) -> Amount? {
 // With all three places, for a column.
 pub fn fixed(amount: Int) -> Text { Thousandths.units(amount).text() }
 
+// The same for a shift, with a plus sign if it's above zero.
+pub fn signed(shift: Int) -> Text { "{if shift > 0 { "+" } else { "" }}{fixed(shift)}" }
+
 pub fn short(amount: Int) -> Text { fixed(amount).without_trailing_zeros() }

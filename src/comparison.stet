@@ -1,6 +1,6 @@
 // Sets a packed file beside its source.
 import unicode
-import ./amount { fixed, short }
+import ./amount { fixed, short, signed }
 import ./faithful { is_faithful, keeps_envelope, keeps_table }
 import ./image { Image, Kind, Section }
 import ./report { Report }
@@ -73,6 +73,5 @@ fn compare_table(name: Str, table: Table, section: Section) -> Text fails Mismat
 }
 
 fn side_by_side(original: Int, packed: Int) -> List<Text> {
-  sign = if packed > original { "+" } else { "" }
-  [fixed(original), fixed(packed), "{sign}{fixed(packed - original)}"]
+  [fixed(original), fixed(packed), signed(packed - original)]
 }

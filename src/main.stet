@@ -10,6 +10,7 @@ import ./plan
 import ./report { Report }
 import ./source { Aircraft }
 import ./unpacker
+import ./warnings
 
 // The only thing that's ever written is what the packer returned, which it has checked.
 claim before io.save(_, bytes, _) { last packer.pack returned packed and packed == bytes }
@@ -94,8 +95,10 @@ fn pack(sources: Sources, out: cli.File) -> u8 {
 
   aircraft = read_sources(sources)
   bytes = packer.pack(aircraft) catch reason { fail Trouble { message: "{reason}" } }
+  far_moves = warnings.far_moves(aircraft, open(out, bytes))
   io.save(out.path(), bytes)
 
+  for warning in far_moves { io.print_error(warning) }
   envelopes = aircraft.envelopes.size.with_noun("envelope", "envelopes")
   tables = aircraft.tables.size.with_noun("table", "tables")
   io.print_error("{aircraft.name}: {envelopes} and {tables} in {bytes.size} bytes")

@@ -86,6 +86,58 @@ test "pack says what's wrong, and writes nothing" with scenarios {
   })
 }
 
+// The first corner is listed twice, which makes a tiny spike.
+const spiked = """
+  aircraft NB-180
+  envelope takeoff
+  vertex 37230 18430
+  vertex 37229.993 18429.6
+  vertex 37230 19180
+  vertex 57900 19520
+  vertex 78000 19310
+  vertex 78000 18950
+  vertex 53000 18430
+  end
+  """
+
+test "pack warns of a vertex that moves far, and still writes the file" with scenarios {
+  with_tool(() => {
+    write_file("spiked", spiked)
+    expect run_command("pack spiked -o out") == CommandResult {
+      stderr: """
+        warning: envelope takeoff: the vertex at 37230.000 kg, 18430.000 mm moved far, by +10.832 kg and +619.024 mm
+        warning: envelope takeoff: the vertex at 37229.993 kg, 18429.600 mm moved far, by +10.839 kg and +619.424 mm
+        NB-180: 1 envelope and 0 tables in 70 bytes
+
+        """,
+    }
+
+    expect run_command("compare out spiked").exit_code == 0
+  })
+}
+
+test "warnings come in compare's order, and each envelope has its own span" with scenarios {
+  with_tool(() => {
+    write_file("spiked", spiked)
+
+    // This is listed clockwise, and is so far from its origin that its floats are 32.768 kg apart.
+    write_file(
+      "coarse",
+      "aircraft NB-180\nenvelope narrow origin 0 0\nvertex 50010 1\nvertex 50520 1"
+        + "\nvertex 50520 2\nvertex 50010 2\nend",
+    )
+    printed = run_command("pack spiked coarse -o out").stderr.lines().map(line => Text(line))
+    expect printed.size == 7 and printed[..2].all(line => line.contains("takeoff"))
+    expect printed[2..6].map(line => line.trim_prefix("warning: envelope narrow: the vertex at "))
+      == [
+        "50010.000 kg, 1.000 mm moved far, by +26.736 kg and 0.000 mm",
+        "50010.000 kg, 2.000 mm moved far, by +26.736 kg and 0.000 mm",
+        "50520.000 kg, 2.000 mm moved far, by -24.512 kg and 0.000 mm",
+        "50520.000 kg, 1.000 mm moved far, by -24.512 kg and 0.000 mm",
+      ]
+  })
+}
+
 test "pack writes over none of its sources" with scenarios {
   with_tool(() => {
     for (sources, out) in [

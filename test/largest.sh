@@ -40,6 +40,11 @@ done
 } > plan
 "$PROGRAM" check positions.env plan | grep '54560.000 .* accepted'
 
+# So far from its origin, a narrow box has every one of its vertices move far.
+sed -e 's/^envelope e/& origin 55000 0/' -e 's/ 19000$/ 18100/' vertices.txt > narrow.txt
+"$PROGRAM" pack narrow.txt -o narrow.env 2> warnings
+test "$(grep -c '^warning:' warnings)" -eq 16375
+
 { box 16372; echo end; } > over.txt
 "$PROGRAM" pack over.txt -o over.env 2>&1 | grep 'larger than 65535 bytes'
 test ! -e over.env

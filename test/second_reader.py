@@ -154,7 +154,7 @@ def pack(listed, origin, arms, table_origin):
     done = run("pack", "source", "-o", "packed")
     assert done.returncode == 0, done.stderr
     with open("packed", "rb") as file:
-        return sections(file.read())
+        return sections(file.read()), done.stderr
 
 
 def expect_inside(original, packed):
@@ -180,10 +180,27 @@ def expect_no_waste(original, packed, origin):
             ), i
 
 
-def expect_comparison(original, packed, arms, packed_arms):
-    def beside(before, after):
-        return [text(before), text(after), "+" * (after > before) + text(after - before)]
+def beside(before, after):
+    return [text(before), text(after), "+" * (after > before) + text(after - before)]
 
+
+def expect_warnings(original, packed, printed):
+    limits = [(max(values) - min(values)) / 100 for values in zip(*original)]
+    due = []
+    for before, after in zip(original, packed):
+        is_far = tuple(abs(b - a) > limit for a, b, limit in zip(before, after, limits))
+        moves_seen[is_far] += 1
+        if any(is_far):
+            (weight, _, up), (arm, _, across) = map(beside, before, after)
+            due.append(
+                f"warning: envelope e: the vertex at {weight} kg, {arm} mm moved far,"
+                f" by {up} kg and {across} mm"
+            )
+    *warnings, summary = printed.splitlines()
+    assert warnings == due and summary.startswith("X: 1 envelope"), printed
+
+
+def expect_comparison(original, packed, arms, packed_arms):
     done = run("compare", "packed", "source")
     assert done.returncode == 0, done
     envelope, table = (
@@ -270,12 +287,14 @@ def judge(rng, shape, has_origins):
     arms = [thousandths(rng.uniform(-5000, 60000)) for _ in range(10)]
     stated = random_origin(rng, listed) if has_origins else None
     stated_arm = thousandths(rng.uniform(27000, 28000)) if has_origins else None
-    (origin, rows), ((origin_arm, tolerance), positions) = pack(listed, stated, arms, stated_arm)
+    parts, printed = pack(listed, stated, arms, stated_arm)
+    (origin, rows), ((origin_arm, tolerance), positions) = parts
 
     original = listed if area(listed) > 0 else listed[:1] + listed[:0:-1]
     packed = [tuple(a + b for a, b in zip(origin, floats(row, 0, 2))) for row in rows]
     expect_inside(original, packed)
     expect_no_waste(original, packed, origin)
+    expect_warnings(original, packed, printed)
     if has_origins:
         assert origin + [origin_arm] == [round_toward_zero(x) for x in (*stated, stated_arm)]
     else:
@@ -296,7 +315,7 @@ def judge(rng, shape, has_origins):
 
 
 rng = random.Random(1)
-verdicts_seen = Counter()
+verdicts_seen, moves_seen = Counter(), Counter()
 for shape, has_origins, count in [
     (random_star, False, 150),
     (random_steps, False, 75),
@@ -311,3 +330,6 @@ for shape, has_origins, count in [
 
 # Loads were inside both envelopes, outside both, and in the sliver between them.
 assert len(verdicts_seen) == 3 and min(verdicts_seen.values()) >= 300, verdicts_seen
+
+# Vertices moved far in weight, in arm, in both and in neither.
+assert len(moves_seen) == 4, moves_seen
