@@ -374,6 +374,19 @@ test "a plan's numbers may be padded, but are never rounded" with scenarios {
   })
 }
 
+test "a file without its end is refused, even if nothing else is wrong with it" with scenarios {
+  with_trainer(() => {
+    before = read_file_bytes("packed")
+    trainer = read_file("trainer") else panic("it was written")
+    write_file("cut", trainer.cut_text("9\ntable").0)
+    expect run_command("pack cut -o packed") == refusal("cut: line 7: {cut_short}")
+    expect read_file_bytes("packed") == before
+
+    write_file("plan", "aircraft Trainer\nload 770 at 1000\ncheck normal\n")
+    expect run_command("check packed plan") == refusal("plan: line 3: {cut_short}")
+  })
+}
+
 test "a plan that goes on after its end gets no verdict" with scenarios {
   with_trainer(() => {
     first = "aircraft Trainer\nload 770 at 1000\ncheck normal\nend\n"
