@@ -94,9 +94,9 @@ same bytes.
 - The onboard unit's part, opening a file and checking a load, never allocates, frees, crashes or
   hangs, whatever the bytes are.
 
-**Where the proofs stop.** They begin at the numbers that were read from the text. They end at the verdicts, before those are printed. They
-take a polygon's inside to be its edges and the points that they wind around. A program that refused
-every source, file or load would satisfy them too.
+**Where the proofs stop.** They begin at the numbers that were read from the text, and end at the
+verdicts, before those are printed. They take a polygon's inside to be its edges and the points that
+they wind around. A program that refused every source, file or load would satisfy them too.
 
 **Only tested.**
 - That the proofs' terms mean what they should: what a float's bits stand for, where each value is
