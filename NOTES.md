@@ -1,37 +1,41 @@
 # Notes
 
 ## Open questions about the spec
-- **Should `1.23456e2` be refused?** We read it. The ticket that has numbers judged by value also
-  says that this one stays refused, and has a case for it. But it's exactly 123.456, a whole number
-  of thousandths, so the rule and the example can't both hold. We took the example for a slip.
-  `1.23456e1` and `1.234567e2` are refused.
+None.
 
 ## Rules that must always hold
 1. The packed envelope never admits a point that the original rejects: not at a vertex, and not
    along an edge.
 2. A planned load that the packed file accepts is also within the original envelope when it's
-   worked out from the original index tables. So the promise covers the tables' error too, and a
-   loose tolerance costs usable envelope.
-3. A packed index value never differs from its source by more than the tolerance that the file
-   records.
+   worked out from the original index tables and tanks, and so is every gram of a burn that it
+   accepts. So the promise covers their error too, and a loose tolerance costs usable envelope.
+3. A packed index value, or a level's arm, never differs from its source by more than the tolerance
+   that the file records. A level's weight is packed exactly.
 4. A file whose length, version or count fields disagree is refused before any value is read.
 5. Unpacking and repacking a file gives back the same bytes.
-6. Checking a load never touches the heap, and never crashes or hangs, whatever the file holds.
+6. Checking a load or a burn never touches the heap, and never crashes or hangs, whatever the file
+   holds.
 7. A source or plan that has lost anything from its end, beyond trailing space and comments, is
    never used.
 8. A source that packed before `end` was required packs to the same bytes once it has one, and
    packed files from then give the same verdicts.
 9. A number is read exactly, or refused. It's never rounded.
+10. A burn is accepted just if `check` would accept every gram along the way, both ends included.
+11. For the packed file, rounding never narrows a tank's range of moments, and widens it by at most
+    0.00001 kg·mm each way. The original's moments are exact.
+12. A source without tanks packs to the bytes that it did before there were tanks, and a plan
+    without fuel gets the same answers.
 
 ## Other rules
 - A packed file is for one aircraft type, and has at least one envelope. Sources and plans that
-  name another type are refused, and so is a name that appears twice.
+  name another type are refused, and so is a name that appears twice for one kind of thing. A tank
+  may share a table's name.
 - Only the format limits a packed file's size. `pack` prints the size, on standard error.
 - An index value is an arm in mm, which is the moment of one kilogram. Airline index units and %MAC
   have to be converted first.
 - A load on a limit is inside, for the original and for the packed envelope.
-- A vertex's weight is above zero, and a load's isn't negative. A plan's total has the same limit as
-  any other number.
+- A vertex's weight is above zero, and a load's isn't negative. What's on board at each stage has the
+  same limit as any other number. For a burn, that's at its start.
 - A number is judged by its value. It's read if it's in range and is a whole number of thousandths,
   with any padding or exponent, as in `1.5000` or `1.2345e3`.
 - Lines end with LF or CR LF. Any other line break inside a line, such as a lone CR, is refused,
@@ -52,12 +56,19 @@
 - A load at exactly the original's maximum weight is usually rejected, since that limit moves
   inward.
 - A range of CG that touches two different limits at once may be rejected.
-- An index value rounds to the nearest float that's in range. The recorded tolerance is the
-  source's, rounded down to a float. If that can't be met, `pack` names the least that can.
+- An index value, or a level's arm, rounds to the nearest float that's in range. The recorded
+  tolerance is the source's, rounded down to a float. If that can't be met, `pack` names the least
+  that can.
 - A stated origin is rounded toward zero to a float.
-- A plan needs a `check` after its last load, so that no load goes unchecked.
-- `compare` needs the same names and counts on both sides, and otherwise exits with 2. It fails a
-  file that isn't a vertex-by-vertex inward rounding, even if the file is inside the source anyway.
+- A plan needs a `check` or a `burn` after its last load or fuel, so that none goes unchecked.
+- A plan is refused if it names an unknown tank, even for 0 kg, gives a negative amount, overfills a
+  tank, burns more than the tank holds, or burns down to no weight at all. A mistake with a tank is
+  reported ahead of an unknown envelope or position, even one on an earlier line.
+- In an ordinary envelope, even a burn of 50,000,000 kg along a limit takes under a second.
+- `compare` needs the same names, counts and levels' weights on both sides, and otherwise exits with
+  2. It fails a file that isn't a vertex-by-vertex inward rounding, even if the file is inside the
+  source anyway.
+- A file with tanks is still version 1. A unit from before there were tanks refuses it.
 - `pack` replaces its output all at once, and refuses to write over one of its sources.
 - The onboard unit needn't detect tampering, and the checksum only catches accidents. `check` trusts
   a well-formed file as the unit does, unless it's given the sources. `unpack` also refuses one that
