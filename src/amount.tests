@@ -19,7 +19,6 @@ test "a whole number of thousandths is read, even if it's written with more plac
   expect parse("1.2345e3") == 1_234_500 and parse("1.5000") == 1500 and parse("15000e-4") == 1500
   expect parse("1.5e0003") == 1_500_000
 
-  // See the open question in NOTES.md.
   expect parse("1.23456e2") == 123_456 and parse("123.456") == 123_456
 }
 

@@ -1,7 +1,7 @@
 // Checks a packed file against its source, reading it just as the onboard unit will.
 import ./image { Image, Section }
 import ./inward { is_inward }
-import ./source { Aircraft, Envelope, Table }
+import ./source { Aircraft, Envelope, Table, Tank }
 
 pub fn is_faithful(aircraft: Aircraft, file: Image) -> Bool {
   every name, envelope in aircraft.envelopes {
@@ -9,6 +9,9 @@ pub fn is_faithful(aircraft: Aircraft, file: Image) -> Bool {
   }
     and every name, table in aircraft.tables {
       file.find(:table, name) is some(section) and keeps_table(table, section)
+    }
+    and every name, tank in aircraft.tanks {
+      file.find(:tank, name) is some(section) and keeps_tank(tank, section)
     }
 }
 
@@ -20,4 +23,18 @@ pub fn keeps_table(table: Table, section: Section) -> Bool {
   section.tolerance() <= table.tolerance and every position, arm in table.arms {
     section.find_arm(position) is some(packed) and (packed - arm).abs() <= section.tolerance()
   }
+}
+
+pub fn keeps_tank(tank: Tank, section: Section) -> Bool {
+  has_same_weights(tank, section)
+    and section.tolerance() <= tank.tolerance
+    and every at, level in tank.levels {
+      (section.arm(at) - level.arm).abs() <= section.tolerance()
+    }
+}
+
+pub fn has_same_weights(tank: Tank, section: Section) -> Bool {
+  section.kind is :tank
+    and section.row_count == tank.levels.size
+    and every at, level in tank.levels { section.level_weight(at) == level.weight }
 }

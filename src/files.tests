@@ -52,6 +52,39 @@ pub const small_source = """
 
   """
 
+// `small_file` with a tank that shares the table's name. Its rows are at bytes 80 and 88.
+pub fn tank_file() -> List<u8> {
+  var bytes = small_file()
+  bytes.truncate(66)
+  bytes.store_le16(6, 100)
+  bytes.store_le16(8, 3)
+  add(edit bytes, "", [3, 2, 8, 2])
+  add(edit bytes, "t\0", [5, 1])
+  add(edit bytes, "", [4, 0, 0, 0x8002])
+  add(edit bytes, "", [0xe7ff, 0x4876, 0x17, 2])
+  add(edit bytes, "", [0, 0])
+  sealed(bytes)
+}
+
+pub fn tank_file_with(at: Int, word: u16) -> List<u8> {
+  var bytes = tank_file()
+  bytes.store_le16(at, word)
+  sealed(bytes)
+}
+
+// What `tank_file` is packed from.
+pub const tank_source: Text = small_source.replace(
+  "end\n",
+  """
+
+    tank t tolerance 0.001 origin 0.005
+      level 0.004 0.003
+      level 99999999.999 0.007
+    end
+
+    """,
+)
+
 // A file whose only envelope is named e.
 pub fn packed_polygon(vertices: [Point]) -> List<u8> {
   envelope = Envelope(vertices, none)

@@ -8,10 +8,12 @@
 //             kind   two floats                   a row
 //   envelope  1      origin weight, origin arm    weight float, arm float
 //   table     2      origin arm, tolerance        the position's name, arm float
+//   tank      3      origin arm, tolerance        the level's weight, arm float
 //
-// A row's floats are offsets from the origin. float16.stet says what a float counts.
+// A row's floats are offsets from the origin. float16.stet says what a float counts. A level's
+// weight is a whole number of grams, in three words.
 import crc
-import ./amount { Coordinate }
+import ./amount { Coordinate, max_amount }
 import ./float16
 import ./lines { is_name }
 import ./polygon { Point }
@@ -35,6 +37,7 @@ pub table Damage | message: Str {
 pub table Kind | code: u16 {
   envelope     | 1
   table        | 2
+  tank         | 3
 }
 
 // Values can be read only through an Image, and only `open` makes one.
@@ -60,7 +63,10 @@ spec fn holds_sections(bytes: [u8], count: Int) -> Bool {
   row_size = Int(bytes.load_le16(4))
   rows = Int(bytes.load_le16(6))
   size = 12 + name_size + row_size * rows
-  ((kind == 1 and row_size == 4 and rows >= 3) or (kind == 2 and row_size >= 4 and rows >= 1))
+  is_envelope = kind == 1 and row_size == 4 and rows >= 3
+  is_table = kind == 2 and row_size >= 4 and rows >= 1
+  is_tank = kind == 3 and row_size == 8 and rows >= 1
+  (is_envelope or is_table or is_tank)
     and name_size % 2 == 0
     and row_size % 2 == 0
     and size <= bytes.size
@@ -157,6 +163,7 @@ pub type Section {
 }
   where 1 <= row_count <= 0xffff,
     4 <= row_size <= 0xffff,
+    kind is not :tank or row_size == 8,
     floats.size == 4,
     rows.size == row_size * row_count
 
@@ -170,6 +177,7 @@ fn first_section(bytes: [u8]) -> Section? {
   has_possible_rows = match kind {
     :envelope => row_size == 4 and row_count >= 3
     :table => row_size >= 4 and row_size % 2 == 0 and row_count >= 1
+    :tank => row_size == 8 and row_count >= 1
   }
 
   if not has_possible_rows or name_size % 2 != 0 { return none }
@@ -190,17 +198,25 @@ fn Section.row(self, at: Int) -> [u8] {
 
 fn Section.has_valid_contents(self) -> Bool {
   if not is_name(@name()) or not are_ordinary(@floats) { return false }
-  if @kind is :table and @tolerance() < 0 { return false }
+  if @kind is :table | :tank and @tolerance() < 0 { return false }
   for at in 0..@row_count {
     is_valid = match @kind {
       :envelope => are_ordinary(@row(at))
       :table => is_name(@position(at)) and float16.is_ordinary(@row(at).load_le16(@row_size - 2))
+      :tank => @has_valid_level(at)
     }
 
     if not is_valid { return false }
   }
 
   true
+}
+
+fn Section.has_valid_level(self, at: Int) -> Bool {
+  require @kind is :tank, 0 <= at < @row_count
+
+  below = if at == 0 { 0 } else { @level_weight(at - 1) }
+  below < @level_weight(at) <= max_amount and float16.is_ordinary(@row(at).load_le16(6))
 }
 
 pub fn Section.name(self) -> [u8] { unpadded(@padded_name) }
@@ -226,21 +242,22 @@ pub fn Section.vertices(self) -> List<Point> {
   List.filled_by(@row_count, at => @vertex(at))
 }
 
-// The rest are for a table.
+// These three are for a table or a tank.
 pub fn Section.origin_arm(self) -> Coordinate { float_at(@floats, 0) }
 
 pub fn Section.tolerance(self) -> Coordinate { float_at(@floats, 2) }
-
-pub fn Section.position(self, at: Int) -> [u8] {
-  require 0 <= at < @row_count
-
-  unpadded(@row(at)[..@row_size - 2])
-}
 
 pub fn Section.arm(self, at: Int) -> Coordinate {
   require 0 <= at < @row_count
 
   @origin_arm() + float_at(@row(at), @row_size - 2)
+}
+
+// These two are for a table.
+pub fn Section.position(self, at: Int) -> [u8] {
+  require 0 <= at < @row_count
+
+  unpadded(@row(at)[..@row_size - 2])
 }
 
 pub fn Section.find_arm(self, position: [u8]) -> Coordinate? {
@@ -254,6 +271,14 @@ pub fn Section.find_arm(self, position: [u8]) -> Coordinate? {
   }
 
   none
+}
+
+// The rest are for a tank.
+pub fn Section.level_weight(self, at: Int) -> Size {
+  require @kind is :tank, 0 <= at < @row_count
+
+  row = @row(at)
+  Int(row.load_le32(0)) + (Int(row.load_le16(4)) << 32)
 }
 
 fn float_at(bytes: [u8], at: Int) -> Int {

@@ -1,4 +1,4 @@
-import ./files { small_file, small_file_with }
+import ./files { small_file, small_file_with, tank_file, tank_file_with }
 import ./shapes { points }
 
 test "a file that was written by hand" {
@@ -64,4 +64,40 @@ test "infinities, NaNs, -0, negative tolerances and unprintable names are refuse
       expect open(small_file_with(at, byte)) fails :bad_contents
     }
   }
+}
+
+test "a tank that was written by hand" {
+  bytes = tank_file()
+  tank = open(bytes).find(:tank, "t") else panic("it's there")
+  expect tank.row_count == 2 and tank.tolerance() == 1
+  expect tank.level_weight(0) == 4 and tank.arm(0) == 3
+  expect tank.level_weight(1) == max_amount - 1 and tank.arm(1) == 7
+  expect open(bytes).find(:table, "t")?.find_arm("aft") == 8
+}
+
+test "a tank's counts have to agree too" {
+  for word in List.filled_by(300, n => u16(n)) + [0x7fff, 0x8000, 0xffff] {
+    for at in [8, 68, 70, 72] {
+      if word != tank_file().load_le16(at) {
+        expect open(tank_file_with(at, word)) fails :wrong_counts
+      }
+    }
+  }
+}
+
+test "a tank is refused unless its floats are ordinary, and its weights rise within the range" {
+  for at in [76, 78, 86, 94] {
+    for bits in [u16(0x7c00), 0xfc00, 0x7e00, 0x8000] {
+      expect open(tank_file_with(at, bits)) fails :bad_contents
+    }
+  }
+
+  expect open(tank_file_with(78, 0x8001)) fails :bad_contents
+  expect open(tank_file_with(80, 0)) fails :bad_contents
+  _ = open(tank_file_with(88, 0xe800))
+  expect open(tank_file_with(88, 0xe801)) fails :bad_contents
+
+  var repeated = tank_file()
+  for at in 80..86 { repeated[at] = repeated[at + 8] }
+  expect open(files.sealed(repeated)) fails :bad_contents
 }

@@ -17,7 +17,7 @@ claim before io.save(_, bytes, _) { last packer.pack returned packed and packed 
 claim never uses files except [files.read, io.save]
 claim never uses io.save except [pack]
 
-// Packs balance envelopes and index tables into a file of 16-bit floats.
+// Packs balance envelopes, index tables and tanks into a file of 16-bit floats.
 type Command =
   | pack(sources: Sources, Output)  // pack one aircraft type's source files
   | unpack(packed: cli.File)  // print a packed file as source text
@@ -99,10 +99,15 @@ fn pack(sources: Sources, out: cli.File) -> u8 {
   io.save(out.path(), bytes)
 
   for warning in far_moves { io.print_error(warning) }
+  io.print_error("{aircraft.name}: {contents(aircraft)} in {bytes.size} bytes")
+  0
+}
+
+fn contents(aircraft: Aircraft) -> Text {
   envelopes = aircraft.envelopes.size.with_noun("envelope", "envelopes")
   tables = aircraft.tables.size.with_noun("table", "tables")
-  io.print_error("{aircraft.name}: {envelopes} and {tables} in {bytes.size} bytes")
-  0
+  if aircraft.tanks.is_empty() { return "{envelopes} and {tables}" }
+  "{envelopes}, {tables} and {aircraft.tanks.size.with_noun("tank", "tanks")}"
 }
 
 fn unpack(packed: cli.File) -> u8 {

@@ -457,3 +457,79 @@ test "two commands at once act as if one ran after the other" (
 ) with scenarios {
   with_tool(() => check_concurrent(first.arguments, second.arguments))
 }
+
+const tanked = """
+  aircraft NB-180
+  envelope flight
+  vertex 37230 18430
+  vertex 37230 19180
+  vertex 57900 19520
+  vertex 78000 19310
+  vertex 78000 18950
+  vertex 53000 18430
+  tank wings tolerance 0.5
+  level 4000 18900
+  level 8000 18300.5
+  level 12480.5 18720
+  table hold tolerance 5
+  position fwd 10650
+  position aft 24380
+  tank aux tolerance 1 origin 20000
+  level 6500 20130.3
+  end
+  """
+
+fn with_tanks(scene: fn()) {
+  with_tool(() => {
+    write_file("tanked", tanked)
+    expect run_command("pack tanked -o packed")
+      == CommandResult { stderr: "NB-180: 1 envelope, 1 table and 2 tanks in 158 bytes\n" }
+    scene()
+  })
+}
+
+test "unpack prints the tanks after the tables" with scenarios {
+  with_tanks(() => {
+    expect run_command("unpack packed") == CommandResult {
+      stdout: """
+        aircraft NB-180
+
+        envelope flight origin 57606.144 18972.672
+          vertex 37240.832 18430.464
+          vertex 37240.832 19180.032
+          vertex 57900.032 19519.488
+          vertex 77987.84 19310.08
+          vertex 77987.84 18950
+          vertex 52998.144 18430.464
+
+        table hold tolerance 5 origin 17514.496
+          position fwd 10649.6
+          position aft 24379.392
+
+        tank wings tolerance 0.5 origin 18595.84
+          level 4000 18899.968
+          level 8000 18300.416
+          level 12480.5 18720
+
+        tank aux tolerance 1 origin 19988.48
+          level 6500 20130.304
+        end
+
+        """,
+    }
+  })
+}
+
+test "pack says what's wrong with a tank" with scenarios {
+  with_tanks(() => {
+    write_file("bad", tanked.replace("level 8000 18300.5", "level 4000.0 18300"))
+    expect run_command("pack bad -o out")
+      == refusal("bad: line 11: a level's weight has to be above the one before it")
+    write_file("bad", tanked.replace("tolerance 0.5", "tolerance 0.05"))
+    expect run_command("pack bad -o out")
+      == refusal("tank wings needs a tolerance of 0.084 mm for level 8000: raise it")
+    write_file("more", "aircraft NB-180\ntank aux tolerance 1\nlevel 1 1\nend")
+    expect run_command("pack tanked more -o out")
+      == refusal("more: an earlier source has tank aux too")
+  })
+}

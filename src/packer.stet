@@ -8,13 +8,14 @@ import ./inward { is_inward, moved_inward }
 import ./polygon { Point }
 import ./rounding { Axis, Grid, GridPoint }
 import ./tangles { untangle }
-import ./source { Aircraft, Envelope, Table }
+import ./source { Aircraft, Envelope, Table, Tank, Tolerance }
 
 pub type Unpackable =
   | no_envelope
   | too_large
   | too_narrow(envelope: Text, vertex: Point?)
   | out_of_tolerance(table: Text, position: Text, needed: Int)
+  | level_out_of_tolerance(tank: Text, weight: Int, needed: Int)
 
 Unpackable is Shown {
   fn text(self) -> Text {
@@ -26,6 +27,8 @@ Unpackable is Shown {
         "envelope {name} has detail{place} that's too fine to round inward in 16 bits"
       }
       :out_of_tolerance(name, position, needed) => "table {name} needs a tolerance of {short(needed)} mm for position {position}: raise it, or split the table"
+      :level_out_of_tolerance(name, weight, needed) =>
+        "tank {name} needs a tolerance of {short(needed)} mm for level {short(weight)}: raise it"
     }
   }
 }
@@ -45,11 +48,12 @@ fn encode(aircraft: Aircraft) -> List<u8> fails Unpackable {
   var bytes = copy image.magic.bytes
   bytes.put_le16(image.version)
   bytes.put_le16(0)  // The length is filled in below.
-  put_count(edit bytes, aircraft.envelopes.size + aircraft.tables.size)
+  put_count(edit bytes, aircraft.envelopes.size + aircraft.tables.size + aircraft.tanks.size)
   put_count(edit bytes, padded_size(aircraft.name))
   put_name(edit bytes, aircraft.name, padded_size(aircraft.name))
   for name, envelope in aircraft.envelopes { put_envelope(edit bytes, name, envelope) }
   for name, table in aircraft.tables { put_table(edit bytes, name, table) }
+  for name, tank in aircraft.tanks { put_tank(edit bytes, name, tank) }
 
   length = u16.of(bytes.size + image.trailer_size) else fail :too_large
   bytes.store_le16(6, length)
@@ -87,28 +91,59 @@ fn round_envelope(name: Str, original: [Point], grid: Grid) -> List<GridPoint> f
 }
 
 fn put_table(edit bytes: List<u8>, name: Str, table: Table) fails Unpackable {
-  axis = Axis.of(table.arms.map((_, arm) => Int(arm)), table.origin)
-  tolerance = round_down(table.tolerance)
-  position_size = table.arms.map((position, _) => padded_size(position)).max()
-    else panic("a table has a position")
-  put_section_header(edit bytes, :table, name, position_size + 2, table.arms.size)
-  put_floats(edit bytes, [axis.origin, tolerance])
+  positions = table.arms.keys()
+  position_size =
+    positions.map(position => padded_size(position)).max() else panic("a table has a position")
+  put_section_header(edit bytes, :table, name, position_size + 2, positions.size)
 
-  var worst_position = "", worst_error = 0
-  for position, arm in table.arms {
-    rank = closest_arm(axis, arm)
+  rounded = round_arms(table.arms.map((_, arm) => Int(arm)), table.tolerance, table.origin)
+  if rounded.miss is some(miss) {
+    fail :out_of_tolerance(name, positions[miss.row], miss.needed)
+  }
+
+  put_floats(edit bytes, [rounded.origin, rounded.tolerance])
+  for at, position in positions {
     put_name(edit bytes, position, position_size)
-    put_floats(edit bytes, [rank])
-    error = (axis.value(rank) - arm).abs()
+    put_floats(edit bytes, [rounded.arms[at]])
+  }
+}
+
+fn put_tank(edit bytes: List<u8>, name: Str, tank: Tank) fails Unpackable {
+  put_section_header(edit bytes, :tank, name, 8, tank.levels.size)
+
+  rounded = round_arms(tank.levels.map(level => Int(level.arm)), tank.tolerance, tank.origin)
+  if rounded.miss is some(miss) {
+    fail :level_out_of_tolerance(name, tank.levels[miss.row].weight, miss.needed)
+  }
+
+  put_floats(edit bytes, [rounded.origin, rounded.tolerance])
+  for at, level in tank.levels {
+    bytes.extend(u64(level.weight).le_bytes()[..6])
+    put_floats(edit bytes, [rounded.arms[at]])
+  }
+}
+
+// The first of the arms that moved furthest, and the least tolerance that would allow that.
+data Miss { row: Int, needed: Int }
+
+// There's a miss only if the tolerance isn't met.
+data RoundedArms { origin: Rank, tolerance: Rank, arms: List<Rank>, miss: Miss? }
+
+fn round_arms(arms: [Int], tolerance: Tolerance, origin: Amount?) -> RoundedArms {
+  axis = Axis.of(arms, origin)
+  recorded = round_down(tolerance)
+  ranks = arms.map(arm => closest_arm(axis, arm))
+
+  var miss: Miss? = none, worst_error = value_of(recorded)
+  for row, arm in arms {
+    error = (axis.value(ranks[row]) - arm).abs()
     if error > worst_error {
-      worst_position = position
+      miss = Miss { row, needed: value_of(round_up(error)) }
       worst_error = error
     }
   }
 
-  if worst_error > value_of(tolerance) {
-    fail :out_of_tolerance(name, worst_position, value_of(round_up(worst_error)))
-  }
+  RoundedArms { origin: axis.origin, tolerance: recorded, arms: ranks, miss }
 }
 
 // An arm beyond `max_amount` couldn't be read again after unpacking, so it's never chosen.

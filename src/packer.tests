@@ -1,4 +1,4 @@
-import ./files { small_file, small_file_with, small_source }
+import ./files { small_file, small_file_with, small_source, tank_file, tank_file_with, tank_source }
 import ./source
 
 const triangle = "aircraft X\nenvelope e\nvertex 1 1\nvertex 1 9\nvertex 9 5\n"
@@ -7,6 +7,7 @@ fn packed(text: Str) -> List<u8> { pack(source.parse("{text}\nend")) }
 
 test "the bytes are those that were worked out by hand" {
   expect pack(source.parse(small_source)) == small_file()
+  expect pack(source.parse(tank_source)) == tank_file()
 }
 
 test "a file that strays from its source isn't faithful" {
@@ -26,6 +27,16 @@ test "nor is one that's within the source's tolerance, but not within the one th
     source.parse(small_source.replace("aft 0.008", "aft 0.007")),
     image.open(bytes),
   )
+}
+
+test "nor is one whose tank strays" {
+  aircraft = source.parse(tank_source)
+
+  // These move a level by a gram each way, move an arm by 2, loosen the tolerance, and rename it.
+  for (at, word) in [(80, 5), (88, 0xe7fe), (86, 0), (94, 4), (78, 2), (74, 0x75)] {
+    bytes = tank_file_with(at, u16(word))
+    expect not is_faithful(aircraft, image.open(bytes))
+  }
 }
 
 test "weights far beyond 65,504 are packed" {
@@ -89,6 +100,16 @@ test "a tolerance that can't be met is refused, with the least that can" {
     4864,
   )
   expect packed("{triangle}table t tolerance 4.864 {rows}").size == 70
+}
+
+test "so is a tank's" {
+  rows = "origin 0\nlevel 1 1\nlevel 2.5 20000"
+  expect packed("{triangle}tank t tolerance 4.863 {rows}") fails :level_out_of_tolerance(
+    "t",
+    2500,
+    4864,
+  )
+  expect packed("{triangle}tank t tolerance 4.864 {rows}").size == 74
 }
 
 test "an arm at the end of the range is refused if only a float beyond the end is close enough" {

@@ -1,5 +1,5 @@
-// An aircraft type's envelopes and index tables, and the text that engineers keep them in.
-import ./amount { Amount }
+// An aircraft type's envelopes, index tables and tanks, and the text that engineers keep them in.
+import ./amount { Amount, Weight }
 import ./lines { Line }
 import ./polygon { Flaw, Point, counterclockwise, find_flaw, is_simple, twice_area }
 
@@ -26,10 +26,21 @@ pub fn Envelope.new(listed: [Point], origin: Point?) -> Envelope fails Flaw {
 // An arm is the moment of one kilogram at that position.
 pub data Table { tolerance: Tolerance, origin: Amount?, arms: Map<Text, Amount> }
 
-pub data Aircraft { name: Text, envelopes: Map<Text, Envelope>, tables: Map<Text, Table> }
+// The arm is that of all the tank's fuel, when it holds this weight.
+pub data Level { weight: Weight, arm: Amount }
+
+// The levels' weights are above zero and rise, and the last is the tank's capacity.
+pub data Tank { tolerance: Tolerance, origin: Amount?, levels: List<Level> }
+
+pub data Aircraft {
+  name: Text,
+  envelopes: Map<Text, Envelope> = Map(),
+  tables: Map<Text, Table> = Map(),
+  tanks: Map<Text, Tank> = Map(),
+}
 
 // Why one source can't be combined with another.
-pub type Clash = other_aircraft(Text) | envelope(Text) | table(Text)
+pub type Clash = other_aircraft(Text) | envelope(Text) | table(Text) | tank(Text)
 
 Clash is Shown {
   fn text(self) -> Text {
@@ -37,6 +48,7 @@ Clash is Shown {
       :other_aircraft(name) => "it's for {name}, and an earlier source is for another aircraft"
       :envelope(name) => "an earlier source has envelope {name} too"
       :table(name) => "an earlier source has table {name} too"
+      :tank(name) => "an earlier source has tank {name} too"
     }
   }
 }
@@ -52,15 +64,20 @@ pub fn Aircraft.merge(edit self, other: Aircraft) {
     if @tables.has(name) { fail Clash.table(name) }
     @tables[name] = table
   }
+
+  for name, tank in other.tanks {
+    if @tanks.has(name) { fail Clash.tank(name) }
+    @tanks[name] = tank
+  }
 }
 
 pub fn parse(text: Str) -> Aircraft {
   all = lines.split(text)
-  var aircraft = Aircraft { name: lines.aircraft_name(all), envelopes: Map(), tables: Map() }
+  var aircraft = Aircraft { name: lines.aircraft_name(all) }
   var start = 1
   while start < all.size {
     var end = start + 1
-    while end < all.size and all[end].words[0] is not "envelope" | "table" { end += 1 }
+    while end < all.size and all[end].words[0] is not "envelope" | "table" | "tank" { end += 1 }
 
     heading = all[start]
     match heading.words {
@@ -72,7 +89,13 @@ pub fn parse(text: Str) -> Aircraft {
         if aircraft.tables.has(name) { fail heading.mistake("table {name} appears twice") }
         aircraft.tables[heading.name(name)] = parse_table(heading, all[start + 1..end])
       }
-      else => fail heading.mistake("expected `envelope NAME` or `table NAME tolerance MM`")
+      ["tank", name, ..] => {
+        if aircraft.tanks.has(name) { fail heading.mistake("tank {name} appears twice") }
+        aircraft.tanks[heading.name(name)] = parse_tank(heading, all[start + 1..end])
+      }
+      else => fail heading.mistake(
+        "expected `envelope NAME` or `table NAME tolerance MM` or `tank NAME tolerance MM`"
+      )
     }
 
     start = end
@@ -108,14 +131,22 @@ fn parse_envelope(heading: Line, body: [Line]) -> Envelope {
   }
 }
 
-fn parse_table(heading: Line, body: [Line]) -> Table {
+// Returns the tolerance and the origin from a table's or a tank's heading.
+fn parse_precision(heading: Line) -> (Tolerance, Amount?) {
   (tolerance, origin): (Amount, Amount?) = match heading.words[2..] {
     ["tolerance", limit] => (heading.amount(limit), none)
     ["tolerance", limit, "origin", arm] => (heading.amount(limit), heading.amount(arm))
-    else => fail heading.mistake("expected `table NAME tolerance MM`, and perhaps `origin MM`")
+    else => fail heading.mistake(
+      "expected `{heading.words[0]} NAME tolerance MM`, and perhaps `origin MM`"
+    )
   }
 
   if tolerance < 0 { fail heading.mistake("a tolerance can't be negative") }
+  (tolerance, origin)
+}
+
+fn parse_table(heading: Line, body: [Line]) -> Table {
+  (tolerance, origin) = parse_precision(heading)
   if body.is_empty() { fail heading.mistake("a table needs a position") }
 
   var arms = Map<Text, Amount>()
@@ -126,4 +157,23 @@ fn parse_table(heading: Line, body: [Line]) -> Table {
   }
 
   Table { tolerance, origin, arms }
+}
+
+fn parse_tank(heading: Line, body: [Line]) -> Tank {
+  (tolerance, origin) = parse_precision(heading)
+  if body.is_empty() { fail heading.mistake("a tank needs a level") }
+
+  var levels = List<Level>()
+  for line in body {
+    ["level", weight, arm] = line.words else fail line.mistake("expected `level KG MM`")
+    level = Level { weight: line.weight(weight), arm: line.amount(arm) }
+    if level.weight == 0 { fail line.mistake("a level's weight has to be above zero") }
+    if levels.last() is some(below) and level.weight <= below.weight {
+      fail line.mistake("a level's weight has to be above the one before it")
+    }
+
+    levels.push(level)
+  }
+
+  Tank { tolerance, origin, levels }
 }

@@ -2,6 +2,7 @@ import ./shapes { points }
 
 const triangle = "envelope e\nvertex 1 1\nvertex 1 9\nvertex 9 5\n"
 const cabin = "table t tolerance 1\nposition 1A 5\n"
+const wings = "tank t tolerance 1\nlevel 4 5\n"
 
 fn parsed(text: Str) -> Aircraft { parse("{text}\nend") }
 
@@ -70,6 +71,16 @@ test "a mistake is reported with its line" {
     ("{cabin}vertex 1 1", "line 4: expected `position NAME MM`"),
     ("{cabin}position 1A 6", "line 4: position 1A appears twice"),
     ("{cabin}{cabin}", "line 4: table t appears twice"),
+    ("tank t", "line 2: expected `tank NAME tolerance MM`"),
+    ("tank t tolerance -1", "line 2: a tolerance can't be negative"),
+    ("tank t tolerance 1\n{cabin}", "line 2: a tank needs a level"),
+    ("tank t tolerance 1\nlevel 0 5", "line 3: a level's weight has to be above zero"),
+    ("{wings}level -5 5", "line 4: a weight can't be negative"),
+    ("{wings}level 4.0 6", "line 4: a level's weight has to be above the one before it"),
+    ("{wings}level 3.999 6", "line 4: a level's weight has to be above the one before it"),
+    ("{wings}position 1A 5", "line 4: expected `level KG MM`"),
+    ("{cabin}level 4 5", "line 4: expected `position NAME MM`"),
+    ("{wings}{wings}", "line 4: tank t appears twice"),
   ] {
     expect mistake_in("aircraft X\n{rest}").starts_with(expected)
   }
@@ -79,7 +90,8 @@ test "a mistake is reported with its line" {
 test "a word too many is never ignored" {
   with_origins = triangle.replace(" e\n", " f origin 1 1\n")
     + cabin.replace("t tolerance 1", "u tolerance 1 origin 2")
-  text = "aircraft X\n{triangle}{cabin}{with_origins}"
+    + wings.replace("t tolerance 1", "u tolerance 1 origin 2")
+  text = "aircraft X\n{triangle}{cabin}{wings}{with_origins}"
   expect mistake_in(text) == "none"
 
   all = text.lines()
@@ -96,6 +108,7 @@ test "every name has to be printable ASCII" {
   expect mistake_in("aircraft X\n{triangle.replace(" e\n", " {name}\n")}") == "line 2: {message}"
   expect mistake_in("aircraft X\n{cabin.replace(" t ", " {name} ")}") == "line 2: {message}"
   expect mistake_in("aircraft X\n{cabin.replace("1A", name)}") == "line 3: {message}"
+  expect mistake_in("aircraft X\n{wings.replace(" t ", " {name} ")}") == "line 2: {message}"
 }
 
 test "more vertices than a file can hold are refused as they're read" {
@@ -111,4 +124,8 @@ test "sources combine only if they're for one aircraft, and share no names" {
   expect aircraft.merge(parsed("aircraft Y")) fails :other_aircraft(_)
   expect aircraft.merge(parsed("aircraft X\n{triangle}")) fails :envelope(_)
   expect aircraft.merge(parsed("aircraft X\n{cabin}")) fails :table(_)
+
+  aircraft.merge(parsed("aircraft X\n{wings}"))
+  expect aircraft == parsed("aircraft X\n{wings}{triangle}{cabin}")
+  expect aircraft.merge(parsed("aircraft X\n{wings}")) fails :tank(_)
 }

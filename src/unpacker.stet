@@ -17,6 +17,7 @@ pub fn unpack(file: Image) -> Text fails NotRepackable {
     match section.kind {
       :envelope => add_envelope(edit text, section)
       :table => add_table(edit text, section)
+      :tank => add_tank(edit text, section)
     }
   }
 
@@ -36,9 +37,20 @@ fn add_envelope(edit text: Text, section: Section) {
 }
 
 fn add_table(edit text: Text, section: Section) {
-  text.add("\ntable {section.name().utf8_lossy()}")
-  text.add(" tolerance {short(section.tolerance())} origin {short(section.origin_arm())}\n")
+  add_heading(edit text, section)
   for at in 0..section.row_count {
     text.add("  position {section.position(at).utf8_lossy()} {short(section.arm(at))}\n")
   }
+}
+
+fn add_tank(edit text: Text, section: Section) {
+  add_heading(edit text, section)
+  for at in 0..section.row_count {
+    text.add("  level {short(section.level_weight(at))} {short(section.arm(at))}\n")
+  }
+}
+
+fn add_heading(edit text: Text, section: Section) {
+  text.add("\n{section.kind.name} {section.name().utf8_lossy()}")
+  text.add(" tolerance {short(section.tolerance())} origin {short(section.origin_arm())}\n")
 }

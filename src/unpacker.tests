@@ -1,12 +1,14 @@
 import ./amount { Amount, Weight }
-import ./files { small_file, small_file_with, small_source }
+import ./files { small_file, small_file_with, small_source, tank_file, tank_source }
 import ./shapes { Cell, grown_polygon }
 
 fn unpacked(bytes: [u8]) -> Text { unpack(image.open(bytes)) }
 
 fn expect_round_trip(bytes: [u8]) { expect packer.pack(source.parse(unpacked(bytes))) == bytes }
 
-test "the file that was written by hand" { expect unpacked(small_file()) == small_source }
+test "the files that were written by hand" {
+  expect unpacked(small_file()) == small_source and unpacked(tank_file()) == tank_source
+}
 
 fn scaled_envelope(cells: [(Cell, Cell)], weight_scale: Int, arm_scale: Int) -> Text {
   var text = "envelope e"
@@ -31,6 +33,16 @@ test "whatever pack writes can be unpacked and packed again" (
   for at, arm in arms { text.add("\nposition {at} {short(arm)}") }
   text.add("\n{scaled_envelope(cells, weight_scale, arm_scale)}\nend")
   expect_round_trip(packer.pack(source.parse(text)))
+}
+
+test "so can any tank" (levels: List<(Weight, Amount)>, last_arm: Amount, origin: Amount?) {
+  var text = "aircraft X\n{scaled_envelope([], 1, 1)}\ntank t tolerance 134999.999"
+  if origin is some(given) { text.add(" origin {short(given)}") }
+  for weight, arm in Map.of_pairs((levels + [(1, last_arm)]).sorted()) {
+    if weight > 0 { text.add("\nlevel {short(weight)} {short(arm)}") }
+  }
+
+  expect_round_trip(packer.pack(source.parse("{text}\nend")))
 }
 
 test "so can a tiny envelope, unless it's refused" (
