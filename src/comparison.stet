@@ -1,12 +1,12 @@
 // Sets a packed file beside its source.
 import unicode
 import ./amount { fixed, short, signed }
-import ./faithful { is_faithful, keeps_envelope, keeps_table }
+import ./faithful { has_same_weights, is_faithful, keeps_envelope, keeps_table, keeps_tank }
 import ./image { Image, Kind, Section }
 import ./report { Report }
-import ./source { Aircraft, Envelope, Table }
+import ./source { Aircraft, Envelope, Table, Tank }
 
-// The two don't have the same names and counts, so they can't be lined up.
+// The two don't have the same names, counts and levels' weights, so they can't be lined up.
 pub data Mismatch { part: Text }
 
 pub fn compare(aircraft: Aircraft, file: Image) -> Report fails Mismatch {
@@ -23,9 +23,16 @@ pub fn compare(aircraft: Aircraft, file: Image) -> Report fails Mismatch {
     parts.push(compare_table(name, table, counterpart(file, :table, name, table.arms.size)))
   }
 
-  if file.sections().size != parts.size {
-    fail Mismatch { part: "the number of envelopes and tables" }
+  for name, tank in aircraft.tanks {
+    parts.push(compare_tank(name, tank, counterpart(file, :tank, name, tank.levels.size)))
   }
+
+  sections = file.sections()
+  if sections.count(section => section.kind is :tank) != aircraft.tanks.size {
+    fail Mismatch { part: "the number of tanks" }
+  }
+
+  if sections.size != parts.size { fail Mismatch { part: "the number of envelopes and tables" } }
 
   Report { text: parts.join("\n"), is_good: is_faithful(aircraft, file) }
 }
@@ -60,16 +67,30 @@ fn compare_table(name: Str, table: Table, section: Section) -> Text fails Mismat
     rows.push([position] + side_by_side(original, packed))
   }
 
-  tolerances = "the recorded tolerance of {short(section.tolerance())} mm"
-  finding = if keeps_table(table, section) {
-    "within {tolerances}"
-  } else if section.tolerance() > table.tolerance {
-    "{tolerances} is NOT within the source's {short(table.tolerance)} mm"
-  } else {
-    "NOT within {tolerances}"
+  finding = tolerance_finding(keeps_table(table, section), table.tolerance, section)
+  "table {name}: {finding}\n{unicode.format_table(rows, [:left, :right, :right, :right])}"
+}
+
+fn compare_tank(name: Str, tank: Tank, section: Section) -> Text fails Mismatch {
+  if not has_same_weights(tank, section) { fail Mismatch { part: "tank {name}" } }
+  var rows: List<List<Text>> = [["level kg", "original mm", "packed mm", "shift mm"]]
+  for at, level in tank.levels {
+    rows.push([fixed(level.weight)] + side_by_side(level.arm, section.arm(at)))
   }
 
-  "table {name}: {finding}\n{unicode.format_table(rows, [:left, :right, :right, :right])}"
+  finding = tolerance_finding(keeps_tank(tank, section), tank.tolerance, section)
+  "tank {name}: {finding}\n{unicode.format_table(rows, List.filled(4, unicode.Align.right))}"
+}
+
+fn tolerance_finding(is_kept: Bool, source_tolerance: Int, section: Section) -> Text {
+  recorded = "the recorded tolerance of {short(section.tolerance())} mm"
+  if is_kept {
+    "within {recorded}"
+  } else if section.tolerance() > source_tolerance {
+    "{recorded} is NOT within the source's {short(source_tolerance)} mm"
+  } else {
+    "NOT within {recorded}"
+  }
 }
 
 fn side_by_side(original: Int, packed: Int) -> List<Text> {

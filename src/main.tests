@@ -533,3 +533,29 @@ test "pack says what's wrong with a tank" with scenarios {
       == refusal("more: an earlier source has tank aux too")
   })
 }
+
+test "compare shows the tanks in the sources' order, and needs the same levels" with scenarios {
+  with_tanks(() => {
+    shifts = run_command("compare packed tanked")
+    expect shifts.exit_code == 0 and shifts.stdout.ends_with("""
+      aft         24380.000  24379.392    -0.608
+
+      tank wings: within the recorded tolerance of 0.5 mm
+       level kg  original mm  packed mm  shift mm
+       4000.000    18900.000  18899.968    -0.032
+       8000.000    18300.500  18300.416    -0.084
+      12480.500    18720.000  18720.000     0.000
+
+      tank aux: within the recorded tolerance of 1 mm
+      level kg  original mm  packed mm  shift mm
+      6500.000    20130.300  20130.304    +0.004
+
+      """)
+
+    write_file("other", tanked.replace("level 8000", "level 8000.001"))
+    expect run_command("compare packed other")
+      == refusal("packed: it wasn't packed from these sources: they differ in tank wings")
+    write_file("other", tanked.replace("18300.5", "18301"))
+    expect run_command("compare packed other").exit_code == 1
+  })
+}
