@@ -2,9 +2,19 @@
 import ./amount { Weight }
 import ./image { Section }
 import ./nudge { Nudge, nudged_winding }
-import ./polygon { LoadMoment, Point, vertex_before }
+import ./polygon { Balance, Point, side, sign_of, vertex_before }
 
-pub data Band { weight: Weight, low: LoadMoment, high: LoadMoment }
+// A band counts this many parts to a gram-micrometer. That's so fine that a tank's moment per gram
+// can be rounded, and its moment then changes by just the same amount with each gram.
+pub const parts = 100_000_000_000
+
+// Beyond any arm that a packed file can give, even with its tolerance.
+pub const max_arm: i128 = 1 << 43
+
+pub type FineMoment = i128 where -(1 << 117) <= it <= 1 << 117
+
+pub data Band { weight: Weight, low: FineMoment, high: FineMoment }
+  where low.abs() <= weight * max_arm * parts, high.abs() <= weight * max_arm * parts
 
 // True only if the envelope holds the load at every moment in the band.
 pub fn Band.is_within(self, envelope: Section) -> Bool {
@@ -28,7 +38,7 @@ pub spec fn Band.is_covered_by(self, vertices: [Point]) -> Bool {
 }
 
 pub fn Band.is_exactly(self, point: Point) -> Bool {
-  @weight == point.weight and @low == @high and @low == i128(point.arm) * @weight
+  @weight == point.weight and @low == @high and @low == i128(point.arm) * @weight * parts
 }
 
 // No moment in the band has a smaller winding number than this.
@@ -54,22 +64,51 @@ pub spec fn Band.least_sum(self, vertices: [Point], count: Int, nudge: Nudge) ->
     + @least_step(vertex_before(vertices, count - 1), vertices[count - 1], nudge)
 }
 
+fn Band.least_step(self, from: Point, to: Point, nudge: Nudge) -> Int {
+  claim result == nudge.step_at(from, to, @facing(from, to))
+
+  if nudge.is_below(@weight, from) == nudge.is_below(@weight, to) { return 0 }
+  nudge.step(from, to, @weight, Int(@lean(from, to).sign()))
+}
+
 // A rising edge is an aft limit, and is tried against the band's aft end. A falling edge is a
 // forward limit, and is tried against its forward end.
-fn Band.least_step(self, from: Point, to: Point, nudge: Nudge) -> Int {
-  nudge.step(from, to, @weight, if from.weight < to.weight { @high } else { @low })
+pub fn Band.end_facing(self, from: Point, to: Point) -> FineMoment {
+  if from.weight < to.weight { @high } else { @low }
+}
+
+pub spec fn Band.facing(self, from: Point, to: Point) -> Balance {
+  Balance { weight: @weight, numerator: @end_facing(from, to), denominator: parts }
+}
+
+// The `side` of that end, rounded away from zero. In parts, it would need more than 128 bits.
+pub fn Band.lean(self, from: Point, to: Point) -> i128 {
+  claim result.sign() == sign_of(@facing(from, to).side(from, to))
+  claim (result * parts - @facing(from, to).side(from, to)).abs() < parts
+
+  moment = @end_facing(from, to)
+  whole = moment.floor_div(parts)
+  rest = i128(from.weight - to.weight) * (moment - whole * parts)
+  carried = rest.floor_div(parts)
+  rounded_down = side(from, to, @weight, whole) + carried
+  if rounded_down >= 0 and carried * parts < rest { rounded_down + 1 } else { rounded_down }
+}
+
+pub spec fn Band.holds(self, load: Balance) -> Bool {
+  load.weight == @weight
+    and load.denominator > 0
+    and @low * load.denominator <= load.numerator * parts <= @high * load.denominator
 }
 
 pub proof fn least_is_least(
   band: Band,
   vertices: [Point],
   count: Int,
-  moment: LoadMoment,
+  load: Balance,
   nudge: Nudge,
 ) {
-  require band.low <= moment <= band.high, 0 <= count <= vertices.size
-  claim band.least_sum(vertices, count, nudge)
-    <= nudged_winding(vertices, count, band.weight, moment, nudge)
+  require band.holds(load), 0 <= count <= vertices.size
+  claim band.least_sum(vertices, count, nudge) <= nudged_winding(vertices, count, load, nudge)
 
-  if count > 0 { least_is_least(band, vertices, count - 1, moment, nudge) }
+  if count > 0 { least_is_least(band, vertices, count - 1, load, nudge) }
 }

@@ -1,9 +1,13 @@
 import ./files { packed_polygon }
-import ./polygon { contains, side }
+import ./polygon { contains }
 import ./shapes { Cell, grown_polygon, points }
 
 fn envelope_in(bytes: [u8]) -> Section {
   image.open(bytes).find(:envelope, "e") else panic("it's there")
+}
+
+fn whole(weight: Weight, low: Int, high: Int) -> Band {
+  Band { weight, low: i128(low) * parts, high: i128(high) * parts }
 }
 
 // These polygons are small enough to be packed without rounding.
@@ -15,8 +19,7 @@ test "an exact load is within just when the polygon holds it, even on a limit" (
   envelope = envelope_in(bytes)
   for weight in 1..=10 {
     for moment in 0..=10 * weight {
-      expect Band { weight, low: moment, high: moment }.is_within(envelope)
-        == contains(vertices, weight, moment)
+      expect whole(weight, moment, moment).is_within(envelope) == contains(vertices, weight, moment)
     }
   }
 }
@@ -33,26 +36,26 @@ test "a band is within if it's clear of every limit, and only if it's all inside
     high = low + width
     is_inside = every moment in low..=high { contains(vertices, weight, moment) }
     is_clear = every at in 0..vertices.size {
-      not meets(vertices[at], vertices[(at + 1) % vertices.size], Band { weight, low, high })
+      not meets(vertices[at], vertices[(at + 1) % vertices.size], weight, low, high)
     }
 
-    is_within = Band { weight, low, high }.is_within(envelope)
+    is_within = whole(weight, low, high).is_within(envelope)
     if is_within { expect is_inside }
     if is_inside and is_clear { expect is_within }
   }
 }
 
-fn meets(from: Point, to: Point, band: Band) -> Bool {
-  min(from.weight, to.weight) <= band.weight <= max(from.weight, to.weight)
-    and side(from, to, band.weight, band.low) * side(from, to, band.weight, band.high) <= 0
+fn meets(from: Point, to: Point, weight: Weight, low: Int, high: Int) -> Bool {
+  min(from.weight, to.weight) <= weight <= max(from.weight, to.weight)
+    and side(from, to, weight, low) * side(from, to, weight, high) <= 0
 }
 
 test "a band that bridges a notch is refused, though both its ends are inside" {
   bytes = packed_polygon(points([(1, 1), (1, 9), (9, 9), (5, 5), (9, 1)]))
   envelope = envelope_in(bytes)
-  expect Band { weight: 7, low: 7, high: 14 }.is_within(envelope)
-  expect Band { weight: 7, low: 56, high: 63 }.is_within(envelope)
-  expect not Band { weight: 7, low: 14, high: 56 }.is_within(envelope)
+  expect whole(7, 7, 14).is_within(envelope)
+  expect whole(7, 56, 63).is_within(envelope)
+  expect not whole(7, 14, 56).is_within(envelope)
 }
 
 test "an airliner's packed envelope admits nothing just outside its original" (
@@ -72,10 +75,21 @@ test "an airliner's packed envelope admits nothing just outside its original" (
       for (heavier, aft) in [(0, -1), (0, 1), (-1, 0), (1, 0)] {
         weight = from.weight + (to.weight - from.weight) * step / 20 + heavier
         moment = (from.arm + (to.arm - from.arm) * step / 20 + aft) * weight
-        if Band { weight, low: moment, high: moment }.is_within(envelope) {
+        if whole(weight, moment, moment).is_within(envelope) {
           expect contains(vertices, weight, moment)
         }
       }
     }
   }
+}
+
+// At a weight of 3, the limits are at moments of 6 and 23.25.
+test "one part beyond a limit is outside" {
+  bytes = packed_polygon(points([(1, 1), (1, 9), (9, 4), (5, 3)]))
+  envelope = envelope_in(bytes)
+  (low, high) = (6 * parts, 23 * parts + parts / 4)
+  expect Band { weight: 3, low, high: high - 1 }.is_within(envelope)
+  expect Band { weight: 3, low: low + 1, high }.is_within(envelope)
+  expect not Band { weight: 3, low: low - 1, high: high - 1 }.is_within(envelope)
+  expect not Band { weight: 3, low: low + 1, high: high + 1 }.is_within(envelope)
 }

@@ -4,10 +4,9 @@
 // notch. So the check looks at the strip that each edge sweeps as it moves. The original's winding
 // number is the packed one's plus those of all the strips. If each strip is made of two
 // counterclockwise triangles, none of those is negative, so packing can only take points away.
-import ./amount { Weight }
 import ./nudge { Nudge, nudged_winding }
 import ./polygon {
-  LoadMoment, Point, contains_point, find_flaw, index_before, is_clockwise, is_simple, side, turn,
+  Balance, Point, contains_point, find_flaw, index_before, is_clockwise, is_simple, turn,
   twice_area, vertex_before,
 }
 
@@ -41,20 +40,12 @@ pub proof fn packing_keeps_polygon_simple(original: [Point], packed: [Point]) {
   claim is_simple(packed) and twice_area(packed) >= 0
 }
 
-pub proof fn packing_only_shrinks(
-  original: [Point],
-  packed: [Point],
-  weight: Weight,
-  moment: LoadMoment,
-  nudge: Nudge,
-) {
-  require weight > 0, is_inward(original, packed)
-  claim nudged_winding(packed, packed.size, weight, moment, nudge)
-    <= nudged_winding(original, original.size, weight, moment, nudge)
+pub proof fn packing_only_shrinks(original: [Point], packed: [Point], load: Balance, nudge: Nudge) {
+  require load.has_center(), is_inward(original, packed)
+  claim nudged_winding(packed, packed.size, load, nudge)
+    <= nudged_winding(original, original.size, load, nudge)
 
-  if original.size > 0 {
-    strips_add_up(original, packed, original.size, weight, moment, nudge)
-  }
+  if original.size > 0 { strips_add_up(original, packed, original.size, load, nudge) }
 }
 
 // Neighboring strips share a side, the path of one vertex, so only the first and last sides count.
@@ -62,15 +53,14 @@ proof fn strips_add_up(
   original: [Point],
   packed: [Point],
   count: Int,
-  weight: Weight,
-  moment: LoadMoment,
+  load: Balance,
   nudge: Nudge,
 ) {
-  require weight > 0, is_inward(original, packed), 1 <= count <= original.size
-  claim nudged_winding(original, count, weight, moment, nudge)
-      + nudge.step(original[count - 1], packed[count - 1], weight, moment)
-    >= nudged_winding(packed, count, weight, moment, nudge)
-      + nudge.step(original[original.size - 1], packed[original.size - 1], weight, moment)
+  require load.has_center(), is_inward(original, packed), 1 <= count <= original.size
+  claim nudged_winding(original, count, load, nudge)
+      + nudge.step_at(original[count - 1], packed[count - 1], load)
+    >= nudged_winding(packed, count, load, nudge)
+      + nudge.step_at(original[original.size - 1], packed[original.size - 1], load)
 
   at = count - 1
   strip_winds_forward(
@@ -78,11 +68,10 @@ proof fn strips_add_up(
     original[at],
     vertex_before(packed, at),
     packed[at],
-    weight,
-    moment,
+    load,
     nudge,
   )
-  if count > 1 { strips_add_up(original, packed, at, weight, moment, nudge) }
+  if count > 1 { strips_add_up(original, packed, at, load, nudge) }
 }
 
 proof fn strip_winds_forward(
@@ -90,58 +79,39 @@ proof fn strip_winds_forward(
   to: Point,
   new_from: Point,
   new_to: Point,
-  weight: Weight,
-  moment: LoadMoment,
+  load: Balance,
   nudge: Nudge,
 ) {
-  require weight > 0, edge_moved_inward(from, to, new_from, new_to)
-  claim nudge.step(from, to, weight, moment) + nudge.step(to, new_to, weight, moment)
-    >= nudge.step(new_from, new_to, weight, moment) + nudge.step(from, new_from, weight, moment)
+  require load.has_center(), edge_moved_inward(from, to, new_from, new_to)
+  claim nudge.step_at(from, to, load) + nudge.step_at(to, new_to, load)
+    >= nudge.step_at(new_from, new_to, load) + nudge.step_at(from, new_from, load)
 
   if turn(from, to, new_to) >= 0 and turn(from, new_to, new_from) >= 0 {
-    triangle_winds_forward(from, to, new_to, weight, moment, nudge)
-    triangle_winds_forward(from, new_to, new_from, weight, moment, nudge)
+    triangle_winds_forward(from, to, new_to, load, nudge)
+    triangle_winds_forward(from, new_to, new_from, load, nudge)
   } else {
-    triangle_winds_forward(from, to, new_from, weight, moment, nudge)
-    triangle_winds_forward(new_from, to, new_to, weight, moment, nudge)
+    triangle_winds_forward(from, to, new_from, load, nudge)
+    triangle_winds_forward(new_from, to, new_to, load, nudge)
   }
 }
 
-proof fn triangle_winds_forward(
-  a: Point,
-  b: Point,
-  c: Point,
-  weight: Weight,
-  moment: LoadMoment,
-  nudge: Nudge,
-) {
-  require weight > 0, turn(a, b, c) >= 0
-  claim nudge.step(a, b, weight, moment)
-      + nudge.step(b, c, weight, moment)
-      + nudge.step(c, a, weight, moment)
-    >= 0
+proof fn triangle_winds_forward(a: Point, b: Point, c: Point, load: Balance, nudge: Nudge) {
+  require load.has_center(), turn(a, b, c) >= 0
+  claim nudge.step_at(a, b, load) + nudge.step_at(b, c, load) + nudge.step_at(c, a, load) >= 0
 
-  corner_winds_forward(a, b, c, weight, moment, nudge)
-  corner_winds_forward(b, c, a, weight, moment, nudge)
-  corner_winds_forward(c, a, b, weight, moment, nudge)
+  corner_winds_forward(a, b, c, load, nudge)
+  corner_winds_forward(b, c, a, load, nudge)
+  corner_winds_forward(c, a, b, load, nudge)
 }
 
 // If `a` is alone on its side of the load's weight, the rising one of its edges is the further aft.
-proof fn corner_winds_forward(
-  a: Point,
-  b: Point,
-  c: Point,
-  weight: Weight,
-  moment: LoadMoment,
-  nudge: Nudge,
-) {
-  require weight > 0, turn(a, b, c) >= 0
-  claim if nudge.is_below(weight, a) != nudge.is_below(weight, b)
-      and nudge.is_below(weight, a) != nudge.is_below(weight, c) {
-    nudge.step(a, b, weight, moment) + nudge.step(c, a, weight, moment) >= 0
+proof fn corner_winds_forward(a: Point, b: Point, c: Point, load: Balance, nudge: Nudge) {
+  require load.has_center(), turn(a, b, c) >= 0
+  claim if nudge.is_below(load.weight, a) != nudge.is_below(load.weight, b)
+      and nudge.is_below(load.weight, a) != nudge.is_below(load.weight, c) {
+    nudge.step_at(a, b, load) + nudge.step_at(c, a, load) >= 0
   }
 
-  prove side(a, b, weight, moment) * (c.weight - a.weight)
-      + side(c, a, weight, moment) * (b.weight - a.weight)
-    == turn(a, b, c) * (weight - a.weight) * weight
+  prove load.side(a, b) * (c.weight - a.weight) + load.side(c, a) * (b.weight - a.weight)
+    == turn(a, b, c) * (load.weight - a.weight) * load.weight * load.denominator
 }

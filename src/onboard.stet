@@ -1,6 +1,6 @@
 // The load check that the onboard unit runs, straight from the packed file's bytes.
 import ./amount { Weight }
-import ./band { Band }
+import ./band { Band, max_arm, parts }
 import ./image { Image }
 import ./load { Item, Place, Uncheckable }
 
@@ -23,8 +23,8 @@ pub fn check(file: Image, envelope: Str, items: [Item]) -> Verdict fails Uncheck
 pub fn weigh(file: Image, items: [Item]) -> Band fails Uncheckable {
   claim if succeeds {
     result.weight == items.sum(item => item.weight)
-      and result.low == items.sum(item => least_moment(file, item))
-      and result.high == items.sum(item => greatest_moment(file, item))
+      and result.low == parts * items.sum(item => least_moment(file, item))
+      and result.high == parts * items.sum(item => greatest_moment(file, item))
   }
 
   var weight: Weight = 0, low = i128(0), high = i128(0)
@@ -40,10 +40,8 @@ pub fn weigh(file: Image, items: [Item]) -> Band fails Uncheckable {
     high += i128(item.weight) * arms.greatest
   }
 
-  Band { weight, low, high }
+  Band { weight, low: low * parts, high: high * parts }
 }
-
-const max_arm: i128 = 1 << 43
 
 type Arm = Int where -max_arm <= it <= max_arm
 

@@ -22,8 +22,10 @@ fn at_position(weight: Weight, name: Str) -> Item { Item { weight, place: :posit
 
 test "the moments add up, and each position widens the band by its tolerance" {
   bytes = packer.pack(source.parse(box))
-  expect check(image.open(bytes), "e", [at_arm(100, 1500), at_position(10, "front")])
-    == Verdict { band: Band { weight: 110, low: 160_000, high: 160_020 }, is_accepted: true }
+  expect check(image.open(bytes), "e", [at_arm(100, 1500), at_position(10, "front")]) == Verdict {
+    band: Band { weight: 110, low: 160_000 * parts, high: 160_020 * parts },
+    is_accepted: true,
+  }
 }
 
 test "a load that's only inside because its arm was rounded is rejected" {

@@ -26,38 +26,59 @@ pub fn side(from: Point, to: Point, weight: Weight, moment: LoadMoment) -> i128 
     - i128(to.weight - from.weight) * (moment - i128(from.arm) * weight)
 }
 
-pub fn is_on_edge(from: Point, to: Point, weight: Weight, moment: LoadMoment) -> Bool {
-  side(from, to, weight, moment) == 0
-    and min(from.weight, to.weight) <= weight <= max(from.weight, to.weight)
-    and i128(min(from.arm, to.arm)) * weight <= moment <= i128(max(from.arm, to.arm)) * weight
+// What an edge adds to the winding number: 1 if it rises past the load's weight aft of the load,
+// and -1 if it falls past it there. `lean` is the sign of the load's `side`.
+pub fn winding_step(from: Point, to: Point, weight: Weight, lean: Int) -> Int {
+  if from.weight <= weight < to.weight and lean > 0 { return 1 }
+  if to.weight <= weight < from.weight and lean < 0 { return -1 }
+  0
 }
 
-// What an edge adds to the winding number: 1 if it rises past the load's weight aft of the load,
-// and -1 if it falls past it there.
-pub fn winding_step(from: Point, to: Point, weight: Weight, moment: LoadMoment) -> Int {
-  if from.weight <= weight < to.weight and side(from, to, weight, moment) > 0 { return 1 }
-  if to.weight <= weight < from.weight and side(from, to, weight, moment) < 0 { return -1 }
-  0
+// A load, for claims. Its moment is a fraction, since that of fuel needn't be a whole number.
+pub spec data Balance { weight: Weight, numerator: Int, denominator: Int }
+
+pub spec fn Balance.has_center(self) -> Bool { @weight > 0 and @denominator > 0 }
+
+// How far aft of an arm the center of gravity is, multiplied by the weight and the denominator.
+pub spec fn Balance.beyond(self, arm: Int) -> Int { @numerator - arm * @weight * @denominator }
+
+// The same as `side`, and multiplied by the denominator.
+pub spec fn Balance.side(self, from: Point, to: Point) -> Int {
+  (to.arm - from.arm) * (@weight - from.weight) * @weight * @denominator
+    - (to.weight - from.weight) * @beyond(from.arm)
+}
+
+pub spec fn Balance.is_on_edge(self, from: Point, to: Point) -> Bool {
+  @side(from, to) == 0
+    and min(from.weight, to.weight) <= @weight <= max(from.weight, to.weight)
+    and @beyond(max(from.arm, to.arm)) <= 0 <= @beyond(min(from.arm, to.arm))
+}
+
+pub spec fn Balance.winding_step(self, from: Point, to: Point) -> Int {
+  winding_step(from, to, @weight, sign_of(@side(from, to)))
+}
+
+pub spec fn sign_of(number: Int) -> Int {
+  if number > 0 { 1 } else if number < 0 { -1 } else { 0 }
 }
 
 // What it means for an original envelope to accept a load: the load is on an edge, or the edges
 // wind around it.
-pub spec fn encloses(vertices: [Point], weight: Weight, moment: LoadMoment) -> Bool {
-  touches(vertices, vertices.size, weight, moment)
-    or winding(vertices, vertices.size, weight, moment) > 0
+pub spec fn encloses(vertices: [Point], load: Balance) -> Bool {
+  touches(vertices, vertices.size, load) or winding(vertices, vertices.size, load) > 0
 }
 
 // This and `winding` cover the edges that end at the first `count` vertices.
-pub spec fn touches(vertices: [Point], count: Int, weight: Weight, moment: LoadMoment) -> Bool {
+pub spec fn touches(vertices: [Point], count: Int, load: Balance) -> Bool {
   if count <= 0 or count > vertices.size { return false }
-  touches(vertices, count - 1, weight, moment)
-    or is_on_edge(vertex_before(vertices, count - 1), vertices[count - 1], weight, moment)
+  touches(vertices, count - 1, load)
+    or load.is_on_edge(vertex_before(vertices, count - 1), vertices[count - 1])
 }
 
-pub spec fn winding(vertices: [Point], count: Int, weight: Weight, moment: LoadMoment) -> Int {
+pub spec fn winding(vertices: [Point], count: Int, load: Balance) -> Int {
   if count <= 0 or count > vertices.size { return 0 }
-  winding(vertices, count - 1, weight, moment)
-    + winding_step(vertex_before(vertices, count - 1), vertices[count - 1], weight, moment)
+  winding(vertices, count - 1, load)
+    + load.winding_step(vertex_before(vertices, count - 1), vertices[count - 1])
 }
 
 pub spec fn vertex_before(vertices: [Point], index: Int) -> Point {
@@ -67,17 +88,20 @@ pub spec fn vertex_before(vertices: [Point], index: Int) -> Point {
 }
 
 pub fn contains(vertices: [Point], weight: Weight, moment: LoadMoment) -> Bool {
-  claim result == encloses(vertices, weight, moment)
+  claim result == encloses(vertices, Balance { weight, numerator: moment, denominator: 1 })
 
+  spec load = Balance { weight, numerator: moment, denominator: 1 }
   var total = 0, is_touching = false
   for at, to in vertices {
-    invariant total == winding(vertices, at, weight, moment)
-    invariant is_touching == touches(vertices, at, weight, moment)
+    invariant total == winding(vertices, at, load)
+    invariant is_touching == touches(vertices, at, load)
 
     from = vertices[index_before(at, vertices.size)]
     if weight < min(from.weight, to.weight) or weight > max(from.weight, to.weight) { continue }
-    if is_on_edge(from, to, weight, moment) { is_touching = true }
-    total += winding_step(from, to, weight, moment)
+    lean = Int(side(from, to, weight, moment).sign())
+    (forward, aft) = (i128(min(from.arm, to.arm)), i128(max(from.arm, to.arm)))
+    if lean == 0 and forward * weight <= moment <= aft * weight { is_touching = true }
+    total += winding_step(from, to, weight, lean)
   }
 
   is_touching or total > 0

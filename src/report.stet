@@ -1,7 +1,7 @@
 // The table of verdicts for a plan.
 import unicode
 import ./amount { fixed }
-import ./band { Band }
+import ./band { Band, parts }
 import ./image { Image }
 import ./load { Item }
 import ./onboard
@@ -67,10 +67,11 @@ fn Verdicts.cells(self) -> List<Text> {
 // The narrowest range of whole micrometers that holds every center of gravity in the band.
 fn arm_range(band: Band) -> (Int, Int) {
   require band.weight > 0
-  claim result.0 * band.weight <= band.low < (result.0 + 1) * band.weight
-  claim (result.1 - 1) * band.weight < band.high <= result.1 * band.weight
+  claim result.0 * band.weight * parts <= band.low < (result.0 + 1) * band.weight * parts
+  claim (result.1 - 1) * band.weight * parts < band.high <= result.1 * band.weight * parts
 
-  (Int(band.low.floor_div(band.weight)), -Int((-band.high).floor_div(band.weight)))
+  per_arm = i128(band.weight) * parts
+  (Int(band.low.floor_div(per_arm)), -Int((-band.high).floor_div(per_arm)))
 }
 
 fn word_for(is_accepted: Bool) -> Text {

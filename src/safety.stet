@@ -7,7 +7,7 @@ import ./load { Item }
 import ./nudge { Nudge, nudge_keeps_winding }
 import ./onboard { greatest_moment, least_moment }
 import ./original as exact
-import ./polygon { LoadMoment, Point, encloses, touches }
+import ./polygon { Balance, Point, encloses, touches }
 import ./source { Aircraft }
 
 // A load that the packed file accepts is accepted by its source too.
@@ -21,7 +21,7 @@ pub proof fn accepted_load_is_safe(aircraft: Aircraft, file: Image, envelope: St
   // The weight is the true one, and the true center of gravity is in the range that's reported.
   claim if onboard.check(file, envelope, items) returns packed
       and exact.check(aircraft, envelope, items) returns truth {
-    packed.band.weight == truth.weight and packed.band.low <= truth.moment <= packed.band.high
+    packed.band.holds(Balance { weight: truth.weight, numerator: truth.moment, denominator: 1 })
   }
 
   if onboard.weigh(file, items) returns band
@@ -32,11 +32,12 @@ pub proof fn accepted_load_is_safe(aircraft: Aircraft, file: Image, envelope: St
       moment_is_bracketed(aircraft, file, item)
     }
 
-    prove band.low <= moment <= band.high
+    load = Balance { weight, numerator: moment, denominator: 1 }
+    prove band.holds(load)
     if weight > 0
         and aircraft.envelopes.get(envelope) is some(limits)
         and file.find(:envelope, envelope) is some(section) {
-      admitted_point_is_in_original(limits.vertices, section, band, moment)
+      admitted_point_is_in_original(limits.vertices, section, band, load)
     }
   }
 }
@@ -67,28 +68,28 @@ pub proof fn admitted_point_is_in_original(
   original: [Point],
   packed: Section,
   band: Band,
-  moment: LoadMoment,
+  load: Balance,
 ) {
-  require is_inward(original, packed.vertices()), band.weight > 0, band.low <= moment <= band.high
-  claim if band.is_within(packed) { encloses(original, band.weight, moment) }
+  require is_inward(original, packed.vertices()), band.weight > 0, band.holds(load)
+  claim if band.is_within(packed) { encloses(original, load) }
 
-  covered_point_is_in_original(original, packed.vertices(), band, moment)
+  covered_point_is_in_original(original, packed.vertices(), band, load)
 }
 
 proof fn covered_point_is_in_original(
   original: [Point],
   packed: [Point],
   band: Band,
-  moment: LoadMoment,
+  load: Balance,
 ) {
-  require is_inward(original, packed), band.weight > 0, band.low <= moment <= band.high
-  claim if band.is_covered_by(packed) { encloses(original, band.weight, moment) }
+  require is_inward(original, packed), band.weight > 0, band.holds(load)
+  claim if band.is_covered_by(packed) { encloses(original, load) }
 
-  if touches(original, original.size, band.weight, moment) { return }
+  if touches(original, original.size, load) { return }
   if Nudge.all.first_where(each => band.least_sum(packed, packed.size, each) > 0) is some(nudge) {
-    least_is_least(band, packed, packed.size, moment, nudge)
-    packing_only_shrinks(original, packed, band.weight, moment, nudge)
-    nudge_keeps_winding(original, band.weight, moment, nudge)
+    least_is_least(band, packed, packed.size, load, nudge)
+    packing_only_shrinks(original, packed, load, nudge)
+    nudge_keeps_winding(original, load, nudge)
   } else if packed.find_where(vertex => band.is_exactly(vertex)) is some(at) {
     // The load is on a packed vertex, and each of those was checked against the original.
     prove moved_inward(original, packed, at)
