@@ -16,6 +16,12 @@ pub type FineMoment = i128 where -(1 << 117) <= it <= 1 << 117
 pub data Band { weight: Weight, low: FineMoment, high: FineMoment }
   where low.abs() <= weight * max_arm * parts, high.abs() <= weight * max_arm * parts
 
+// Returns none if the two are too heavy together.
+pub fn Band.plus(self, other: Band) -> Band? {
+  weight = try Weight.of(@weight + other.weight)
+  Band { weight, low: @low + other.low, high: @high + other.high }
+}
+
 // True only if the envelope holds the load at every moment in the band.
 pub fn Band.is_within(self, envelope: Section) -> Bool {
   claim result == @is_covered_by(envelope.vertices())

@@ -2,20 +2,22 @@
 import ./amount { Weight }
 import ./band { Band, max_arm, parts }
 import ./image { Image }
-import ./load { Item, Place, Uncheckable }
+import ./load { Fuel, Item, Place, Uncheckable }
+import ./ramp { Ramp }
 
 pub data Verdict { band: Band, is_accepted: Bool }
 
-// Each index value may be off by its table's tolerance, so the load is accepted only if it's inside
-// however those errors add up.
-pub fn check(file: Image, envelope: Str, items: [Item]) -> Verdict fails Uncheckable {
+// Each arm may be off by its table's or its tank's tolerance, so the load is accepted only if it's
+// inside however those errors add up.
+pub fn check(file: Image, envelope: Str, items: [Item], fuel: [Fuel] = []) -> Verdict
+    fails Uncheckable {
   claim never allocates
   claim never frees
   claim never panics
   claim terminates
 
   section = file.find(:envelope, envelope) else fail :unknown_envelope
-  band = weigh(file, items)
+  band = add_fuel(file, weigh(file, items), fuel)
   if band.weight == 0 { fail :no_weight }
   Verdict { band, is_accepted: band.is_within(section) }
 }
@@ -41,6 +43,21 @@ pub fn weigh(file: Image, items: [Item]) -> Band fails Uncheckable {
   }
 
   Band { weight, low: low * parts, high: high * parts }
+}
+
+pub fn add_fuel(file: Image, dry: Band, fuel: [Fuel]) -> Band fails Uncheckable {
+  var band = dry
+  for at, held in fuel {
+    if fuel[..at].any(earlier => earlier.tank == held.tank) { fail :repeated_tank }
+    band = band.plus(ramp_of(file, held).at(held.weight)) else fail :too_heavy
+  }
+
+  band
+}
+
+pub fn ramp_of(file: Image, held: Fuel) -> Ramp fails Uncheckable {
+  tank = file.find(:tank, held.tank) else fail :unknown_tank
+  Ramp.of_tank(tank, held.weight) else fail :overfull
 }
 
 type Arm = Int where -max_arm <= it <= max_arm

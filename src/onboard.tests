@@ -14,6 +14,11 @@ const box = """
   table t tolerance 0.001 origin 0
   position front 1.001
   position back 2.049
+  tank t tolerance 0.002 origin 0
+  level 0.1 2
+  level 0.4 1.25
+  tank u tolerance 0 origin 0
+  level 0.2 1.1
   end
   """
 
@@ -46,6 +51,29 @@ test "a load that can't be weighed gets no verdict" {
   expect check(file, "e", []) fails :no_weight
   expect check(file, "e", [at_arm(max_amount, 1), at_arm(1, 1)]) fails :too_heavy
   expect not check(file, "e", [at_arm(max_amount, -max_amount)]).is_accepted
+}
+
+fn in_tank(weight: Weight, tank: Str) -> Fuel { Fuel { tank, weight } }
+
+test "each tank adds the moment of what it holds" {
+  bytes = packer.pack(source.parse(box))
+  fuel = [in_tank(250, "t"), in_tank(50, "u")]
+  moment = 150_000 + 350_000 + 55_000
+  expect check(image.open(bytes), "e", [at_arm(100, 1500)], fuel) == Verdict {
+    band: Band { weight: 400, low: (moment - 500) * parts, high: (moment + 500) * parts },
+    is_accepted: true,
+  }
+}
+
+test "fuel that can't be weighed gets no verdict" {
+  bytes = packer.pack(source.parse(box))
+  file = image.open(bytes)
+  expect check(file, "e", [], [in_tank(400, "t")]).is_accepted
+  expect check(file, "e", [], [in_tank(401, "t")]) fails :overfull
+  expect check(file, "e", [], [in_tank(0, "t")]) fails :no_weight
+  expect check(file, "e", [], [in_tank(1, "t"), in_tank(0, "e")]) fails :unknown_tank
+  expect check(file, "e", [], [in_tank(1, "t"), in_tank(1, "t")]) fails :repeated_tank
+  expect check(file, "e", [at_arm(max_amount, 1)], [in_tank(1, "t")]) fails :too_heavy
 }
 
 type Small = Int where 0 <= it <= 600

@@ -59,6 +59,9 @@ pub fn Plan.explain(self, stage: Stage, reason: Uncheckable) -> Mistake {
   (line, message) = match reason {
     :unknown_envelope => (stage.line, "there's no such envelope")
     :unknown_position(at) => (@item_lines[at], "there's no such table or position")
+    :unknown_tank => (stage.line, "there's no such tank")
+    :repeated_tank => (stage.line, "a tank is listed twice")
+    :overfull => (stage.line, "the tank can't hold that much")
     :too_heavy => (stage.line, "the load is over 100000000 kg")
     :no_weight => (stage.line, "nothing has been loaded")
   }

@@ -1,0 +1,68 @@
+// The moments of a packed tank's fuel, which run in a straight line from one level to the next.
+import ./amount { Coordinate, Weight }
+import ./band { Band, max_arm, parts }
+import ./image { Section }
+
+// How much a moment changes with each gram, in parts.
+type Rate = i128 where -(1 << 118) <= it <= 1 << 118
+
+// A band for each weight from `bottom` up to that of `top`.
+pub type Ramp {
+  pub readonly top: Band,
+  pub readonly bottom: Weight,
+  low_rate: Rate,
+  high_rate: Rate,
+}
+  claim @bottom <= @top.weight
+  claim (@top.low - (@top.weight - @bottom) * @low_rate).abs() <= @bottom * max_arm * parts
+  claim (@top.high - (@top.weight - @bottom) * @high_rate).abs() <= @bottom * max_arm * parts
+
+pub fn Ramp.at(self, weight: Weight) -> Band {
+  require @bottom <= weight <= @top.weight
+
+  drop = @top.weight - weight
+  Band { weight, low: @top.low - drop * @low_rate, high: @top.high - drop * @high_rate }
+}
+
+// The stretch of a tank that has this weight in it, or none if the tank can't hold so much. A level
+// belongs to the stretch below it, where it's the top, and so isn't rounded.
+pub fn Ramp.of_tank(tank: Section, held: Weight) -> Ramp? {
+  require tank.kind is :tank
+
+  var at = tank.row_count - 1
+  while at > 0 and tank.level_weight(at - 1) >= held { at -= 1 }
+
+  upper = Level { weight: try Weight.of(tank.level_weight(at)), arm: tank.arm(at) }
+  lower = if at == 0 {
+    empty
+  } else {
+    Level { weight: tank.level_weight(at - 1), arm: tank.arm(at - 1) }
+  }
+
+  if held > upper.weight or lower.weight >= upper.weight { return none }
+  between(lower, upper, tank.tolerance())
+}
+
+data Level { weight: Weight, arm: Coordinate }
+
+const empty = Level { weight: 0, arm: 0 }
+
+fn Level.moment(self) -> i128 { i128(@weight) * @arm * parts }
+
+// Each rate is rounded so that the band widens on the way down, by less than a part for each gram.
+fn between(lower: Level, upper: Level, tolerance: Coordinate) -> Ramp {
+  require lower.weight < upper.weight
+
+  (rise, run) = (upper.moment() - lower.moment(), upper.weight - lower.weight)
+  slack = i128(tolerance) * parts
+  Ramp {
+    top: Band {
+      weight: upper.weight,
+      low: upper.moment() - upper.weight * slack,
+      high: upper.moment() + upper.weight * slack,
+    },
+    bottom: if lower.weight == 0 { 0 } else { lower.weight + 1 },
+    low_rate: -(-rise).floor_div(run) - slack,
+    high_rate: rise.floor_div(run) + slack,
+  }
+}
