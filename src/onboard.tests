@@ -1,4 +1,5 @@
 import ./amount { max_amount }
+import ./exact { Exact }
 import ./original
 import ./packer
 import ./source
@@ -90,7 +91,7 @@ test "a load is accepted when it's clear of the limits, and never outside them" 
   moment = (loose + 1) * 990 + front * 1001 + back * 2049
   is_inside = weight <= 1000 and 1000 * weight <= moment <= 2048 * weight
   expect original.check(aircraft, "e", items)
-    == original.Verdict { weight, moment, is_accepted: is_inside }
+    == original.Verdict { load: Exact(weight, moment), is_accepted: is_inside }
 
   is_accepted = check(image.open(bytes), "e", items).is_accepted
   if is_accepted { expect is_inside }

@@ -57,8 +57,7 @@ fn Verdicts.cells(self) -> List<Text> {
     word_for(@packed.is_accepted),
   ]
   if @exact is some(truth) {
-    arm = truth.moment.div_round(truth.weight, :half_even) else panic("a checked load has weight")
-    cells.append([fixed(Int(arm)), word_for(truth.is_accepted)])
+    cells.append([fixed(truth.load.arm()), word_for(truth.is_accepted)])
   }
 
   cells

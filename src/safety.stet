@@ -21,7 +21,7 @@ pub proof fn accepted_load_is_safe(aircraft: Aircraft, file: Image, envelope: St
   // The weight is the true one, and the true center of gravity is in the range that's reported.
   claim if onboard.check(file, envelope, items) returns packed
       and exact.check(aircraft, envelope, items) returns truth {
-    packed.band.holds(Balance { weight: truth.weight, numerator: truth.moment, denominator: 1 })
+    packed.band.holds(truth.load.balance())
   }
 
   if onboard.weigh(file, items) returns band
