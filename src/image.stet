@@ -281,6 +281,12 @@ pub fn Section.level_weight(self, at: Int) -> Size {
   Int(row.load_le32(0)) + (Int(row.load_le16(4)) << 32)
 }
 
+pub fn Section.capacity(self) -> Size {
+  require @kind is :tank
+
+  @level_weight(@row_count - 1)
+}
+
 fn float_at(bytes: [u8], at: Int) -> Int {
   require 0 <= at <= bytes.size - 2
 

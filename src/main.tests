@@ -211,15 +211,16 @@ test "check gives a verdict for each stage, and one rejection fails the plan" wi
   })
 }
 
+const unknown_line =
+  "expected `load KG at MM`, `load KG in TABLE POSITION`, `fuel KG in TANK` or `check ENVELOPE`"
+
+const unchecked = "a plan has to end with `check ENVELOPE` and then `end`"
+
 test "a plan with a mistake gets no verdict" with scenarios {
-  unknown_line = "expected `load KG at MM`, `load KG in TABLE POSITION` or `check ENVELOPE`"
   with_packed(() => {
     for (rest, reason) in [
-      ("", "line 1: a plan has to end with `check ENVELOPE` and then `end`"),
-      (
-        "load 1 at 1\ncheck takeoff\nload 1 at 1",
-        "line 4: a plan has to end with `check ENVELOPE` and then `end`",
-      ),
+      ("", "line 1: {unchecked}"),
+      ("load 1 at 1\ncheck takeoff\nload 1 at 1", "line 4: {unchecked}"),
       ("load 1 in cabin", "line 2: {unknown_line}"),
       ("load 1 at 18 500\ncheck takeoff", "line 2: {unknown_line}"),
       ("load 1 in cabin 1 2\ncheck takeoff", "line 2: {unknown_line}"),
@@ -557,5 +558,55 @@ test "compare shows the tanks in the sources' order, and needs the same levels" 
       == refusal("packed: it wasn't packed from these sources: they differ in tank wings")
     write_file("other", tanked.replace("18300.5", "18301"))
     expect run_command("compare packed other").exit_code == 1
+  })
+}
+
+fn checked_flight(steps: Str, sources: Str = "") -> CommandResult {
+  write_file("plan", "aircraft NB-180\n{steps}\nend\n")
+  run_command("check packed plan {sources}".trim())
+}
+
+test "fuel adds to what a tank holds, and is weighed as a whole" with scenarios {
+  with_tanks(() => {
+    result = checked_flight(
+      """
+        load 42000 at 18440
+        fuel 3000 in wings
+        check flight
+        fuel 0 in aux
+        fuel 9480.5 in wings
+        check flight
+        """,
+      "tanked",
+    )
+    expect result.exit_code == 0 and result.stdout.ends_with("""
+      envelope  weight kg  CG mm from         to  packed    original CG mm  original
+      flight    45000.000   18470.631  18470.698  accepted       18470.667  accepted
+      flight    54480.500   18504.028  18504.258  accepted       18504.143  accepted
+
+      """)
+  })
+}
+
+test "a plan with a mistake in its fuel gets no verdict" with scenarios {
+  with_tanks(() => {
+    for (steps, reason) in [
+      ("fuel 0 in hold\ncheck flight", "line 2: there's no such tank"),
+      ("load 1 in wings 1\ncheck flight", "line 2: there's no such table or position"),
+      ("fuel -1 in aux\ncheck flight", "line 2: a weight can't be negative"),
+      ("fuel 1 in aux 1\ncheck flight", "line 2: {unknown_line}"),
+      ("fuel 0 in aux\ncheck flight", "line 3: nothing has been loaded"),
+      ("fuel 1 in aux\ncheck flight\nfuel 1 in aux", "line 4: {unchecked}"),
+      (
+        "fuel 6000 in aux\ncheck flight\nfuel 500.001 in aux\ncheck flight",
+        "line 4: tank aux has room for only 500 kg",
+      ),
+      (
+        "load 100000000 at 1\nfuel 0.001 in aux\ncheck flight",
+        "line 4: the load is over 100000000 kg",
+      ),
+    ] {
+      expect checked_flight(steps) == refusal("plan: {reason}")
+    }
   })
 }

@@ -1,28 +1,52 @@
 // A planned load, as text. It borrows its names from the lines that it was read from.
+import ./amount { Weight }
 import ./lines { Line, Mistake }
 import ./load { Item, Uncheckable }
 
-// A stage of loading, such as takeoff, which has the plan's first `item_count` items on board.
-pub data Stage { envelope: Str, item_count: Size, line: Int }
+// Fuel that a line puts in a tank.
+pub data Transfer { tank: Str, weight: Weight, line: Int }
 
-pub data Plan { aircraft: Text, items: List<Item>, item_lines: List<Int>, stages: List<Stage> }
+pub fn Transfer.mistake(self, message: Str) -> Mistake { Mistake { line: @line, message } }
+
+// A stage of loading, such as takeoff, which comes after the plan's first `item_count` items and
+// its first `fill_count` fills.
+pub data Stage { envelope: Str, item_count: Size, fill_count: Size, line: Int }
+
+pub data Plan {
+  aircraft: Text,
+  items: List<Item> = [],
+  item_lines: List<Int> = [],
+  fills: List<Transfer> = [],
+  stages: List<Stage> = [],
+}
 
 pub fn parse(all: [Line]) -> Plan {
-  // Each line after the first is a load or a stage, and the last stage has every load on board.
+  // Each line after the first is a load, a fill or a stage, and the last stage comes after them
+  // all.
   claim if succeeds {
-    result.items.size + result.stages.size == all.size - 1
+    result.items.size + result.fills.size + result.stages.size == all.size - 1
       and result.stages.last() is some(stage)
       and result.items_at(stage) == result.items
+      and stage.fill_count == result.fills.size
   }
 
-  var plan = Plan { aircraft: lines.aircraft_name(all), items: [], item_lines: [], stages: [] }
+  var plan = Plan { aircraft: lines.aircraft_name(all) }
   for at, line in all[1..] {
     invariant if at > 0 and all[at].words is ["check", _] {
-      plan.stages.last() is some(stage) and stage.item_count == plan.items.size
+      plan.stages.last() is some(stage)
+        and stage.item_count == plan.items.size
+        and stage.fill_count == plan.fills.size
     }
 
     if line.words is ["check", envelope] {
-      plan.stages.push(Stage { envelope, item_count: plan.items.size, line: line.number })
+      plan.stages.push(Stage {
+        envelope,
+        item_count: plan.items.size,
+        fill_count: plan.fills.size,
+        line: line.number,
+      })
+    } else if line.words is ["fuel", weight, "in", tank] {
+      plan.fills.push(Transfer { tank, weight: line.weight(weight), line: line.number })
     } else {
       plan.items.push(parse_item(line))
       plan.item_lines.push(line.number)
@@ -48,8 +72,9 @@ fn parse_item(line: Line) -> Item {
       weight: line.weight(weight),
       place: :position(table, name),
     }
-    else =>
-      fail line.mistake("expected `load KG at MM`, `load KG in TABLE POSITION` or `check ENVELOPE`")
+    else => fail line.mistake(
+      "expected `load KG at MM`, `load KG in TABLE POSITION`, `fuel KG in TANK` or `check ENVELOPE`"
+    )
   }
 }
 

@@ -2,6 +2,7 @@
 import unicode
 import ./amount { fixed }
 import ./band { Band, parts }
+import ./fueling { Tanks }
 import ./image { Image }
 import ./load { Item }
 import ./onboard
@@ -14,17 +15,29 @@ pub data Report { text: Text, is_good: Bool }
 // The original's verdicts are only shown. Whether the plan is good depends on the packed file.
 pub fn check(file: Image, planned: Plan, aircraft: read Aircraft?) -> Report {
   claim if succeeds {
-    result.is_good == every stage in planned.stages {
-      onboard.check(file, stage.envelope, planned.items_at(stage)).is_accepted
+    result.is_good == every at, stage in planned.stages {
+      onboard.check(
+        file,
+        stage.envelope,
+        planned.items_at(stage),
+        fueling.follow(file, planned)[at].fuel,
+      ).is_accepted
     }
   }
 
   var rows: List<List<Text>> = [["envelope", "weight kg", "CG mm from", "to", "packed"]]
   if aircraft is not none { rows[0].append(["original CG mm", "original"]) }
 
+  tanks = fueling.follow(file, planned)
   var is_good = true
-  for stage in planned.stages {
-    verdicts = judge(file, aircraft, stage.envelope, planned.items_at(stage)) catch reason {
+  for at, stage in planned.stages {
+    verdicts = judge(
+      file,
+      aircraft,
+      stage.envelope,
+      planned.items_at(stage),
+      tanks[at],
+    ) catch reason {
       fail planned.explain(stage, reason)
     }
 
@@ -40,11 +53,21 @@ pub fn check(file: Image, planned: Plan, aircraft: read Aircraft?) -> Report {
 
 data Verdicts { packed: onboard.Verdict, exact: original.Verdict? }
 
-// Both verdicts are on the same items.
-fn judge(file: Image, aircraft: read Aircraft?, envelope: Str, items: [Item]) -> Verdicts {
+// Both verdicts are on the same items and fuel.
+fn judge(
+  file: Image,
+  aircraft: read Aircraft?,
+  envelope: Str,
+  items: [Item],
+  tanks: Tanks,
+) -> Verdicts {
   Verdicts {
-    packed: onboard.check(file, envelope, items),
-    exact: if aircraft is some(given) { original.check(given, envelope, items) } else { none },
+    packed: onboard.check(file, envelope, items, tanks.fuel),
+    exact: if aircraft is some(given) {
+      original.check(given, envelope, items, tanks.fuel)
+    } else {
+      none
+    },
   }
 }
 
