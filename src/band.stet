@@ -26,9 +26,7 @@ pub fn Band.plus(self, other: Band) -> Band? {
 pub fn Band.is_within(self, envelope: Section) -> Bool {
   claim result == @is_covered_by(envelope.vertices())
 
-  for nudge in Nudge.all {
-    if @least_winding(envelope, nudge) > 0 { return true }
-  }
+  if @nudge_inside(envelope) is not none { return true }
 
   // No nudge gets inside a corner that's sharp and slanted.
   for at in 0..envelope.row_count {
@@ -36,6 +34,15 @@ pub fn Band.is_within(self, envelope: Section) -> Bool {
   }
 
   false
+}
+
+// Returns a nudge that takes all of the band inside the envelope.
+pub fn Band.nudge_inside(self, envelope: Section) -> Nudge? {
+  for nudge in Nudge.all {
+    if @least_winding(envelope, nudge) > 0 { return nudge }
+  }
+
+  none
 }
 
 pub spec fn Band.is_covered_by(self, vertices: [Point]) -> Bool {

@@ -7,6 +7,11 @@ pub data Item { weight: Weight, place: Place }
 // All that a tank holds. Its moment isn't the sum of its portions', so a tank is listed only once.
 pub data Fuel { tank: Str, weight: Weight }
 
+// What a tank holds as a burn starts, and as it ends.
+pub data Burn { tank: Str, start: Weight, end: Weight } where end <= start
+
+pub fn Burn.at(self, weight: Weight) -> Fuel { Fuel { tank: @tank, weight } }
+
 // Why a load has no verdict. A number is an item's index.
 pub type Uncheckable =
   | unknown_envelope

@@ -1,8 +1,9 @@
 // The load check that the onboard unit runs, straight from the packed file's bytes.
 import ./amount { Weight }
 import ./band { Band, max_arm, parts }
+import ./descent { first_rejected }
 import ./image { Image }
-import ./load { Fuel, Item, Place, Uncheckable }
+import ./load { Burn, Fuel, Item, Place, Uncheckable }
 import ./ramp { Ramp }
 
 pub data Verdict { band: Band, is_accepted: Bool }
@@ -20,6 +21,37 @@ pub fn check(file: Image, envelope: Str, items: [Item], fuel: [Fuel] = []) -> Ve
   band = add_fuel(file, weigh(file, items), fuel)
   if band.weight == 0 { fail :no_weight }
   Verdict { band, is_accepted: band.is_within(section) }
+}
+
+// Accepts a burn just if `check` would accept every gram of it, with `others` in the other tanks.
+// The band is at the first gram that's rejected, or else at the end.
+pub fn check_burn(file: Image, envelope: Str, items: [Item], others: [Fuel], burn: Burn) -> Verdict
+    fails Uncheckable {
+  claim never allocates
+  claim never frees
+  claim never panics
+  claim terminates
+
+  section = file.find(:envelope, envelope) else fail :unknown_envelope
+  rest = add_fuel(file, weigh(file, items), others)
+  if others.any(other => other.tank == burn.tank) { fail :repeated_tank }
+  if rest.weight + burn.end == 0 { fail :no_weight }
+
+  // Takes one stretch of the tank at a time.
+  var held = burn.start
+  loop {
+    ramp = ramp_of(file, burn.at(held)).above(rest, held, burn.end) else fail :too_heavy
+    if first_rejected(ramp, section) is some(weight) {
+      return Verdict { band: ramp.at(weight), is_accepted: false }
+    }
+
+    held = ramp.bottom - rest.weight
+    if held == burn.end {
+      return Verdict { band: ramp.at(ramp.bottom), is_accepted: true }
+    }
+
+    held -= 1
+  }
 }
 
 pub fn weigh(file: Image, items: [Item]) -> Band fails Uncheckable {

@@ -97,3 +97,38 @@ test "a load is accepted when it's clear of the limits, and never outside them" 
   if is_accepted { expect is_inside }
   if weight <= 1000 and 1002 * weight <= moment <= 2046 * weight { expect is_accepted }
 }
+
+type InTank = Int where 0 <= it <= 400
+type Nearby = Int where 900 <= it <= 2200
+
+test "a burn gets check's verdict on its first rejected gram, or else on its last" (
+  loose: Small,
+  arm: Nearby,
+  ends: (InTank, InTank),
+  other: InTank,
+) {
+  bytes = packer.pack(source.parse(box))
+  file = image.open(bytes)
+  (items, others) = ([at_arm(loose + 1, arm)], [in_tank(other / 2, "u")])
+  burn = Burn { tank: "t", start: max(ends.0, ends.1), end: min(ends.0, ends.1) }
+
+  var held = burn.start
+  while held > burn.end and check(file, "e", items, [others[0], burn.at(held)]).is_accepted {
+    held -= 1
+  }
+
+  expect check_burn(file, "e", items, others, burn)
+    == check(file, "e", items, [others[0], burn.at(held)])
+}
+
+test "a burn gets no verdict unless both of its ends can be weighed" {
+  bytes = packer.pack(source.parse(box))
+  file = image.open(bytes)
+  burn = Burn { tank: "t", start: 400, end: 0 }
+  expect check_burn(file, "e", [at_arm(1, 1500)], [], burn).is_accepted
+  expect check_burn(file, "e", [], [], burn) fails :no_weight
+  expect check_burn(file, "e", [at_arm(max_amount, 1)], [], burn) fails :too_heavy
+  expect check_burn(file, "e", [], [in_tank(1, "t")], burn) fails :repeated_tank
+  expect check_burn(file, "e", [], [], Burn { tank: "t", start: 401, end: 1 }) fails :overfull
+  expect check_burn(file, "e", [], [], Burn { tank: "e", start: 1, end: 1 }) fails :unknown_tank
+}

@@ -24,6 +24,15 @@ pub fn Ramp.at(self, weight: Weight) -> Band {
   Band { weight, low: @top.low - drop * @low_rate, high: @top.high - drop * @high_rate }
 }
 
+// The part of this ramp from `start` down to `end` or its bottom, on top of the rest of a load.
+// Returns none if that's too heavy.
+pub fn Ramp.above(self, rest: Band, start: Weight, end: Weight) -> Ramp? {
+  require @bottom <= start <= @top.weight, end <= start
+
+  top = try rest.plus(@at(start))
+  Ramp { ..self, top, bottom: rest.weight + max(@bottom, end) }
+}
+
 // The stretch of a tank that has this weight in it, or none if the tank can't hold so much. A level
 // belongs to the stretch below it, where it's the top, and so isn't rounded.
 pub fn Ramp.of_tank(tank: Section, held: Weight) -> Ramp? {
