@@ -54,7 +54,19 @@ pub fn Exact.is_within(self, vertices: [Point]) -> Bool {
   is_touching or total > 0
 }
 
-pub fn Exact.side(self, from: Point, to: Point) -> Integer {
+// True only if a load stays on one side of an edge's line while its weight and its moment run
+// straight to those of `end`. Its `side` is then a parabola, which is a weighted mean of the three
+// numbers here.
+pub fn Exact.keeps_side(self, end: Exact, from: Point, to: Point) -> Bool {
+  require @denominator == end.denominator
+
+  (first, last) = (@side(from, to), end.side(from, to))
+  length = @weight - end.weight
+  sag = @denominator.mul_int(to.arm - from.arm).mul_int(length).mul_int(length)
+  first.sign() == last.sign() == first.add(last).sub(sag).sign()
+}
+
+fn Exact.side(self, from: Point, to: Point) -> Integer {
   claim result.value() == @balance().side(from, to)
 
   along = @denominator.mul_int(@weight).mul_int(@weight - from.weight).mul_int(to.arm - from.arm)

@@ -1,8 +1,8 @@
 // The same load check, from the source's exact numbers.
 import ./amount { Amount, Weight }
 import ./exact { Exact }
-import ./load { Fuel, Item, Place, Uncheckable }
-import ./polygon { LoadMoment }
+import ./load { Burn, Fuel, Item, Place, Uncheckable }
+import ./polygon { LoadMoment, Point, index_before }
 import ./source { Aircraft, Level }
 
 pub data Verdict { load: Exact, is_accepted: Bool }
@@ -14,6 +14,60 @@ pub fn check(aircraft: Aircraft, envelope: Str, items: [Item], fuel: [Fuel] = []
   load = add_fuel(aircraft, Exact(weight, moment), fuel)
   if load.weight == 0 { fail :no_weight }
   Verdict { is_accepted: load.is_within(limits.vertices), load }
+}
+
+// Whether `check` would accept every gram of a burn, with `others` in the other tanks.
+pub fn accepts_burn(
+  aircraft: Aircraft,
+  envelope: Str,
+  items: [Item],
+  others: [Fuel],
+  burn: Burn,
+) -> Bool fails Uncheckable {
+  limits = aircraft.envelopes.get(envelope) else fail :unknown_envelope
+  (weight, moment) = weigh(aircraft, items)
+  rest = add_fuel(aircraft, Exact(weight, moment), others)
+  if rest.weight + burn.end == 0 { fail :no_weight }
+
+  var held = burn.start
+  loop {
+    stretch = stretch_of(aircraft, burn.at(held))
+    load = rest.plus(stretch.at(held)) else fail :too_heavy
+    if not load.is_within(limits.vertices) { return false }
+
+    drop = steady_drop(limits.vertices, rest, stretch, held, max(stretch.lower.weight, burn.end))
+    if held - drop == burn.end { return true }
+    held -= drop + 1
+  }
+}
+
+// How much of the fuel between `held` and `least` can be burned while the load passes no vertex's
+// weight, and stays on the same side of every edge. That leaves its verdict as it is.
+fn steady_drop(
+  vertices: [Point],
+  rest: Exact,
+  stretch: Stretch,
+  held: Weight,
+  least: Weight,
+) -> Int {
+  weight = rest.weight + held
+  var drop = held - least
+  for vertex in vertices {
+    if vertex.weight <= weight { drop = min(drop, max(weight - vertex.weight - 1, 0)) }
+  }
+
+  for at, to in vertices {
+    from = vertices[index_before(at, vertices.size)]
+    if (from.weight < weight) == (to.weight < weight) { continue }
+    while drop > 0 {
+      start = rest.plus(stretch.at(held)) else panic("the burn's start was weighed")
+      end = rest.plus(stretch.at(held - drop)) else panic("its end is lighter")
+      if start.keeps_side(end, from, to) { break }
+      drop /= 2
+    }
+  }
+
+  drop
 }
 
 pub fn weigh(aircraft: Aircraft, items: [Item]) -> (Weight, LoadMoment) fails Uncheckable {

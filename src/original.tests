@@ -1,4 +1,6 @@
-import ./source
+import random
+import ./shapes { Cell, grown_polygon }
+import ./source { Envelope, Tank }
 
 // Each gram above their first levels adds 11 1/3, 11 2/3 and 10 1/99,999,999,999 to these moments.
 const box = """
@@ -39,4 +41,46 @@ test "fuel that the source can't weigh gets no verdict" {
   expect is_accepted(0, [("third", 5)]) fails :overfull
   expect is_accepted(0, [("e", 0)]) fails :unknown_tank
   expect is_accepted(0, [("huge", 100_000_000_000)]) fails :too_heavy
+}
+
+fn random_tank(edit rng: random.Rng, scale: Int) -> Tank {
+  var levels = List<Level>(), weight = 0, arm = rng.below(10 * scale)
+  for _ in 0..=rng.below(3) {
+    weight += 1 + rng.below(3 * scale)
+    if rng.below(2) == 0 { arm = rng.below(10 * scale) }
+    levels.push(Level { weight, arm })
+  }
+
+  Tank { tolerance: 0, origin: none, levels }
+}
+
+fn capacity(tank: Tank) -> Weight { tank.levels[tank.levels.size - 1].weight }
+
+type Scale = Int where 1 <= it <= 6
+
+test "a burn is accepted just if each of its grams is" (
+  cells: List<(Cell, Cell)>,
+  scale: Scale,
+  seed: u32,
+) {
+  var rng = random.new(seed)
+  vertices =
+    grown_polygon(cells).map(cell => Point { weight: cell.weight * scale, arm: cell.arm * scale })
+  envelopes = Map.of_pairs([(Text("e"), Envelope(vertices, none))])
+  for _ in 0..10 {
+    (tank, other) = (random_tank(edit rng, scale), random_tank(edit rng, scale))
+    aircraft = Aircraft { name: "X", envelopes, tanks: Map.of_pairs([("t", tank), ("u", other)]) }
+    items = [Item { weight: 1 + rng.below(2 * scale), place: :arm(rng.below(10 * scale)) }]
+    others = [Fuel { tank: "u", weight: rng.below(2) * rng.below(capacity(other) + 1) }]
+    verdicts = List.filled_by(capacity(tank) + 1, weight => {
+      check(aircraft, "e", items, [others[0], Fuel { tank: "t", weight }]).is_accepted
+    })
+
+    for start in 0..verdicts.size {
+      for end in 0..=start {
+        expect accepts_burn(aircraft, "e", items, others, Burn { tank: "t", start, end })
+          == not verdicts[end..start + 1].has(false)
+      }
+    }
+  }
 }
