@@ -1,49 +1,58 @@
 // Follows what each tank holds through a plan.
-import ./amount { short }
+import ./amount { Weight, short }
 import ./image { Image, Section }
 import ./lines { Mistake }
-import ./load { Fuel }
+import ./load { Burn, Fuel }
 import ./plan { Plan, Transfer }
 
-// What's in the tanks at one stage.
-pub data Tanks { fuel: List<Fuel> }
+// What's in the tanks at one stage. For a burn, `fuel` is what's in the other tanks.
+pub data Tanks { fuel: List<Fuel>, burn: Burn? }
 
 // Returns the tanks at each of the plan's stages.
 pub fn follow(file: Image, planned: Plan) -> List<Tanks> fails Mistake {
   claim if succeeds { result.size == planned.stages.size }
 
-  var stages = List<Tanks>(), fuel = List<Fuel>(), filled = 0
+  // A tank that isn't in `held` is empty.
+  var stages = List<Tanks>(), held = Map<Str, Weight>(), fill_count = 0
   for stage in planned.stages {
-    for added in planned.fills[filled..stage.fill_count] { fill(file, edit fuel, added) }
-    filled = stage.fill_count
-    stages.push(Tanks { fuel })
+    for added in planned.fills[fill_count..stage.fill_count] {
+      held[added.tank] = filled(file, held.get(added.tank) else 0, added)
+    }
+
+    fill_count = stage.fill_count
+    var burn: Burn? = none
+    if stage.burn is some(burned) {
+      start = held.get(burned.tank) else 0
+      end = drained(file, start, burned)
+      held[burned.tank] = end
+      burn = Burn { tank: burned.tank, start, end }
+    }
+
+    fuel = held.map((tank, weight) => Fuel { tank, weight })
+    stages.push(Tanks { fuel: fuel.filter(other => other.tank != burn?.tank), burn })
   }
 
   stages
 }
 
-fn fill(file: Image, edit fuel: List<Fuel>, added: Transfer) fails Mistake {
-  from added
-
-  capacity = find_tank(file, added).capacity()
-  at = place_of(edit fuel, added.tank)
-  total = fuel[at].weight + added.weight
-  if total > capacity {
-    fail added.mistake("tank {added.tank} has room for only {short(capacity - fuel[at].weight)} kg")
+fn filled(file: Image, held: Weight, added: Transfer) -> Weight fails Mistake {
+  room = find_tank(file, added).capacity() - held
+  if added.weight > room {
+    fail added.mistake("tank {added.tank} has room for only {short(room)} kg")
   }
 
-  fuel[at].weight = total
+  held + added.weight
+}
+
+fn drained(file: Image, held: Weight, burned: Transfer) -> Weight fails Mistake {
+  _ = find_tank(file, burned)
+  if burned.weight > held {
+    fail burned.mistake("tank {burned.tank} holds only {short(held)} kg")
+  }
+
+  held - burned.weight
 }
 
 fn find_tank(file: Image, transfer: Transfer) -> Section fails Mistake {
   file.find(:tank, transfer.tank) else fail transfer.mistake("there's no such tank")
-}
-
-// A tank starts empty.
-fn place_of(edit fuel: List<Fuel>, tank: Str) -> Int {
-  from tank
-
-  if fuel.find_where(held => held.tank == tank) is some(at) { return at }
-  fuel.push(Fuel { tank, weight: 0 })
-  fuel.size - 1
 }

@@ -211,10 +211,9 @@ test "check gives a verdict for each stage, and one rejection fails the plan" wi
   })
 }
 
-const unknown_line =
-  "expected `load KG at MM`, `load KG in TABLE POSITION`, `fuel KG in TANK` or `check ENVELOPE`"
+const unknown_line = "expected `load KG at MM`, `load KG in TABLE POSITION`, `fuel KG in TANK`, `check ENVELOPE` or `burn KG from TANK within ENVELOPE`"
 
-const unchecked = "a plan has to end with `check ENVELOPE` and then `end`"
+const unchecked = "a plan has to end with a `check` or a `burn`, and then `end`"
 
 test "a plan with a mistake gets no verdict" with scenarios {
   with_packed(() => {
@@ -608,5 +607,127 @@ test "a plan with a mistake in its fuel gets no verdict" with scenarios {
     ] {
       expect checked_flight(steps) == refusal("plan: {reason}")
     }
+  })
+}
+
+test "a burn shows its end, and the plan goes on from there" with scenarios {
+  with_tanks(() => {
+    expect checked_flight("""
+      load 50550 at 18650
+      load 2400 in hold aft
+      fuel 9000 in wings
+      fuel 3480.5 in wings
+      fuel 2000 in aux
+      check flight
+      burn 0 from aux within flight
+      burn 2000 from aux within flight
+      burn 9750.25 from wings within flight
+      fuel 3000 in wings
+      load 300 in hold fwd
+      check flight
+      """)
+      == CommandResult {
+        stdout: """
+          envelope       weight kg  CG mm from         to  packed
+          flight         67430.500   18910.483  18911.084  accepted
+          flight (burn)  67430.500   18910.483  18911.084  accepted
+          flight (burn)  65430.500   18873.228  18873.786  accepted
+          flight (burn)  55680.250   18908.972  18909.453  accepted
+          flight         58980.250   18831.275  18831.831  accepted
+
+          """,
+      }
+  })
+}
+
+test "a burn that dips outside at a level shows its first rejected gram" with scenarios {
+  with_tanks(() => {
+    shifts = run_command("compare packed tanked").stdout
+    expect checked_flight(
+      """
+        load 42000 at 18440
+        fuel 12480.5 in wings
+        check flight
+        burn 9480.5 from wings within flight
+        check flight
+        burn 3000 from wings within flight
+        """,
+      "tanked",
+    )
+      == CommandResult {
+        exit_code: 1,
+        stdout: """
+          {shifts}
+          envelope       weight kg  CG mm from         to  packed    original CG mm  original
+          flight         54480.500   18504.028  18504.258  accepted       18504.143  accepted
+          flight (burn)  50620.175   18430.463  18430.635  REJECTED       18430.561  REJECTED
+          flight         45000.000   18470.631  18470.698  accepted       18470.667  accepted
+          flight (burn)  42000.000   18440.000  18440.000  accepted       18440.000  accepted
+
+          """,
+      }
+  })
+}
+
+test "so does one that curves across a limit between two levels" with scenarios {
+  with_tanks(() => {
+    expect checked_flight("""
+      load 44000 at 19289
+      fuel 6500 in aux
+      check flight
+      burn 6500 from aux within flight
+      check flight
+      """)
+      == CommandResult {
+        exit_code: 1,
+        stdout: """
+          envelope       weight kg  CG mm from         to  packed
+          flight         50500.000   19397.157  19397.416  accepted
+          flight (burn)  50236.049   19393.311  19393.560  REJECTED
+          flight         44000.000   19289.000  19289.000  accepted
+
+          """,
+      }
+  })
+}
+
+test "a plan with a mistake in a burn gets no verdict" with scenarios {
+  with_tanks(() => {
+    loaded = "load 50000 at 18900\n"
+    for (steps, reason) in [
+      ("{loaded}burn 0 from hold within flight", "line 3: there's no such tank"),
+      ("{loaded}burn 0 from aux within landing", "line 3: there's no such envelope"),
+      ("{loaded}burn -1 from aux within flight", "line 3: a weight can't be negative"),
+      ("{loaded}burn 0 from aux", "line 3: {unknown_line}"),
+      ("{loaded}burn 0 from aux within flight 1", "line 3: {unknown_line}"),
+      ("{loaded}burn 0 from aux within flight\nfuel 1 in aux", "line 4: {unchecked}"),
+      ("{loaded}burn 0.001 from aux within flight", "line 3: tank aux holds only 0 kg"),
+      (
+        "{loaded}fuel 9000 in wings\nburn 1000 from wings within flight\nfuel 4480.501 in wings\ncheck flight",
+        "line 5: tank wings has room for only 4480.5 kg",
+      ),
+      (
+        "{loaded}fuel 5000 in wings\nfuel 2000 in aux\nburn 1500 from aux within flight\nburn 500.001 from aux within flight",
+        "line 6: tank aux holds only 500 kg",
+      ),
+      (
+        "fuel 9 in aux\nburn 9 from aux within flight",
+        "line 3: the burn leaves no weight on board",
+      ),
+      (
+        "load 100000000 at 1\nfuel 1 in aux\nburn 1 from aux within flight",
+        "line 4: the load is over 100000000 kg",
+      ),
+    ] {
+      expect checked_flight(steps) == refusal("plan: {reason}")
+    }
+  })
+}
+
+test "fuel that's been burned doesn't count toward the limit on a plan's total" with scenarios {
+  with_tanks(() => {
+    round = "fuel 6000 in aux\nburn 6000 from aux within flight\n"
+    result = checked_flight("load 99994000 at 1\n{round}{round}load 6000 at 1\ncheck flight")
+    expect result.exit_code == 1 and result.stdout.count("100000000.000") == 3
   })
 }

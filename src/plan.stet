@@ -3,14 +3,14 @@ import ./amount { Weight }
 import ./lines { Line, Mistake }
 import ./load { Item, Uncheckable }
 
-// Fuel that a line puts in a tank.
+// Fuel that a line puts in a tank, or burns from it.
 pub data Transfer { tank: Str, weight: Weight, line: Int }
 
 pub fn Transfer.mistake(self, message: Str) -> Mistake { Mistake { line: @line, message } }
 
-// A stage of loading, such as takeoff, which comes after the plan's first `item_count` items and
-// its first `fill_count` fills.
-pub data Stage { envelope: Str, item_count: Size, fill_count: Size, line: Int }
+// A check or a burn, which comes after the plan's first `item_count` items and its first
+// `fill_count` fills.
+pub data Stage { envelope: Str, item_count: Size, fill_count: Size, burn: Transfer?, line: Int }
 
 pub data Plan {
   aircraft: Text,
@@ -32,34 +32,45 @@ pub fn parse(all: [Line]) -> Plan {
 
   var plan = Plan { aircraft: lines.aircraft_name(all) }
   for at, line in all[1..] {
-    invariant if at > 0 and all[at].words is ["check", _] {
+    invariant if at > 0 and is_stage(all[at]) {
       plan.stages.last() is some(stage)
         and stage.item_count == plan.items.size
         and stage.fill_count == plan.fills.size
     }
 
-    if line.words is ["check", envelope] {
-      plan.stages.push(Stage {
-        envelope,
-        item_count: plan.items.size,
-        fill_count: plan.fills.size,
-        line: line.number,
-      })
-    } else if line.words is ["fuel", weight, "in", tank] {
-      plan.fills.push(Transfer { tank, weight: line.weight(weight), line: line.number })
-    } else {
-      plan.items.push(parse_item(line))
-      plan.item_lines.push(line.number)
+    match line.words {
+      ["check", envelope] => plan.stages.push(plan.stage(line, envelope, none))
+      ["burn", weight, "from", tank, "within", envelope] => {
+        burn = Transfer { tank, weight: line.weight(weight), line: line.number }
+        plan.stages.push(plan.stage(line, envelope, burn))
+      }
+      ["fuel", weight, "in", tank] => {
+        plan.fills.push(Transfer { tank, weight: line.weight(weight), line: line.number })
+      }
+      else => {
+        plan.items.push(parse_item(line))
+        plan.item_lines.push(line.number)
+      }
     }
   }
 
   // Otherwise a load that was added at the bottom would go unchecked.
   last = all[all.size - 1]
-  if last.words is not ["check", _] {
-    fail last.mistake("a plan has to end with `check ENVELOPE` and then `end`")
+  if not is_stage(last) {
+    fail last.mistake("a plan has to end with a `check` or a `burn`, and then `end`")
   }
 
   plan
+}
+
+fn is_stage(line: Line) -> Bool {
+  line.words is ["check", _] | ["burn", _, "from", _, "within", _]
+}
+
+fn Plan.stage(self, line: Line, envelope: Str, burn: Transfer?) -> Stage {
+  from envelope, burn
+
+  Stage { envelope, item_count: @items.size, fill_count: @fills.size, burn, line: line.number }
 }
 
 fn parse_item(line: Line) -> Item {
@@ -73,7 +84,7 @@ fn parse_item(line: Line) -> Item {
       place: :position(table, name),
     }
     else => fail line.mistake(
-      "expected `load KG at MM`, `load KG in TABLE POSITION`, `fuel KG in TANK` or `check ENVELOPE`"
+      "expected `load KG at MM`, `load KG in TABLE POSITION`, `fuel KG in TANK`, `check ENVELOPE` or `burn KG from TANK within ENVELOPE`"
     )
   }
 }
@@ -88,6 +99,7 @@ pub fn Plan.explain(self, stage: Stage, reason: Uncheckable) -> Mistake {
     :repeated_tank => (stage.line, "a tank is listed twice")
     :overfull => (stage.line, "the tank can't hold that much")
     :too_heavy => (stage.line, "the load is over 100000000 kg")
+    :no_weight if stage.burn is not none => (stage.line, "the burn leaves no weight on board")
     :no_weight => (stage.line, "nothing has been loaded")
   }
 

@@ -4,10 +4,9 @@ import ./amount { fixed }
 import ./band { Band, parts }
 import ./fueling { Tanks }
 import ./image { Image }
-import ./load { Item }
 import ./onboard
 import ./original
-import ./plan { Plan }
+import ./plan { Plan, Stage }
 import ./source { Aircraft }
 
 pub data Report { text: Text, is_good: Bool }
@@ -16,12 +15,7 @@ pub data Report { text: Text, is_good: Bool }
 pub fn check(file: Image, planned: Plan, aircraft: read Aircraft?) -> Report {
   claim if succeeds {
     result.is_good == every at, stage in planned.stages {
-      onboard.check(
-        file,
-        stage.envelope,
-        planned.items_at(stage),
-        fueling.follow(file, planned)[at].fuel,
-      ).is_accepted
+      packed_verdict(file, planned, stage, fueling.follow(file, planned)[at]).is_accepted
     }
   }
 
@@ -31,17 +25,12 @@ pub fn check(file: Image, planned: Plan, aircraft: read Aircraft?) -> Report {
   tanks = fueling.follow(file, planned)
   var is_good = true
   for at, stage in planned.stages {
-    verdicts = judge(
-      file,
-      aircraft,
-      stage.envelope,
-      planned.items_at(stage),
-      tanks[at],
-    ) catch reason {
+    verdicts = judge(file, aircraft, planned, stage, tanks[at]) catch reason {
       fail planned.explain(stage, reason)
     }
 
-    rows.push([Text(stage.envelope)] + verdicts.cells())
+    label = if stage.burn is none { Text(stage.envelope) } else { "{stage.envelope} (burn)" }
+    rows.push([label] + verdicts.cells())
     if not verdicts.packed.is_accepted { is_good = false }
   }
 
@@ -57,17 +46,36 @@ data Verdicts { packed: onboard.Verdict, exact: original.Verdict? }
 fn judge(
   file: Image,
   aircraft: read Aircraft?,
-  envelope: Str,
-  items: [Item],
+  planned: Plan,
+  stage: Stage,
   tanks: Tanks,
 ) -> Verdicts {
-  Verdicts {
-    packed: onboard.check(file, envelope, items, tanks.fuel),
-    exact: if aircraft is some(given) {
-      original.check(given, envelope, items, tanks.fuel)
-    } else {
-      none
-    },
+  packed = packed_verdict(file, planned, stage, tanks)
+  given = aircraft else return Verdicts { packed, exact: none }
+  Verdicts { packed, exact: exact_verdict(given, planned, stage, tanks, packed.band.weight) }
+}
+
+fn packed_verdict(file: Image, planned: Plan, stage: Stage, tanks: Tanks) -> onboard.Verdict {
+  items = planned.items_at(stage)
+  burn = tanks.burn else return onboard.check(file, stage.envelope, items, tanks.fuel)
+  onboard.check_burn(file, stage.envelope, items, tanks.fuel, burn)
+}
+
+// For a burn, the load is the one at the row's weight, but the verdict is on all of the burn.
+fn exact_verdict(
+  aircraft: Aircraft,
+  planned: Plan,
+  stage: Stage,
+  tanks: Tanks,
+  row_weight: Int,
+) -> original.Verdict {
+  items = planned.items_at(stage)
+  burn = tanks.burn else return original.check(aircraft, stage.envelope, items, tanks.fuel)
+  held =
+    row_weight - items.sum(item => Int(item.weight)) - tanks.fuel.sum(other => Int(other.weight))
+  original.Verdict {
+    load: original.check(aircraft, stage.envelope, items, tanks.fuel + [burn.at(held)]).load,
+    is_accepted: original.accepts_burn(aircraft, stage.envelope, items, tanks.fuel, burn),
   }
 }
 

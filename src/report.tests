@@ -12,6 +12,9 @@ const box = """
   vertex 1 -2.048
   table t tolerance 0.002 origin 0
   position nose -2.049
+  tank t tolerance 0.002 origin 0
+  level 0.1 2
+  level 0.2 0.999
   end
   """
 
@@ -59,4 +62,12 @@ test "a load that the source can't weigh gets no verdict" {
     line: 4,
     ..,
   }
+}
+
+// The range starts beyond the aft limit, but the exact load only crosses it later, if at all.
+test "a burn's original CG is at the row's weight, and its verdict is on the whole burn" {
+  plan_text = "load 0.001 at 1\nfuel 0.2 in t\nburn 0.001 from t within e"
+  row = "e (burn)      0.201       0.997  1.001  REJECTED           0.999"
+  expect checked(plan_text).text.ends_with("{row}  REJECTED\n")
+  expect checked(plan_text.replace("burn 0.001", "burn 0")).text.ends_with("{row}  accepted\n")
 }
