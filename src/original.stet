@@ -35,39 +35,43 @@ pub fn accepts_burn(
     load = rest.plus(stretch.at(held)) else fail :too_heavy
     if not load.is_within(limits.vertices) { return false }
 
-    drop = steady_drop(limits.vertices, rest, stretch, held, max(stretch.lower.weight, burn.end))
-    if held - drop == burn.end { return true }
-    held -= drop + 1
+    least = max(stretch.lower.weight, burn.end)
+    held -= Descent { rest, stretch, held }.steady_drop(limits.vertices, held - least)
+    if held == burn.end { return true }
+    held -= 1
   }
 }
 
-// How much of the fuel between `held` and `least` can be burned while the load passes no vertex's
-// weight, and stays on the same side of every edge. That leaves its verdict as it is.
-fn steady_drop(
-  vertices: [Point],
-  rest: Exact,
-  stretch: Stretch,
-  held: Weight,
-  least: Weight,
-) -> Int {
-  weight = rest.weight + held
-  var drop = held - least
+// A burn within one stretch of a tank, from where the tank holds `held`.
+data Descent { rest: read Exact, stretch: Stretch, held: Weight }
+
+// How much can be burned, up to `most`, while the load passes no vertex's weight and stays on the
+// same side of every edge. That leaves its verdict as it is.
+fn Descent.steady_drop(self, vertices: [Point], most: Int) -> Int {
+  start = @after(0)
+  var drop = most
   for vertex in vertices {
-    if vertex.weight <= weight { drop = min(drop, max(weight - vertex.weight - 1, 0)) }
+    if vertex.weight <= start.weight { drop = min(drop, max(start.weight - vertex.weight - 1, 0)) }
   }
 
   for at, to in vertices {
     from = vertices[index_before(at, vertices.size)]
-    if (from.weight < weight) == (to.weight < weight) { continue }
-    while drop > 0 {
-      start = rest.plus(stretch.at(held)) else panic("the burn's start was weighed")
-      end = rest.plus(stretch.at(held - drop)) else panic("its end is lighter")
-      if start.keeps_side(end, from, to) { break }
-      drop /= 2
+    if (from.weight < start.weight) == (to.weight < start.weight) { continue }
+    if start.keeps_side(@after(drop), from, to) { continue }
+
+    var too_far = drop
+    drop = 0
+    while too_far - drop > 1 {
+      middle = (drop + too_far) / 2
+      if start.keeps_side(@after(middle), from, to) { drop = middle } else { too_far = middle }
     }
   }
 
   drop
+}
+
+fn Descent.after(self, drop: Int) -> Exact {
+  @rest.plus(@stretch.at(@held - drop)) else panic("the burn's start wasn't too heavy")
 }
 
 pub fn weigh(aircraft: Aircraft, items: [Item]) -> (Weight, LoadMoment) fails Uncheckable {
