@@ -314,8 +314,98 @@ def judge(rng, shape, has_origins):
         expect_verdicts(loads, original, arms, packed, packed_arms, tolerance)
 
 
+def fuel_moment(levels, held, shift=0):
+    """With each level's arm moved by `shift`."""
+    points = [(0, 0)] + [(weight, weight * (arm + shift)) for weight, arm in levels]
+    for (w0, m0), (w1, m1) in zip(points, points[1:]):
+        if w0 <= held <= w1:
+            return m0 + (m1 - m0) * (held - w0) / (w1 - w0)
+
+
+def pack_tanks(polygon, tanks):
+    """Returns the packed polygon, each tank's packed levels, and their tolerance."""
+    lines = ["aircraft X", "envelope e", *(f"vertex {text(*vertex)}" for vertex in polygon)]
+    for name, levels in enumerate(tanks):
+        lines += [f"tank {name} tolerance 3", *(f"level {text(*level)}" for level in levels)]
+    Path("source").write_text("\n".join(lines + ["end"]))
+    assert run("pack", "source", "-o", "packed").returncode == 0
+
+    (origin, vertices), *parts = sections(Path("packed").read_bytes())
+    packed_tanks = []
+    for levels, ((origin_arm, tolerance), rows) in zip(tanks, parts, strict=True):
+        assert tolerance == round_down(3)
+        packed_tanks.append([])
+        for (weight, arm), row in zip(levels, rows, strict=True):
+            packed_arm = origin_arm + floats(row, 6, 1)[0]
+            assert int.from_bytes(row[:6], "little") * STEP == weight
+            assert abs(packed_arm - arm) <= tolerance
+            packed_tanks[-1].append((weight, packed_arm))
+    packed = [tuple(a + b for a, b in zip(origin, floats(row, 0, 2))) for row in vertices]
+    return packed, packed_tanks, tolerance
+
+
+def judge_burn(rng, shape):
+    """A short burn from one of two tanks, which passes a level just where it's at a limit."""
+    original = random_envelope(rng, shape)
+    lightest, arm = min(original)
+    tanks = [
+        [
+            (grams * STEP, thousandths(arm + rng.randint(-10**6, 10**6) * STEP))
+            for grams in sorted(rng.sample(range(20, int(lightest / STEP / 3), 20), 3))
+        ]
+        for _ in range(2)
+    ]
+    packed, packed_tanks, tolerance = pack_tanks(original, tanks)
+    expect_round_trip()
+
+    def moment_at(held, tanks, shift=0):
+        return fuel_moment(tanks[0], held, shift) + fuel_moment(tanks[1], other, shift)
+
+    for polygon, levels, shift in [(original, tanks, 0), (packed, packed_tanks, tolerance)] * 2:
+        middle = rng.choice(tanks[0][:2])[0] + STEP * rng.randint(-3, 3)
+        other = thousandths(tanks[1][-1][0] * Fraction(rng.random()))
+        weight, moment = random_target(rng, polygon)
+        moment -= moment_at(middle, levels, shift * rng.choice([-1, 1]))
+        dry, dry_moment = weight - middle - other, round(moment / STEP**2) * STEP**2
+        dry_arm = thousandths(dry_moment / dry)
+        grams = [middle + STEP * n for n in range(rng.choice([0, 9]), -rng.choice([1, 9]), -1)]
+        Path("plan").write_text(
+            f"aircraft X\nload {text(dry - STEP)} at {text(dry_arm)}\n"
+            f"load 0.001 at {text((dry_moment - (dry - STEP) * dry_arm) / STEP)}\n"
+            f"fuel {text(grams[0])} in 0\nfuel {text(other)} in 1\n"
+            f"burn {text(grams[0] - grams[-1])} from 0 within e\nend"
+        )
+
+        def center(held, tanks, shift=0, widening=0):
+            return (dry_moment + moment_at(held, tanks, shift) + widening) / (dry + other + held)
+
+        is_inside = all(holds(original, dry + other + x, *[center(x, tanks)] * 2) for x in grams)
+
+        def row_for(widening):
+            for held in grams:
+                forward = center(held, packed_tanks, -tolerance, -widening)
+                aft = center(held, packed_tanks, tolerance, widening)
+                is_accepted = holds(packed, dry + other + held, forward, aft)
+                if not is_accepted:
+                    break
+            return [
+                *text(dry + other + held, forward // STEP * STEP, -(-aft // STEP) * STEP).split(),
+                "accepted" if is_accepted else "REJECTED",
+                text(thousandths(center(held, tanks))),
+                "accepted" if is_inside else "REJECTED",
+            ]
+
+        # Each cell is what it would be with no rounding, or with all that two tanks are allowed.
+        done = run("check", "packed", "plan", "source")
+        row = done.stdout.splitlines()[-1].split()[2:]
+        allowed = [row_for(0), row_for(Fraction(2, 100000))]
+        assert all(cell in cells for cell, *cells in zip(row, *allowed, strict=True)), (row, allowed)
+        assert done.returncode == (row[3] == "REJECTED") and (is_inside or done.returncode)
+        burns_seen[row[3], row[5], row[0] == text(dry + other + grams[0])] += 1
+
+
 rng = random.Random(1)
-verdicts_seen, moves_seen = Counter(), Counter()
+verdicts_seen, moves_seen, burns_seen = Counter(), Counter(), Counter()
 for shape, has_origins, count in [
     (random_star, False, 150),
     (random_steps, False, 75),
@@ -333,3 +423,14 @@ assert len(verdicts_seen) == 3 and min(verdicts_seen.values()) >= 300, verdicts_
 
 # Vertices moved far in weight, in arm, in both and in neither.
 assert len(moves_seen) == 4, moves_seen
+
+for shape in [random_star, random_steps] * 100:
+    try:
+        judge_burn(rng, shape)
+    except AssertionError:
+        print(open("source").read(), open("plan").read(), sep="\n")
+        raise
+
+# Burns were accepted, and were rejected at their first gram and at a later one, both with the
+# original's agreement and without it.
+assert len(burns_seen) == 6, burns_seen
