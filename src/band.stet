@@ -94,8 +94,10 @@ pub spec fn Band.facing(self, from: Point, to: Point) -> Balance {
   Balance { weight: @weight, numerator: @end_facing(from, to), denominator: parts }
 }
 
-// The `side` of that end, rounded away from zero. In parts, it would need more than 128 bits.
-pub fn Band.lean(self, from: Point, to: Point) -> i128 {
+pub type Lean = i128 where -(1 << 125) <= it <= 1 << 125
+
+// The `side` of the facing end, rounded away from zero. In parts, it would need more than 128 bits.
+pub fn Band.lean(self, from: Point, to: Point) -> Lean {
   claim result.sign() == sign_of(@facing(from, to).side(from, to))
   claim (result * parts - @facing(from, to).side(from, to)).abs() < parts
 
@@ -123,5 +125,18 @@ pub proof fn least_is_least(
   require band.holds(load), 0 <= count <= vertices.size
   claim band.least_sum(vertices, count, nudge) <= nudged_winding(vertices, count, load, nudge)
 
-  if count > 0 { least_is_least(band, vertices, count - 1, load, nudge) }
+  if count == 0 { return }
+  least_is_least(band, vertices, count - 1, load, nudge)
+  step_is_least(band, vertex_before(vertices, count - 1), vertices[count - 1], load, nudge)
+}
+
+proof fn step_is_least(band: Band, from: Point, to: Point, load: Balance, nudge: Nudge) {
+  require band.holds(load)
+  claim nudge.step_at(from, to, band.facing(from, to)) <= nudge.step_at(from, to, load)
+
+  end = band.facing(from, to)
+  prove load.side(from, to) * parts - end.side(from, to) * load.denominator
+    == (to.weight - from.weight) * (end.numerator * load.denominator - load.numerator * parts)
+  prove load.side(from, to) * parts >= end.side(from, to) * load.denominator
+  prove sign_of(load.side(from, to)) >= sign_of(end.side(from, to))
 }

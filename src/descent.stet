@@ -1,7 +1,7 @@
 // Finds the first gram of a ramp that an envelope rejects, without trying every one. A verdict can
 // only change where the band meets an edge, so the search leaps from one such place to the next.
 import ./amount { Weight }
-import ./band { Band, FineMoment, parts }
+import ./band { Band, FineMoment, Lean, parts }
 import ./image { Section }
 import ./nudge { Nudge }
 import ./polygon { Point }
@@ -11,6 +11,9 @@ import ./ramp { Ramp }
 pub fn first_rejected(ramp: Ramp, envelope: Section) -> Weight? {
   var weight = ramp.top.weight
   loop {
+    invariant ramp.bottom <= weight <= ramp.top.weight
+    decreases weight
+
     band = ramp.at(weight)
     if band.nudge_inside(envelope) is some(nudge) {
       weight = Leap { ramp, nudge, start: weight }.landing(envelope)
@@ -28,6 +31,8 @@ data Leap { ramp: Ramp, nudge: Nudge, start: Weight } where ramp.bottom <= start
 
 // Returns the lightest weight that every edge lets the leap reach.
 fn Leap.landing(self, envelope: Section) -> Weight {
+  claim @ramp.bottom <= result <= @start
+
   var end = @ramp.bottom, from = envelope.vertex(envelope.row_count - 1)
   for at in 0..envelope.row_count {
     to = envelope.vertex(at)
@@ -41,6 +46,7 @@ fn Leap.landing(self, envelope: Section) -> Weight {
 // Returns how far the leap can go before this edge is in its way, which it is by `blocked`.
 fn Leap.stop_short(self, from: Point, to: Point, blocked: Weight) -> Weight {
   require @ramp.bottom <= blocked <= @start
+  claim blocked <= result <= @start
 
   var too_far = blocked, end = @start
   while end - too_far > 1 {
@@ -83,6 +89,6 @@ fn Leap.is_aft(self, vertex: Point, moment: FineMoment) -> Bool {
 // Along a ramp, an edge's lean is a parabola. From `first` to `last`, it's a weighted mean of those
 // two and `(first + last - sag) / 2`, so it has any sign that all three have. The 2 allows for the
 // leans' rounding.
-fn keeps_sign(first: i128, last: i128, sag: i128) -> Bool {
+fn keeps_sign(first: Lean, last: Lean, sag: Lean) -> Bool {
   first.sign() == last.sign() and (sag == 0 or first.sign() * (first + last - sag) >= 2)
 }

@@ -4,10 +4,11 @@
 // notch. So the check looks at the strip that each edge sweeps as it moves. The original's winding
 // number is the packed one's plus those of all the strips. If each strip is made of two
 // counterclockwise triangles, none of those is negative, so packing can only take points away.
+import ./amount { Weight }
 import ./nudge { Nudge, nudged_winding }
 import ./polygon {
-  Balance, Point, contains_point, find_flaw, index_before, is_clockwise, is_simple, turn,
-  twice_area, vertex_before,
+  scaling_keeps_sign, sign_of, Balance, Point, contains_point, find_flaw, index_before,
+  is_clockwise, is_simple, turn, twice_area, vertex_before,
 }
 
 // Whether the edge from `from` to `to` only gave up ground in moving to `new_from` and `new_to`.
@@ -112,6 +113,28 @@ proof fn corner_winds_forward(a: Point, b: Point, c: Point, load: Balance, nudge
     nudge.step_at(a, b, load) + nudge.step_at(c, a, load) >= 0
   }
 
-  prove load.side(a, b) * (c.weight - a.weight) + load.side(c, a) * (b.weight - a.weight)
-    == turn(a, b, c) * (load.weight - a.weight) * load.weight * load.denominator
+  (first, second) = (load.side(a, b), load.side(c, a))
+  height = turn(a, b, c) * (load.weight - a.weight)
+  scale = load.weight * load.denominator
+  prove first * (c.weight - a.weight) + second * (b.weight - a.weight) == height * scale
+  scaling_keeps_sign(height, scale)
+  corner_leans_forward(a, b, c, load.weight, first, second, nudge)
+}
+
+proof fn corner_leans_forward(
+  a: Point,
+  b: Point,
+  c: Point,
+  weight: Weight,
+  first: Int,
+  second: Int,
+  nudge: Nudge,
+) {
+  require turn(a, b, c) >= 0
+  require sign_of(first * (c.weight - a.weight) + second * (b.weight - a.weight))
+    == sign_of(turn(a, b, c) * (weight - a.weight))
+  claim if nudge.is_below(weight, a) != nudge.is_below(weight, b)
+      and nudge.is_below(weight, a) != nudge.is_below(weight, c) {
+    nudge.step(a, b, weight, sign_of(first)) + nudge.step(c, a, weight, sign_of(second)) >= 0
+  }
 }

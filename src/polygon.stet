@@ -62,6 +62,11 @@ pub spec fn sign_of(number: Int) -> Int {
   if number > 0 { 1 } else if number < 0 { -1 } else { 0 }
 }
 
+pub proof fn scaling_keeps_sign(number: Int, scale: Int) {
+  require scale > 0
+  claim sign_of(number * scale) == sign_of(number)
+}
+
 // What it means for an original envelope to accept a load: the load is on an edge, or the edges
 // wind around it.
 pub spec fn encloses(vertices: [Point], load: Balance) -> Bool {
@@ -79,6 +84,23 @@ pub spec fn winding(vertices: [Point], count: Int, load: Balance) -> Int {
   if count <= 0 or count > vertices.size { return 0 }
   winding(vertices, count - 1, load)
     + load.winding_step(vertex_before(vertices, count - 1), vertices[count - 1])
+}
+
+// It doesn't matter which fraction a whole moment is written as.
+pub proof fn denominator_is_ignored(vertices: [Point], count: Int, load: Balance, whole: Balance) {
+  require load.has_center(), whole.weight == load.weight, whole.denominator == 1
+  require load.numerator == whole.numerator * load.denominator, 0 <= count <= vertices.size
+  claim touches(vertices, count, load) == touches(vertices, count, whole)
+  claim winding(vertices, count, load) == winding(vertices, count, whole)
+
+  if count == 0 { return }
+  denominator_is_ignored(vertices, count - 1, load, whole)
+  (from, to) = (vertex_before(vertices, count - 1), vertices[count - 1])
+  prove load.side(from, to) == whole.side(from, to) * load.denominator
+  scaling_keeps_sign(whole.side(from, to), load.denominator)
+  prove every arm: Coordinate { sign_of(load.beyond(arm)) == sign_of(whole.beyond(arm)) } by {
+    scaling_keeps_sign(whole.beyond(arm), load.denominator)
+  }
 }
 
 pub spec fn vertex_before(vertices: [Point], index: Int) -> Point {

@@ -1,6 +1,6 @@
 // The moments of a packed tank's fuel, which run in a straight line from one level to the next.
 import ./amount { Coordinate, Weight }
-import ./band { Band, max_arm, parts }
+import ./band { Band, FineMoment, max_arm, parts }
 import ./image { Section }
 
 // How much a moment changes with each gram, in parts.
@@ -20,8 +20,25 @@ pub type Ramp {
 pub fn Ramp.at(self, weight: Weight) -> Band {
   require @bottom <= weight <= @top.weight
 
+  proof stays_in_range(@top.weight, @top.low, @low_rate, @bottom, weight)
+  proof stays_in_range(@top.weight, @top.high, @high_rate, @bottom, weight)
   drop = @top.weight - weight
   Band { weight, low: @top.low - drop * @low_rate, high: @top.high - drop * @high_rate }
+}
+
+// A moment that runs straight is in range wherever it's between two that are.
+proof fn stays_in_range(top: Int, moment: Int, rate: Int, bottom: Int, weight: Int) {
+  require bottom <= weight <= top, moment.abs() <= top * max_arm * parts
+  require (moment - (top - bottom) * rate).abs() <= bottom * max_arm * parts
+  claim (moment - (top - weight) * rate).abs() <= weight * max_arm * parts
+
+  prove moment - (top - weight) * rate <= weight * max_arm * parts by {
+    cases rate >= max_arm * parts
+  }
+
+  prove moment - (top - weight) * rate >= -weight * max_arm * parts by {
+    cases rate >= -max_arm * parts
+  }
 }
 
 // The part of this ramp from `start` down to `end` or its bottom, on top of the rest of a load.
@@ -30,6 +47,8 @@ pub fn Ramp.above(self, rest: Band, start: Weight, end: Weight) -> Ramp? {
   require @bottom <= start <= @top.weight, end <= start
 
   top = try rest.plus(@at(start))
+  proof stays_in_range(@top.weight, @top.low, @low_rate, @bottom, max(@bottom, end))
+  proof stays_in_range(@top.weight, @top.high, @high_rate, @bottom, max(@bottom, end))
   Ramp { ..self, top, bottom: rest.weight + max(@bottom, end) }
 }
 
@@ -56,22 +75,28 @@ data Level { weight: Weight, arm: Coordinate }
 
 const empty = Level { weight: 0, arm: 0 }
 
-fn Level.moment(self) -> i128 { i128(@weight) * @arm * parts }
+type Shift = Int where -(1 << 41) < it < 1 << 41
+
+// In parts, with the arm moved by `shift`.
+fn Level.moment(self, shift: Shift) -> FineMoment {
+  claim result.abs() <= @weight * (max_arm - 1) * parts
+
+  i128(@weight) * (@arm + shift) * parts
+}
 
 // Each rate is rounded so that the band widens on the way down, by less than a part for each gram.
-fn between(lower: Level, upper: Level, tolerance: Coordinate) -> Ramp {
+fn between(lower: Level, upper: Level, tolerance: Shift) -> Ramp {
   require lower.weight < upper.weight
 
-  (rise, run) = (upper.moment() - lower.moment(), upper.weight - lower.weight)
-  slack = i128(tolerance) * parts
-  Ramp {
-    top: Band {
-      weight: upper.weight,
-      low: upper.moment() - upper.weight * slack,
-      high: upper.moment() + upper.weight * slack,
-    },
-    bottom: if lower.weight == 0 { 0 } else { lower.weight + 1 },
-    low_rate: -(-rise).floor_div(run) - slack,
-    high_rate: rise.floor_div(run) + slack,
-  }
+  run = upper.weight - lower.weight
+  top = Band { weight: upper.weight, low: upper.moment(-tolerance), high: upper.moment(tolerance) }
+  low_rate = -(lower.moment(-tolerance) - top.low).floor_div(run)
+  high_rate = (top.high - lower.moment(tolerance)).floor_div(run)
+  prove if lower.weight == 0 { low_rate == (upper.arm - tolerance) * parts }
+  prove if lower.weight == 0 { high_rate == (upper.arm + tolerance) * parts }
+  prove -run < top.low - run * low_rate - lower.moment(-tolerance) <= 0
+  prove 0 <= top.high - run * high_rate - lower.moment(tolerance) < run
+  proof stays_in_range(top.weight, top.low, low_rate, lower.weight, lower.weight + 1)
+  proof stays_in_range(top.weight, top.high, high_rate, lower.weight, lower.weight + 1)
+  Ramp { top, bottom: if lower.weight == 0 { 0 } else { lower.weight + 1 }, low_rate, high_rate }
 }

@@ -7,7 +7,7 @@ import ./load { Item }
 import ./nudge { Nudge, nudge_keeps_winding }
 import ./onboard { greatest_moment, least_moment }
 import ./original as exact
-import ./polygon { Balance, Point, encloses, touches }
+import ./polygon { Balance, Point, denominator_is_ignored, encloses, touches }
 import ./source { Aircraft }
 
 // A load that the packed file accepts is accepted by its source too.
@@ -93,5 +93,7 @@ proof fn covered_point_is_in_original(
   } else if packed.find_where(vertex => band.is_exactly(vertex)) is some(at) {
     // The load is on a packed vertex, and each of those was checked against the original.
     prove moved_inward(original, packed, at)
+    whole = Balance { weight: load.weight, numerator: packed[at].arm * load.weight, denominator: 1 }
+    denominator_is_ignored(original, original.size, load, whole)
   }
 }
