@@ -110,9 +110,12 @@ pub fn Band.lean(self, from: Point, to: Point) -> Lean {
 }
 
 pub spec fn Band.holds(self, load: Balance) -> Bool {
-  load.weight == @weight
-    and load.denominator > 0
-    and @low * load.denominator <= load.numerator * parts <= @high * load.denominator
+  load.weight == @weight and is_between(@low, load, @high)
+}
+
+pub spec fn is_between(low: Int, load: Balance, high: Int) -> Bool {
+  load.denominator > 0
+    and low * load.denominator <= load.numerator * parts <= high * load.denominator
 }
 
 pub proof fn least_is_least(

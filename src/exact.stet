@@ -19,6 +19,8 @@ pub fn Exact.new(weight: Weight, numerator: i128, denominator: Int = 1) -> Exact
 
 // Returns none if the two are too heavy together.
 pub fn Exact.plus(self, other: Exact) -> Exact? {
+  claim if result is some(sum) { @balance().plus(other.balance()) == sum.balance() }
+
   Exact {
     weight: try Weight.of(@weight + other.weight),
     numerator: @numerator.mul(other.denominator).add(other.numerator.mul(@denominator)),

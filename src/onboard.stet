@@ -1,5 +1,5 @@
 // The load check that the onboard unit runs, straight from the packed file's bytes.
-import ./amount { Weight }
+import ./amount { Weight, max_amount }
 import ./band { Band, max_arm, parts }
 import ./descent { first_rejected }
 import ./image { Image }
@@ -78,13 +78,41 @@ pub fn weigh(file: Image, items: [Item]) -> Band fails Uncheckable {
 }
 
 pub fn add_fuel(file: Image, dry: Band, fuel: [Fuel]) -> Band fails Uncheckable {
+  claim if succeeds {
+    result.weight == dry.weight + fuel.sum(held => held.weight)
+      and result.low == dry.low + fuel.sum(held => fuel_band(file, held).low)
+      and result.high == dry.high + fuel.sum(held => fuel_band(file, held).high)
+  }
+
+  claim succeeds
+    == (can_weigh(file, fuel) and dry.weight + fuel.sum(held => held.weight) <= max_amount)
+
   var band = dry
   for at, held in fuel {
+    invariant can_weigh(file, fuel[..at])
+    invariant band.weight == dry.weight + fuel[..at].sum(done => done.weight)
+    invariant band.low == dry.low + fuel[..at].sum(done => fuel_band(file, done).low)
+    invariant band.high == dry.high + fuel[..at].sum(done => fuel_band(file, done).high)
+
     if fuel[..at].any(earlier => earlier.tank == held.tank) { fail :repeated_tank }
     band = band.plus(ramp_of(file, held).at(held.weight)) else fail :too_heavy
   }
 
   band
+}
+
+pub spec fn can_weigh(file: Image, fuel: [Fuel]) -> Bool {
+  every at, held in fuel {
+    ramp_of(file, held) returns _ and every earlier in 0..at { fuel[earlier].tank != held.tank }
+  }
+}
+
+pub spec fn fuel_band(file: Image, held: Fuel) -> Band {
+  if ramp_of(file, held) returns ramp {
+    ramp.at(held.weight)
+  } else {
+    Band { weight: 0, low: 0, high: 0 }
+  }
 }
 
 pub fn ramp_of(file: Image, held: Fuel) -> Ramp fails Uncheckable {

@@ -2,7 +2,7 @@
 import ./amount { Amount, Weight }
 import ./exact { Exact }
 import ./load { Burn, Fuel, Item, Place, Uncheckable }
-import ./polygon { LoadMoment, Point, index_before }
+import ./polygon { Balance, LoadMoment, Point, index_before }
 import ./source { Aircraft, Level }
 
 pub data Verdict { load: Exact, is_accepted: Bool }
@@ -103,19 +103,47 @@ pub spec fn moment_of(aircraft: Aircraft, item: Item) -> Int {
 }
 
 pub fn add_fuel(aircraft: Aircraft, take dry: Exact, fuel: [Fuel]) -> Exact fails Uncheckable {
+  claim if succeeds {
+    fueled(aircraft, (old dry).balance(), fuel) == result.balance()
+  }
+
+  spec start = dry.balance()
   var load = dry
-  for held in fuel {
+  for at, held in fuel {
+    invariant fueled(aircraft, start, fuel[..at]) == load.balance()
+
     load = load.plus(stretch_of(aircraft, held).at(held.weight)) else fail :too_heavy
   }
 
   load
 }
 
+pub spec fn fueled(aircraft: Aircraft, dry: Balance, fuel: [Fuel]) -> Balance? {
+  last = fuel.last() else return dry
+  earlier = try fueled(aircraft, dry, fuel[..fuel.size - 1])
+  if stretch_of(aircraft, last) returns stretch {
+    earlier.plus(stretch.balance(last.weight))
+  } else {
+    none
+  }
+}
+
 // Two of a tank's levels in a row, between which the moment runs in a straight line.
 pub data Stretch { lower: Level, upper: Level }
 
+pub spec fn Stretch.balance(self, weight: Weight) -> Balance {
+  (start, end) = (@lower.weight * @lower.arm, @upper.weight * @upper.arm)
+  run = @upper.weight - @lower.weight
+  Balance {
+    weight,
+    numerator: start * run + (end - start) * (weight - @lower.weight),
+    denominator: run,
+  }
+}
+
 pub fn Stretch.at(self, weight: Weight) -> Exact {
   require @lower.weight <= weight <= @upper.weight
+  claim result.balance() == @balance(weight)
 
   from_lower = i128(@lower.weight) * @lower.arm * (@upper.weight - weight)
   from_upper = i128(@upper.weight) * @upper.arm * (weight - @lower.weight)
@@ -124,10 +152,18 @@ pub fn Stretch.at(self, weight: Weight) -> Exact {
 
 pub fn stretch_of(aircraft: Aircraft, held: Fuel) -> Stretch fails Uncheckable {
   tank = aircraft.tanks.get(held.tank) else fail :unknown_tank
-  var at = tank.levels.size - 1
-  while at > 0 and tank.levels[at - 1].weight >= held.weight { at -= 1 }
-
+  at = first_level_holding(tank.levels, held.weight)
   if held.weight > tank.levels[at].weight { fail :overfull }
   lower = if at == 0 { Level { weight: 0, arm: 0 } } else { tank.levels[at - 1] }
   Stretch { lower, upper: tank.levels[at] }
+}
+
+pub fn first_level_holding(levels: [Level], held: Weight) -> Int {
+  require not levels.is_empty()
+  claim 0 <= result < levels.size and (result == 0 or levels[result - 1].weight < held)
+  claim every at in result..levels.size - 1 { levels[at].weight >= held }
+
+  var at = levels.size - 1
+  while at > 0 and levels[at - 1].weight >= held { at -= 1 }
+  at
 }

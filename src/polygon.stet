@@ -39,6 +39,14 @@ pub spec data Balance { weight: Weight, numerator: Int, denominator: Int }
 
 pub spec fn Balance.has_center(self) -> Bool { @weight > 0 and @denominator > 0 }
 
+pub spec fn Balance.plus(self, other: Balance) -> Balance? {
+  Balance {
+    weight: try Weight.of(@weight + other.weight),
+    numerator: @numerator * other.denominator + other.numerator * @denominator,
+    denominator: @denominator * other.denominator,
+  }
+}
+
 // How far aft of an arm the center of gravity is, multiplied by the weight and the denominator.
 pub spec fn Balance.beyond(self, arm: Int) -> Int { @numerator - arm * @weight * @denominator }
 

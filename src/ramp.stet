@@ -57,23 +57,83 @@ pub fn Ramp.above(self, rest: Band, start: Weight, end: Weight) -> Ramp? {
 pub fn Ramp.of_tank(tank: Section, held: Weight) -> Ramp? {
   require tank.kind is :tank
 
-  var at = tank.row_count - 1
-  while at > 0 and tank.level_weight(at - 1) >= held { at -= 1 }
+  (lower, upper) = try levels_around(tank, held)
+  between(lower, upper, tank.tolerance())
+}
 
+// Rounding never narrows a tank's range of moments, and widens it by at most a gram-micrometer.
+pub proof fn rounding_only_widens(tank: Section, held: Weight) {
+  require tank.kind is :tank
+  claim if levels_around(tank, held) is some((lower, upper)) {
+    Ramp.of_tank(tank, held) is some(ramp)
+      and is_close_around(ramp.at(held), lower, upper, tank.tolerance())
+  }
+
+  if levels_around(tank, held) is some((lower, upper)) {
+    between_is_close(lower, upper, tank.tolerance(), held)
+  }
+}
+
+pub spec fn is_close_around(band: Band, lower: Level, upper: Level, tolerance: Int) -> Bool {
+  run = upper.weight - lower.weight
+  least = scaled_moment(lower, upper, band.weight) - tolerance * band.weight * run
+  greatest = scaled_moment(lower, upper, band.weight) + tolerance * band.weight * run
+  (least - run) * parts <= band.low * run <= least * parts
+    and greatest * parts <= band.high * run <= (greatest + run) * parts
+}
+
+// The moment on the straight line between two levels, times the gap between their weights.
+pub spec fn scaled_moment(lower: Level, upper: Level, weight: Int) -> Int {
+  lower.weight * lower.arm * (upper.weight - weight)
+    + upper.weight * upper.arm * (weight - lower.weight)
+}
+
+proof fn between_is_close(lower: Level, upper: Level, tolerance: Shift, weight: Weight) {
+  require lower.weight < upper.weight,
+    weight <= upper.weight,
+    lower.weight < weight or lower.weight == 0
+  claim is_close_around(between(lower, upper, tolerance).at(weight), lower, upper, tolerance)
+
+  ramp = between(lower, upper, tolerance)
+  (run, drop) = (upper.weight - lower.weight, upper.weight - weight)
+  low_error = lower.moment(-tolerance) - (ramp.top.low - run * ramp.low_rate)
+  high_error = ramp.top.high - run * ramp.high_rate - lower.moment(tolerance)
+  prove 0 <= low_error < run and 0 <= high_error < run
+  prove 0 <= low_error * drop <= run * parts and 0 <= high_error * drop <= run * parts
+  prove ramp.at(weight).low * run
+    == (scaled_moment(lower, upper, weight) - tolerance * weight * run) * parts - low_error * drop
+  prove ramp.at(weight).high * run
+    == (scaled_moment(lower, upper, weight) + tolerance * weight * run) * parts + high_error * drop
+}
+
+pub data Level { weight: Weight, arm: Coordinate }
+
+// Below the first level is an empty tank.
+pub fn levels_around(tank: Section, held: Weight) -> (Level, Level)? {
+  require tank.kind is :tank
+
+  at = first_level_holding(tank, held)
   upper = Level { weight: try Weight.of(tank.level_weight(at)), arm: tank.arm(at) }
   lower = if at == 0 {
-    empty
+    Level { weight: 0, arm: 0 }
   } else {
     Level { weight: tank.level_weight(at - 1), arm: tank.arm(at - 1) }
   }
 
   if held > upper.weight or lower.weight >= upper.weight { return none }
-  between(lower, upper, tank.tolerance())
+  (lower, upper)
 }
 
-data Level { weight: Weight, arm: Coordinate }
+// Looking from the top keeps each stretch in one piece, without relying on the weights to rise.
+pub fn first_level_holding(tank: Section, held: Weight) -> Int {
+  require tank.kind is :tank
+  claim 0 <= result < tank.row_count and (result == 0 or tank.level_weight(result - 1) < held)
+  claim every at in result..tank.row_count - 1 { tank.level_weight(at) >= held }
 
-const empty = Level { weight: 0, arm: 0 }
+  var at = tank.row_count - 1
+  while at > 0 and tank.level_weight(at - 1) >= held { at -= 1 }
+  at
+}
 
 type Shift = Int where -(1 << 41) < it < 1 << 41
 
@@ -87,6 +147,7 @@ fn Level.moment(self, shift: Shift) -> FineMoment {
 // Each rate is rounded so that the band widens on the way down, by less than a part for each gram.
 fn between(lower: Level, upper: Level, tolerance: Shift) -> Ramp {
   require lower.weight < upper.weight
+  claim result.top.weight == upper.weight
 
   run = upper.weight - lower.weight
   top = Band { weight: upper.weight, low: upper.moment(-tolerance), high: upper.moment(tolerance) }

@@ -1,26 +1,33 @@
 // The program's main promises, proved from the parts.
-import ./band { Band, least_is_least }
-import ./faithful { is_faithful }
+import ./band { Band, is_between, least_is_least, parts }
+import ./faithful { is_faithful, keeps_tank }
 import ./image { Image, Section }
 import ./inward { is_inward, moved_inward, packing_only_shrinks }
-import ./load { Item }
+import ./load { Fuel, Item }
 import ./nudge { Nudge, nudge_keeps_winding }
-import ./onboard { greatest_moment, least_moment }
+import ./onboard { can_weigh, fuel_band, greatest_moment, least_moment }
 import ./original as exact
-import ./polygon { Balance, Point, denominator_is_ignored, encloses, touches }
+import ./polygon { Balance, Point, denominator_is_ignored, encloses, scaling_keeps_sign, touches }
+import ./ramp { is_close_around, levels_around, rounding_only_widens, scaled_moment }
 import ./source { Aircraft }
 
 // A load that the packed file accepts is accepted by its source too.
-pub proof fn accepted_load_is_safe(aircraft: Aircraft, file: Image, envelope: Str, items: [Item]) {
+pub proof fn accepted_load_is_safe(
+  aircraft: Aircraft,
+  file: Image,
+  envelope: Str,
+  items: [Item],
+  fuel: [Fuel],
+) {
   require is_faithful(aircraft, file)
-  claim if onboard.check(file, envelope, items) returns packed
-      and exact.check(aircraft, envelope, items) returns truth {
+  claim if onboard.check(file, envelope, items, fuel) returns packed
+      and exact.check(aircraft, envelope, items, fuel) returns truth {
     truth.is_accepted or not packed.is_accepted
   }
 
   // The weight is the true one, and the true center of gravity is in the range that's reported.
-  claim if onboard.check(file, envelope, items) returns packed
-      and exact.check(aircraft, envelope, items) returns truth {
+  claim if onboard.check(file, envelope, items, fuel) returns packed
+      and exact.check(aircraft, envelope, items, fuel) returns truth {
     packed.band.holds(truth.load.balance())
   }
 
@@ -32,12 +39,17 @@ pub proof fn accepted_load_is_safe(aircraft: Aircraft, file: Image, envelope: St
       moment_is_bracketed(aircraft, file, item)
     }
 
-    load = Balance { weight, numerator: moment, denominator: 1 }
-    prove band.holds(load)
-    if weight > 0
-        and aircraft.envelopes.get(envelope) is some(limits)
-        and file.find(:envelope, envelope) is some(section) {
-      admitted_point_is_in_original(limits.vertices, section, band, load)
+    dry = Balance { weight, numerator: moment, denominator: 1 }
+    prove band.holds(dry)
+    if onboard.add_fuel(file, band, fuel) returns total
+        and exact.fueled(aircraft, dry, fuel) is some(load) {
+      fuel_adds_up(aircraft, file, band, dry, fuel)
+      prove total.holds(load)
+      if load.weight > 0
+          and aircraft.envelopes.get(envelope) is some(limits)
+          and file.find(:envelope, envelope) is some(section) {
+        admitted_point_is_in_original(limits.vertices, section, total, load)
+      }
     }
   }
 }
@@ -58,9 +70,101 @@ pub proof fn index_value_is_within_tolerance(
   }
 }
 
+// Every level is in the file, with its exact weight, and its arm within the recorded tolerance.
+pub proof fn level_is_within_tolerance(aircraft: Aircraft, file: Image, name: Str, at: Int) {
+  require is_faithful(aircraft, file)
+  claim if aircraft.tanks.get(name) is some(tank) and tank.levels.get(at) is some(level) {
+    file.find(:tank, name) is some(section)
+      and section.row_count == tank.levels.size
+      and section.level_weight(at) == level.weight
+      and level.arm - section.tolerance() <= section.arm(at) <= level.arm + section.tolerance()
+      and section.tolerance() <= tank.tolerance
+  }
+}
+
 proof fn moment_is_bracketed(aircraft: Aircraft, file: Image, item: Item) {
   require is_faithful(aircraft, file), exact.arm_at(aircraft, item.place) is not none
   claim least_moment(file, item) <= exact.moment_of(aircraft, item) <= greatest_moment(file, item)
+}
+
+proof fn fuel_adds_up(aircraft: Aircraft, file: Image, band: Band, dry: Balance, fuel: [Fuel]) {
+  require is_faithful(aircraft, file), band.holds(dry), can_weigh(file, fuel)
+  claim if exact.fueled(aircraft, dry, fuel) is some(load) {
+    load.weight == band.weight + fuel.sum(held => held.weight)
+      and is_between(
+        band.low + fuel.sum(held => fuel_band(file, held).low),
+        load,
+        band.high + fuel.sum(held => fuel_band(file, held).high),
+      )
+  }
+
+  last = fuel.last() else return
+  others = fuel[..fuel.size - 1]
+  fuel_adds_up(aircraft, file, band, dry, others)
+  fuel_is_bracketed(aircraft, file, last)
+  if exact.fueled(aircraft, dry, others) is some(earlier)
+      and exact.stretch_of(aircraft, last) returns stretch {
+    brackets_add(
+      band.low + others.sum(held => fuel_band(file, held).low),
+      earlier,
+      band.high + others.sum(held => fuel_band(file, held).high),
+      fuel_band(file, last),
+      stretch.balance(last.weight),
+    )
+  }
+}
+
+proof fn brackets_add(low: Int, first: Balance, high: Int, band: Band, second: Balance) {
+  require is_between(low, first, high), band.holds(second)
+  claim if first.plus(second) is some(sum) { is_between(low + band.low, sum, high + band.high) }
+
+  scaling_keeps_sign(first.numerator * parts - low * first.denominator, second.denominator)
+  scaling_keeps_sign(first.numerator * parts - high * first.denominator, second.denominator)
+  scaling_keeps_sign(second.numerator * parts - band.low * second.denominator, first.denominator)
+  scaling_keeps_sign(second.numerator * parts - band.high * second.denominator, first.denominator)
+}
+
+proof fn fuel_is_bracketed(aircraft: Aircraft, file: Image, held: Fuel) {
+  require is_faithful(aircraft, file), onboard.ramp_of(file, held) returns _
+  claim if exact.stretch_of(aircraft, held) returns stretch {
+    fuel_band(file, held).holds(stretch.balance(held.weight))
+  }
+
+  if exact.stretch_of(aircraft, held) returns stretch
+      and aircraft.tanks.get(held.tank) is some(tank)
+      and file.find(:tank, held.tank) is some(section)
+      and levels_around(section, held.weight) is some((lower, upper)) {
+    prove keeps_tank(tank, section)
+    prove ramp.first_level_holding(section, held.weight)
+      == exact.first_level_holding(tank.levels, held.weight)
+    rounding_only_widens(section, held.weight)
+    stretch_is_bracketed(stretch, lower, upper, section.tolerance(), fuel_band(file, held))
+  }
+}
+
+proof fn stretch_is_bracketed(
+  stretch: exact.Stretch,
+  lower: ramp.Level,
+  upper: ramp.Level,
+  tolerance: Int,
+  band: Band,
+) {
+  require lower.weight == stretch.lower.weight, upper.weight == stretch.upper.weight
+  require (lower.arm - stretch.lower.arm).abs() <= tolerance,
+    (upper.arm - stretch.upper.arm).abs() <= tolerance
+  require lower.weight <= band.weight <= upper.weight, lower.weight < upper.weight
+  require is_close_around(band, lower, upper, tolerance)
+  claim band.holds(stretch.balance(band.weight))
+
+  (below, above) =
+    (lower.weight * (upper.weight - band.weight), upper.weight * (band.weight - lower.weight))
+  (first, second) = (stretch.lower.arm - lower.arm, stretch.upper.arm - upper.arm)
+  prove below >= 0 and above >= 0
+  prove (first * below).abs() <= tolerance * below and (second * above).abs() <= tolerance * above
+  prove stretch.balance(band.weight).numerator
+    == scaled_moment(lower, upper, band.weight) + first * below + second * above
+  prove tolerance * band.weight * (upper.weight - lower.weight)
+    == tolerance * below + tolerance * above
 }
 
 // A packed envelope never admits a point that its original rejects.

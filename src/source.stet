@@ -31,6 +31,7 @@ pub data Level { weight: Weight, arm: Amount }
 
 // The levels' weights are above zero and rise, and the last is the tank's capacity.
 pub data Tank { tolerance: Tolerance, origin: Amount?, levels: List<Level> }
+  where not levels.is_empty()
 
 pub data Aircraft {
   name: Text,
