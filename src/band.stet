@@ -38,6 +38,12 @@ pub fn Band.is_within(self, envelope: Section) -> Bool {
 
 // Returns a nudge that takes all of the band inside the envelope.
 pub fn Band.nudge_inside(self, envelope: Section) -> Nudge? {
+  claim (result is none)
+    == Nudge.all.all(nudge => @least_sum(envelope.vertices(), envelope.row_count, nudge) <= 0)
+  claim if result is some(nudge) {
+    @least_sum(envelope.vertices(), envelope.row_count, nudge) > 0
+  }
+
   for nudge in Nudge.all {
     if @least_winding(envelope, nudge) > 0 { return nudge }
   }

@@ -41,6 +41,14 @@ proof fn stays_in_range(top: Int, moment: Int, rate: Int, bottom: Int, weight: I
   }
 }
 
+pub proof fn runs_straight(ramp: Ramp, light: Weight, weight: Weight, heavy: Weight) {
+  require ramp.bottom <= light <= weight <= heavy <= ramp.top.weight
+  claim ramp.at(weight).low * (heavy - light)
+    == ramp.at(light).low * (heavy - weight) + ramp.at(heavy).low * (weight - light)
+  claim ramp.at(weight).high * (heavy - light)
+    == ramp.at(light).high * (heavy - weight) + ramp.at(heavy).high * (weight - light)
+}
+
 // The part of this ramp from `start` down to `end` or its bottom, on top of the rest of a load.
 // Returns none if that's too heavy.
 pub fn Ramp.above(self, rest: Band, start: Weight, end: Weight) -> Ramp? {
