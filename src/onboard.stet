@@ -1,10 +1,10 @@
 // The load check that the onboard unit runs, straight from the packed file's bytes.
 import ./amount { Weight, max_amount }
 import ./band { Band, max_arm, parts }
-import ./descent { first_rejected }
-import ./image { Image }
+import ./descent { first_rejected, is_covered }
+import ./image { Image, Section }
 import ./load { Burn, Fuel, Item, Place, Uncheckable }
-import ./ramp { Ramp }
+import ./ramp { Ramp, stretch_is_one_piece }
 
 pub data Verdict { band: Band, is_accepted: Bool }
 
@@ -36,12 +36,42 @@ pub fn check_burn(file: Image, envelope: Str, items: [Item], others: [Fuel], bur
   rest = add_fuel(file, weigh(file, items), others)
   if others.any(other => other.tank == burn.tank) { fail :repeated_tank }
   if rest.weight + burn.end == 0 { fail :no_weight }
+  follow_burn(file, section, rest, burn)
+}
 
-  // Takes one stretch of the tank at a time.
+// Takes one stretch of the tank at a time.
+pub fn follow_burn(file: Image, envelope: Section, rest: Band, burn: Burn) -> Verdict
+    fails Uncheckable {
+  claim if succeeds {
+    shown = result.band.weight - rest.weight
+    burn.end <= shown <= burn.start
+      and (shown == burn.end or not result.is_accepted)
+      and verdict_on(file, envelope, rest, burn.at(shown)) == result
+      and every gram in shown + 1..burn.start + 1 {
+        verdict_on(file, envelope, rest, burn.at(gram))?.is_accepted == true
+      }
+  }
+
   var held = burn.start
   loop {
+    invariant burn.end <= held <= burn.start
+    invariant every gram in held + 1..burn.start + 1 {
+      verdict_on(file, envelope, rest, burn.at(gram))?.is_accepted == true
+    }
+
+    decreases held
+
     ramp = ramp_of(file, burn.at(held)).above(rest, held, burn.end) else fail :too_heavy
-    if first_rejected(ramp, section) is some(weight) {
+    prove every gram in ramp.bottom - rest.weight..held + 1 {
+      verdict_on(file, envelope, rest, burn.at(gram)) == Verdict {
+        band: ramp.at(rest.weight + gram),
+        is_accepted: is_covered(ramp, envelope, rest.weight + gram),
+      }
+    } by {
+      if file.find(:tank, burn.tank) is some(tank) { stretch_is_one_piece(tank, held, gram) }
+    }
+
+    if first_rejected(ramp, envelope) is some(weight) {
       return Verdict { band: ramp.at(weight), is_accepted: false }
     }
 
@@ -51,6 +81,16 @@ pub fn check_burn(file: Image, envelope: Str, items: [Item], others: [Fuel], bur
     }
 
     held -= 1
+  }
+}
+
+// The verdict on a load, once one more tank is added to it.
+pub spec fn verdict_on(file: Image, envelope: Section, rest: Band, held: Fuel) -> Verdict? {
+  opaque
+  if ramp_of(file, held) returns ramp and rest.plus(ramp.at(held.weight)) is some(band) {
+    Verdict { band, is_accepted: band.is_covered_by(envelope.vertices()) }
+  } else {
+    none
   }
 }
 

@@ -1,5 +1,5 @@
 // The moments of a packed tank's fuel, which run in a straight line from one level to the next.
-import ./amount { Coordinate, Weight }
+import ./amount { Coordinate, Weight, max_amount }
 import ./band { Band, FineMoment, max_arm, parts }
 import ./image { Section }
 
@@ -53,6 +53,14 @@ pub proof fn runs_straight(ramp: Ramp, light: Weight, weight: Weight, heavy: Wei
 // Returns none if that's too heavy.
 pub fn Ramp.above(self, rest: Band, start: Weight, end: Weight) -> Ramp? {
   require @bottom <= start <= @top.weight, end <= start
+  claim (result is none) == (rest.weight + start > max_amount)
+  claim if result is some(raised) {
+    raised.top.weight == rest.weight + start
+      and raised.bottom == rest.weight + max(@bottom, end)
+      and every weight in max(@bottom, end)..start + 1 {
+        rest.plus(@at(weight)) == raised.at(rest.weight + weight)
+      }
+  }
 
   top = try rest.plus(@at(start))
   proof stays_in_range(@top.weight, @top.low, @low_rate, @bottom, max(@bottom, end))
@@ -67,6 +75,17 @@ pub fn Ramp.of_tank(tank: Section, held: Weight) -> Ramp? {
 
   (lower, upper) = try levels_around(tank, held)
   between(lower, upper, tank.tolerance())
+}
+
+pub proof fn stretch_is_one_piece(tank: Section, held: Weight, weight: Weight) {
+  require tank.kind is :tank
+  claim if Ramp.of_tank(tank, held) is some(ramp) and ramp.bottom <= weight <= held {
+    Ramp.of_tank(tank, weight) == ramp
+  }
+
+  if Ramp.of_tank(tank, held) is some(ramp) and ramp.bottom <= weight <= held {
+    prove first_level_holding(tank, weight) == first_level_holding(tank, held)
+  }
 }
 
 // Rounding never narrows a tank's range of moments, and widens it by at most a gram-micrometer.
@@ -128,7 +147,9 @@ pub fn levels_around(tank: Section, held: Weight) -> (Level, Level)? {
     Level { weight: tank.level_weight(at - 1), arm: tank.arm(at - 1) }
   }
 
-  if held > upper.weight or lower.weight >= upper.weight { return none }
+  // `image.open` refuses a level that has no weight, but a Section doesn't show that.
+  if upper.weight == 0 or (at > 0 and lower.weight == 0) { return none }
+  if held > upper.weight { return none }
   (lower, upper)
 }
 

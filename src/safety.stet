@@ -1,9 +1,10 @@
 // The program's main promises, proved from the parts.
+import ./amount { Weight }
 import ./band { Band, is_between, least_is_least, parts }
 import ./faithful { is_faithful, keeps_tank }
 import ./image { Image, Section }
 import ./inward { is_inward, moved_inward, packing_only_shrinks }
-import ./load { Fuel, Item }
+import ./load { Burn, Fuel, Item }
 import ./nudge { Nudge, nudge_keeps_winding }
 import ./onboard { can_weigh, fuel_band, greatest_moment, least_moment }
 import ./original as exact
@@ -51,6 +52,67 @@ pub proof fn accepted_load_is_safe(
         admitted_point_is_in_original(limits.vertices, section, total, load)
       }
     }
+  }
+}
+
+// Every gram of a burn that the packed file accepts is accepted by its source too.
+pub proof fn accepted_burn_is_safe(
+  aircraft: Aircraft,
+  file: Image,
+  envelope: Str,
+  items: [Item],
+  others: [Fuel],
+  burn: Burn,
+  held: Weight,
+  fuel: [Fuel],
+) {
+  require is_faithful(aircraft, file), burn.end <= held <= burn.start
+  require fuel == others + [burn.at(held)]
+  claim if onboard.check_burn(file, envelope, items, others, burn) returns packed
+      and exact.check(aircraft, envelope, items, fuel) returns truth {
+    truth.is_accepted or not packed.is_accepted
+  }
+
+  burn_is_checked_at_every_gram(file, envelope, items, others, burn, held, fuel)
+  accepted_load_is_safe(aircraft, file, envelope, items, fuel)
+}
+
+// A burn gets `check`'s verdict on one of its grams, and `check` accepts every gram before that
+// one. If the burn is accepted, that gram is its last.
+pub proof fn burn_is_checked_at_every_gram(
+  file: Image,
+  envelope: Str,
+  items: [Item],
+  others: [Fuel],
+  burn: Burn,
+  held: Weight,
+  fuel: [Fuel],
+) {
+  require burn.end <= held <= burn.start, fuel == others + [burn.at(held)]
+  claim if onboard.check_burn(file, envelope, items, others, burn) returns verdict {
+    shown = verdict.band.weight - items.sum(item => item.weight) - others.sum(other => other.weight)
+    burn.end <= shown <= burn.start
+      and (shown == burn.end or not verdict.is_accepted)
+      and if held >= shown {
+        onboard.check(file, envelope, items, fuel) returns gram
+          and if held == shown { gram == verdict } else { gram.is_accepted }
+      }
+  }
+
+  if onboard.check_burn(file, envelope, items, others, burn) returns _
+      and file.find(:envelope, envelope) is some(section)
+      and onboard.weigh(file, items) returns dry
+      and onboard.add_fuel(file, dry, others) returns rest
+      and onboard.verdict_on(file, section, rest, burn.at(held)) is some(gram) {
+    prove can_weigh(file, fuel)
+    prove rest.plus(fuel_band(file, burn.at(held))) == gram.band
+    prove fuel[..others.size] == others and fuel[others.size] == burn.at(held)
+    prove fuel.sum(each => fuel_band(file, each).low)
+      == others.sum(each => fuel_band(file, each).low) + fuel_band(file, burn.at(held)).low
+    prove fuel.sum(each => fuel_band(file, each).high)
+      == others.sum(each => fuel_band(file, each).high) + fuel_band(file, burn.at(held)).high
+    prove onboard.add_fuel(file, dry, fuel) returns band and band == gram.band
+    prove onboard.check(file, envelope, items, fuel) returns found and found == gram
   }
 }
 
