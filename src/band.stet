@@ -147,5 +147,4 @@ proof fn step_is_least(band: Band, from: Point, to: Point, load: Balance, nudge:
   prove load.side(from, to) * parts - end.side(from, to) * load.denominator
     == (to.weight - from.weight) * (end.numerator * load.denominator - load.numerator * parts)
   prove load.side(from, to) * parts >= end.side(from, to) * load.denominator
-  prove sign_of(load.side(from, to)) >= sign_of(end.side(from, to))
 }

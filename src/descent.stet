@@ -22,7 +22,7 @@ pub fn first_rejected(ramp: Ramp, envelope: Section) -> Weight? {
 
   var weight = ramp.top.weight
   loop {
-    invariant ramp.bottom <= weight <= ramp.top.weight
+    // Every gram above this one has been accepted.
     invariant every gram in weight + 1..ramp.top.weight + 1 { is_covered(ramp, envelope, gram) }
     decreases weight
 
@@ -58,8 +58,9 @@ fn Leap.landing(self, envelope: Section) -> Weight {
 
   var end = @ramp.bottom, from = envelope.vertex(envelope.row_count - 1)
   for at in 0..envelope.row_count {
-    invariant @ramp.bottom <= end <= @start
     invariant from == envelope.vertex(if at == 0 { envelope.row_count - 1 } else { at - 1 })
+
+    // A shorter leap still suits the edges that are done.
     invariant every done in 0..at {
       @is_steady(vertex_before(envelope.vertices(), done), envelope.vertex(done), end)
     }

@@ -64,7 +64,6 @@ proof fn clear_edge_hands_over(leap: Leap, from: Point, to: Point, end: Weight, 
 
   if lightest <= from.weight <= heaviest { vertex_is_on_edge(leap, from, to, from) }
   if lightest <= to.weight <= heaviest { vertex_is_on_edge(leap, from, to, to) }
-  sloping_edge_hands_over(leap, from, to, weight, lean)
 }
 
 // Whether an edge is aft of the nudged load, given the sign of its side.
@@ -75,23 +74,6 @@ spec fn Leap.is_edge_aft(self, from: Point, to: Point, lean: Int) -> Bool {
 spec fn lean_of(band: Band, from: Point, to: Point) -> Int {
   opaque
   sign_of(band.facing(from, to).side(from, to))
-}
-
-proof fn sloping_edge_hands_over(leap: Leap, from: Point, to: Point, weight: Weight, lean: Int) {
-  require leap.ramp.bottom <= weight < leap.start, from.weight != to.weight
-  require every gram in [weight, leap.start] {
-    if min(from.weight, to.weight) <= gram <= max(from.weight, to.weight) {
-      lean_of(leap.ramp.at(gram), from, to) == lean
-    }
-  }
-
-  require every vertex in [from, to] {
-    if weight <= vertex.weight <= leap.start {
-      leap.is_aft(vertex, leap.ramp.at(vertex.weight).low) == leap.is_edge_aft(from, to, lean)
-    }
-  }
-
-  claim leap.hands_over(from, to, weight)
 }
 
 proof fn parabola_keeps_sign(first: Int, last: Int, sag: Int, value: Int, before: Int, after: Int) {

@@ -7,8 +7,8 @@
 import ./amount { Weight }
 import ./nudge { Nudge, nudged_winding }
 import ./polygon {
-  scaling_keeps_sign, sign_of, Balance, Point, contains_point, find_flaw, index_before,
-  is_clockwise, is_simple, turn, twice_area, vertex_before,
+  sign_of, Balance, Point, contains_point, find_flaw, index_before, is_clockwise, is_simple, turn,
+  twice_area, vertex_before,
 }
 
 // Whether the edge from `from` to `to` only gave up ground in moving to `new_from` and `new_to`.
@@ -117,7 +117,6 @@ proof fn corner_winds_forward(a: Point, b: Point, c: Point, load: Balance, nudge
   height = turn(a, b, c) * (load.weight - a.weight)
   scale = load.weight * load.denominator
   prove first * (c.weight - a.weight) + second * (b.weight - a.weight) == height * scale
-  scaling_keeps_sign(height, scale)
   corner_leans_forward(a, b, c, load.weight, first, second, nudge)
 }
 

@@ -104,7 +104,6 @@ pub fn weigh(file: Image, items: [Item]) -> Band fails Uncheckable {
   var weight: Weight = 0, low = i128(0), high = i128(0)
   for at, item in items {
     invariant low.abs() <= weight * max_arm and high.abs() <= weight * max_arm
-    invariant weight == items[..at].sum(done => done.weight)
     invariant low == items[..at].sum(done => least_moment(file, done))
     invariant high == items[..at].sum(done => greatest_moment(file, done))
 
@@ -129,7 +128,6 @@ pub fn add_fuel(file: Image, dry: Band, fuel: [Fuel]) -> Band fails Uncheckable 
 
   var band = dry
   for at, held in fuel {
-    invariant can_weigh(file, fuel[..at])
     invariant band.weight == dry.weight + fuel[..at].sum(done => done.weight)
     invariant band.low == dry.low + fuel[..at].sum(done => fuel_band(file, done).low)
     invariant band.high == dry.high + fuel[..at].sum(done => fuel_band(file, done).high)

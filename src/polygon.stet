@@ -106,9 +106,7 @@ pub proof fn denominator_is_ignored(vertices: [Point], count: Int, load: Balance
   (from, to) = (vertex_before(vertices, count - 1), vertices[count - 1])
   prove load.side(from, to) == whole.side(from, to) * load.denominator
   scaling_keeps_sign(whole.side(from, to), load.denominator)
-  prove every arm: Coordinate { sign_of(load.beyond(arm)) == sign_of(whole.beyond(arm)) } by {
-    scaling_keeps_sign(whole.beyond(arm), load.denominator)
-  }
+  prove every arm: Coordinate { sign_of(load.beyond(arm)) == sign_of(whole.beyond(arm)) }
 }
 
 pub spec fn vertex_before(vertices: [Point], index: Int) -> Point {

@@ -32,9 +32,7 @@ proof fn stays_in_range(top: Int, moment: Int, rate: Int, bottom: Int, weight: I
   require (moment - (top - bottom) * rate).abs() <= bottom * max_arm * parts
   claim (moment - (top - weight) * rate).abs() <= weight * max_arm * parts
 
-  prove moment - (top - weight) * rate <= weight * max_arm * parts by {
-    cases rate >= max_arm * parts
-  }
+  prove moment - (top - weight) * rate <= weight * max_arm * parts
 
   prove moment - (top - weight) * rate >= -weight * max_arm * parts by {
     cases rate >= -max_arm * parts
@@ -81,10 +79,6 @@ pub proof fn stretch_is_one_piece(tank: Section, held: Weight, weight: Weight) {
   require tank.kind is :tank
   claim if Ramp.of_tank(tank, held) is some(ramp) and ramp.bottom <= weight <= held {
     Ramp.of_tank(tank, weight) == ramp
-  }
-
-  if Ramp.of_tank(tank, held) is some(ramp) and ramp.bottom <= weight <= held {
-    prove first_level_holding(tank, weight) == first_level_holding(tank, held)
   }
 }
 
@@ -182,8 +176,12 @@ fn between(lower: Level, upper: Level, tolerance: Shift) -> Ramp {
   top = Band { weight: upper.weight, low: upper.moment(-tolerance), high: upper.moment(tolerance) }
   low_rate = -(lower.moment(-tolerance) - top.low).floor_div(run)
   high_rate = (top.high - lower.moment(tolerance)).floor_div(run)
-  prove if lower.weight == 0 { low_rate == (upper.arm - tolerance) * parts }
-  prove if lower.weight == 0 { high_rate == (upper.arm + tolerance) * parts }
+
+  // Below the first level nothing is rounded, so an empty tank has no moment at all.
+  prove if lower.weight == 0 {
+    low_rate == (upper.arm - tolerance) * parts and high_rate == (upper.arm + tolerance) * parts
+  }
+
   prove -run < top.low - run * low_rate - lower.moment(-tolerance) <= 0
   prove 0 <= top.high - run * high_rate - lower.moment(tolerance) < run
   proof stays_in_range(top.weight, top.low, low_rate, lower.weight, lower.weight + 1)

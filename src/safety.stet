@@ -8,7 +8,7 @@ import ./load { Burn, Fuel, Item }
 import ./nudge { Nudge, nudge_keeps_winding }
 import ./onboard { can_weigh, fuel_band, greatest_moment, least_moment }
 import ./original as exact
-import ./polygon { Balance, Point, denominator_is_ignored, encloses, scaling_keeps_sign, touches }
+import ./polygon { Balance, Point, denominator_is_ignored, encloses, touches }
 import ./ramp { is_close_around, levels_around, rounding_only_widens, scaled_moment }
 import ./source { Aircraft }
 
@@ -179,11 +179,6 @@ proof fn fuel_adds_up(aircraft: Aircraft, file: Image, band: Band, dry: Balance,
 proof fn brackets_add(low: Int, first: Balance, high: Int, band: Band, second: Balance) {
   require is_between(low, first, high), band.holds(second)
   claim if first.plus(second) is some(sum) { is_between(low + band.low, sum, high + band.high) }
-
-  scaling_keeps_sign(first.numerator * parts - low * first.denominator, second.denominator)
-  scaling_keeps_sign(first.numerator * parts - high * first.denominator, second.denominator)
-  scaling_keeps_sign(second.numerator * parts - band.low * second.denominator, first.denominator)
-  scaling_keeps_sign(second.numerator * parts - band.high * second.denominator, first.denominator)
 }
 
 proof fn fuel_is_bracketed(aircraft: Aircraft, file: Image, held: Fuel) {
@@ -221,12 +216,9 @@ proof fn stretch_is_bracketed(
   (below, above) =
     (lower.weight * (upper.weight - band.weight), upper.weight * (band.weight - lower.weight))
   (first, second) = (stretch.lower.arm - lower.arm, stretch.upper.arm - upper.arm)
-  prove below >= 0 and above >= 0
   prove (first * below).abs() <= tolerance * below and (second * above).abs() <= tolerance * above
   prove stretch.balance(band.weight).numerator
     == scaled_moment(lower, upper, band.weight) + first * below + second * above
-  prove tolerance * band.weight * (upper.weight - lower.weight)
-    == tolerance * below + tolerance * above
 }
 
 // A packed envelope never admits a point that its original rejects.
