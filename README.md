@@ -1,8 +1,8 @@
 # envtab
 
-Packs an aircraft type's weight and balance envelopes and index tables into one small file of
-16-bit floats. Every vertex is rounded inward, so the packed envelope never admits a load that the
-original rejects. The made-up airliner in examples/ takes 260 bytes.
+Packs an aircraft type's weight and balance envelopes, index tables and fuel tanks into one small
+file of 16-bit floats. Every vertex is rounded inward, so the packed envelope never admits a load
+that the original rejects. The made-up airliner in examples/ takes 260 bytes, or 328 with its tanks.
 
     stet release -o out/envtab
 
@@ -61,38 +61,93 @@ A plan's `check` covers all the loads above it:
     end
 
 Floats are stored as offsets from an origin, which is the middle of the values. To choose another,
-end an envelope's heading with `origin KG MM`, or a table's with `origin MM`. The floats are then
-spaced at about 1/1,000 of the distance from the origin, or closer.
+end an envelope's heading with `origin KG MM`, or a table's or a tank's with `origin MM`. The floats
+are then spaced at about 1/1,000 of the distance from the origin, or closer.
 
 The top of src/image.stet describes the packed file, which holds up to 65,534 bytes. The onboard
-unit's part is `image.open` and `onboard.check`, which read it in place and use only integers.
+unit's part is `image.open`, `onboard.check` and `onboard.check_burn`, which read it in place and use
+only integers.
+
+## A whole flight
+Fuel's arm moves as its tank empties, so a flight can be inside the limits at takeoff and at landing,
+and outside in between. A source gives the arm of all of a tank's fuel at one or more levels:
+
+    tank wings tolerance 0.5
+      level 4000 18900       # what the tank holds, and the arm of all of it
+      level 8000 18300.5
+      level 12480.5 18720    # the weights rise, and the last is the capacity
+
+An empty tank has no moment, and from level to level the moment runs in a straight line. A level's
+weight is packed exactly, and its arm is packed as a table's would be.
+
+In a plan, tanks start empty. `fuel` adds to one, and `burn` takes fuel out. A burn is a stage, like
+`check`, and is accepted just if `check` would accept every gram of it, including both ends. This is
+examples/trip.txt:
+
+    aircraft NB-180
+
+    load 42600 at 18850  # the aircraft and its crew
+    load 1260 in cabin 9
+    load 1800 in hold fwd
+    check zero-fuel
+
+    fuel 12000 in wings
+    fuel 2000 in center
+    check takeoff
+
+    burn 2000 from center within takeoff
+    burn 9500 from wings within takeoff
+
+    end
+
+To check it:
+
+    out/envtab pack examples/envelopes.txt examples/tables.txt examples/tanks.txt -o out/nb180.bin
+    out/envtab check out/nb180.bin examples/trip.txt
+
+    envelope        weight kg  CG mm from         to  packed
+    zero-fuel       45660.000   18657.273  18657.944  accepted
+    takeoff         59660.000   18619.915  18620.663  accepted
+    takeoff (burn)  57660.000   18663.980  18664.720  accepted
+    takeoff (burn)  48160.000   18669.845  18670.534  accepted
+
+An accepted burn's row shows its end, and a rejected one's shows the first gram that's rejected.
+Either way, the plan goes on with all of that fuel burned, and may add more loads and fuel. The range
+allows for a tank's tolerance on just the fuel that's still in it. With the sources named, a burn's
+original CG is at the row's weight, and its original verdict is on the whole burn.
 
 ## How sure it is
 **Checked on every run.** `pack` reads its own bytes back, and writes nothing unless each envelope
-passes an exact test of having only moved inward, and each index value is within the recorded
-tolerance. `compare` makes the same check. `unpack` prints nothing unless its text packs to the
-same bytes.
+passes an exact test of having only moved inward, each level has its exact weight, and each index
+value and level's arm is within the recorded tolerance. `compare` makes the same check. `unpack`
+prints nothing unless its text packs to the same bytes.
 
 **Proved,** for all inputs.
 - A packed envelope that passes that test admits no point that the original rejects.
 - If a file passes `pack`'s check, it never accepts a load that the original envelope rejects when
-  the load is worked out from the original index values. The load's true center of gravity is in
-  the range that's worked out, and rounding that range for the report only widens it.
-- In such a file, each of the source's index values is within the recorded tolerance, which is no
-  looser than the source's.
+  the load is worked out exactly from the original index values and tanks. The load's true center
+  of gravity is in the range that's worked out, and rounding that range for the report only widens
+  it.
+- Nor does such a file accept a burn of which the original rejects any gram.
+- In such a file, each of the source's index values and levels' arms is within the recorded
+  tolerance, which is no looser than the source's, and each level has its exact weight.
+- When a burn gets a verdict from a packed file, it's `check`'s on the first gram that `check`
+  rejects, or on the last gram if there's none.
+- Rounding never narrows a packed tank's range of moments, and widens it by at most 0.000001 kg·mm
+  each way.
 - Every envelope that's read from a source, and every packed one that passes the test, runs
   counterclockwise and never crosses or touches itself.
 - Nothing is ever saved but bytes that passed `pack`'s check, and only after the system has said
   that the output isn't any of the sources.
-- A plan's last stage has all of its loads on board. When `check` gives verdicts, its result is
-  success just if the packed file accepts every stage, and passes `pack`'s check against any sources
-  that were named.
+- A plan's last stage comes after all of its loads and fuel. When `check` gives verdicts, its result
+  is success just if the packed file accepts every stage, and passes `pack`'s check against any
+  sources that were named. Working out what each tank holds at each stage is only tested.
 - Given an envelope and its packed vertices, the ones that are picked for a warning are just those
   that moved far. That `pack` then prints a line for each, in order, is only tested.
 - A file whose length, version or counts disagree is refused before its checksum, names or values
   are looked at.
-- The onboard unit's part, opening a file and checking a load, never allocates, frees, crashes or
-  hangs, whatever the bytes are.
+- The onboard unit's part, opening a file and checking a load or a burn, never allocates, frees or
+  crashes, and always finishes, whatever the bytes are. How soon a burn finishes is only tested.
 
 **Where the proofs stop.** They begin at the numbers that were read from the text, and end at the
 verdicts, before those are printed. They take a polygon's inside to be its edges and the points that
@@ -103,7 +158,10 @@ they wind around. A program that refused every source, file or load would satisf
   in the file, and which points a polygon holds. test/second_reader.py judges random files by
   another method, for star-shaped and stepped envelopes. It also judges the rows that `compare`
   prints, `pack`'s warnings, and both of `check`'s verdicts on loads that are on a limit or just
-  beside one.
+  beside one, and on short burns there.
+- The original's verdict on a whole burn, which is only shown. It's compared with trying every gram.
+- That a burn of 50,000,000 kg is quick, along a limit or through the largest files. test/burns.sh
+  allows each 10 seconds, and each takes under half of one.
 - That sources and plans are read correctly, that each command works on the files that it was
   given, and that the reports, messages and exit codes come out right.
 - That a source or a plan that was cut short is refused. The examples are cut at every byte.

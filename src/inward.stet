@@ -7,7 +7,7 @@
 import ./amount { Weight }
 import ./nudge { Nudge, nudged_winding }
 import ./polygon {
-  sign_of, Balance, Point, contains_point, find_flaw, index_before, is_clockwise, is_simple, turn,
+  Balance, Point, contains_point, find_flaw, index_before, is_clockwise, is_simple, sign_of, turn,
   twice_area, vertex_before,
 }
 

@@ -9,6 +9,8 @@ import ./files { small_file, small_file_with, small_source }
 const envelopes: Str = embed "../examples/envelopes.txt"
 const tables: Str = embed "../examples/tables.txt"
 const flight: Str = embed "../examples/flight.txt"
+const tanks: Str = embed "../examples/tanks.txt"
+const trip: Str = embed "../examples/trip.txt"
 
 fn with_tool(scene: fn()) {
   scenarios.run(
@@ -729,5 +731,32 @@ test "fuel that's been burned doesn't count toward the limit on a plan's total" 
     round = "fuel 6000 in aux\nburn 6000 from aux within flight\n"
     result = checked_flight("load 99994000 at 1\n{round}{round}load 6000 at 1\ncheck flight")
     expect result.exit_code == 1 and result.stdout.count("100000000.000") == 3
+  })
+}
+
+test "the README's whole flight is accepted, unless a file was cut short" with scenarios {
+  set_time_limit(120s)
+  with_tool(() => {
+    write_file("tanks", tanks)
+    write_file("trip", trip)
+    expect run_command("pack envelopes tables tanks -o packed").exit_code == 0
+    expect run_command("check packed trip") == CommandResult {
+      stdout: """
+        envelope        weight kg  CG mm from         to  packed
+        zero-fuel       45660.000   18657.273  18657.944  accepted
+        takeoff         59660.000   18619.915  18620.663  accepted
+        takeoff (burn)  57660.000   18663.980  18664.720  accepted
+        takeoff (burn)  48160.000   18669.845  18670.534  accepted
+
+        """,
+    }
+
+    for (whole, arguments) in [(tanks, "pack envelopes cut -o out"), (trip, "check packed cut")] {
+      for size in 0..whole.trim().size {
+        write_file("cut", whole.bytes[..size])
+        result = run_command(arguments)
+        expect result.exit_code == 2 and result.stdout == "" and result.stderr.contains("cut short")
+      }
+    }
   })
 }
