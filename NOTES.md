@@ -34,8 +34,8 @@ None.
 - An index value is an arm in mm, which is the moment of one kilogram. Airline index units and %MAC
   have to be converted first.
 - A load on a limit is inside, for the original and for the packed envelope.
-- A vertex's weight is above zero, and a load's isn't negative. What's on board at each stage has the
-  same limit as any other number. For a burn, that's at its start.
+- A vertex's weight is above zero, and a load's isn't negative. What's on board at each stage has
+  the same limit as any other number. For a burn, that's at its start.
 - A number is judged by its value. It's read if it's in range and is a whole number of thousandths,
   with any padding or exponent, as in `1.5000` or `1.2345e3`.
 - Lines end with LF or CR LF. Any other line break inside a line, such as a lone CR, is refused,
@@ -64,7 +64,8 @@ None.
 - A plan is refused if it names an unknown tank, even for 0 kg, gives a negative amount, overfills a
   tank, burns more than the tank holds, or burns down to no weight at all. A mistake with a tank is
   reported ahead of an unknown envelope or position, even one on an earlier line.
-- In an ordinary envelope, even a burn of 50,000,000 kg along a limit takes under a second.
+- In an ordinary envelope, even a burn of 50,000,000 kg along a limit takes under a second. With
+  the sources named, an envelope of many thousands of vertices takes a few, as `compare` does.
 - `compare` needs the same names, counts and levels' weights on both sides, and otherwise exits with
   2. It fails a file that isn't a vertex-by-vertex inward rounding, even if the file is inside the
   source anyway.

@@ -65,12 +65,13 @@ end an envelope's heading with `origin KG MM`, or a table's or a tank's with `or
 are then spaced at about 1/1,000 of the distance from the origin, or closer.
 
 The top of src/image.stet describes the packed file, which holds up to 65,534 bytes. The onboard
-unit's part is `image.open`, `onboard.check` and `onboard.check_burn`, which read it in place and use
-only integers.
+unit's part is `image.open`, `onboard.check` and `onboard.check_burn`, which read it in place and
+use only integers.
 
 ## A whole flight
-Fuel's arm moves as its tank empties, so a flight can be inside the limits at takeoff and at landing,
-and outside in between. A source gives the arm of all of a tank's fuel at one or more levels:
+Fuel's arm moves as its tank empties, so a flight can be inside the limits at takeoff and at
+landing, and outside in between. A source gives the arm of all of a tank's fuel at one or more
+levels:
 
     tank wings tolerance 0.5
       level 4000 18900       # what the tank holds, and the arm of all of it
@@ -112,9 +113,9 @@ To check it:
     takeoff (burn)  48160.000   18669.845  18670.534  accepted
 
 An accepted burn's row shows its end, and a rejected one's shows the first gram that's rejected.
-Either way, the plan goes on with all of that fuel burned, and may add more loads and fuel. The range
-allows for a tank's tolerance on just the fuel that's still in it. With the sources named, a burn's
-original CG is at the row's weight, and its original verdict is on the whole burn.
+Either way, the plan goes on with all of that fuel burned, and may add more loads and fuel. The
+range allows for a tank's tolerance on just the fuel that's still in it. With the sources named, a
+burn's original CG is at the row's weight, and its original verdict is on the whole burn.
 
 ## How sure it is
 **Checked on every run.** `pack` reads its own bytes back, and writes nothing unless each envelope
@@ -141,7 +142,8 @@ prints nothing unless its text packs to the same bytes.
   that the output isn't any of the sources.
 - A plan's last stage comes after all of its loads and fuel. When `check` gives verdicts, its result
   is success just if the packed file accepts every stage, and passes `pack`'s check against any
-  sources that were named. Working out what each tank holds at each stage is only tested.
+  sources that were named. Working out what each tank holds at each stage, and handing that to the
+  onboard unit's part, is only tested.
 - Given an envelope and its packed vertices, the ones that are picked for a warning are just those
   that moved far. That `pack` then prints a line for each, in order, is only tested.
 - A file whose length, version or counts disagree is refused before its checksum, names or values

@@ -399,7 +399,7 @@ def judge_burn(rng, shape):
         done = run("check", "packed", "plan", "source")
         row = done.stdout.splitlines()[-1].split()[2:]
         allowed = [row_for(0), row_for(Fraction(2, 100000))]
-        assert all(cell in cells for cell, *cells in zip(row, *allowed, strict=True)), (row, allowed)
+        assert all(cell in rest for cell, *rest in zip(row, *allowed, strict=True)), (row, allowed)
         assert done.returncode == (row[3] == "REJECTED") and (is_inside or done.returncode)
         burns_seen[row[3], row[5], row[0] == text(dry + other + grams[0])] += 1
 
