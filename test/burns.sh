@@ -22,6 +22,12 @@ pack() {
   "$PROGRAM" pack source -o packed
 }
 
+expect_round_trip() {
+  "$PROGRAM" unpack packed > unpacked
+  "$PROGRAM" pack unpacked -o again
+  cmp packed again
+}
+
 # Every gram is exactly on an upright limit, or the least that there can be beyond it.
 pack '1024 1,1024 2,67108864 2,67108864 1' '50000000 2'
 expect_burn 'load 2000 at 2' ' 2000.000 .* accepted .* accepted' source
@@ -40,6 +46,7 @@ levels=$(awk 'BEGIN {
   print "50000000 2"
 }')
 pack '1024 1,1024 2,67108864 2,67108864 1' "$levels"
+expect_round_trip
 test "$(wc -c < packed)" -gt 65520
 expect_burn 'load 2000 at 2' ' 2000.000 .* accepted .* accepted' source
 
@@ -63,5 +70,6 @@ awk 'BEGIN {
 }' > source
 "$PROGRAM" pack source -o packed
 test "$(wc -c < packed)" -gt 65500
+expect_round_trip
 fuel=$(awk 'BEGIN { for (i = 0; i < 2045; i++) print "fuel 10 in", 1000 + i }')
 expect_burn "$fuel" ' 20450.000 .* accepted .* accepted' source
