@@ -62,7 +62,7 @@ expect_burn 'load 2000 at 2.001' ' REJECTED'
 
 # As many tanks as a file holds, each with a denominator of its own.
 awk 'BEGIN {
-  print "aircraft X\nenvelope e\nvertex 1 1\nvertex 1 3\nvertex 9e7 3\nvertex 9e7 1"
+  print "aircraft X\nenvelope e origin 0 0\nvertex 1 1\nvertex 1 3\nvertex 9e7 3\nvertex 9e7 1"
   print "tank t tolerance 0\nlevel 50000000 2"
   for (i = 0; i < 2045; i++)
     printf "tank %d tolerance 0\nlevel 1 2\nlevel %d.001 2.5\n", 1000 + i, 9e7 + i
