@@ -25,6 +25,10 @@ None.
     0.00001 kg·mm each way. The original's moments are exact.
 12. A source without tanks packs to the bytes that it did before there were tanks, and a plan
     without fuel gets the same answers.
+13. Loading something and then unloading it from the same place gives the later stages the same rows
+    as if it had never been loaded.
+14. Sources pack to the bytes that they did before there was `unload`, and a plan without one gets
+    the same answers.
 
 ## Other rules
 - A packed file is for one aircraft type, and has at least one envelope. Sources and plans that
@@ -34,8 +38,9 @@ None.
 - An index value is an arm in mm, which is the moment of one kilogram. Airline index units and %MAC
   have to be converted first.
 - A load on a limit is inside, for the original and for the packed envelope.
-- A vertex's weight is above zero, and a load's isn't negative. What's on board at each stage has
-  the same limit as any other number. For a burn, that's at its start.
+- A vertex's weight is above zero, and a load's or an unload's isn't negative. The weight on board
+  at each stage has the same limit as any other number. For a burn, that's at its start. Between
+  stages it may be more.
 - A number is judged by its value. It's read if it's in range and is a whole number of thousandths,
   with any padding or exponent, as in `1.5000` or `1.2345e3`.
 - Lines end with LF or CR LF. Any other line break inside a line, such as a lone CR, is refused,
@@ -60,7 +65,15 @@ None.
   tolerance is the source's, rounded down to a float. If that can't be met, `pack` names the least
   that can.
 - A stated origin is rounded toward zero to a float.
-- A plan needs a `check` or a `burn` after its last load or fuel, so that none goes unchecked.
+- A plan needs a `check` or a `burn` after its last load, unload or fuel, so that none goes
+  unchecked.
+- A plan is refused at an `unload` that names an unknown table or position, even for 0 kg, or takes
+  off more than is on board at that line, not counting fuel. Taking off too much is reported ahead
+  of any unknown name or mistake with a tank, even one on an earlier line.
+- A table's tolerance counts on the difference between what's been loaded and unloaded at each
+  position. Two positions never cancel, even if they have the same arm.
+- An `unload` may leave the center of gravity far beyond any arm, or leave a moment with no weight
+  but fuel. Such a stage gets its row like any other.
 - A plan is refused if it names an unknown tank, even for 0 kg, gives a negative amount, overfills a
   tank, burns more than the tank holds, or burns down to no weight at all. A mistake with a tank is
   reported ahead of an unknown envelope or position, even one on an earlier line.
