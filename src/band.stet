@@ -11,13 +11,25 @@ pub const parts = 100_000_000_000
 // Beyond any arm that a packed file can give, even with its tolerance.
 pub const max_arm: i128 = 1 << 43
 
+// Taking weight off at one arm that went on at another leaves a moment with no weight behind it. A
+// band has room for this much of that, in parts.
+pub const max_couple: i128 = (1 << 78) * parts
+
 pub type FineMoment = i128 where -(1 << 117) <= it <= 1 << 117
 
 pub data Band { weight: Weight, low: FineMoment, high: FineMoment }
-  where low.abs() <= weight * max_arm * parts, high.abs() <= weight * max_arm * parts
+  where low.abs() <= weight * max_arm * parts + max_couple,
+    high.abs() <= weight * max_arm * parts + max_couple
+
+// Whether all of the moment comes from the weight, as that of fuel does.
+pub spec fn Band.has_no_couple(self) -> Bool {
+  @low.abs() <= @weight * max_arm * parts and @high.abs() <= @weight * max_arm * parts
+}
 
 // Returns none if the two are too heavy together.
 pub fn Band.plus(self, other: Band) -> Band? {
+  proved require other.has_no_couple()
+
   weight = try Weight.of(@weight + other.weight)
   Band { weight, low: @low + other.low, high: @high + other.high }
 }

@@ -35,7 +35,8 @@ fn expect_same_as_model(edit rng: random.Rng, envelope: Section, scale: Int) {
 
   stretch = Ramp.of_tank(section_in(tank, :tank), upper) else panic("the tank holds it")
   weight = rng.below(2) * rng.below(2 * scale)
-  moment = i128(weight) * rng.below(10 * scale) * parts
+  couple = rng.below(2) * (rng.below(20 * scale * scale) - 10 * scale * scale)
+  moment = (i128(weight) * rng.below(10 * scale) + couple) * parts
   for held in stretch.bottom..=upper {
     ramp =
       stretch.above(Band { weight, low: moment, high: moment }, held, 0) else panic("it's light")

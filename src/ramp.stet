@@ -1,6 +1,6 @@
 // The moments of a packed tank's fuel, which run in a straight line from one level to the next.
 import ./amount { Coordinate, Weight, max_amount }
-import ./band { Band, FineMoment, max_arm, parts }
+import ./band { Band, FineMoment, max_arm, max_couple, parts }
 import ./image { Section }
 
 // How much a moment changes with each gram, in parts.
@@ -14,27 +14,40 @@ pub type Ramp {
   high_rate: Rate,
 }
   claim @bottom <= @top.weight
-  claim (@top.low - (@top.weight - @bottom) * @low_rate).abs() <= @bottom * max_arm * parts
-  claim (@top.high - (@top.weight - @bottom) * @high_rate).abs() <= @bottom * max_arm * parts
+  claim is_in_range(@top.weight, @top.low, @low_rate, @bottom, max_couple)
+  claim is_in_range(@top.weight, @top.high, @high_rate, @bottom, max_couple)
+
+// Whether a moment that runs straight down from `top` is in range by the time it's at `weight`.
+spec fn is_in_range(top: Int, moment: Int, rate: Int, weight: Int, couple: Int) -> Bool {
+  (moment - (top - weight) * rate).abs() <= weight * max_arm * parts + couple
+}
+
+pub spec fn Ramp.has_no_couple(self) -> Bool {
+  @top.has_no_couple()
+    and is_in_range(@top.weight, @top.low, @low_rate, @bottom, 0)
+    and is_in_range(@top.weight, @top.high, @high_rate, @bottom, 0)
+}
 
 pub fn Ramp.at(self, weight: Weight) -> Band {
   require @bottom <= weight <= @top.weight
+  claim if @has_no_couple() { result.has_no_couple() }
 
-  proof stays_in_range(@top.weight, @top.low, @low_rate, @bottom, weight)
-  proof stays_in_range(@top.weight, @top.high, @high_rate, @bottom, weight)
+  spec couple = if @has_no_couple() { 0 } else { max_couple }
+  proof stays_in_range(@top.weight, @top.low, @low_rate, @bottom, weight, couple)
+  proof stays_in_range(@top.weight, @top.high, @high_rate, @bottom, weight, couple)
   drop = @top.weight - weight
   Band { weight, low: @top.low - drop * @low_rate, high: @top.high - drop * @high_rate }
 }
 
 // A moment that runs straight is in range wherever it's between two that are.
-proof fn stays_in_range(top: Int, moment: Int, rate: Int, bottom: Int, weight: Int) {
-  require bottom <= weight <= top, moment.abs() <= top * max_arm * parts
-  require (moment - (top - bottom) * rate).abs() <= bottom * max_arm * parts
-  claim (moment - (top - weight) * rate).abs() <= weight * max_arm * parts
+proof fn stays_in_range(top: Int, moment: Int, rate: Int, bottom: Int, weight: Int, couple: Int) {
+  require bottom <= weight <= top, moment.abs() <= top * max_arm * parts + couple
+  require is_in_range(top, moment, rate, bottom, couple)
+  claim is_in_range(top, moment, rate, weight, couple)
 
-  prove moment - (top - weight) * rate <= weight * max_arm * parts
+  prove moment - (top - weight) * rate <= weight * max_arm * parts + couple
 
-  prove moment - (top - weight) * rate >= -weight * max_arm * parts by {
+  prove moment - (top - weight) * rate >= -weight * max_arm * parts - couple by {
     cases rate >= -max_arm * parts
   }
 }
@@ -51,6 +64,7 @@ pub proof fn runs_straight(ramp: Ramp, light: Weight, weight: Weight, heavy: Wei
 // Returns none if that's too heavy.
 pub fn Ramp.above(self, rest: Band, start: Weight, end: Weight) -> Ramp? {
   require @bottom <= start <= @top.weight, end <= start
+  proved require @has_no_couple()
   claim (result is none) == (rest.weight + start > max_amount)
   claim if result is some(raised) {
     raised.top.weight == rest.weight + start
@@ -61,8 +75,8 @@ pub fn Ramp.above(self, rest: Band, start: Weight, end: Weight) -> Ramp? {
   }
 
   top = try rest.plus(@at(start))
-  proof stays_in_range(@top.weight, @top.low, @low_rate, @bottom, max(@bottom, end))
-  proof stays_in_range(@top.weight, @top.high, @high_rate, @bottom, max(@bottom, end))
+  proof stays_in_range(@top.weight, @top.low, @low_rate, @bottom, max(@bottom, end), 0)
+  proof stays_in_range(@top.weight, @top.high, @high_rate, @bottom, max(@bottom, end), 0)
   Ramp { ..self, top, bottom: rest.weight + max(@bottom, end) }
 }
 
@@ -70,6 +84,7 @@ pub fn Ramp.above(self, rest: Band, start: Weight, end: Weight) -> Ramp? {
 // belongs to the stretch below it, where it's the top, and so isn't rounded.
 pub fn Ramp.of_tank(tank: Section, held: Weight) -> Ramp? {
   require tank.kind is :tank
+  claim if result is some(ramp) { ramp.has_no_couple() }
 
   (lower, upper) = try levels_around(tank, held)
   between(lower, upper, tank.tolerance())
@@ -170,7 +185,7 @@ fn Level.moment(self, shift: Shift) -> FineMoment {
 // Each rate is rounded so that the band widens on the way down, by less than a part for each gram.
 fn between(lower: Level, upper: Level, tolerance: Shift) -> Ramp {
   require lower.weight < upper.weight
-  claim result.top.weight == upper.weight
+  claim result.top.weight == upper.weight and result.has_no_couple()
 
   run = upper.weight - lower.weight
   top = Band { weight: upper.weight, low: upper.moment(-tolerance), high: upper.moment(tolerance) }
@@ -184,7 +199,7 @@ fn between(lower: Level, upper: Level, tolerance: Shift) -> Ramp {
 
   prove -run < top.low - run * low_rate - lower.moment(-tolerance) <= 0
   prove 0 <= top.high - run * high_rate - lower.moment(tolerance) < run
-  proof stays_in_range(top.weight, top.low, low_rate, lower.weight, lower.weight + 1)
-  proof stays_in_range(top.weight, top.high, high_rate, lower.weight, lower.weight + 1)
+  proof stays_in_range(top.weight, top.low, low_rate, lower.weight, lower.weight + 1, 0)
+  proof stays_in_range(top.weight, top.high, high_rate, lower.weight, lower.weight + 1, 0)
   Ramp { top, bottom: if lower.weight == 0 { 0 } else { lower.weight + 1 }, low_rate, high_rate }
 }

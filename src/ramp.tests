@@ -29,6 +29,16 @@ test "the moment runs straight between levels, with a tolerance on just the fuel
   expect band_of(tank, 13) is none and band_of(tank, max_amount) is none
 }
 
+test "a tank can sit on a moment that has no weight" {
+  bytes = packed_tank("0\nlevel 0.004 0.1")
+  ramp = Ramp.of_tank(tank_in(bytes), 4) else panic("the tank holds it")
+  rest = Band { weight: 0, low: -max_couple, high: max_couple }
+  raised = ramp.above(rest, 4, 0) else panic("it's light")
+  expect raised.at(0) == rest
+  expect raised.at(1)
+    == Band { weight: 1, low: 100 * parts - max_couple, high: 100 * parts + max_couple }
+}
+
 test "rounding never narrows the range, and widens it by at most a gram-micrometer" (
   weights: [Weight; 3],
   arms: (Amount, Amount),
