@@ -12,8 +12,6 @@ pub type Weight = Int where 0 <= it <= max_amount
 // Wide enough for the sum of any two 16-bit floats, whatever a packed file holds.
 pub type Coordinate = Int where -(1 << 42) <= it <= 1 << 42
 
-type Thousandths = Decimal(3)
-
 // Returns none for a number that's out of range, or that would have to be rounded. `Decimal.read`
 // won't do, since it refuses a long exponent whatever the number's value is.
 pub fn parse(word: Str) -> Amount? {
@@ -28,7 +26,10 @@ pub fn parse(word: Str) -> Amount? {
 }
 
 // With all three places, for a column.
-pub fn fixed(amount: Int) -> Text { Thousandths.units(amount).text() }
+pub fn fixed(amount: i128) -> Text {
+  size = amount.abs()
+  "{if amount < 0 { "-" } else { "" }}{size / 1000}.{Int(size % 1000).zero_pad(3)}"
+}
 
 // The same for a shift, with a plus sign if it's above zero.
 pub fn signed(shift: Int) -> Text { "{if shift > 0 { "+" } else { "" }}{fixed(shift)}" }

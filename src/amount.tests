@@ -27,6 +27,8 @@ test "only zero is in range with a huge exponent" {
   expect parse("0.0e{exponent}") == 0 and parse("1e{exponent}") is none
 }
 
+type Thousandths = Decimal(3)
+
 fn read_by_library(word: Str) -> Amount? { Amount.of((try Thousandths.read(word)).units) }
 
 test "every short word is read as the standard library reads it" {
@@ -89,3 +91,9 @@ test "what's printed reads back the same" (amount: Amount) {
 }
 
 expect short(79_000_000) == "79000" and short(-500) == "-0.5" and fixed(0) == "0.000"
+
+test "a number is printed as the standard library prints it" (amount: Int) {
+  expect fixed(amount) == Thousandths.units(amount).text()
+}
+
+expect fixed(-(1 << 100)) == "-1267650600228229401496703205.376"

@@ -21,6 +21,13 @@ pub data Band { weight: Weight, low: FineMoment, high: FineMoment }
   where low.abs() <= weight * max_arm * parts + max_couple,
     high.abs() <= weight * max_arm * parts + max_couple
 
+// From moments in gram-micrometers. Returns none if they're too large for a band.
+pub fn Band.of_whole(weight: Weight, low: i128, high: i128) -> Band? {
+  limit = weight * max_arm + max_couple / parts
+  if not (-limit <= low <= limit and -limit <= high <= limit) { return none }
+  Band { weight, low: low * parts, high: high * parts }
+}
+
 // Whether all of the moment comes from the weight, as that of fuel does.
 pub spec fn Band.has_no_couple(self) -> Bool {
   @low.abs() <= @weight * max_arm * parts and @high.abs() <= @weight * max_arm * parts

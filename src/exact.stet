@@ -29,11 +29,11 @@ pub fn Exact.plus(self, other: Exact) -> Exact? {
 }
 
 // The center of gravity, to the nearest micrometer.
-pub fn Exact.arm(self) -> Int {
+pub fn Exact.arm(self) -> i128 {
   require @weight > 0
 
   rounded = @numerator.div_rounded(@denominator.mul_int(@weight), :half_even)
-  rounded?.to_int() else panic("a center of gravity is among the arms that make it up")
+  rounded?.to_i128() else panic("a load's whole moment fits in 128 bits")
 }
 
 // The same as `polygon.contains`, which packing needs to be quick.

@@ -2,7 +2,13 @@
 import ./amount { Amount, Weight }
 
 pub type Place = arm(Amount) | position(table: Str, name: Str)
-pub data Item { weight: Weight, place: Place }
+
+// A weight that's been taken off is negative. Each item has its own allowance for a table's
+// tolerance, even if another is at the same position.
+pub data Item { weight: Int, place: Place }
+
+// Items' total moment, in gram-micrometers. It would take 2^46 lines of a plan to fill this.
+pub type ItemsMoment = i128 where -(1 << 126) <= it <= 1 << 126
 
 // All that a tank holds. Its moment isn't the sum of its portions', so a tank is listed only once.
 pub data Fuel { tank: Str, weight: Weight }
@@ -20,4 +26,5 @@ pub type Uncheckable =
   | repeated_tank
   | overfull
   | too_heavy
+  | negative_weight
   | no_weight

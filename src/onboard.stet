@@ -3,10 +3,16 @@ import ./amount { Weight, max_amount }
 import ./band { Band, max_arm, parts }
 import ./descent { first_rejected, is_covered }
 import ./image { Image, Section }
-import ./load { Burn, Fuel, Item, Place, Uncheckable }
+import ./load { Burn, Fuel, Item, ItemsMoment, Place, Uncheckable }
 import ./ramp { Ramp, stretch_is_one_piece }
 
-pub data Verdict { band: Band, is_accepted: Bool }
+pub data Verdict { band: Band, is_accepted: Bool, excess: Excess = no_excess }
+
+// What has to be added to a band's moments, if the items' were too large to go in it. That puts the
+// center of gravity beyond any source's envelope, whatever the fuel.
+pub data Excess { low: ItemsMoment, high: ItemsMoment }
+
+pub const no_excess = Excess { low: 0, high: 0 }
 
 // Each arm may be off by its table's or its tank's tolerance, so the load is accepted only if it's
 // inside however those errors add up.
@@ -18,9 +24,10 @@ pub fn check(file: Image, envelope: Str, items: [Item], fuel: [Fuel] = []) -> Ve
   claim terminates
 
   section = file.find(:envelope, envelope) else fail :unknown_envelope
-  band = add_fuel(file, weigh(file, items), fuel)
+  (dry, excess) = weigh(file, items)
+  band = add_fuel(file, dry, fuel)
   if band.weight == 0 { fail :no_weight }
-  Verdict { band, is_accepted: band.is_within(section) }
+  Verdict { band, is_accepted: excess == no_excess and band.is_within(section), excess }
 }
 
 // Accepts a burn just if `check` would accept every gram of it, with `others` in the other tanks.
@@ -33,10 +40,12 @@ pub fn check_burn(file: Image, envelope: Str, items: [Item], others: [Fuel], bur
   claim terminates
 
   section = file.find(:envelope, envelope) else fail :unknown_envelope
-  rest = add_fuel(file, weigh(file, items), others)
+  (dry, excess) = weigh(file, items)
+  rest = add_fuel(file, dry, others)
   if others.any(other => other.tank == burn.tank) { fail :repeated_tank }
   if rest.weight + burn.end == 0 { fail :no_weight }
-  follow_burn(file, section, rest, burn)
+  if excess == no_excess { return follow_burn(file, section, rest, burn) }
+  Verdict { band: add_fuel(file, rest, [burn.at(burn.start)]), is_accepted: false, excess }
 }
 
 // Takes one stretch of the tank at a time.
@@ -94,26 +103,34 @@ pub spec fn verdict_on(file: Image, envelope: Section, rest: Band, held: Fuel) -
   }
 }
 
-pub fn weigh(file: Image, items: [Item]) -> Band fails Uncheckable {
+pub fn weigh(file: Image, items: [Item]) -> (Band, Excess) fails Uncheckable {
   claim if succeeds {
-    result.weight == items.sum(item => item.weight)
-      and result.low == parts * items.sum(item => least_moment(file, item))
-      and result.high == parts * items.sum(item => greatest_moment(file, item))
+    (band, excess) = result
+    band.weight == items.sum(item => item.weight)
+      and band.low + parts * excess.low == parts * items.sum(item => least_moment(file, item))
+      and band.high + parts * excess.high == parts * items.sum(item => greatest_moment(file, item))
   }
 
-  var weight: Weight = 0, low = i128(0), high = i128(0)
+  // All that's taken off is counted first, so that the weight is never above its final value.
+  var weight = items.sum(item => i128(min(item.weight, 0)))
+  var low: ItemsMoment = 0, high: ItemsMoment = 0
   for at, item in items {
-    invariant low.abs() <= weight * max_arm and high.abs() <= weight * max_arm
     invariant low == items[..at].sum(done => least_moment(file, done))
     invariant high == items[..at].sum(done => greatest_moment(file, done))
 
     arms = arms_at(file, item.place) else fail :unknown_position(at)
-    weight = Weight.of(weight + item.weight) else fail :too_heavy
-    low += i128(item.weight) * arms.least
-    high += i128(item.weight) * arms.greatest
+    weight += max(item.weight, 0)
+    if weight > max_amount { fail :too_heavy }
+
+    // Taking weight off leaves the least moment if its arm was the greatest.
+    (forward, aft) = (i128(item.weight) * arms.least, i128(item.weight) * arms.greatest)
+    low = ItemsMoment.of(low + if item.weight < 0 { aft } else { forward }) else fail :too_heavy
+    high = ItemsMoment.of(high + if item.weight < 0 { forward } else { aft }) else fail :too_heavy
   }
 
-  Band { weight, low: low * parts, high: high * parts }
+  total = Weight.of(weight) else fail :negative_weight
+  if Band.of_whole(total, low, high) is some(band) { return (band, no_excess) }
+  (Band { weight: total, low: 0, high: 0 }, Excess { low, high })
 }
 
 pub fn add_fuel(file: Image, dry: Band, fuel: [Fuel]) -> Band fails Uncheckable {
@@ -175,9 +192,11 @@ pub fn arms_at(file: Image, place: Place) -> Arms? {
 }
 
 pub spec fn least_moment(file: Image, item: Item) -> Int {
-  if arms_at(file, item.place) is some(arms) { item.weight * arms.least } else { 0 }
+  arms = arms_at(file, item.place) else return 0
+  item.weight * if item.weight < 0 { arms.greatest } else { arms.least }
 }
 
 pub spec fn greatest_moment(file: Image, item: Item) -> Int {
-  if arms_at(file, item.place) is some(arms) { item.weight * arms.greatest } else { 0 }
+  arms = arms_at(file, item.place) else return 0
+  item.weight * if item.weight < 0 { arms.least } else { arms.greatest }
 }

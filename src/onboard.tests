@@ -23,8 +23,8 @@ const box = """
   end
   """
 
-fn at_arm(weight: Weight, arm: Int) -> Item { Item { weight, place: :arm(arm) } }
-fn at_position(weight: Weight, name: Str) -> Item { Item { weight, place: :position("t", name) } }
+fn at_arm(weight: Int, arm: Int) -> Item { Item { weight, place: :arm(arm) } }
+fn at_position(weight: Int, name: Str) -> Item { Item { weight, place: :position("t", name) } }
 
 test "the moments add up, and each position widens the band by its tolerance" {
   bytes = packer.pack(source.parse(box))
@@ -32,6 +32,45 @@ test "the moments add up, and each position widens the band by its tolerance" {
     band: Band { weight: 110, low: 160_000 * parts, high: 160_020 * parts },
     is_accepted: true,
   }
+}
+
+test "a position widens the band just as much when its weight is taken off" {
+  bytes = packer.pack(source.parse(box))
+  expect check(image.open(bytes), "e", [at_arm(100, 1500), at_position(-10, "front")]) == Verdict {
+    band: Band { weight: 90, low: 139_980 * parts, high: 140_000 * parts },
+    is_accepted: true,
+  }
+}
+
+test "only the items' total has to be a weight" {
+  aircraft = source.parse(box)
+  bytes = packer.pack(aircraft)
+  file = image.open(bytes)
+  (most, less) = (at_arm(max_amount, 1500), at_arm(-max_amount, 1500))
+  items = [less, most, most, at_arm(9, 1500), less]
+  expect check(file, "e", items) == check(file, "e", [at_arm(9, 1500)])
+  expect original.check(aircraft, "e", items) == original.check(aircraft, "e", [at_arm(9, 1500)])
+
+  fuel = [in_tank(9, "t")]
+  expect check(file, "e", [at_arm(-1, 1)], fuel) fails :negative_weight
+  expect original.check(aircraft, "e", [at_arm(-1, 1)], fuel) fails :negative_weight
+  expect original.check(aircraft, "e", items + [most]) fails :too_heavy
+}
+
+test "a moment that's too large for a band is kept beside it, and is rejected" {
+  bytes = packer.pack(source.parse(box))
+  file = image.open(bytes)
+  arm = each(max_amount, -max_amount)
+  items = [at_arm(100 * max_amount, arm), at_arm(-100 * max_amount, 0)]
+  moment = i128(100 * max_amount) * arm
+  verdict = Verdict {
+    band: check(file, "e", [], [in_tank(400, "t")]).band,
+    is_accepted: false,
+    excess: Excess { low: moment, high: moment },
+  }
+
+  expect check(file, "e", items, [in_tank(400, "t")]) == verdict
+  expect check_burn(file, "e", items, [], Burn { tank: "t", start: 400, end: 1 }) == verdict
 }
 
 test "a load that's only inside because its arm was rounded is rejected" {
@@ -106,10 +145,12 @@ test "a burn gets check's verdict on its first rejected gram, or else on its las
   arm: Nearby,
   ends: (InTank, InTank),
   other: InTank,
+  removed: Small,
 ) {
   bytes = packer.pack(source.parse(box))
   file = image.open(bytes)
-  (items, others) = ([at_arm(loose + 1, arm)], [in_tank(other / 2, "u")])
+  items = [at_arm(loose + 1, arm), at_position(-min(removed, loose), "front")]
+  others = [in_tank(other / 2, "u")]
   burn = Burn { tank: "t", start: max(ends.0, ends.1), end: min(ends.0, ends.1) }
 
   var held = burn.start

@@ -1,8 +1,8 @@
 // The same load check, from the source's exact numbers.
 import ./amount { Amount, Weight }
 import ./exact { Exact }
-import ./load { Burn, Fuel, Item, Place, Uncheckable }
-import ./polygon { Balance, LoadMoment, Point, index_before }
+import ./load { Burn, Fuel, Item, ItemsMoment, Place, Uncheckable }
+import ./polygon { Balance, Point, index_before }
 import ./source { Aircraft, Level }
 
 pub data Verdict { load: Exact, is_accepted: Bool }
@@ -74,21 +74,23 @@ fn Descent.after(self, drop: Int) -> Exact {
   @rest.plus(@stretch.at(@held - drop)) else panic("the burn's start wasn't too heavy")
 }
 
-pub fn weigh(aircraft: Aircraft, items: [Item]) -> (Weight, LoadMoment) fails Uncheckable {
+pub fn weigh(aircraft: Aircraft, items: [Item]) -> (Weight, ItemsMoment) fails Uncheckable {
   claim if succeeds {
     result.0 == items.sum(item => item.weight)
       and result.1 == items.sum(item => moment_of(aircraft, item))
       and every item in items { arm_at(aircraft, item.place) is not none }
   }
 
-  var weight: Weight = 0, moment = i128(0)
+  var weight = i128(0), moment: ItemsMoment = 0
   for at, item in items {
     arm = arm_at(aircraft, item.place) else fail :unknown_position(at)
-    weight = Weight.of(weight + item.weight) else fail :too_heavy
-    moment += i128(item.weight) * arm
+    weight += item.weight
+    moment = ItemsMoment.of(moment + i128(item.weight) * arm) else fail :too_heavy
   }
 
-  (weight, moment)
+  if weight < 0 { fail :negative_weight }
+  total = Weight.of(weight) else fail :too_heavy
+  (total, moment)
 }
 
 pub fn arm_at(aircraft: Aircraft, place: Place) -> Amount? {

@@ -99,6 +99,7 @@ pub fn Plan.explain(self, stage: Stage, reason: Uncheckable) -> Mistake {
     :repeated_tank => (stage.line, "a tank is listed twice")
     :overfull => (stage.line, "the tank can't hold that much")
     :too_heavy => (stage.line, "the load is over 100000000 kg")
+    :negative_weight => (stage.line, "more has been taken off than was loaded")
     :no_weight if stage.burn is not none => (stage.line, "the burn leaves no weight on board")
     :no_weight => (stage.line, "nothing has been loaded")
   }

@@ -4,7 +4,7 @@ import ./amount { fixed }
 import ./band { Band, parts }
 import ./fueling { Tanks }
 import ./image { Image }
-import ./onboard
+import ./onboard { Excess }
 import ./original
 import ./plan { Plan, Stage }
 import ./source { Aircraft }
@@ -71,8 +71,7 @@ fn exact_verdict(
 ) -> original.Verdict {
   items = planned.items_at(stage)
   burn = tanks.burn else return original.check(aircraft, stage.envelope, items, tanks.fuel)
-  held =
-    row_weight - items.sum(item => Int(item.weight)) - tanks.fuel.sum(other => Int(other.weight))
+  held = row_weight - items.sum(item => item.weight) - tanks.fuel.sum(other => Int(other.weight))
   original.Verdict {
     load: original.check(aircraft, stage.envelope, items, tanks.fuel + [burn.at(held)]).load,
     is_accepted: original.accepts_burn(aircraft, stage.envelope, items, tanks.fuel, burn),
@@ -80,7 +79,7 @@ fn exact_verdict(
 }
 
 fn Verdicts.cells(self) -> List<Text> {
-  (forward, aft) = arm_range(@packed.band)
+  (forward, aft) = arm_range(@packed.band, @packed.excess)
   var cells: List<Text> = [
     fixed(@packed.band.weight),
     fixed(forward),
@@ -94,14 +93,20 @@ fn Verdicts.cells(self) -> List<Text> {
   cells
 }
 
-// The narrowest range of whole micrometers that holds every center of gravity in the band.
-fn arm_range(band: Band) -> (Int, Int) {
+// The narrowest range of whole micrometers that holds every center of gravity in the band, once
+// the excess is added to it.
+fn arm_range(band: Band, excess: Excess) -> (i128, i128) {
   require band.weight > 0
-  claim result.0 * band.weight * parts <= band.low < (result.0 + 1) * band.weight * parts
-  claim (result.1 - 1) * band.weight * parts < band.high <= result.1 * band.weight * parts
+  claim result.0 * band.weight * parts
+    <= band.low + excess.low * parts
+    < (result.0 + 1) * band.weight * parts
+  claim (result.1 - 1) * band.weight * parts
+    < band.high + excess.high * parts
+    <= result.1 * band.weight * parts
 
-  per_arm = i128(band.weight) * parts
-  (Int(band.low.floor_div(per_arm)), -Int((-band.high).floor_div(per_arm)))
+  low = excess.low + band.low.floor_div(parts)
+  high = excess.high - (-band.high).floor_div(parts)
+  (low.floor_div(band.weight), -(-high).floor_div(band.weight))
 }
 
 fn word_for(is_accepted: Bool) -> Text {

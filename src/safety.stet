@@ -32,7 +32,7 @@ pub proof fn accepted_load_is_safe(
     packed.band.holds(truth.load.balance())
   }
 
-  if onboard.weigh(file, items) returns band
+  if onboard.weigh(file, items) returns (band, _)
       and exact.weigh(aircraft, items) returns (weight, moment) {
     prove every item in items {
       least_moment(file, item) <= exact.moment_of(aircraft, item) <= greatest_moment(file, item)
@@ -101,7 +101,7 @@ pub proof fn burn_is_checked_at_every_gram(
 
   if onboard.check_burn(file, envelope, items, others, burn) returns _
       and file.find(:envelope, envelope) is some(section)
-      and onboard.weigh(file, items) returns dry
+      and onboard.weigh(file, items) returns (dry, _)
       and onboard.add_fuel(file, dry, others) returns rest
       and onboard.verdict_on(file, section, rest, burn.at(held)) is some(gram) {
     prove can_weigh(file, fuel)
