@@ -34,4 +34,4 @@ pub fn fixed(amount: i128) -> Text {
 // The same for a shift, with a plus sign if it's above zero.
 pub fn signed(shift: Int) -> Text { "{if shift > 0 { "+" } else { "" }}{fixed(shift)}" }
 
-pub fn short(amount: Int) -> Text { fixed(amount).without_trailing_zeros() }
+pub fn short(amount: i128) -> Text { fixed(amount).without_trailing_zeros() }

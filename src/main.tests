@@ -213,7 +213,7 @@ test "check gives a verdict for each stage, and one rejection fails the plan" wi
   })
 }
 
-const unknown_line = "expected `load KG at MM`, `load KG in TABLE POSITION`, `fuel KG in TANK`, `check ENVELOPE` or `burn KG from TANK within ENVELOPE`"
+const unknown_line = "expected `load KG at MM`, `load KG in TABLE POSITION`, `unload KG at MM`, `unload KG in TABLE POSITION`, `fuel KG in TANK`, `check ENVELOPE` or `burn KG from TANK within ENVELOPE`"
 
 const unchecked = "a plan has to end with a `check` or a `burn`, and then `end`"
 
@@ -757,6 +757,186 @@ test "the README's whole flight is accepted, unless a file was cut short" with s
         result = run_command(arguments)
         expect result.exit_code == 2 and result.stdout == "" and result.stderr.contains("cut short")
       }
+    }
+  })
+}
+
+const seated = """
+  aircraft Trainer
+  envelope normal
+    vertex 680 889
+    vertex 885 889
+    vertex 1157 1041
+    vertex 1157 1201
+    vertex 680 1201
+  table seats tolerance 0.5
+    position front 940
+    position rear 1854
+  table hold tolerance 0.5
+    position aft 2413
+  table kit tolerance 0
+    position raft 2400
+  tank wings tolerance 0.5
+    level 60 1180
+    level 144 1219
+  end
+  """
+
+fn with_seats(scene: fn()) {
+  with_tool(() => {
+    write_file("seated", seated)
+    packing = run_command("pack seated -o packed")
+    expect packing.exit_code == 0 and packing.stdout == ""
+    scene()
+  })
+}
+
+fn checked_trainer(steps: Str, sources: Str = "") -> CommandResult {
+  write_file("plan", "aircraft Trainer\n{steps}\nend\n")
+  run_command("check packed plan {sources}".trim())
+}
+
+test "an unload counts for the stages below it, and may take off part of a load" with scenarios {
+  with_seats(() => {
+    expect checked_trainer("""
+      load 770 at 1000
+      load 80 in seats front
+      load 160 in seats rear
+      load 70 in hold aft
+      fuel 70 in wings
+      check normal
+      unload 30.5 in hold aft
+      check normal
+      """)
+      == CommandResult {
+        exit_code: 1,
+        stdout: """
+          envelope  weight kg  CG mm from        to  packed
+          normal     1150.000    1212.020  1212.351  REJECTED
+          normal     1119.500    1179.314  1179.627  accepted
+
+          """,
+      }
+  })
+}
+
+test "a flight with a stop keeps its fuel, and the original counts the unloads too" with scenarios {
+  with_seats(() => {
+    shifts = run_command("compare packed seated").stdout
+    expect checked_trainer(
+      """
+        load 770 at 1000
+        load 80 in seats front
+        load 150 in seats rear
+        load 20 in hold aft
+        fuel 120 in wings
+        burn 70 from wings within normal
+        unload 150 in seats rear
+        unload 20 in hold aft
+        load 75 in seats front
+        fuel 40 in wings
+        burn 60 from wings within normal
+        """,
+      "seated",
+    )
+      == CommandResult {
+        stdout: """
+          {shifts}
+          envelope       weight kg  CG mm from        to  packed    original CG mm  original
+          normal (burn)   1070.000    1149.911  1150.192  accepted        1150.056  accepted
+          normal (burn)    955.000     995.824   996.019  accepted         995.916  accepted
+
+          """,
+      }
+  })
+}
+
+test "loads that have left leave no trace in the range" with scenarios {
+  with_seats(() => {
+    expect checked_trainer("""
+      load 770 at 1000
+      load 160 in seats front
+      check normal
+      load 70 in seats rear
+      load 15 in seats rear
+      load 12 at 3000
+      unload 0 in hold aft
+      check normal
+      unload 85 in seats rear
+      unload 12 at 3000
+      check normal
+      """)
+      == CommandResult {
+        stdout: """
+          envelope  weight kg  CG mm from        to  packed
+          normal      930.000     989.596   989.769  accepted
+          normal     1027.000    1084.584  1084.824  accepted
+          normal      930.000     989.596   989.769  accepted
+
+          """,
+      }
+  })
+}
+
+test "an unload needn't match a load" with scenarios {
+  with_seats(() => {
+    expect checked_trainer("""
+      load 770 at 1000
+      load 160 in seats front
+      unload 14 in kit raft
+      check normal
+      unload 25 at 2900
+      check normal
+      """)
+      == CommandResult {
+        stdout: """
+          envelope  weight kg  CG mm from       to  packed
+          normal      916.000     968.040  968.216  accepted
+          normal      891.000     913.832  914.013  accepted
+
+          """,
+      }
+  })
+}
+
+test "a plan with a mistake in an unload gets no verdict" with scenarios {
+  sources = each("", "seated")
+  with_seats(() => {
+    (empty, crew) = ("load 770 at 1000\n", "load 160 in seats front\n")
+    unknown = "there's no such table or position"
+    for (steps, reason) in [
+      (
+        "{empty}fuel 100 in wings\ncheck normal\nunload 770.001 at 1000\n{empty}check normal",
+        "line 5: only 770 kg is on board, not counting fuel",
+      ),
+      (
+        "{empty}unload 700 at 1\nunload 71 in kit raft\ncheck normal",
+        "line 4: only 70 kg is on board, not counting fuel",
+      ),
+      (
+        "{empty}{crew}unload -80 in seats front\ncheck normal",
+        "line 4: a weight can't be negative",
+      ),
+      ("{empty}unload -1 at 1\ncheck normal", "line 3: a weight can't be negative"),
+      ("{empty}{crew}check normal\nunload 80 in seats front", "line 5: {unchecked}"),
+      ("{empty}check normal\nunload 0 at 1", "line 4: {unchecked}"),
+      ("{empty}unload 1 in seats\ncheck normal", "line 3: {unknown_line}"),
+      ("{empty}unload 1 at 1 1\ncheck normal", "line 3: {unknown_line}"),
+      ("{empty}unload 0 in seats roof\ncheck normal", "line 3: {unknown}"),
+      ("{empty}{crew}{crew}unload 1 in wings front\ncheck normal", "line 5: {unknown}"),
+      ("{empty}load 1 in kit tent\nunload 1 in kit tent\ncheck normal", "line 3: {unknown}"),
+      ("{empty}load 1e8 at 1\nunload 770 in kit tent\ncheck normal", "line 4: {unknown}"),
+      ("{empty}unload 770 at 900\ncheck normal", "line 4: nothing is left on board"),
+      (
+        "{empty}unload 770 at 900\nfuel 9 in wings\nburn 9 from wings within normal",
+        "line 5: the burn leaves no weight on board",
+      ),
+      (
+        "{empty}load 1e8 at 1\nunload 769.999 at 1\ncheck normal",
+        "line 5: the load is over 100000000 kg",
+      ),
+    ] {
+      expect checked_trainer(steps, sources) == refusal("plan: {reason}")
     }
   })
 }

@@ -1,5 +1,5 @@
 // A planned load, as text. It borrows its names from the lines that it was read from.
-import ./amount { Weight }
+import ./amount { Weight, short }
 import ./lines { Line, Mistake }
 import ./load { Item, Uncheckable }
 
@@ -21,8 +21,8 @@ pub data Plan {
 }
 
 pub fn parse(all: [Line]) -> Plan {
-  // Each line after the first is a load, a fill or a stage, and the last stage comes after them
-  // all.
+  // Each line after the first is a load, an unload, a fill or a stage, and the last stage comes
+  // after them all.
   claim if succeeds {
     result.items.size + result.fills.size + result.stages.size == all.size - 1
       and result.stages.last() is some(stage)
@@ -30,7 +30,7 @@ pub fn parse(all: [Line]) -> Plan {
       and stage.fill_count == result.fills.size
   }
 
-  var plan = Plan { aircraft: lines.aircraft_name(all) }
+  var plan = Plan { aircraft: lines.aircraft_name(all) }, on_board = i128(0)
   for at, line in all[1..] {
     invariant if at > 0 and is_stage(all[at]) {
       plan.stages.last() is some(stage)
@@ -48,7 +48,13 @@ pub fn parse(all: [Line]) -> Plan {
         plan.fills.push(Transfer { tank, weight: line.weight(weight), line: line.number })
       }
       else => {
-        plan.items.push(parse_item(line))
+        item = parse_item(line)
+        if on_board + item.weight < 0 {
+          fail line.mistake("only {short(on_board)} kg is on board, not counting fuel")
+        }
+
+        on_board += item.weight
+        plan.items.push(item)
         plan.item_lines.push(line.number)
       }
     }
@@ -83,13 +89,25 @@ fn parse_item(line: Line) -> Item {
       weight: line.weight(weight),
       place: :position(table, name),
     }
+    ["unload", weight, "at", arm] => Item {
+      weight: -line.weight(weight),
+      place: :arm(line.amount(arm)),
+    }
+    ["unload", weight, "in", table, name] => Item {
+      weight: -line.weight(weight),
+      place: :position(table, name),
+    }
     else => fail line.mistake(
-      "expected `load KG at MM`, `load KG in TABLE POSITION`, `fuel KG in TANK`, `check ENVELOPE` or `burn KG from TANK within ENVELOPE`"
+      "expected `load KG at MM`, `load KG in TABLE POSITION`, `unload KG at MM`, `unload KG in TABLE POSITION`, `fuel KG in TANK`, `check ENVELOPE` or `burn KG from TANK within ENVELOPE`"
     )
   }
 }
 
 pub fn Plan.items_at(self, stage: Stage) -> [Item] { @items[..stage.item_count] }
+
+pub fn Plan.has_unloaded(self, stage: Stage) -> Bool {
+  @items_at(stage).any(item => item.weight < 0)
+}
 
 pub fn Plan.explain(self, stage: Stage, reason: Uncheckable) -> Mistake {
   (line, message) = match reason {
@@ -101,6 +119,7 @@ pub fn Plan.explain(self, stage: Stage, reason: Uncheckable) -> Mistake {
     :too_heavy => (stage.line, "the load is over 100000000 kg")
     :negative_weight => (stage.line, "more has been taken off than was loaded")
     :no_weight if stage.burn is not none => (stage.line, "the burn leaves no weight on board")
+    :no_weight if @has_unloaded(stage) => (stage.line, "nothing is left on board")
     :no_weight => (stage.line, "nothing has been loaded")
   }
 

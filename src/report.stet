@@ -4,6 +4,8 @@ import ./amount { fixed }
 import ./band { Band, parts }
 import ./fueling { Tanks }
 import ./image { Image }
+import ./load { Item }
+import ./netting { netted }
 import ./onboard { Excess }
 import ./original
 import ./plan { Plan, Stage }
@@ -42,7 +44,8 @@ pub fn check(file: Image, planned: Plan, aircraft: read Aircraft?) -> Report {
 
 data Verdicts { packed: onboard.Verdict, exact: original.Verdict? }
 
-// Both verdicts are on the same items and fuel.
+// Both verdicts are on the same items and fuel. The original has no tolerance, so it takes the
+// items as the plan lists them.
 fn judge(
   file: Image,
   aircraft: read Aircraft?,
@@ -56,7 +59,8 @@ fn judge(
 }
 
 fn packed_verdict(file: Image, planned: Plan, stage: Stage, tanks: Tanks) -> onboard.Verdict {
-  items = planned.items_at(stage)
+  listed = planned.items_at(stage)
+  items: [Item] = if planned.has_unloaded(stage) { netted(listed) } else { listed }
   burn = tanks.burn else return onboard.check(file, stage.envelope, items, tanks.fuel)
   onboard.check_burn(file, stage.envelope, items, tanks.fuel, burn)
 }
