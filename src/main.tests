@@ -235,6 +235,14 @@ test "a plan with a mistake gets no verdict" with scenarios {
         "line 4: there's no such table or position",
       ),
       ("load 100000000 at 1\nload 1 at 1\ncheck takeoff", "line 4: the load is over 100000000 kg"),
+      (
+        "load 1e8 in cabin 1\nload 1 in cabin 13\nload 1 in cabin 1\ncheck takeoff",
+        "line 3: there's no such table or position",
+      ),
+      (
+        "load 1e8 in cabin 1\nload 1 in cabin 1\nload 1 in cabin 13\ncheck takeoff",
+        "line 5: the load is over 100000000 kg",
+      ),
     ] {
       write_file("plan", "aircraft NB-180\n{rest}\nend")
       expect run_command("check packed plan") == refusal("plan: {reason}")

@@ -1,3 +1,4 @@
+import ./amount { Weight, short }
 import ./lines
 import ./packer
 import ./source
@@ -70,4 +71,62 @@ test "a burn's original CG is at the row's weight, and its verdict is on the who
   row = "e (burn)      0.201       0.997  1.001  REJECTED           0.999"
   expect checked(plan_text).text.ends_with("{row}  REJECTED\n")
   expect checked(plan_text.replace("burn 0.001", "burn 0")).text.ends_with("{row}  accepted\n")
+}
+
+fn last_row(plan_text: Str) -> Text {
+  rows = checked(plan_text).text
+  row = rows.lines().last() else panic("there's a heading")
+  row.words().list().join(" ")
+}
+
+test "fuel can be all the weight that's left, and the loads' moment still counts" {
+  emptied = "load 0.1 at 0\nunload 0.1 at 2\nfuel 0.2 in t\n"
+  expect last_row("{emptied}check e") == "e 0.200 -0.003 0.001 accepted -0.001 accepted"
+  expect last_row("{emptied}burn 0.199 from t within e")
+    == "e (burn) 0.049 -2.084 -2.079 REJECTED -2.082 REJECTED"
+}
+
+// From 31 rounds on, the moment is too large for a band.
+test "a center of gravity that's far beyond any arm gets its row" {
+  (rounds, sign) = (each(1, 30, 31, 1000), each("", "-"))
+  moved = "load 1e8 at {sign}1e8\nunload 1e8 at 0\n".repeat(rounds)
+  arm = "{sign}{rounds}0000000000000000000.000"
+  cells = "0.001 {arm} {arm} REJECTED {arm} REJECTED"
+  expect last_row("{moved}load 0.001 at 0\ncheck e") == "e {cells}"
+  expect last_row("{moved}load 0.001 at 0\nburn 0 from t within e") == "e (burn) {cells}"
+
+  back = "load 1e8 at 0\nunload 1e8 at {sign}1e8\n".repeat(rounds)
+  expect checked("{moved}{back}load 0.001 at 0\ncheck e") == checked("load 0.001 at 0\ncheck e")
+}
+
+table Spot | words: Str {
+  nose     | "in t nose"
+  datum    | "at 0"
+  aft      | "at 0.9"
+}
+
+type Grams = Int where 0 <= it <= 300
+data Change { is_unload: Bool, weight: Grams, spot: Spot }
+
+test "a load that comes and goes leaves the later rows as if it had never been loaded" (
+  changes: List<Change>,
+  visitor: (Weight, Spot),
+  times: (u8, u8),
+) {
+  var steps = List<Text>(), on_board = 0
+  for change in changes {
+    weight = if change.is_unload { -min(change.weight, on_board) } else { change.weight }
+    verb = if change.is_unload { "unload" } else { "load" }
+    steps.push("{verb} {short(weight.abs())} {change.spot.words}")
+    on_board += weight
+  }
+
+  later = "\nfuel 0.2 in t\ncheck e\nburn 0.15 from t within e"
+  without = checked(steps.join("\n") + later)
+
+  (weight, spot) = visitor
+  leaves = times.0 % (steps.size + 1)
+  steps.insert(leaves, "unload {short(weight)} {spot.words}")
+  steps.insert(times.1 % (leaves + 1), "load {short(weight)} {spot.words}")
+  expect checked(steps.join("\n") + later) == without
 }
