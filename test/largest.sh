@@ -40,6 +40,25 @@ done
 } > plan
 "$PROGRAM" check positions.env plan | grep '54560.000 .* accepted'
 
+# Every position is filled and emptied again, which leaves no width in the range.
+{
+  printf 'aircraft X\nload 50000 at 18500\n'
+  awk 'BEGIN { for (i = 0; i < 10912; i++) printf "load 5 in t %04x\n", i }'
+  awk 'BEGIN { for (i = 10911; i >= 0; i--) printf "unload 5 in t %04x\n", i; print "check e" }'
+  echo end
+} > plan
+"$PROGRAM" check positions.env plan positions.txt > out
+grep '50000.000 *18500.000 *18500.000 *accepted *18500.000 *accepted' out
+
+# The greatest weight is moved the greatest distance 100,000 times, and one gram is left.
+{
+  printf 'aircraft X\nload 0.001 at 0\n'
+  awk 'BEGIN { for (i = 0; i < 100000; i++) print "load 1e8 at 1e8\nunload 1e8 at -1e8" }'
+  printf 'check e\nend\n'
+} > plan
+"$PROGRAM" check positions.env plan positions.txt > out || test $? -eq 1
+grep -E '0.001( +20{24}.000){2} +REJECTED +20{24}.000 +REJECTED' out
+
 # So far from its origin, a narrow box has every one of its vertices move far.
 sed -e 's/^envelope e/& origin 55000 0/' -e 's/ 19000$/ 18100/' vertices.txt > narrow.txt
 "$PROGRAM" pack narrow.txt -o narrow.env 2> warnings

@@ -241,6 +241,30 @@ def random_loads(rng, polygon, arms, tolerance):
     return loads + [(weight - STEP, arm), (STEP, (moment - (weight - STEP) * arm) / STEP)]
 
 
+def random_stop(rng, polygon, arms, tolerance):
+    """The same, with unloads, which are negative. Some match loads, and some match nothing."""
+    weight, moment = random_target(rng, polygon)
+    loads = []
+    for at in rng.choices([0, 1, 2, arms[0]], k=rng.randint(1, 4)):
+        load = thousandths(weight * Fraction(rng.uniform(0, 0.05)))
+        loads += [(load * share, at) for share in rng.choice([[-1], [1, -1], [2, -1], [1, 1, -2]])]
+    rng.shuffle(loads)
+    weight -= sum(load for load, _ in loads)
+    moment -= sum(load * (arms[at] if isinstance(at, int) else at) for load, at in loads)
+    moment += tolerance * at_positions(loads) * rng.choice([-1, 0, 1])
+    arm = thousandths(moment / weight)
+    return [(weight - STEP, arm), *loads, (STEP, (moment - (weight - STEP) * arm) / STEP)]
+
+
+def at_positions(loads):
+    """The weight that the tolerance counts on."""
+    positions = {at for _, at in loads if isinstance(at, int)}
+    return sum(
+        abs(sum(load for load, at in loads if isinstance(at, int) and at == position))
+        for position in positions
+    )
+
+
 def weigh(loads, arms):
     weight = sum(load for load, _ in loads)
     moment = sum(load * (arms[at] if isinstance(at, int) else at) for load, at in loads)
@@ -250,7 +274,8 @@ def weigh(loads, arms):
 def expect_verdicts(loads, original, arms, packed, packed_arms, tolerance):
     stages = [loads[:-1], loads]
     lines = [
-        f"load {text(load)} " + (f"in t {at}" if isinstance(at, int) else f"at {text(at)}")
+        f"{'unload' if load < 0 else 'load'} {text(abs(load))} "
+        + (f"in t {at}" if isinstance(at, int) else f"at {text(at)}")
         for load, at in loads
     ]
     with open("plan", "w") as plan:
@@ -261,8 +286,9 @@ def expect_verdicts(loads, original, arms, packed, packed_arms, tolerance):
 
     for stage, row in zip(stages, rows, strict=True):
         weight, arm = weigh(stage, arms)
-        _, forward = weigh(stage, [x - tolerance for x in packed_arms])
-        _, aft = weigh(stage, [x + tolerance for x in packed_arms])
+        _, middle = weigh(stage, packed_arms)
+        slack = tolerance * at_positions(stage) / weight
+        forward, aft = middle - slack, middle + slack
         is_inside = holds(original, weight, arm, arm)
         is_accepted = holds(packed, weight, forward, aft)
 
@@ -282,7 +308,7 @@ def expect_verdicts(loads, original, arms, packed, packed_arms, tolerance):
         verdicts_seen[is_accepted, is_inside] += 1
 
 
-def judge(rng, shape, has_origins):
+def judge(rng, shape, has_origins, random_plan):
     listed = random_envelope(rng, shape)
     arms = [thousandths(rng.uniform(-5000, 60000)) for _ in range(10)]
     stated = random_origin(rng, listed) if has_origins else None
@@ -310,7 +336,7 @@ def judge(rng, shape, has_origins):
     expect_comparison(original, packed, arms, packed_arms)
     expect_round_trip()
     for polygon in [original, packed] * 4:
-        loads = random_loads(rng, polygon, packed_arms, tolerance)
+        loads = random_plan(rng, polygon, packed_arms, tolerance)
         expect_verdicts(loads, original, arms, packed, packed_arms, tolerance)
 
 
@@ -413,7 +439,7 @@ for shape, has_origins, count in [
 ]:
     for _ in range(count):
         try:
-            judge(rng, shape, has_origins)
+            judge(rng, shape, has_origins, random_loads)
         except AssertionError:
             print(open("source").read())
             raise
@@ -434,3 +460,14 @@ for shape in [random_star, random_steps] * 100:
 # Burns were accepted, and were rejected at their first gram and at a later one, both with the
 # original's agreement and without it.
 assert len(burns_seen) == 6, burns_seen
+
+verdicts_seen.clear()
+for shape in [random_star, random_steps] * 50:
+    try:
+        judge(rng, shape, False, random_stop)
+    except AssertionError:
+        print(open("source").read())
+        raise
+
+# After unloads too, loads were inside both envelopes, outside both, and between them.
+assert len(verdicts_seen) == 3 and min(verdicts_seen.values()) >= 100, verdicts_seen
