@@ -111,24 +111,32 @@ pub fn weigh(file: Image, items: [Item]) -> (Band, Excess) fails Uncheckable {
       and band.high + parts * excess.high == parts * items.sum(item => greatest_moment(file, item))
   }
 
-  // All that's taken off is counted first, so that the weight is never above its final value.
-  var weight = items.sum(item => i128(min(item.weight, 0)))
-  var low: ItemsMoment = 0, high: ItemsMoment = 0
+  var weight = i128(0), low: ItemsMoment = 0, high: ItemsMoment = 0
   for at, item in items {
     invariant low == items[..at].sum(done => least_moment(file, done))
     invariant high == items[..at].sum(done => greatest_moment(file, done))
 
-    arms = arms_at(file, item.place) else fail :unknown_position(at)
-    weight += max(item.weight, 0)
-    if weight > max_amount { fail :too_heavy }
+    arms = arms_at(file, item.place) else {
+      // If nothing is taken off, a load that's too heavy already is the earlier mistake.
+      if weight > max_amount and items.all(other => other.weight >= 0) { fail :too_heavy }
+      fail :unknown_position(at)
+    }
+
+    weight += item.weight
 
     // Taking weight off leaves the least moment if its arm was the greatest.
-    (forward, aft) = (i128(item.weight) * arms.least, i128(item.weight) * arms.greatest)
-    low = ItemsMoment.of(low + if item.weight < 0 { aft } else { forward }) else fail :too_heavy
-    high = ItemsMoment.of(high + if item.weight < 0 { forward } else { aft }) else fail :too_heavy
+    (low_arm, high_arm) = if item.weight < 0 {
+      (arms.greatest, arms.least)
+    } else {
+      (arms.least, arms.greatest)
+    }
+
+    low = ItemsMoment.of(low + i128(item.weight) * low_arm) else fail :too_heavy
+    high = ItemsMoment.of(high + i128(item.weight) * high_arm) else fail :too_heavy
   }
 
-  total = Weight.of(weight) else fail :negative_weight
+  if weight < 0 { fail :negative_weight }
+  total = Weight.of(weight) else fail :too_heavy
   if Band.of_whole(total, low, high) is some(band) { return (band, no_excess) }
   (Band { weight: total, low: 0, high: 0 }, Excess { low, high })
 }

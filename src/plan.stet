@@ -10,12 +10,20 @@ pub fn Transfer.mistake(self, message: Str) -> Mistake { Mistake { line: @line, 
 
 // A check or a burn, which comes after the plan's first `item_count` items and its first
 // `fill_count` fills.
-pub data Stage { envelope: Str, item_count: Size, fill_count: Size, burn: Transfer?, line: Int }
+pub data Stage {
+  envelope: Str,
+  item_count: Size,
+  fill_count: Size,
+  has_unloaded: Bool,
+  burn: Transfer?,
+  line: Int,
+}
 
 pub data Plan {
   aircraft: Text,
   items: List<Item> = [],
   item_lines: List<Int> = [],
+  has_unloaded: Bool = false,
   fills: List<Transfer> = [],
   stages: List<Stage> = [],
 }
@@ -54,6 +62,7 @@ pub fn parse(all: [Line]) -> Plan {
         }
 
         on_board += item.weight
+        if item.weight < 0 { plan.has_unloaded = true }
         plan.items.push(item)
         plan.item_lines.push(line.number)
       }
@@ -76,7 +85,14 @@ fn is_stage(line: Line) -> Bool {
 fn Plan.stage(self, line: Line, envelope: Str, burn: Transfer?) -> Stage {
   from envelope, burn
 
-  Stage { envelope, item_count: @items.size, fill_count: @fills.size, burn, line: line.number }
+  Stage {
+    envelope,
+    item_count: @items.size,
+    fill_count: @fills.size,
+    has_unloaded: @has_unloaded,
+    burn,
+    line: line.number,
+  }
 }
 
 fn parse_item(line: Line) -> Item {
@@ -105,10 +121,6 @@ fn parse_item(line: Line) -> Item {
 
 pub fn Plan.items_at(self, stage: Stage) -> [Item] { @items[..stage.item_count] }
 
-pub fn Plan.has_unloaded(self, stage: Stage) -> Bool {
-  @items_at(stage).any(item => item.weight < 0)
-}
-
 pub fn Plan.explain(self, stage: Stage, reason: Uncheckable) -> Mistake {
   (line, message) = match reason {
     :unknown_envelope => (stage.line, "there's no such envelope")
@@ -119,7 +131,7 @@ pub fn Plan.explain(self, stage: Stage, reason: Uncheckable) -> Mistake {
     :too_heavy => (stage.line, "the load is over 100000000 kg")
     :negative_weight => (stage.line, "more has been taken off than was loaded")
     :no_weight if stage.burn is not none => (stage.line, "the burn leaves no weight on board")
-    :no_weight if @has_unloaded(stage) => (stage.line, "nothing is left on board")
+    :no_weight if stage.has_unloaded => (stage.line, "nothing is left on board")
     :no_weight => (stage.line, "nothing has been loaded")
   }
 

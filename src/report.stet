@@ -60,7 +60,7 @@ fn judge(
 
 fn packed_verdict(file: Image, planned: Plan, stage: Stage, tanks: Tanks) -> onboard.Verdict {
   listed = planned.items_at(stage)
-  items: [Item] = if planned.has_unloaded(stage) { netted(listed) } else { listed }
+  items: [Item] = if stage.has_unloaded { netted(listed) } else { listed }
   burn = tanks.burn else return onboard.check(file, stage.envelope, items, tanks.fuel)
   onboard.check_burn(file, stage.envelope, items, tanks.fuel, burn)
 }
