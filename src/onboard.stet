@@ -1,9 +1,10 @@
 // The load check that the onboard unit runs, straight from the packed file's bytes.
 import ./amount { Weight, max_amount }
-import ./band { Band, max_arm, parts }
+import ./band { Band, is_between, max_arm, parts }
 import ./descent { first_rejected, is_covered }
 import ./image { Image, Section }
 import ./load { Burn, Fuel, Item, ItemsMoment, Place, Uncheckable }
+import ./polygon { Balance }
 import ./ramp { Ramp, stretch_is_one_piece }
 
 pub data Verdict { band: Band, is_accepted: Bool, excess: Excess = no_excess }
@@ -13,6 +14,11 @@ pub data Verdict { band: Band, is_accepted: Bool, excess: Excess = no_excess }
 pub data Excess { low: ItemsMoment, high: ItemsMoment }
 
 pub const no_excess = Excess { low: 0, high: 0 }
+
+pub spec fn Verdict.holds(self, load: Balance) -> Bool {
+  load.weight == @band.weight
+    and is_between(@band.low + @excess.low * parts, load, @band.high + @excess.high * parts)
+}
 
 // Each arm may be off by its table's or its tank's tolerance, so the load is accepted only if it's
 // inside however those errors add up.

@@ -42,10 +42,12 @@ pub fn Ramp.at(self, weight: Weight) -> Band {
 // A moment that runs straight is in range wherever it's between two that are.
 proof fn stays_in_range(top: Int, moment: Int, rate: Int, bottom: Int, weight: Int, couple: Int) {
   require bottom <= weight <= top, moment.abs() <= top * max_arm * parts + couple
-  require is_in_range(top, moment, rate, bottom, couple)
-  claim is_in_range(top, moment, rate, weight, couple)
+  require (moment - (top - bottom) * rate).abs() <= bottom * max_arm * parts + couple
+  claim (moment - (top - weight) * rate).abs() <= weight * max_arm * parts + couple
 
-  prove moment - (top - weight) * rate <= weight * max_arm * parts + couple
+  prove moment - (top - weight) * rate <= weight * max_arm * parts + couple by {
+    cases rate >= max_arm * parts
+  }
 
   prove moment - (top - weight) * rate >= -weight * max_arm * parts - couple by {
     cases rate >= -max_arm * parts

@@ -29,10 +29,10 @@ pub proof fn accepted_load_is_safe(
   // The weight is the true one, and the true center of gravity is in the range that's reported.
   claim if onboard.check(file, envelope, items, fuel) returns packed
       and exact.check(aircraft, envelope, items, fuel) returns truth {
-    packed.band.holds(truth.load.balance())
+    packed.holds(truth.load.balance())
   }
 
-  if onboard.weigh(file, items) returns (band, _)
+  if onboard.weigh(file, items) returns (band, excess)
       and exact.weigh(aircraft, items) returns (weight, moment) {
     prove every item in items {
       least_moment(file, item) <= exact.moment_of(aircraft, item) <= greatest_moment(file, item)
@@ -41,12 +41,14 @@ pub proof fn accepted_load_is_safe(
     }
 
     dry = Balance { weight, numerator: moment, denominator: 1 }
-    prove band.holds(dry)
+    (low, high) = (band.low + excess.low * parts, band.high + excess.high * parts)
+    prove is_between(low, dry, high)
     if onboard.add_fuel(file, band, fuel) returns total
         and exact.fueled(aircraft, dry, fuel) is some(load) {
-      fuel_adds_up(aircraft, file, band, dry, fuel)
-      prove total.holds(load)
+      fuel_adds_up(aircraft, file, low, dry, high, fuel)
+      prove onboard.Verdict { band: total, is_accepted: false, excess }.holds(load)
       if load.weight > 0
+          and excess == onboard.no_excess
           and aircraft.envelopes.get(envelope) is some(limits)
           and file.find(:envelope, envelope) is some(section) {
         admitted_point_is_in_original(limits.vertices, section, total, load)
@@ -101,8 +103,9 @@ pub proof fn burn_is_checked_at_every_gram(
 
   if onboard.check_burn(file, envelope, items, others, burn) returns _
       and file.find(:envelope, envelope) is some(section)
-      and onboard.weigh(file, items) returns (dry, _)
+      and onboard.weigh(file, items) returns (dry, excess)
       and onboard.add_fuel(file, dry, others) returns rest
+      and (excess == onboard.no_excess or held == burn.start)
       and onboard.verdict_on(file, section, rest, burn.at(held)) is some(gram) {
     prove can_weigh(file, fuel)
     prove rest.plus(fuel_band(file, burn.at(held))) == gram.band
@@ -112,7 +115,12 @@ pub proof fn burn_is_checked_at_every_gram(
     prove fuel.sum(each => fuel_band(file, each).high)
       == others.sum(each => fuel_band(file, each).high) + fuel_band(file, burn.at(held)).high
     prove onboard.add_fuel(file, dry, fuel) returns band and band == gram.band
-    prove onboard.check(file, envelope, items, fuel) returns found and found == gram
+    prove onboard.check(file, envelope, items, fuel) returns found
+      and found == onboard.Verdict {
+        band: gram.band,
+        is_accepted: gram.is_accepted and excess == onboard.no_excess,
+        excess,
+      }
   }
 }
 
@@ -149,27 +157,34 @@ proof fn moment_is_bracketed(aircraft: Aircraft, file: Image, item: Item) {
   claim least_moment(file, item) <= exact.moment_of(aircraft, item) <= greatest_moment(file, item)
 }
 
-proof fn fuel_adds_up(aircraft: Aircraft, file: Image, band: Band, dry: Balance, fuel: [Fuel]) {
-  require is_faithful(aircraft, file), band.holds(dry), can_weigh(file, fuel)
+proof fn fuel_adds_up(
+  aircraft: Aircraft,
+  file: Image,
+  low: Int,
+  dry: Balance,
+  high: Int,
+  fuel: [Fuel],
+) {
+  require is_faithful(aircraft, file), is_between(low, dry, high), can_weigh(file, fuel)
   claim if exact.fueled(aircraft, dry, fuel) is some(load) {
-    load.weight == band.weight + fuel.sum(held => held.weight)
+    load.weight == dry.weight + fuel.sum(held => held.weight)
       and is_between(
-        band.low + fuel.sum(held => fuel_band(file, held).low),
+        low + fuel.sum(held => fuel_band(file, held).low),
         load,
-        band.high + fuel.sum(held => fuel_band(file, held).high),
+        high + fuel.sum(held => fuel_band(file, held).high),
       )
   }
 
   last = fuel.last() else return
   others = fuel[..fuel.size - 1]
-  fuel_adds_up(aircraft, file, band, dry, others)
+  fuel_adds_up(aircraft, file, low, dry, high, others)
   fuel_is_bracketed(aircraft, file, last)
   if exact.fueled(aircraft, dry, others) is some(earlier)
       and exact.stretch_of(aircraft, last) returns stretch {
     brackets_add(
-      band.low + others.sum(held => fuel_band(file, held).low),
+      low + others.sum(held => fuel_band(file, held).low),
       earlier,
-      band.high + others.sum(held => fuel_band(file, held).high),
+      high + others.sum(held => fuel_band(file, held).high),
       fuel_band(file, last),
       stretch.balance(last.weight),
     )
