@@ -5,6 +5,7 @@ import ./faithful { is_faithful, keeps_tank }
 import ./image { Image, Section }
 import ./inward { is_inward, moved_inward, packing_only_shrinks }
 import ./load { Burn, Fuel, Item }
+import ./netting { is_netting_of, totals_agree }
 import ./nudge { Nudge, nudge_keeps_winding }
 import ./onboard { can_weigh, fuel_band, greatest_moment, least_moment }
 import ./original as exact
@@ -12,28 +13,31 @@ import ./polygon { Balance, Point, denominator_is_ignored, encloses, touches }
 import ./ramp { is_close_around, levels_around, rounding_only_widens, scaled_moment }
 import ./source { Aircraft }
 
-// A load that the packed file accepts is accepted by its source too.
+// A load that the packed file accepts is accepted by its source too. The source is given the items
+// as they're `listed`, and the packed file may be given them netted.
 pub proof fn accepted_load_is_safe(
   aircraft: Aircraft,
   file: Image,
   envelope: Str,
   items: [Item],
+  listed: [Item],
   fuel: [Fuel],
 ) {
-  require is_faithful(aircraft, file)
+  require is_faithful(aircraft, file), is_netting_of(items, listed)
   claim if onboard.check(file, envelope, items, fuel) returns packed
-      and exact.check(aircraft, envelope, items, fuel) returns truth {
+      and exact.check(aircraft, envelope, listed, fuel) returns truth {
     truth.is_accepted or not packed.is_accepted
   }
 
   // The weight is the true one, and the true center of gravity is in the range that's reported.
   claim if onboard.check(file, envelope, items, fuel) returns packed
-      and exact.check(aircraft, envelope, items, fuel) returns truth {
+      and exact.check(aircraft, envelope, listed, fuel) returns truth {
     packed.holds(truth.load.balance())
   }
 
   if onboard.weigh(file, items) returns (band, excess)
-      and exact.weigh(aircraft, items) returns (weight, moment) {
+      and exact.weigh(aircraft, listed) returns (weight, moment) {
+    netting_keeps_totals(aircraft, items, listed)
     prove every item in items {
       least_moment(file, item) <= exact.moment_of(aircraft, item) <= greatest_moment(file, item)
     } by {
@@ -63,20 +67,21 @@ pub proof fn accepted_burn_is_safe(
   file: Image,
   envelope: Str,
   items: [Item],
+  listed: [Item],
   others: [Fuel],
   burn: Burn,
   held: Weight,
   fuel: [Fuel],
 ) {
-  require is_faithful(aircraft, file), burn.end <= held <= burn.start
+  require is_faithful(aircraft, file), is_netting_of(items, listed), burn.end <= held <= burn.start
   require fuel == others + [burn.at(held)]
   claim if onboard.check_burn(file, envelope, items, others, burn) returns packed
-      and exact.check(aircraft, envelope, items, fuel) returns truth {
+      and exact.check(aircraft, envelope, listed, fuel) returns truth {
     truth.is_accepted or not packed.is_accepted
   }
 
   burn_is_checked_at_every_gram(file, envelope, items, others, burn, held, fuel)
-  accepted_load_is_safe(aircraft, file, envelope, items, fuel)
+  accepted_load_is_safe(aircraft, file, envelope, items, listed, fuel)
 }
 
 // A burn gets `check`'s verdict on one of its grams, and `check` accepts every gram before that
@@ -150,6 +155,16 @@ pub proof fn level_is_within_tolerance(aircraft: Aircraft, file: Image, name: St
       and level.arm - section.tolerance() <= section.arm(at) <= level.arm + section.tolerance()
       and section.tolerance() <= tank.tolerance
   }
+}
+
+proof fn netting_keeps_totals(aircraft: Aircraft, items: [Item], listed: [Item]) {
+  require is_netting_of(items, listed)
+  claim items.sum(item => item.weight) == listed.sum(item => item.weight)
+  claim items.sum(item => exact.moment_of(aircraft, item))
+    == listed.sum(item => exact.moment_of(aircraft, item))
+
+  totals_agree(items, listed, _ => 1)
+  totals_agree(items, listed, place => exact.arm_at(aircraft, place) else 0)
 }
 
 proof fn moment_is_bracketed(aircraft: Aircraft, file: Image, item: Item) {
