@@ -1,6 +1,6 @@
 // The load check that the onboard unit runs, straight from the packed file's bytes.
 import ./amount { Weight, max_amount }
-import ./band { Band, is_between, max_arm, parts }
+import ./band { Band, is_between, max_arm, max_couple, parts }
 import ./descent { first_rejected, is_covered }
 import ./image { Image, Section }
 import ./load { Burn, Fuel, Item, ItemsMoment, Place, Uncheckable }
@@ -115,6 +115,16 @@ pub fn weigh(file: Image, items: [Item]) -> (Band, Excess) fails Uncheckable {
     band.weight == items.sum(item => item.weight)
       and band.low + parts * excess.low == parts * items.sum(item => least_moment(file, item))
       and band.high + parts * excess.high == parts * items.sum(item => greatest_moment(file, item))
+  }
+
+  // There's an excess only if the moments can't go in the band, and then it has all of them.
+  claim if succeeds {
+    (band, excess) = result
+    excess == no_excess
+      or (band.low == 0
+        and band.high == 0
+        and max(excess.low.abs(), excess.high.abs()) * parts
+          > band.weight * max_arm * parts + max_couple)
   }
 
   var weight = i128(0), low: ItemsMoment = 0, high: ItemsMoment = 0
