@@ -106,6 +106,8 @@ proof fn side_is_parabola(
   value = ramp.at(weight).facing(from, to).side(from, to)
   (before, after) = (weight - light, heavy - weight)
   sag = (to.arm - from.arm) * (heavy - light) * (heavy - light) * parts
+
+  // The moment is linear in the weight, so the side is quadratic.
   runs_straight(ramp, light, weight, heavy)
   prove value * (before + after) * (before + after)
     == first * after * after + (first + last - sag) * before * after + last * before * before

@@ -12,6 +12,8 @@ pub fn netted(items: [Item]) -> List<Item> fails Uncheckable {
     invariant net.size == items.size
       and every index, each in items { net[index].place == each.place }
     invariant every later in at..items.size { net[later] == items[later] }
+
+    // Weight only moves between items at the same position.
     invariant is_same_load(net, items)
     invariant every key, first in firsts {
       first < at and net[first].place == :position(key.0, key.1)

@@ -51,16 +51,7 @@ pub fn parse(all: [Line]) -> Plan {
   var plan = Plan { aircraft: lines.aircraft_name(all) }, on_board = i128(0)
   for at, line in all[1..] {
     invariant on_board == plan.items.sum(item => item.weight)
-    invariant every count in 0..plan.items.size + 1 {
-      plan.items[..count].sum(item => item.weight) >= 0
-    }
-
     invariant plan.has_unloaded or every item in plan.items { item.weight >= 0 }
-    invariant every stage in plan.stages {
-      stage.item_count <= plan.items.size
-        and (stage.has_unloaded
-          or every done in 0..stage.item_count { plan.items[done].weight >= 0 })
-    }
 
     invariant if at > 0 and is_stage(all[at]) {
       plan.stages.last() is some(stage)

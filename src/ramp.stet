@@ -199,6 +199,7 @@ fn between(lower: Level, upper: Level, tolerance: Shift) -> Ramp {
     low_rate == (upper.arm - tolerance) * parts and high_rate == (upper.arm + tolerance) * parts
   }
 
+  // At the lower level, each end is out by less than a part for each gram.
   prove -run < top.low - run * low_rate - lower.moment(-tolerance) <= 0
   prove 0 <= top.high - run * high_rate - lower.moment(tolerance) < run
   proof stays_in_range(top.weight, top.low, low_rate, lower.weight, lower.weight + 1, 0)

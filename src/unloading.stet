@@ -100,14 +100,5 @@ proof fn moments_follow_totals(file: Image, items: [Item], same: [Item]) {
   claim every item in items {
     least_moment(file, item) == item.weight * low_arm(file, same, item.place)
       and greatest_moment(file, item) == item.weight * high_arm(file, same, item.place)
-  } by {
-    total_has_sign_of(items, item)
-  }
-}
-
-proof fn total_has_sign_of(items: [Item], item: Item) {
-  require is_netted(items), items.has(item)
-  claim if item.place is :position(_, _) and item.weight != 0 {
-    (weight_at(items, item.place) < 0) == (item.weight < 0)
   }
 }
