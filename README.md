@@ -52,7 +52,7 @@ with `end`, so that one that was cut short is refused. Only comments and blank l
 
     end
 
-A plan's `check` covers all the loads above it:
+A plan's `check` covers all the loads and unloads above it:
 
     aircraft Trainer
     load 770 at 1000
@@ -117,6 +117,44 @@ Either way, the plan goes on with all of that fuel burned, and may add more load
 range allows for a tank's tolerance on just the fuel that's still in it. With the sources named, a
 burn's original CG is at the row's weight, and its original verdict is on the whole burn.
 
+## A flight with a stop
+`unload` is the opposite of `load`, in the same two forms. It may take off part of a load, several
+at once, or equipment that was counted in the empty weight. It can't take off more than is on board
+at that line, not counting fuel, and it never changes what a tank holds. This is examples/stop.txt:
+
+    aircraft NB-180
+
+    load 42600 at 18850  # the aircraft and its crew
+    load 1260 in cabin 9
+    load 1800 in hold fwd
+    fuel 12000 in wings
+    burn 4500 from wings within takeoff
+
+    # At the stop, the passengers leave with some of the cargo, and a raft is taken out.
+    unload 1260 in cabin 9
+    unload 1100 in hold fwd
+    unload 45 at 8900
+    load 840 in cabin 6
+    check takeoff
+
+    burn 5000 from wings within takeoff
+
+    end
+
+With the same packed file, `out/envtab check out/nb180.bin examples/stop.txt` prints:
+
+    envelope        weight kg  CG mm from         to  packed
+    takeoff (burn)  53160.000   18612.495  18613.213  accepted
+    takeoff         51595.000   18656.062  18656.507  accepted
+    takeoff (burn)  46595.000   18720.014  18720.399  accepted
+
+The range allows for a table's tolerance on just the difference between what's been loaded and
+unloaded at each position, so a load that has left no longer widens it.
+
+The onboard unit's part takes an unload as an item with a negative weight. Give it each position's
+total as one item, or the range will be wider than it need be, though still safe. If unloads leave a
+moment that's too large for a verdict's `band`, the load is rejected, and `excess` has the moment.
+
 ## How sure it is
 **Checked on every run.** `pack` reads its own bytes back, and writes nothing unless each envelope
 passes an exact test of having only moved inward, each level has its exact weight, and each index
@@ -128,10 +166,14 @@ prints nothing unless its text packs to the same bytes.
 - If a file passes `pack`'s check, it never accepts a load that the original envelope rejects when
   the load is worked out exactly from the original index values and tanks. The load's true center
   of gravity is in the range that's worked out, and rounding that range for the report only widens
-  it.
+  it. That holds with unloads too, whether or not they've been canceled against the loads.
 - Nor does such a file accept a burn of which the original rejects any gram.
-- In such a file, each of the source's index values and levels' arms is within the recorded
-  tolerance, which is no looser than the source's, and each level has its exact weight.
+- Once loads and unloads have been canceled, something that was loaded and then unloaded from the
+  same place changes no later weight, range or verdict from the packed file. That such a plan still
+  gets its verdicts, and that the original's columns don't change either, is only tested.
+- No line of a plan that's been read takes off more than is on board, not counting fuel.
+- In a file that passes `pack`'s check, each of the source's index values and levels' arms is within
+  the recorded tolerance, which is no looser than the source's, and each level has its exact weight.
 - When a burn gets a verdict from a packed file, it's `check`'s on the first gram that `check`
   rejects, or on the last gram if there's none.
 - Rounding never narrows a packed tank's range of moments, and widens it by at most 0.000001 kg·mm
@@ -140,10 +182,10 @@ prints nothing unless its text packs to the same bytes.
   counterclockwise and never crosses or touches itself.
 - Nothing is ever saved but bytes that passed `pack`'s check, and only after the system has said
   that the output isn't any of the sources.
-- A plan's last stage comes after all of its loads and fuel. When `check` gives verdicts, its result
-  is success just if the packed file accepts every stage, and passes `pack`'s check against any
-  sources that were named. Working out what each tank holds at each stage, and handing that to the
-  onboard unit's part, is only tested.
+- A plan's last stage comes after all of its loads, unloads and fuel. When `check` gives verdicts,
+  its result is success just if the packed file accepts every stage, and passes `pack`'s check
+  against any sources that were named. Working out what each tank holds at each stage, and handing
+  that and the stage's loads to the onboard unit's part, is only tested.
 - Given an envelope and its packed vertices, the ones that are picked for a warning are just those
   that moved far. That `pack` then prints a line for each, in order, is only tested.
 - A file whose length, version or counts disagree is refused before its checksum, names or values
@@ -160,7 +202,7 @@ they wind around. A program that refused every source, file or load would satisf
   in the file, and which points a polygon holds. test/second_reader.py judges random files by
   another method, for star-shaped and stepped envelopes. It also judges the rows that `compare`
   prints, `pack`'s warnings, and both of `check`'s verdicts on loads that are on a limit or just
-  beside one, and on short burns there.
+  beside one, with and without unloads, and on short burns there.
 - The original's verdict on a whole burn, which is only shown. It's compared with trying every gram.
 - That a burn of 50,000,000 kg is quick, along a limit or through the largest files. test/burns.sh
   allows each 10 seconds, and each takes under half of one.

@@ -11,6 +11,7 @@ const tables: Str = embed "../examples/tables.txt"
 const flight: Str = embed "../examples/flight.txt"
 const tanks: Str = embed "../examples/tanks.txt"
 const trip: Str = embed "../examples/trip.txt"
+const stop: Str = embed "../examples/stop.txt"
 
 fn with_tool(scene: fn()) {
   scenarios.run(
@@ -945,6 +946,30 @@ test "a plan with a mistake in an unload gets no verdict" with scenarios {
       ),
     ] {
       expect checked_trainer(steps, sources) == refusal("plan: {reason}")
+    }
+  })
+}
+
+test "the README's flight with a stop is accepted, unless its plan was cut short" with scenarios {
+  set_time_limit(120s)
+  with_tool(() => {
+    write_file("tanks", tanks)
+    write_file("stop", stop)
+    expect run_command("pack envelopes tables tanks -o packed").exit_code == 0
+    expect run_command("check packed stop") == CommandResult {
+      stdout: """
+        envelope        weight kg  CG mm from         to  packed
+        takeoff (burn)  53160.000   18612.495  18613.213  accepted
+        takeoff         51595.000   18656.062  18656.507  accepted
+        takeoff (burn)  46595.000   18720.014  18720.399  accepted
+
+        """,
+    }
+
+    for size in 0..stop.trim().size {
+      write_file("cut", stop.bytes[..size])
+      result = run_command("check packed cut")
+      expect result.exit_code == 2 and result.stdout == "" and result.stderr.contains("cut short")
     }
   })
 }
