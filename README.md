@@ -162,40 +162,51 @@ value and level's arm is within the recorded tolerance. `compare` makes the same
 prints nothing unless its text packs to the same bytes.
 
 **Proved,** for all inputs.
-- A packed envelope that passes that test admits no point that the original rejects.
-- If a file passes `pack`'s check, it never accepts a load that the original envelope rejects when
-  the load is worked out exactly from the original index values and tanks. The load's true center
-  of gravity is in the range that's worked out, and rounding that range for the report only widens
-  it. That holds with unloads too, whether or not they've been canceled against the loads.
-- Nor does such a file accept a burn of which the original rejects any gram.
-- Once loads and unloads have been canceled, something that was loaded and then unloaded from the
-  same place changes no later weight, range or verdict from the packed file. That such a plan still
-  gets its verdicts, and that the original's columns don't change either, is only tested.
-- No line of a plan that's been read takes off more than is on board, not counting fuel.
-- In a file that passes `pack`'s check, each of the source's index values and levels' arms is within
-  the recorded tolerance, which is no looser than the source's, and each level has its exact weight.
-- When a burn gets a verdict from a packed file, it's `check`'s on the first gram that `check`
-  rejects, or on the last gram if there's none.
+
+Of a file that passes `pack`'s check:
+- Its envelopes admit no point that the originals reject.
+- It never accepts a load that the original rejects, when the load is worked out exactly from the
+  source's index values and tanks. That includes loads with unloads, and every gram of a burn.
+- A load's true center of gravity is in the range that's worked out. Rounding that range for the
+  report only widens it.
+- Each index value and each level's arm is within the recorded tolerance, which is no looser than
+  the source's. Each level has its exact weight.
+
+Of checking a plan:
+- No `unload` takes off more than is on board, not counting fuel.
+- The last stage comes after all of the plan's loads, unloads and fuel.
+- Loading something and then unloading it from the same place changes no later weight, range or
+  verdict from the packed file. That the plan still gets its verdicts, and that the original's
+  columns don't change either, is only tested.
+- The packed file judges a burn as `check` would judge each gram of it. The verdict is on the first
+  gram that's rejected, or on the last gram if none is.
 - Rounding never narrows a packed tank's range of moments, and widens it by at most 0.000001 kg·mm
   each way.
-- Every envelope that's read from a source, and every packed one that passes the test, runs
-  counterclockwise and never crosses or touches itself.
-- Nothing is ever saved but bytes that passed `pack`'s check, and only after the system has said
-  that the output isn't any of the sources.
-- A plan's last stage comes after all of its loads, unloads and fuel. When `check` gives verdicts,
-  its result is success just if the packed file accepts every stage, and passes `pack`'s check
-  against any sources that were named. Working out what each tank holds at each stage, and handing
-  that and the stage's loads to the onboard unit's part, is only tested.
-- Given an envelope and its packed vertices, the ones that are picked for a warning are just those
-  that moved far. That `pack` then prints a line for each, in order, is only tested.
+- When `check` gives verdicts, it succeeds just if the packed file accepts every stage, and passes
+  `pack`'s check against any sources that were named.
+
+Of packing:
+- Every envelope that's been read from a source, or packed, runs counterclockwise and never crosses
+  or touches itself.
+- `pack` saves only bytes that passed its check, and only after the system has said that the output
+  isn't any of the sources that it was given.
+- The vertices that are picked for a warning are just those that moved far. That `pack` looks at
+  every envelope, and prints a line for each such vertex, in order, is only tested.
+
+Of the onboard unit's part:
 - A file whose length, version or counts disagree is refused before its checksum, names or values
   are looked at.
-- The onboard unit's part, opening a file and checking a load or a burn, never allocates, frees or
-  crashes, and always finishes, whatever the bytes are. How soon a burn finishes is only tested.
+- Opening a file and checking a load or a burn never allocates, frees or crashes, and always
+  finishes, whatever the bytes are. How soon a burn finishes is only tested. Totaling each
+  position's loads and unloads is left to the caller, and `envtab check` uses the heap for that.
 
 **Where the proofs stop.** They begin at the numbers that were read from the text, and end at the
-verdicts, before those are printed. They take a polygon's inside to be its edges and the points that
-they wind around. A program that refused every source, file or load would satisfy them too.
+verdicts, before those are printed. One step in between is only tested: that each stage is judged on
+the right things. Those are the envelope and any burn that it names, the loads and unloads above it
+(totaled by position), and what each tank holds by then.
+
+The proofs take a polygon's inside to be its edges and the points that they wind around. A program
+that refused every source, file or load would satisfy them too.
 
 **Only tested.**
 - That the proofs' terms mean what they should: what a float's bits stand for, where each value is
