@@ -156,6 +156,24 @@ test "pack writes over none of its sources" with scenarios {
   })
 }
 
+const not_packed = "it isn't a packed file, so it won't be replaced"
+
+test "a source that's taken for the output is left as it was" with scenarios {
+  with_tool(() => {
+    expect run_command("pack -o tables envelopes") == refusal("tables: {not_packed}")
+    expect run_command("pack -o envelopes tables") == refusal("envelopes: {not_packed}")
+    expect read_file("envelopes") == envelopes and read_file("tables") == tables
+  })
+}
+
+test "an empty file or a damaged packed one is replaced" with scenarios {
+  with_tool(() => {
+    write_file("out", each("", "PENV", "PENV, cut short"))
+    expect run_command("pack small -o out").exit_code == 0
+    expect read_file_bytes("out") == small_file()
+  })
+}
+
 test "unpacking and repacking gives back the same bytes" with scenarios {
   with_tool(() => {
     expect run_command("pack tables envelopes -o first").exit_code == 0
