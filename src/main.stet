@@ -14,6 +14,18 @@ import ./warnings
 
 // The only thing that's ever written is what the packer returned, which it has checked.
 claim before io.save(_, bytes, _) { last packer.pack returned packed and packed == bytes }
+
+// Whatever a file holds, it's only replaced if that's nothing, or begins as a packed file does.
+claim before io.save(path, _, _) {
+  is_standard_stream(path)
+    or (last io.stat(looked_at) returned found
+      and looked_at == path
+      and (found?.kind != :file or found?.size == 0))
+    or every contents: List<u8> {
+      if io.holds(path.display(), contents) { contents.starts_with("PENV") }
+    }
+}
+
 claim never uses files except [files.read, io.save]
 claim never uses io.save except [pack]
 
@@ -75,6 +87,13 @@ fn unpacked_text(file: cli.File, opened: Image) -> Text {
   unpacker.unpack(opened) catch _ {
     fail trouble(file, "refused: no source packs to these bytes")
   }
+}
+
+// `io.save` adds to these, and doesn't replace a file that they're redirected to.
+fn is_standard_stream(path: Path) -> Bool {
+  text = path.display()
+  names = text.split('/').filter(name => name is not "" | ".")
+  text.starts_with("/") and names is ["dev", "stdout" | "stderr"] | ["dev", "fd", "1" | "2"]
 }
 
 fn pack(sources: Sources, out: cli.File) -> u8 {

@@ -174,6 +174,24 @@ test "an empty file or a damaged packed one is replaced" with scenarios {
   })
 }
 
+type Start = Int where 0 <= it <= 4
+
+test "a file is replaced just if it's empty, or begins as a packed one does" (
+  start: Start,
+  rest: List<u8>,
+) with scenarios {
+  held = concat(["PENV"[..start], rest])
+  with_tool(() => {
+    write_file("out", held)
+    result = run_command("pack small -o out")
+    if held is [] | ['P', 'E', 'N', 'V', ..] {
+      expect result.exit_code == 0 and read_file_bytes("out") == small_file()
+    } else {
+      expect result == refusal("out: {not_packed}") and read_file_bytes("out") == held
+    }
+  })
+}
+
 test "unpacking and repacking gives back the same bytes" with scenarios {
   with_tool(() => {
     expect run_command("pack tables envelopes -o first").exit_code == 0
