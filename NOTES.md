@@ -29,6 +29,7 @@ None.
     as if it had never been loaded.
 14. Sources pack to the bytes that they did before there was `unload`, and a plan without one gets
     the same answers.
+15. `pack` never replaces a file that has something in it, unless it begins as a packed one does.
 
 ## Other rules
 - A packed file is for one aircraft type, and has at least one envelope. Sources and plans that
@@ -83,7 +84,9 @@ None.
   2. It fails a file that isn't a vertex-by-vertex inward rounding, even if the file is inside the
   source anyway.
 - A file with tanks is still version 1. A unit from before there were tanks refuses it.
-- `pack` replaces its output all at once, and refuses to write over one of its sources.
+- `pack` replaces its output all at once, and refuses to write over one of its sources. An output
+  that mustn't be replaced, or can't be read to find out, is reported ahead of any mistake in a
+  source. Standard output, standard error and devices are written whatever they hold.
 - The onboard unit needn't detect tampering, and the checksum only catches accidents. `check` trusts
   a well-formed file as the unit does, unless it's given the sources. `unpack` also refuses one that
   `pack` couldn't have written.

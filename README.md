@@ -11,6 +11,9 @@ that the original rejects. The made-up airliner in examples/ takes 260 bytes, or
     out/envtab compare out/nb180.bin examples/envelopes.txt examples/tables.txt
     out/envtab unpack out/nb180.bin
 
+`pack` only replaces a file that's empty or begins with `PENV`, as every packed file does. So if the
+output's name is forgotten, the source that takes its place is left as it was.
+
 A vertex at a spike can move far, even if the spike is tiny. That's safe, but good loads are then
 rejected. So `pack` warns, on standard error, of each vertex that moves by more than 1/100 of its
 envelope's span in weight or in arm. It still writes the file, and exits with 0.
@@ -190,6 +193,9 @@ Of packing:
   or touches itself.
 - `pack` saves only bytes that passed its check, and only after the system has said that the output
   isn't any of the sources that it was given.
+- It saves over a file only after finding that it's empty or begins with `PENV`. Another program
+  could still write the file in the instant after that. Telling standard output and standard error
+  from a file, by their names, is only tested.
 - The vertices that are picked for a warning are just those that moved far. That `pack` looks at
   every envelope, and prints a line for each such vertex, in order, is only tested.
 

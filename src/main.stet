@@ -89,13 +89,6 @@ fn unpacked_text(file: cli.File, opened: Image) -> Text {
   }
 }
 
-// `io.save` adds to these, and doesn't replace a file that they're redirected to.
-fn is_standard_stream(path: Path) -> Bool {
-  text = path.display()
-  names = text.split('/').filter(name => name is not "" | ".")
-  text.starts_with("/") and names is ["dev", "stdout" | "stderr"] | ["dev", "fd", "1" | "2"]
-}
-
 fn pack(sources: Sources, out: cli.File) -> u8 {
   // `out` may be standard output, where anything else would spoil the file.
   claim never uses Stdout
@@ -112,14 +105,35 @@ fn pack(sources: Sources, out: cli.File) -> u8 {
     if io.is_same_file(file.path(), out.path()) { fail trouble(out, "it's one of the sources") }
   }
 
+  check_replaceable(out)
   aircraft = read_sources(sources)
   bytes = packer.pack(aircraft) catch reason { fail Trouble { message: "{reason}" } }
   far_moves = warnings.far_moves(aircraft, open(out, bytes))
+  check_replaceable(out)  // It may have been written during the seconds that packing can take.
   io.save(out.path(), bytes)
 
   for warning in far_moves { io.print_error(warning) }
   io.print_error("{aircraft.name}: {contents(aircraft)} in {bytes.size} bytes")
   0
+}
+
+fn check_replaceable(out: cli.File) {
+  if is_standard_stream(out.path()) { return }
+  found = io.stat(out.path()) else return
+  if found.kind is not :file or found.size == 0 { return }
+  if io.open(out.path()).read_exact(0, image.magic.size) is some(start)
+      and start == image.magic.bytes {
+    return
+  }
+
+  fail trouble(out, "it isn't a packed file, so it won't be replaced")
+}
+
+// `io.save` adds to these, and doesn't replace a file that they're redirected to.
+fn is_standard_stream(path: Path) -> Bool {
+  text = path.display()
+  names = text.split('/').filter(name => name is not "" | ".")
+  text.starts_with("/") and names is ["dev", "stdout" | "stderr"] | ["dev", "fd", "1" | "2"]
 }
 
 fn contents(aircraft: Aircraft) -> Text {

@@ -42,6 +42,12 @@ expect_exit 0 "$PROGRAM" pack unpacked.txt -o /dev/stdout
 cmp nb180.env out
 "$PROGRAM" pack unpacked.txt -o /dev/stdout | cmp nb180.env -
 
+# What's already been written there stays.
+for stream in /dev/stdout /dev/fd/1 /dev/./stdout; do
+  { echo heading; "$PROGRAM" pack unpacked.txt -o $stream; } > out
+  { echo heading; cat nb180.env; } | cmp out -
+done
+
 head -c 200 nb180.env > short.env
 expect_exit 2 "$PROGRAM" unpack short.env
 expect_text err 'its length'
@@ -58,6 +64,17 @@ for link in soft hard; do
   expect_text err 'one of the sources'
   cmp $link "$examples/tables.txt"
 done
+
+# Nor is a source that wasn't given replaced, by any of its names.
+for name in tables.txt soft hard /dev/fd/3; do
+  code=0
+  "$PROGRAM" pack "$examples/envelopes.txt" -o $name >> tables.txt 3>> tables.txt 2> err || code=$?
+  test $code -eq 2
+  expect_text err "$name: it isn't a packed file"
+  cmp $name "$examples/tables.txt" 3< tables.txt
+done
+
+expect_exit 0 "$PROGRAM" pack "$examples/envelopes.txt" -o /dev/null
 
 expect_exit 2 "$PROGRAM" pack missing -o other.env
 expect_text err 'no such file or folder'
