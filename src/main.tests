@@ -1009,3 +1009,50 @@ test "the README's flight with a stop is accepted, unless its plan was cut short
     }
   })
 }
+
+test "an unload from a position where nothing was loaded gets a warning" with scenarios {
+  with_packed(() => {
+    expect checked_flight("""
+      load 42600 at 18850
+      load 2200 in hold fwd
+      load 500 in cabin 11
+      unload 500 in cabin 1
+      check zero-fuel
+      """)
+      == CommandResult {
+        stdout: """
+          envelope   weight kg  CG mm from         to  packed
+          zero-fuel  44800.000   18662.350  18663.065  accepted
+
+          """,
+        stderr: "warning: line 5: 500.000 kg more has left cabin 1 than was loaded there\n",
+      }
+  })
+}
+
+test "a warning has the whole shortfall at its line, even if it's made up later" with scenarios {
+  with_packed(() => {
+    expect checked_flight("""
+      load 42600 at 18850
+      load 300 in hold aft
+      unload 320 in hold aft
+      check zero-fuel
+      unload 10.5 in hold aft
+      load 400 in hold aft
+      check zero-fuel
+      """)
+      == CommandResult {
+        stdout: """
+          envelope   weight kg  CG mm from         to  packed
+          zero-fuel  42580.000   18847.400  18847.406  accepted
+          zero-fuel  42969.500   18897.504  18897.591  accepted
+
+          """,
+        stderr: """
+          warning: line 4: 20.000 kg more has left hold aft than was loaded there
+          warning: line 6: 30.500 kg more has left hold aft than was loaded there
+
+          """,
+      }
+  })
+}
