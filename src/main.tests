@@ -1056,3 +1056,59 @@ test "a warning has the whole shortfall at its line, even if it's made up later"
       }
   })
 }
+
+// Positions that share a table, a name or an arm are still different positions.
+const twins = """
+  aircraft X
+  envelope e
+  vertex 1 0
+  vertex 1 9
+  vertex 9 5
+  table t tolerance 0
+  position a 5
+  position b 5
+  table u tolerance 0
+  position a 5
+  end
+  """
+
+table Spot | words: Str {
+  t_a      | "in t a"
+  t_b      | "in t b"
+  u_a      | "in u a"
+  arm      | "at 5"
+}
+
+type Kilograms = Int where 0 <= it <= 3
+data Move { is_unload: Bool, weight: Kilograms, spot: Spot, is_checked: Bool }
+
+test "an unload gets a warning just if it takes weight from a position and leaves it short" (
+  moves: List<Move>,
+  has_source: Bool,
+) with scenarios {
+  var steps: List<Text> = ["aircraft X", "load 1e6 at 0"], expected = "", held = [0; 4]
+  for move in moves {
+    steps.push("{if move.is_unload { "unload" } else { "load" }} {move.weight} {move.spot.words}")
+    held[Int(move.spot)] += if move.is_unload { -move.weight } else { move.weight }
+    missing = -held[Int(move.spot)]
+    if move.is_unload and move.weight > 0 and move.spot is not :arm and missing > 0 {
+      expected.add("warning: line {steps.size}: {missing}.000 kg more has left ")
+      expected.add("{move.spot.words.trim_prefix("in ")} than was loaded there\n")
+    }
+
+    if move.is_checked { steps.append(["", "check e"]) }
+  }
+
+  arguments = if has_source { "check packed plan twins" } else { "check packed plan" }
+  with_tool(() => {
+    write_file("twins", twins)
+    expect run_command("pack twins -o packed").exit_code == 0
+    write_file("plan", "{steps.join("\n")}\ncheck e\nend")
+    expect run_command(arguments).stderr == expected
+
+    // A plan that's refused gets none, even at its last line.
+    write_file("plan", "{steps.join("\n")}\ncheck f\nend")
+    expect run_command(arguments)
+      == refusal("plan: line {steps.size + 1}: there's no such envelope")
+  })
+}
