@@ -30,6 +30,7 @@ None.
 14. Sources pack to the bytes that they did before there was `unload`, and a plan without one gets
     the same answers.
 15. `pack` never replaces a file that has something in it, unless it begins as a packed one does.
+16. An `unload` gets a warning just if it takes weight from a position and leaves it short.
 
 ## Other rules
 - A packed file is for one aircraft type, and has at least one envelope. Sources and plans that
@@ -73,6 +74,8 @@ None.
   of any unknown name or mistake with a tank, even one on an earlier line.
 - A table's tolerance counts on the difference between what's been loaded and unloaded at each
   position. Two positions never cancel, even if they have the same arm.
+- A plan's warnings come before its rows. Only what's been loaded at the position above that line
+  counts, and a load at the same arm doesn't.
 - An `unload` may leave the center of gravity far beyond any arm, or leave a moment with no weight
   but fuel. Such a stage gets its row like any other.
 - A plan is refused if it names an unknown tank, even for 0 kg, gives a negative amount, overfills a

@@ -154,6 +154,13 @@ With the same packed file, `out/envtab check out/nb180.bin examples/stop.txt` pr
 The range allows for a table's tolerance on just the difference between what's been loaded and
 unloaded at each position, so a load that has left no longer widens it.
 
+If more has left a position than was loaded there, that's either equipment or a mistyped line. So
+`check` warns, on standard error, at each `unload` of more than 0 kg that leaves its position short,
+with the whole shortfall at that line. The rows and the exit code don't change. An `unload` at an
+arm never warns, and nor does a plan that's refused.
+
+    warning: line 5: 500.000 kg more has left cabin 1 than was loaded there
+
 The onboard unit's part takes an unload as an item with a negative weight. Give it each position's
 total as one item, or the range will be wider than it need be, though still safe. If unloads leave a
 moment that's too large for a verdict's `band`, the load is rejected, and `excess` has the moment.
@@ -177,6 +184,9 @@ Of a file that passes `pack`'s check:
 
 Of checking a plan:
 - No `unload` takes off more than is on board, not counting fuel.
+- The unloads that are picked for a warning are just those that take weight from a position and
+  leave it short, in order, each with its whole shortfall. That each is printed with its line's
+  number, unless the plan is refused, is only tested.
 - The last stage comes after all of the plan's loads, unloads and fuel.
 - Loading something and then unloading it from the same place changes no later weight, range or
   verdict from the packed file. That the plan still gets its verdicts, and that the original's

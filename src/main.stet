@@ -179,6 +179,7 @@ fn check(packed: cli.File, plan_file: cli.File, sources: [cli.File]) -> u8 {
     fail trouble(plan_file, "{mistake}")
   }
 
+  for warning in warnings.short_unloads(planned) { io.print_error(warning) }
   first = shifts else return print(verdicts)
   print(Report {
     text: "{first.text}\n{verdicts.text}",

@@ -940,6 +940,7 @@ test "an unload needn't match a load" with scenarios {
           normal      891.000     913.832  914.013  accepted
 
           """,
+        stderr: "warning: line 4: 14.000 kg more has left kit raft than was loaded there\n",
       }
   })
 }

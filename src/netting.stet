@@ -37,6 +37,23 @@ pub fn netted(items: [Item]) -> List<Item> fails Uncheckable {
   net
 }
 
+// For each item, the weight at its place once it's been loaded or unloaded.
+pub fn running_weights(items: [Item]) -> List<i128> {
+  claim result.size == items.size
+  claim every at, item in items { result[at] == weight_at(items[..at + 1], item.place) }
+
+  var weights = List<i128>(), held = Map<Place, i128>()
+  for at, item in items {
+    invariant every place: Place { (held.get(place) else 0) == weight_at(items[..at], place) }
+
+    weight = (held.get(item.place) else 0) + item.weight
+    held[item.place] = weight
+    weights.push(weight)
+  }
+
+  weights
+}
+
 pub spec fn weight_at(items: [Item], place: Place) -> Int {
   items.sum(item => if item.place == place { item.weight } else { 0 })
 }

@@ -1,6 +1,10 @@
-// Finds the vertices that moved far in packing. That's safe, but it rejects loads that were good.
+// Finds what's allowed, but may not be what was meant: a vertex that moved far in packing, which
+// rejects loads that were good, and an unload of what was never loaded, which may be mistyped.
 import ./amount { fixed, signed }
 import ./image { Image }
+import ./load { Item }
+import ./netting { running_weights, weight_at }
+import ./plan { Plan }
 import ./polygon { Point }
 import ./source { Aircraft }
 
@@ -54,4 +58,42 @@ fn warning(envelope: Str, from: Point, to: Point) -> Text {
   place = "{fixed(from.weight)} kg, {fixed(from.arm)} mm"
   shifts = "{signed(to.weight - from.weight)} kg and {signed(to.arm - from.arm)} mm"
   "warning: envelope {envelope}: the vertex at {place} moved far, by {shifts}"
+}
+
+// One line for each unload that leaves its position short, in the plan's order.
+pub fn short_unloads(planned: Plan) -> List<Text> {
+  shortfalls(planned.items).map(found => {
+    :position(table, name) = planned.items[found.at].place else panic("only a position is short")
+    excess = "{fixed(found.weight)} kg more has left {table} {name} than was loaded there"
+    "warning: line {planned.item_lines[found.at]}: {excess}"
+  })
+}
+
+// An item's index, and all that its position is short by after it.
+data Shortfall { at: Size, weight: i128 }
+
+spec fn leaves_short(items: [Item], at: Int) -> Bool {
+  items.get(at) is some(item)
+    and item.weight < 0
+    and item.place is :position(_, _)
+    and weight_at(items[..at + 1], item.place) < 0
+}
+
+fn shortfalls(items: [Item]) -> List<Shortfall> {
+  claim result.map(found => Int(found.at))
+    == range_list(0, items.size).filter(at => leaves_short(items, at))
+  claim every found in result {
+    found.at < items.size
+      and found.weight == -weight_at(items[..found.at + 1], items[found.at].place)
+  }
+
+  weights = running_weights(items)
+  var found = List<Shortfall>()
+  for at, item in items {
+    if item.weight < 0 and item.place is :position(_, _) and weights[at] < 0 {
+      found.push(Shortfall { at, weight: -weights[at] })
+    }
+  }
+
+  found
 }
