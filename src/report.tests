@@ -130,3 +130,23 @@ test "a load that comes and goes leaves the later rows as if it had never been l
   steps.insert(times.1 % (leaves + 1), "load {short(weight)} {spot.words}")
   expect checked(steps.join("\n") + later) == without
 }
+
+test "each stage gets the row that it would get as a plan's only one" (
+  changes: List<(Change, Bool)>,
+) {
+  var above = "load 0.3 at 0\nfuel 0.2 in t\n", whole = copy above, on_board = 300
+  var expected = List<Text>()
+  for (change, is_burn) in changes + [(Change { is_unload: false, weight: 0, spot: :aft }, false)] {
+    weight = if change.is_unload { min(change.weight, on_board) } else { change.weight }
+    on_board += if change.is_unload { -weight } else { weight }
+    line =
+      "{if change.is_unload { "unload" } else { "load" }} {short(weight)} {change.spot.words}\n"
+    stage = if is_burn { "burn 0.1 from t within e\n" } else { "check e\n" }
+    above.add(line)
+    whole.add("{line}{stage}")
+    expected.push(last_row("{above}{stage}"))
+    if is_burn { whole.add("fuel 0.1 in t\n") }
+  }
+
+  expect checked(whole).text.lines()[1..].map(row => row.words().list().join(" ")) == expected
+}

@@ -32,3 +32,37 @@ for sources in '' source; do
   flights 8 $sources > all
   cat first first first first first first first first | cmp all -
 done
+
+# Repeats some lines 100,000 times, and looks for a pattern in the last row. In the lines, SEAT is
+# each seat in turn, and ARM is never the same twice.
+expect_quick() {
+  awk -v lines="$1" 'BEGIN {
+    print "aircraft X\nload 280000 at 36000"
+    split(lines, each, ",")
+    for (i = 0; i < 100000; i++) {
+      for (n = 1; n in each; n++) {
+        count = split(each[n], words, " ")
+        for (w = 1; w <= count; w++) {
+          word = words[w] == "SEAT" ? i % 850 : words[w] == "ARM" ? 35000000 + i "e-3" : words[w]
+          printf "%s%s", word, w < count ? " " : "\n"
+        }
+      }
+    }
+    print "end"
+  }' > plan
+  for sources in '' source; do
+    timeout 20 "$PROGRAM" check packed plan $sources > out 2> warnings
+    test "$(grep -c '^e ' out)" -eq 100000
+    tail -n 1 out | grep -E -- "$2"
+  done
+}
+
+# Every kind of line, before every kind of stage.
+for stage in 'check e' 'fuel 9 in t,burn 9 from t within e'; do
+  expect_quick "$stage" ' 280000.000 .* accepted'
+  expect_quick "load 1 at ARM,$stage" ' 380000.000 .* accepted'
+  expect_quick "unload 0.1 at ARM,$stage" ' 270000.000 .* accepted'
+  expect_quick "load 1 in seats SEAT,$stage" ' 380000.000 .* accepted'
+  expect_quick "unload 0.1 in seats SEAT,$stage" ' 270000.000 .* accepted'
+  test "$(wc -l < warnings)" -eq 100000
+done
