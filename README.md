@@ -191,6 +191,8 @@ Of checking a plan:
 - Loading something and then unloading it from the same place changes no later weight, range or
   verdict from the packed file. That the plan still gets its verdicts, and that the original's
   columns don't change either, is only tested.
+- The running totals that a stage is weighed from give the verdict that the onboard unit gives for
+  each position's total, if both give one.
 - The packed file judges a burn as `check` would judge each gram of it. The verdict is on the first
   gram that's rejected, or on the last gram if none is.
 - Rounding never narrows a packed tank's range of moments, and widens it by at most 0.000001 kg·mm
@@ -218,8 +220,8 @@ Of the onboard unit's part:
 
 **Where the proofs stop.** They begin at the numbers that were read from the text, and end at the
 verdicts, before those are printed. One step in between is only tested: that each stage is judged on
-the right things. Those are the envelope and any burn that it names, the loads and unloads above it
-(totaled by position), and what each tank holds by then.
+the right things. Those are the envelope and any burn that it names, the loads and unloads above it,
+and what each tank holds by then.
 
 The proofs take a polygon's inside to be its edges and the points that they wind around. A program
 that refused every source, file or load would satisfy them too.
@@ -233,6 +235,8 @@ that refused every source, file or load would satisfy them too.
 - The original's verdict on a whole burn, which is only shown. It's compared with trying every gram.
 - That a burn of 50,000,000 kg is quick, along a limit or through the largest files. test/burns.sh
   allows each 10 seconds, and each takes under half of one.
+- That a plan's time only grows with its length. test/flights.sh allows 20 seconds for 100,000
+  stages, which take about one.
 - That sources and plans are read correctly, that each command works on the files that it was
   given, and that the reports, messages and exit codes come out right.
 - That a source or a plan that was cut short is refused. The examples are cut at every byte.

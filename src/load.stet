@@ -10,6 +10,9 @@ pub data Item { weight: Int, place: Place }
 // Items' total moment, in gram-micrometers. It would take 2^46 lines of a plan to fill this.
 pub type ItemsMoment = i128 where -(1 << 126) <= it <= 1 << 126
 
+// Items' total weight, in grams. No list is long enough to fill this.
+pub type ItemsWeight = i128 where -(1 << 120) <= it <= 1 << 120
+
 // All that a tank holds. Its moment isn't the sum of its portions', so a tank is listed only once.
 pub data Fuel { tank: Str, weight: Weight }
 

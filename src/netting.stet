@@ -1,40 +1,68 @@
 // A position has one arm, whatever its error is. So what's loaded and unloaded there has to cancel
 // before the table's tolerance is allowed for, or a load that had left would still widen the range.
-import ./load { Item, Place, Uncheckable }
+import ./image { Image }
+import ./load { Item, Place }
+import ./onboard { Totals, arms_at }
 
-// Moves all the weight at each position to the first item that names it. Every item keeps its index
-// and its place, so one that's unknown is still found, and blamed on the right line.
-pub fn netted(items: [Item]) -> List<Item> fails Uncheckable {
-  claim if succeeds { is_netting_of(result, items) and is_netted(result) }
+// The totals before any item, and after each. They stop counting at an unknown position, which
+// `onboard.check` then finds.
+pub fn running_totals(file: Image, items: [Item]) -> List<Totals> {
+  claim result.size == items.size + 1
+  claim every count, totals in result { is_running_total(file, totals, items[..count]) }
 
-  var net = copy items, firsts = Map<(Str, Str), Size>()
+  weights = running_weights(items)
+  var totals = Totals {}, all: List<Totals> = [totals]
   for at, item in items {
-    invariant net.size == items.size
-      and every index, each in items { net[index].place == each.place }
-    invariant every later in at..items.size { net[later] == items[later] }
+    invariant all.size == at + 1 and all[at] == totals
+    invariant every count, earlier in all { is_running_total(file, earlier, items[..count]) }
 
-    // Weight only moves between items at the same position.
-    invariant is_same_load(net, items)
-    invariant every key, first in firsts {
-      first < at and net[first].place == :position(key.0, key.1)
+    if totals.count == at and arms_at(file, item.place) is some(arms) {
+      // What's at this place now counts in place of what was there.
+      (before, after) = (arms.moments(weights[at] - item.weight), arms.moments(weights[at]))
+      proof one_place_changes(file, items[..at], item)
+      prove items[..at + 1] == items[..at] + [item]
+      totals.count += 1
+      totals.weight += item.weight
+      totals.low += after.0 - before.0
+      totals.high += after.1 - before.1
     }
 
-    invariant every done in 0..at {
-      if net[done].place is :position(table, name) {
-        firsts.get((table, name)) is some(first) and (first == done or net[done].weight == 0)
-      }
-    }
-
-    :position(table, name) = item.place else continue
-    if firsts.get((table, name)) is some(first) {
-      net[first].weight = net[first].weight.checked_add(item.weight) else fail :too_heavy
-      net[at].weight = 0
-    } else {
-      firsts[(table, name)] = at
-    }
+    all.push(totals)
   }
 
-  net
+  all
+}
+
+pub spec fn is_running_total(file: Image, totals: Totals, items: [Item]) -> Bool {
+  are_net_totals(file, totals, items)
+    and (totals.count == items.size or arms_at(file, items[totals.count].place) is none)
+}
+
+// Whether these are the totals of as many items as they count, with each table's tolerance on just
+// the difference between what's been loaded and unloaded at each position.
+pub spec fn are_net_totals(file: Image, totals: Totals, items: [Item]) -> Bool {
+  totals.count <= items.size
+    and totals.weight == items[..totals.count].sum(item => item.weight)
+    and totals.low == least_net_moment(file, items[..totals.count])
+    and totals.high == greatest_net_moment(file, items[..totals.count])
+}
+
+pub spec fn least_net_moment(file: Image, items: [Item]) -> Int {
+  items.sum(item => item.weight * low_arm(file, items, item.place))
+}
+
+pub spec fn greatest_net_moment(file: Image, items: [Item]) -> Int {
+  items.sum(item => item.weight * high_arm(file, items, item.place))
+}
+
+pub spec fn low_arm(file: Image, items: [Item], place: Place) -> Int {
+  arms = arms_at(file, place) else return 0
+  if weight_at(items, place) < 0 { arms.greatest } else { arms.least }
+}
+
+pub spec fn high_arm(file: Image, items: [Item], place: Place) -> Int {
+  arms = arms_at(file, place) else return 0
+  if weight_at(items, place) < 0 { arms.least } else { arms.greatest }
 }
 
 // For each item, the weight at its place once it's been loaded or unloaded.
@@ -89,6 +117,44 @@ pub proof fn totals_agree(first: [Item], second: [Item], rate: fn(Place) -> Int)
   total_splits(first, place, rate)
   total_splits(second, place, rate)
   totals_agree(apart_from(first, place), apart_from(second, place), rate)
+}
+
+// A total is no greater than another if that's so at each place.
+pub proof fn totals_keep_order(items: [Item], lesser: fn(Place) -> Int, greater: fn(Place) -> Int) {
+  require every item in items {
+    weight_at(items, item.place) * lesser(item.place)
+      <= weight_at(items, item.place) * greater(item.place)
+  }
+
+  claim items.sum(item => item.weight * lesser(item.place))
+    <= items.sum(item => item.weight * greater(item.place))
+  decreases items.size
+
+  first = items.first() else return
+  total_splits(items, first.place, lesser)
+  total_splits(items, first.place, greater)
+  totals_keep_order(apart_from(items, first.place), lesser, greater)
+}
+
+proof fn one_place_changes(file: Image, items: [Item], item: Item) {
+  spec more = items + [item]
+  claim least_net_moment(file, more) - least_net_moment(file, items)
+    == weight_at(more, item.place) * low_arm(file, more, item.place)
+      - weight_at(items, item.place) * low_arm(file, items, item.place)
+  claim greatest_net_moment(file, more) - greatest_net_moment(file, items)
+    == weight_at(more, item.place) * high_arm(file, more, item.place)
+      - weight_at(items, item.place) * high_arm(file, items, item.place)
+
+  total_splits(items, item.place, place => low_arm(file, items, place))
+  total_splits(more, item.place, place => low_arm(file, more, place))
+  total_splits(items, item.place, place => high_arm(file, items, place))
+  total_splits(more, item.place, place => high_arm(file, more, place))
+  others = apart_from(items, item.place)
+  prove apart_from(more, item.place) == others
+  prove every other in others {
+    low_arm(file, more, other.place) == low_arm(file, items, other.place)
+      and high_arm(file, more, other.place) == high_arm(file, items, other.place)
+  }
 }
 
 spec fn apart_from(items: [Item], place: Place) -> [Item] {

@@ -3,7 +3,7 @@ import ./amount { Weight, max_amount }
 import ./band { Band, is_between, max_arm, max_couple, parts }
 import ./descent { first_rejected, is_covered }
 import ./image { Image, Section }
-import ./load { Burn, Fuel, Item, ItemsMoment, Place, Uncheckable }
+import ./load { Burn, Fuel, Item, ItemsMoment, ItemsWeight, Place, Uncheckable }
 import ./polygon { Balance }
 import ./ramp { Ramp, stretch_is_one_piece }
 
@@ -20,17 +20,31 @@ pub spec fn Verdict.holds(self, load: Balance) -> Bool {
     and is_between(@band.low + @excess.low * parts, load, @band.high + @excess.high * parts)
 }
 
+// The weight of the first `count` items, and their least and greatest moments.
+pub data Totals {
+  count: Size = 0,
+  weight: ItemsWeight = 0,
+  low: ItemsMoment = 0,
+  high: ItemsMoment = 0,
+}
+
 // Each arm may be off by its table's or its tank's tolerance, so the load is accepted only if it's
-// inside however those errors add up.
-pub fn check(file: Image, envelope: Str, items: [Item], fuel: [Fuel] = []) -> Verdict
-    fails Uncheckable {
+// inside however those errors add up. The items that `known` counts aren't weighed again.
+pub fn check(
+  file: Image,
+  envelope: Str,
+  items: [Item],
+  fuel: [Fuel] = [],
+  known: Totals = Totals {},
+) -> Verdict fails Uncheckable {
+  proved require known.count <= items.size
   claim never allocates
   claim never frees
   claim never panics
   claim terminates
 
   section = file.find(:envelope, envelope) else fail :unknown_envelope
-  (dry, excess) = weigh(file, items)
+  (dry, excess) = weigh(file, items, known)
   band = add_fuel(file, dry, fuel)
   if band.weight == 0 { fail :no_weight }
   Verdict { band, is_accepted: excess == no_excess and band.is_within(section), excess }
@@ -38,15 +52,22 @@ pub fn check(file: Image, envelope: Str, items: [Item], fuel: [Fuel] = []) -> Ve
 
 // Accepts a burn just if `check` would accept every gram of it, with `others` in the other tanks.
 // The band is at the first gram that's rejected, or else at the end.
-pub fn check_burn(file: Image, envelope: Str, items: [Item], others: [Fuel], burn: Burn) -> Verdict
-    fails Uncheckable {
+pub fn check_burn(
+  file: Image,
+  envelope: Str,
+  items: [Item],
+  others: [Fuel],
+  burn: Burn,
+  known: Totals = Totals {},
+) -> Verdict fails Uncheckable {
+  proved require known.count <= items.size
   claim never allocates
   claim never frees
   claim never panics
   claim terminates
 
   section = file.find(:envelope, envelope) else fail :unknown_envelope
-  (dry, excess) = weigh(file, items)
+  (dry, excess) = weigh(file, items, known)
   rest = add_fuel(file, dry, others)
   if others.any(other => other.tank == burn.tank) { fail :repeated_tank }
   if rest.weight + burn.end == 0 { fail :no_weight }
@@ -109,12 +130,17 @@ pub spec fn verdict_on(file: Image, envelope: Section, rest: Band, held: Fuel) -
   }
 }
 
-pub fn weigh(file: Image, items: [Item]) -> (Band, Excess) fails Uncheckable {
+pub fn weigh(file: Image, items: [Item], known: Totals) -> (Band, Excess) fails Uncheckable {
+  proved require known.count <= items.size
   claim if succeeds {
     (band, excess) = result
-    band.weight == items.sum(item => item.weight)
-      and band.low + parts * excess.low == parts * items.sum(item => least_moment(file, item))
-      and band.high + parts * excess.high == parts * items.sum(item => greatest_moment(file, item))
+    rest = items[known.count..]
+    every item in rest { arms_at(file, item.place) is not none }
+      and band.weight == known.weight + rest.sum(item => item.weight)
+      and band.low + parts * excess.low
+        == parts * (known.low + rest.sum(item => least_moment(file, item)))
+      and band.high + parts * excess.high
+        == parts * (known.high + rest.sum(item => greatest_moment(file, item)))
   }
 
   // There's an excess only if the moments can't go in the band, and then it has all of them.
@@ -127,28 +153,22 @@ pub fn weigh(file: Image, items: [Item]) -> (Band, Excess) fails Uncheckable {
           > band.weight * max_arm * parts + max_couple)
   }
 
-  var weight = i128(0), low: ItemsMoment = 0, high: ItemsMoment = 0
-  for at, item in items {
-    invariant low == items[..at].sum(done => least_moment(file, done))
-    invariant high == items[..at].sum(done => greatest_moment(file, done))
+  rest = items[known.count..]
+  var weight = i128(known.weight), low = known.low, high = known.high
+  for at, item in rest {
+    invariant low == known.low + rest[..at].sum(done => least_moment(file, done))
+    invariant high == known.high + rest[..at].sum(done => greatest_moment(file, done))
 
     arms = arms_at(file, item.place) else {
       // If nothing is taken off, a load that's too heavy already is the earlier mistake.
       if weight > max_amount and items.all(other => other.weight >= 0) { fail :too_heavy }
-      fail :unknown_position(at)
+      fail :unknown_position(known.count + at)
     }
 
     weight += item.weight
-
-    // Taking weight off leaves the least moment if its arm was the greatest.
-    (low_arm, high_arm) = if item.weight < 0 {
-      (arms.greatest, arms.least)
-    } else {
-      (arms.least, arms.greatest)
-    }
-
-    low = ItemsMoment.of(low + i128(item.weight) * low_arm) else fail :too_heavy
-    high = ItemsMoment.of(high + i128(item.weight) * high_arm) else fail :too_heavy
+    (least, greatest) = arms.moments(item.weight)
+    low = ItemsMoment.of(low + least) else fail :too_heavy
+    high = ItemsMoment.of(high + greatest) else fail :too_heavy
   }
 
   if weight < 0 { fail :negative_weight }
@@ -203,6 +223,13 @@ type Arm = Int where -max_arm <= it <= max_arm
 
 // The arms that the source may have had for a place.
 pub data Arms { least: Arm, greatest: Arm }
+
+// The least and the greatest moments of a weight here. Taking weight off leaves the least if its
+// arm was the greatest.
+pub fn Arms.moments(self, weight: ItemsWeight) -> (i128, i128) {
+  (forward, aft) = (weight * @least, weight * @greatest)
+  if weight < 0 { (aft, forward) } else { (forward, aft) }
+}
 
 pub fn arms_at(file: Image, place: Place) -> Arms? {
   match place {

@@ -1,16 +1,53 @@
 // The same load check, from the source's exact numbers.
 import ./amount { Amount, Weight }
 import ./exact { Exact }
-import ./load { Burn, Fuel, Item, ItemsMoment, Place, Uncheckable }
+import ./load { Burn, Fuel, Item, ItemsMoment, ItemsWeight, Place, Uncheckable }
 import ./polygon { Balance, Point, index_before }
 import ./source { Aircraft, Level }
 
 pub data Verdict { load: Exact, is_accepted: Bool }
 
-pub fn check(aircraft: Aircraft, envelope: Str, items: [Item], fuel: [Fuel] = []) -> Verdict
-    fails Uncheckable {
+// The weight and the moment of the first `count` items.
+pub data Totals { count: Size = 0, weight: ItemsWeight = 0, moment: ItemsMoment = 0 }
+
+pub spec fn Totals.are_of(self, aircraft: Aircraft, items: [Item]) -> Bool {
+  @count <= items.size
+    and @weight == items[..@count].sum(item => item.weight)
+    and @moment == items[..@count].sum(item => moment_of(aircraft, item))
+    and every item in items[..@count] { arm_at(aircraft, item.place) is not none }
+}
+
+// The totals before any item, and after each. They stop counting at an unknown position.
+pub fn running_totals(aircraft: Aircraft, items: [Item]) -> List<Totals> {
+  claim result.size == items.size + 1
+  claim every count, totals in result { totals.are_of(aircraft, items[..count]) }
+
+  var totals = Totals {}, all: List<Totals> = [totals]
+  for at, item in items {
+    if totals.count == at and arm_at(aircraft, item.place) is some(arm) {
+      totals.count += 1
+      totals.weight += item.weight
+      totals.moment += i128(item.weight) * arm
+    }
+
+    all.push(totals)
+  }
+
+  all
+}
+
+// The items that `known` counts aren't weighed again.
+pub fn check(
+  aircraft: Aircraft,
+  envelope: Str,
+  items: [Item],
+  fuel: [Fuel] = [],
+  known: Totals = Totals {},
+) -> Verdict fails Uncheckable {
+  proved require known.are_of(aircraft, items)
+
   limits = aircraft.envelopes.get(envelope) else fail :unknown_envelope
-  (weight, moment) = weigh(aircraft, items)
+  (weight, moment) = weigh(aircraft, items, known)
   load = add_fuel(aircraft, Exact(weight, moment), fuel)
   if load.weight == 0 { fail :no_weight }
   Verdict { is_accepted: load.is_within(limits.vertices), load }
@@ -23,9 +60,12 @@ pub fn accepts_burn(
   items: [Item],
   others: [Fuel],
   burn: Burn,
+  known: Totals = Totals {},
 ) -> Bool fails Uncheckable {
+  proved require known.are_of(aircraft, items)
+
   limits = aircraft.envelopes.get(envelope) else fail :unknown_envelope
-  (weight, moment) = weigh(aircraft, items)
+  (weight, moment) = weigh(aircraft, items, known)
   rest = add_fuel(aircraft, Exact(weight, moment), others)
   if rest.weight + burn.end == 0 { fail :no_weight }
 
@@ -74,15 +114,18 @@ fn Descent.after(self, drop: Int) -> Exact {
   @rest.plus(@stretch.at(@held - drop)) else panic("the burn's start wasn't too heavy")
 }
 
-pub fn weigh(aircraft: Aircraft, items: [Item]) -> (Weight, ItemsMoment) fails Uncheckable {
+pub fn weigh(aircraft: Aircraft, items: [Item], known: Totals) -> (Weight, ItemsMoment)
+    fails Uncheckable {
+  proved require known.are_of(aircraft, items)
   claim if succeeds {
     result.0 == items.sum(item => item.weight)
       and result.1 == items.sum(item => moment_of(aircraft, item))
       and every item in items { arm_at(aircraft, item.place) is not none }
   }
 
-  var weight = i128(0), moment: ItemsMoment = 0
-  for at, item in items {
+  var weight = i128(known.weight), moment = known.moment
+  for at in known.count..items.size {
+    item = items[at]
     arm = arm_at(aircraft, item.place) else fail :unknown_position(at)
     weight += item.weight
     moment = ItemsMoment.of(moment + i128(item.weight) * arm) else fail :too_heavy

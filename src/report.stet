@@ -4,8 +4,7 @@ import ./amount { fixed }
 import ./band { Band, parts }
 import ./fueling { Tanks }
 import ./image { Image }
-import ./load { Item }
-import ./netting { netted }
+import ./netting { is_running_total }
 import ./onboard { Excess }
 import ./original
 import ./plan { Plan, Stage }
@@ -17,7 +16,8 @@ pub data Report { text: Text, is_good: Bool }
 pub fn check(file: Image, planned: Plan, aircraft: read Aircraft?) -> Report {
   claim if succeeds {
     result.is_good == every at, stage in planned.stages {
-      packed_verdict(file, planned, stage, fueling.follow(file, planned)[at]).is_accepted
+      totals = netting.running_totals(file, planned.items)[stage.item_count]
+      packed_verdict(file, planned, stage, totals, fueling.follow(file, planned)[at]).is_accepted
     }
   }
 
@@ -25,9 +25,26 @@ pub fn check(file: Image, planned: Plan, aircraft: read Aircraft?) -> Report {
   if aircraft is not none { rows[0].append(["original CG mm", "original"]) }
 
   tanks = fueling.follow(file, planned)
+  totals = netting.running_totals(file, planned.items)
+  exact_totals = aircraft.map(given => original.running_totals(given, planned.items)) else []
   var is_good = true
   for at, stage in planned.stages {
-    verdicts = judge(file, aircraft, planned, stage, tanks[at]) catch reason {
+    // Both verdicts are on the same items and fuel.
+    verdicts = {
+      packed = packed_verdict(file, planned, stage, totals[stage.item_count], tanks[at])
+      exact = aircraft.map(given => {
+        exact_verdict(
+          given,
+          planned,
+          stage,
+          exact_totals[stage.item_count],
+          tanks[at],
+          packed.band.weight,
+        )
+      })
+
+      Verdicts { packed, exact }
+    } catch reason {
       fail planned.explain(stage, reason)
     }
 
@@ -44,25 +61,19 @@ pub fn check(file: Image, planned: Plan, aircraft: read Aircraft?) -> Report {
 
 data Verdicts { packed: onboard.Verdict, exact: original.Verdict? }
 
-// Both verdicts are on the same items and fuel. The original has no tolerance, so it takes the
-// items as the plan lists them.
-fn judge(
+fn packed_verdict(
   file: Image,
-  aircraft: read Aircraft?,
   planned: Plan,
   stage: Stage,
+  totals: onboard.Totals,
   tanks: Tanks,
-) -> Verdicts {
-  packed = packed_verdict(file, planned, stage, tanks)
-  given = aircraft else return Verdicts { packed, exact: none }
-  Verdicts { packed, exact: exact_verdict(given, planned, stage, tanks, packed.band.weight) }
-}
+) -> onboard.Verdict {
+  proved require stage.item_count <= planned.items.size
+    and is_running_total(file, totals, planned.items[..stage.item_count])
 
-fn packed_verdict(file: Image, planned: Plan, stage: Stage, tanks: Tanks) -> onboard.Verdict {
-  listed = planned.items_at(stage)
-  items: [Item] = if stage.has_unloaded { netted(listed) } else { listed }
-  burn = tanks.burn else return onboard.check(file, stage.envelope, items, tanks.fuel)
-  onboard.check_burn(file, stage.envelope, items, tanks.fuel, burn)
+  items = planned.items_at(stage)
+  burn = tanks.burn else return onboard.check(file, stage.envelope, items, tanks.fuel, totals)
+  onboard.check_burn(file, stage.envelope, items, tanks.fuel, burn, totals)
 }
 
 // For a burn, the load is the one at the row's weight, but the verdict is on all of the burn.
@@ -70,15 +81,20 @@ fn exact_verdict(
   aircraft: Aircraft,
   planned: Plan,
   stage: Stage,
+  totals: original.Totals,
   tanks: Tanks,
   row_weight: Int,
 ) -> original.Verdict {
-  items = planned.items_at(stage)
-  burn = tanks.burn else return original.check(aircraft, stage.envelope, items, tanks.fuel)
-  held = row_weight - items.sum(item => item.weight) - tanks.fuel.sum(other => Int(other.weight))
+  proved require stage.item_count <= planned.items.size
+    and totals.are_of(aircraft, planned.items[..stage.item_count])
+
+  (envelope, items) = (stage.envelope, planned.items_at(stage))
+  burn = tanks.burn else return original.check(aircraft, envelope, items, tanks.fuel, totals)
+  (dry_weight, _) = original.weigh(aircraft, items, totals)
+  held = row_weight - dry_weight - tanks.fuel.sum(other => Int(other.weight))
   original.Verdict {
-    load: original.check(aircraft, stage.envelope, items, tanks.fuel + [burn.at(held)]).load,
-    is_accepted: original.accepts_burn(aircraft, stage.envelope, items, tanks.fuel, burn),
+    load: original.check(aircraft, envelope, items, tanks.fuel + [burn.at(held)], totals).load,
+    is_accepted: original.accepts_burn(aircraft, envelope, items, tanks.fuel, burn, totals),
   }
 }
 

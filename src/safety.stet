@@ -5,7 +5,10 @@ import ./faithful { is_faithful, keeps_tank }
 import ./image { Image, Section }
 import ./inward { is_inward, moved_inward, packing_only_shrinks }
 import ./load { Burn, Fuel, Item }
-import ./netting { is_netting_of, totals_agree }
+import ./netting {
+  are_net_totals, greatest_net_moment, high_arm, is_netting_of, least_net_moment, low_arm,
+  totals_agree, totals_keep_order,
+}
 import ./nudge { Nudge, nudge_keeps_winding }
 import ./onboard { can_weigh, fuel_band, greatest_moment, least_moment }
 import ./original as exact
@@ -14,7 +17,8 @@ import ./ramp { is_close_around, levels_around, rounding_only_widens, scaled_mom
 import ./source { Aircraft }
 
 // A load that the packed file accepts is accepted by its source too. The source is given the items
-// as they're `listed`, and the packed file may be given them netted.
+// as they're `listed`, and the packed file may be given them netted. Either may be given the totals
+// of some of its items.
 pub proof fn accepted_load_is_safe(
   aircraft: Aircraft,
   file: Image,
@@ -22,27 +26,39 @@ pub proof fn accepted_load_is_safe(
   items: [Item],
   listed: [Item],
   fuel: [Fuel],
+  known: onboard.Totals,
+  exact_known: exact.Totals,
 ) {
   require is_faithful(aircraft, file), is_netting_of(items, listed)
-  claim if onboard.check(file, envelope, items, fuel) returns packed
-      and exact.check(aircraft, envelope, listed, fuel) returns truth {
+  require are_net_totals(file, known, items), exact_known.are_of(aircraft, listed)
+  claim if onboard.check(file, envelope, items, fuel, known) returns packed
+      and exact.check(aircraft, envelope, listed, fuel, exact_known) returns truth {
     truth.is_accepted or not packed.is_accepted
   }
 
   // The weight is the true one, and the true center of gravity is in the range that's reported.
-  claim if onboard.check(file, envelope, items, fuel) returns packed
-      and exact.check(aircraft, envelope, listed, fuel) returns truth {
+  claim if onboard.check(file, envelope, items, fuel, known) returns packed
+      and exact.check(aircraft, envelope, listed, fuel, exact_known) returns truth {
     packed.holds(truth.load.balance())
   }
 
-  if onboard.weigh(file, items) returns (band, excess)
-      and exact.weigh(aircraft, listed) returns (weight, moment) {
+  if onboard.weigh(file, items, known) returns (band, excess)
+      and exact.weigh(aircraft, listed, exact_known) returns (weight, moment) {
     netting_keeps_totals(aircraft, items, listed)
-    prove every item in items {
+    net_moment_is_bracketed(aircraft, file, items[..known.count])
+    prove every item in items[known.count..] {
       least_moment(file, item) <= exact.moment_of(aircraft, item) <= greatest_moment(file, item)
     } by {
       moment_is_bracketed(aircraft, file, item)
     }
+
+    (counted, rest) = (items[..known.count], items[known.count..])
+    prove moment
+      == counted.sum(item => exact.moment_of(aircraft, item))
+        + rest.sum(item => exact.moment_of(aircraft, item))
+    prove rest.sum(item => least_moment(file, item))
+      <= rest.sum(item => exact.moment_of(aircraft, item))
+      <= rest.sum(item => greatest_moment(file, item))
 
     dry = Balance { weight, numerator: moment, denominator: 1 }
     (low, high) = (band.low + excess.low * parts, band.high + excess.high * parts)
@@ -72,16 +88,19 @@ pub proof fn accepted_burn_is_safe(
   burn: Burn,
   held: Weight,
   fuel: [Fuel],
+  known: onboard.Totals,
+  exact_known: exact.Totals,
 ) {
   require is_faithful(aircraft, file), is_netting_of(items, listed), burn.end <= held <= burn.start
+  require are_net_totals(file, known, items), exact_known.are_of(aircraft, listed)
   require fuel == others + [burn.at(held)]
-  claim if onboard.check_burn(file, envelope, items, others, burn) returns packed
-      and exact.check(aircraft, envelope, listed, fuel) returns truth {
+  claim if onboard.check_burn(file, envelope, items, others, burn, known) returns packed
+      and exact.check(aircraft, envelope, listed, fuel, exact_known) returns truth {
     truth.is_accepted or not packed.is_accepted
   }
 
-  burn_is_checked_at_every_gram(file, envelope, items, others, burn, held, fuel)
-  accepted_load_is_safe(aircraft, file, envelope, items, listed, fuel)
+  burn_is_checked_at_every_gram(file, envelope, items, others, burn, held, fuel, known)
+  accepted_load_is_safe(aircraft, file, envelope, items, listed, fuel, known, exact_known)
 }
 
 // A burn gets `check`'s verdict on one of its grams, and `check` accepts every gram before that
@@ -94,21 +113,23 @@ pub proof fn burn_is_checked_at_every_gram(
   burn: Burn,
   held: Weight,
   fuel: [Fuel],
+  known: onboard.Totals,
 ) {
   require burn.end <= held <= burn.start, fuel == others + [burn.at(held)]
-  claim if onboard.check_burn(file, envelope, items, others, burn) returns verdict {
+  require are_net_totals(file, known, items)
+  claim if onboard.check_burn(file, envelope, items, others, burn, known) returns verdict {
     shown = verdict.band.weight - items.sum(item => item.weight) - others.sum(other => other.weight)
     burn.end <= shown <= burn.start
       and (shown == burn.end or not verdict.is_accepted)
       and if held >= shown {
-        onboard.check(file, envelope, items, fuel) returns gram
+        onboard.check(file, envelope, items, fuel, known) returns gram
           and if held == shown { gram == verdict } else { gram.is_accepted }
       }
   }
 
-  if onboard.check_burn(file, envelope, items, others, burn) returns _
+  if onboard.check_burn(file, envelope, items, others, burn, known) returns _
       and file.find(:envelope, envelope) is some(section)
-      and onboard.weigh(file, items) returns (dry, excess)
+      and onboard.weigh(file, items, known) returns (dry, excess)
       and onboard.add_fuel(file, dry, others) returns rest
       and (excess == onboard.no_excess or held == burn.start)
       and onboard.verdict_on(file, section, rest, burn.at(held)) is some(gram) {
@@ -120,7 +141,7 @@ pub proof fn burn_is_checked_at_every_gram(
     prove fuel.sum(each => fuel_band(file, each).high)
       == others.sum(each => fuel_band(file, each).high) + fuel_band(file, burn.at(held)).high
     prove onboard.add_fuel(file, dry, fuel) returns band and band == gram.band
-    prove onboard.check(file, envelope, items, fuel) returns found
+    prove onboard.check(file, envelope, items, fuel, known) returns found
       and found == onboard.Verdict {
         band: gram.band,
         is_accepted: gram.is_accepted and excess == onboard.no_excess,
@@ -165,6 +186,25 @@ proof fn netting_keeps_totals(aircraft: Aircraft, items: [Item], listed: [Item])
 
   totals_agree(items, listed, _ => 1)
   totals_agree(items, listed, place => exact.arm_at(aircraft, place) else 0)
+}
+
+proof fn net_moment_is_bracketed(aircraft: Aircraft, file: Image, items: [Item]) {
+  require is_faithful(aircraft, file)
+  require every item in items { exact.arm_at(aircraft, item.place) is not none }
+  claim least_net_moment(file, items)
+    <= items.sum(item => exact.moment_of(aircraft, item))
+    <= greatest_net_moment(file, items)
+
+  totals_keep_order(
+    items,
+    place => low_arm(file, items, place),
+    place => exact.arm_at(aircraft, place) else 0,
+  )
+  totals_keep_order(
+    items,
+    place => exact.arm_at(aircraft, place) else 0,
+    place => high_arm(file, items, place),
+  )
 }
 
 proof fn moment_is_bracketed(aircraft: Aircraft, file: Image, item: Item) {
