@@ -46,6 +46,38 @@ test "the search agrees with trying every float" (cells: List<(Cell, Cell)>) {
   }
 }
 
+// From this origin the weights' floats are 1 apart, and the arms' are 64 apart, so
+// most rows have no point for a corner, and many have none at all.
+test "so does a long search, in a polygon of many edges" (cells: List<(Cell, Cell)>) {
+  corners = grown_polygon(cells)
+  var vertices = List<Point>()
+  for at, to in corners {
+    from = corners[index_before(at, corners.size)]
+    for step in 0..4 {
+      vertices.push(Point {
+        weight: 5000 + 3 * (4 * from.weight + step * (to.weight - from.weight)),
+        arm: 70_000 + 7 * (4 * from.arm + step * (to.arm - from.arm)),
+      })
+    }
+  }
+
+  var floats = List<Point>()
+  for weight in 5000..5120 {
+    for arm in 70_016..70_300 by 64 { floats.push(Point { weight, arm }) }
+  }
+
+  floats.retain(point => contains_point(vertices, point))
+  grid = Grid.of(vertices, Point { weight: 5000, arm: 0 })
+  for at, vertex in vertices {
+    corner = corner_at(vertices, at)
+    candidates = floats.filter(point => corner.has_inside(point))
+    found = grid.round_inward(vertices, at).map(place => grid.point(place))
+    if found is some(point) { expect candidates.has(point) }
+    expect found.map(point => grid.distance(vertex, point))
+      == candidates.map(point => grid.distance(vertex, point)).min()
+  }
+}
+
 test "an airliner-sized polygon rounds inward, and then stays put" (
   cells: List<(Cell, Cell)>,
   extra: u16,

@@ -27,3 +27,14 @@ expect_quick() {
 triangle='37230 19500, 78000 19000, 37230 18430'
 expect_quick 10 '78000 0' 4000 "$triangle"
 expect_quick 10 '78000 0' 8000 "$triangle"
+
+# The origin is at a tip, at a level limit or in the middle, and the arms' floats are far apart. The
+# slowest of these takes a few seconds.
+sliver='37230 19040, 78000 19000, 37230 18960'
+airliner='37230 19180, 57900 19520, 78000 19310, 78000 18950, 53000 18430, 37230 18430'
+for origin in '37230 0' '57000 0' '78000 0'; do
+  expect_quick 20 "$origin" 8000 "$sliver"
+  expect_quick 20 "$origin" 3200 "$airliner"
+done
+
+expect_quick 20 '78000 0' 8000 '78000 19520, 78000 19000, 37230 18430'
