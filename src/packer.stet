@@ -5,6 +5,7 @@ import ./faithful { is_faithful }
 import ./float16 { Rank, bits_of, round_down, round_up, value_of }
 import ./image { Kind, max_file_size }
 import ./inward { is_inward, moved_inward }
+import ./outline { Outline }
 import ./polygon { Point }
 import ./rounding { Axis, Grid, GridPoint }
 import ./tangles { untangle }
@@ -73,14 +74,15 @@ fn put_envelope(edit bytes: List<u8>, name: Str, envelope: Envelope) fails Unpac
 }
 
 fn round_envelope(name: Str, original: [Point], grid: Grid) -> List<GridPoint> fails Unpackable {
+  outline = Outline(original)
   var separate = List<GridPoint>()
   for at, vertex in original {
-    separate.push(grid.round_inward(original, at) else fail :too_narrow(name, vertex))
+    separate.push(grid.round_inward(outline, at) else fail :too_narrow(name, vertex))
   }
 
   if is_inward(original, separate.map(place => grid.point(place))) { return separate }
 
-  joined = untangle(grid, original, separate)
+  joined = untangle(grid, outline, separate)
   packed = joined.map(place => grid.point(place))
   if is_inward(original, packed) { return joined }
   for at, vertex in original {

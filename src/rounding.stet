@@ -5,6 +5,7 @@
 // express, among those on the inner side of both of its edges.
 import ./amount { Amount }
 import ./float16 { Rank, round_down, round_toward_zero, round_up, value_of }
+import ./outline { Outline }
 import ./polygon { Point, contains_point, index_before, turn }
 
 // A float is more precise near zero, so each is an offset from an origin, which is a float too.
@@ -94,19 +95,19 @@ fn limit_at(from: Point, to: Point, weight: Int) -> i128 {
   if rise > 0 { from.arm + run.floor_div(rise) } else { from.arm - run.floor_div(-rise) }
 }
 
-// Returns none if there's no such point. `vertices` is a simple polygon, counterclockwise.
-pub fn Grid.round_inward(self, vertices: [Point], at: Int) -> GridPoint? {
-  @closest_inside(vertices, corner_at(vertices, at), i128.max_value())
+// Returns none if there's no such point. `outline` is a simple polygon, counterclockwise.
+pub fn Grid.round_inward(self, outline: Outline, at: Int) -> GridPoint? {
+  @closest_inside(outline, corner_at(outline.vertices, at), i128.max_value())
 }
 
 // How far a vertex may move in order to share a point, in the widest gaps between floats.
 const reach_in_gaps = 8
 
 // Returns one point for `count` vertices in a row, or none unless it's close to all of them.
-pub fn Grid.round_together(self, vertices: [Point], first: Int, count: Int) -> GridPoint? {
+pub fn Grid.round_together(self, outline: Outline, first: Int, count: Int) -> GridPoint? {
   reach = Point { weight: reach_in_gaps * @weights.gap(), arm: reach_in_gaps * @arms.gap() }
-  corner = corner_at(vertices, first, count)
-  found = try @closest_inside(vertices, corner, @distance(Point { weight: 0, arm: 0 }, reach))
+  corner = corner_at(outline.vertices, first, count)
+  found = try @closest_inside(outline, corner, @distance(Point { weight: 0, arm: 0 }, reach))
   point = @point(found)
   is_close = corner.edges[1..].all(((vertex, _)) => {
     (vertex.weight - point.weight).abs() <= reach.weight
@@ -117,7 +118,7 @@ pub fn Grid.round_together(self, vertices: [Point], first: Int, count: Int) -> G
 }
 
 // Looks only at points whose distance is less than `limit`.
-fn Grid.closest_inside(self, vertices: [Point], corner: Corner, limit: i128) -> GridPoint? {
+fn Grid.closest_inside(self, outline: Outline, corner: Corner, limit: i128) -> GridPoint? {
   middle = corner.middle
   var best: GridPoint? = none, best_distance = limit
 
@@ -141,6 +142,7 @@ fn Grid.closest_inside(self, vertices: [Point], corner: Corner, limit: i128) -> 
       point = Point { weight, arm: @arms.value(column) }
       distance = @distance(middle, point)
       if distance >= best_distance or not corner.has_inside(point) { continue }
+      vertices = outline.around(weight)
       if contains_point(vertices, point) {
         best = GridPoint { weight: row, arm: column }
         best_distance = distance

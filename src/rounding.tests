@@ -1,10 +1,10 @@
 import ./inward { is_inward }
-import ./shapes { Cell, grown_polygon, points }
+import ./shapes { Cell, cut_edges, grown_polygon, points }
 
 fn rounded(vertices: [Point], grid: Grid) -> List<Point> {
   List.filled_by(
     vertices.size,
-    at => grid.point(grid.round_inward(vertices, at) else panic("no room")),
+    at => grid.point(grid.round_inward(Outline(vertices), at) else panic("no room")),
   )
 }
 
@@ -24,7 +24,7 @@ test "a needle's tip moves as far as it has to" {
 
 test "an envelope that fits between the floats has no answer" {
   speck = points([(5001, 5001), (5001, 5003), (5003, 5002)])
-  expect Grid.of(speck, zero).round_inward(speck, 0) is none
+  expect Grid.of(speck, zero).round_inward(Outline(speck), 0) is none
 }
 
 test "the search agrees with trying every float" (cells: List<(Cell, Cell)>) {
@@ -39,7 +39,7 @@ test "the search agrees with trying every float" (cells: List<(Cell, Cell)>) {
     }
 
     candidates.retain(point => corner.has_inside(point) and contains_point(vertices, point))
-    found = grid.round_inward(vertices, at).map(place => grid.point(place))
+    found = grid.round_inward(Outline(vertices), at).map(place => grid.point(place))
     if found is some(point) { expect candidates.has(point) }
     expect found.map(point => grid.distance(vertex, point))
       == candidates.map(point => grid.distance(vertex, point)).min()
@@ -49,17 +49,8 @@ test "the search agrees with trying every float" (cells: List<(Cell, Cell)>) {
 // From this origin the weights' floats are 1 apart, and the arms' are 64 apart, so
 // most rows have no point for a corner, and many have none at all.
 test "so does a long search, in a polygon of many edges" (cells: List<(Cell, Cell)>) {
-  corners = grown_polygon(cells)
-  var vertices = List<Point>()
-  for at, to in corners {
-    from = corners[index_before(at, corners.size)]
-    for step in 0..4 {
-      vertices.push(Point {
-        weight: 5000 + 3 * (4 * from.weight + step * (to.weight - from.weight)),
-        arm: 70_000 + 7 * (4 * from.arm + step * (to.arm - from.arm)),
-      })
-    }
-  }
+  vertices = cut_edges(grown_polygon(cells), 4)
+    .map(cell => Point { weight: 5000 + 3 * cell.weight, arm: 70_000 + 7 * cell.arm })
 
   var floats = List<Point>()
   for weight in 5000..5120 {
@@ -71,7 +62,7 @@ test "so does a long search, in a polygon of many edges" (cells: List<(Cell, Cel
   for at, vertex in vertices {
     corner = corner_at(vertices, at)
     candidates = floats.filter(point => corner.has_inside(point))
-    found = grid.round_inward(vertices, at).map(place => grid.point(place))
+    found = grid.round_inward(Outline(vertices), at).map(place => grid.point(place))
     if found is some(point) { expect candidates.has(point) }
     expect found.map(point => grid.distance(vertex, point))
       == candidates.map(point => grid.distance(vertex, point)).min()

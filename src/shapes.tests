@@ -24,3 +24,14 @@ pub fn grown_polygon(cells: [(Cell, Cell)]) -> List<Point> {
   if is_clockwise(vertices) { vertices.reverse() }
   vertices
 }
+
+// The same shape, `count` times as large, with each edge cut into that many.
+pub fn cut_edges(corners: [Point], count: Int) -> List<Point> {
+  List.filled_by(corners.size * count, at => {
+    (from, to) = (corners[at / count], corners[(at / count + 1) % corners.size])
+    Point {
+      weight: count * from.weight + at % count * (to.weight - from.weight),
+      arm: count * from.arm + at % count * (to.arm - from.arm),
+    }
+  })
+}

@@ -2,6 +2,7 @@
 // few floats, its ends can pass each other, so that the edges around them cross. Such vertices are
 // given one point between them. Like rounding.stet, this only proposes.
 import ./inward { edge_moved_inward }
+import ./outline { Outline }
 import ./polygon { Point, edges_meet, index_before }
 import ./rounding { Grid, GridPoint }
 
@@ -13,7 +14,7 @@ data Run { first: Int, count: Int, place: GridPoint }
 const nearby_edges = 4
 
 // `places` has a point for each vertex, and so does the result.
-pub fn untangle(grid: Grid, vertices: [Point], places: [GridPoint]) -> List<GridPoint> {
+pub fn untangle(grid: Grid, outline: Outline, places: [GridPoint]) -> List<GridPoint> {
   var runs = List.filled_by(places.size, at => Run { first: at, count: 1, place: places[at] })
 
   // A join can make or mend a tangle beside it, so this goes around until a whole lap has none.
@@ -23,8 +24,8 @@ pub fn untangle(grid: Grid, vertices: [Point], places: [GridPoint]) -> List<Grid
     (first, count) = (runs[at].first, runs[at].count + runs[next].count)
     common: GridPoint? = if runs[at].place == runs[next].place {
       runs[at].place
-    } else if is_tangled(grid, vertices, runs, at) {
-      grid.round_together(vertices, first, count)
+    } else if is_tangled(grid, outline.vertices, runs, at) {
+      grid.round_together(outline, first, count)
     } else {
       none
     }
