@@ -30,17 +30,40 @@ fn Axis.gap(self) -> Int {
   max(@value(first + 1) - @value(first), @value(last) - @value(last - 1))
 }
 
-pub data Grid { weights: Axis, arms: Axis }
+// A row is one of the weights' floats, and a column is one of the arms'. No row before the first or
+// after the last has a point inside the envelope.
+pub data Grid { weights: Axis, arms: Axis, first_row: Rank, last_row: Rank }
+
 pub data GridPoint { weight: Rank, arm: Rank }
 
 pub fn Grid.of(vertices: [Point], origin: Point?) -> Grid {
-  Grid {
-    weights: Axis.of(
-      vertices.map(vertex => vertex.weight),
-      origin.map(point => Amount(point.weight)),
-    ),
+  weights =
+    Axis.of(vertices.map(vertex => vertex.weight), origin.map(point => Amount(point.weight)))
+  var grid = Grid {
+    weights,
     arms: Axis.of(vertices.map(vertex => vertex.arm), origin.map(point => Amount(point.arm))),
+    first_row: weights.round_up(weights.low),
+    last_row: weights.round_down(weights.high),
   }
+
+  // A tip can span thousands of empty rows, which each of its vertices would otherwise search.
+  outline = Outline(vertices)
+  while grid.first_row <= grid.last_row and grid.is_empty_at(outline, grid.first_row) {
+    grid.first_row += 1
+  }
+
+  while grid.first_row <= grid.last_row and grid.is_empty_at(outline, grid.last_row) {
+    grid.last_row -= 1
+  }
+
+  grid
+}
+
+fn Grid.is_empty_at(self, outline: Outline, row: Rank) -> Bool {
+  vertices = outline.around(@weights.value(row))
+  not @columns_at_limits(vertices, @weights.value(row)).any(column => {
+    contains_point(vertices, @point(GridPoint { weight: row, arm: column }))
+  })
 }
 
 pub fn Grid.point(self, at: GridPoint) -> Point {
@@ -123,10 +146,11 @@ fn Grid.closest_inside(self, outline: Outline, corner: Corner, limit: i128) -> G
   var best: GridPoint? = none, best_distance = limit
 
   // Takes the grid's weights in order of their distance, until none can do better.
-  var lighter = @weights.round_down(middle.weight), heavier = lighter + 1
+  start = @weights.round_down(middle.weight)
+  var lighter = min(start, @last_row), heavier = max(start + 1, @first_row)
   loop {
     (below, above) = (@weights.value(lighter), @weights.value(heavier))
-    (has_below, has_above) = (below >= @weights.low, above <= @weights.high)
+    (has_below, has_above) = (lighter >= @first_row, heavier <= @last_row)
     if not has_below and not has_above { return best }
 
     goes_down = has_below and (not has_above or middle.weight - below <= above - middle.weight)

@@ -22,6 +22,12 @@ test "a needle's tip moves as far as it has to" {
   expect rounded(needle, Grid.of(needle, zero))[0] == Point { weight: 5000, arm: 5084 }
 }
 
+test "the rows start and end where there's room for a float" {
+  diamond = points([(5000, 5002), (5100, 5012), (5400, 5002), (5100, 4992)])
+  grid = Grid.of(diamond, zero)
+  expect grid.weights.value(grid.first_row) == 5020 and grid.weights.value(grid.last_row) == 5340
+}
+
 test "an envelope that fits between the floats has no answer" {
   speck = points([(5001, 5001), (5001, 5003), (5003, 5002)])
   expect Grid.of(speck, zero).round_inward(Outline(speck), 0) is none
