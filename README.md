@@ -235,6 +235,8 @@ that refused every source, file or load would satisfy them too.
 - The original's verdict on a whole burn, which is only shown. It's compared with trying every gram.
 - That a burn of 50,000,000 kg is quick, along a limit or through the largest files. test/burns.sh
   allows each 10 seconds, and each takes under half of one.
+- That an envelope of 16,000 vertices is packed or refused in seconds, even if its origin is at a
+  tip or a limit.
 - That a plan's time only grows with its length. test/flights.sh allows 20 seconds for 100,000
   stages, which take about one.
 - That sources and plans are read correctly, that each command works on the files that it was

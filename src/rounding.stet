@@ -99,16 +99,18 @@ fn Corner.has_inside(self, point: Point) -> Bool {
   @edges.all(((from, to)) => turn(from, to, point) >= 0)
 }
 
-// Returns the arm that's closest to the corner's, among those that no sloping edge rules out at
-// this weight.
-fn Corner.closest_arm(self, weight: Int, arms: Axis) -> Amount? {
+// Returns the least and the greatest arms that no sloping edge rules out all the way from one
+// weight to another.
+fn Corner.allowed_arms(self, near: Int, far: Int, arms: Axis) -> (Amount, Amount)? {
   var low = i128(arms.low), high = i128(arms.high)
   for (from, to) in @edges {
-    if from.weight < to.weight { high = min(high, limit_at(from, to, weight)) }
-    if from.weight > to.weight { low = max(low, limit_at(from, to, weight)) }
+    if from.weight == to.weight { continue }
+    (first, last) = (limit_at(from, to, near), limit_at(from, to, far))
+    if from.weight < to.weight { high = min(high, max(first, last)) }
+    if from.weight > to.weight { low = max(low, min(first, last)) }
   }
 
-  if low > high { none } else { Int(i128(@middle.arm).clamp(low, high)) }
+  if low > high { none } else { (Amount(low), Amount(high)) }
 }
 
 // Where the line of a sloping edge is at this weight, rounded toward the edge's inner side.
@@ -155,10 +157,15 @@ fn Grid.closest_inside(self, outline: Outline, corner: Corner, limit: i128) -> G
 
     goes_down = has_below and (not has_above or middle.weight - below <= above - middle.weight)
     (row, weight) = if goes_down { (lighter, below) } else { (heavier, above) }
-    if goes_down { lighter -= 1 } else { heavier += 1 }
     if @distance(middle, Point { weight, arm: middle.arm }) >= best_distance { return best }
+    if goes_down {
+      lighter = @next_row(corner, row, -1, best_distance)
+    } else {
+      heavier = @next_row(corner, row, 1, best_distance)
+    }
 
-    arm = corner.closest_arm(weight, @arms) else continue
+    (low, high) = corner.allowed_arms(weight, weight, @arms) else continue
+    arm = middle.arm.clamp(low, high)
     var columns: List<Rank> = [@arms.round_down(arm), @arms.round_up(arm)], tried = 0
     while tried < columns.size {
       column = columns[tried]
@@ -176,6 +183,36 @@ fn Grid.closest_inside(self, outline: Outline, corner: Corner, limit: i128) -> G
       }
     }
   }
+}
+
+// The next row in a direction that may have a point inside the corner and closer than `limit`, or
+// else the one past them all. Near the origin there are thousands to pass, so it takes strides.
+fn Grid.next_row(self, corner: Corner, from: Rank, direction: Int, limit: i128) -> Rank {
+  last = if direction < 0 { @first_row } else { @last_row }
+  var row = from + direction, stride = 1
+  while row != last + direction {
+    end = row + direction * min(stride - 1, (last - row).abs())
+    if not @may_have_point(corner, @weights.value(row), @weights.value(end), limit) {
+      row = end + direction
+      stride *= 2
+    } else if stride == 1 {
+      break
+    } else {
+      stride /= 2
+    }
+  }
+
+  row
+}
+
+// False only if no point between two weights is inside the corner and closer than `limit`.
+fn Grid.may_have_point(self, corner: Corner, near: Int, far: Int, limit: i128) -> Bool {
+  (low, high) = corner.allowed_arms(near, far, @arms) else return false
+  arm = corner.middle.arm.clamp(low, high)
+  [@arms.round_down(arm), @arms.round_up(arm)].any(column => {
+    point = Point { weight: near, arm: @arms.value(column) }
+    low <= point.arm <= high and @distance(corner.middle, point) < limit
+  })
 }
 
 // The first float on the inner side of each limit at this weight.
