@@ -126,9 +126,13 @@ pub fn contains(vertices: [Point], weight: Weight, moment: LoadMoment) -> Bool {
 
     from = vertices[index_before(at, vertices.size)]
     if weight < min(from.weight, to.weight) or weight > max(from.weight, to.weight) { continue }
-    lean = Int(side(from, to, weight, moment).sign())
     (forward, aft) = (i128(min(from.arm, to.arm)), i128(max(from.arm, to.arm)))
-    if lean == 0 and forward * weight <= moment <= aft * weight { is_touching = true }
+    is_in_span = forward * weight <= moment <= aft * weight
+
+    // A level limit may have thousands of edges, and only one that the load is on can count.
+    if from.weight == to.weight and not is_in_span { continue }
+    lean = Int(side(from, to, weight, moment).sign())
+    if lean == 0 and is_in_span { is_touching = true }
     total += winding_step(from, to, weight, lean)
   }
 
