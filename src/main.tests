@@ -1113,3 +1113,42 @@ test "an unload gets a warning just if it takes weight from a position and leave
       == refusal("plan: line {steps.size + 1}: there's no such envelope")
   })
 }
+
+fn packed_envelope(heading: Str, vertices: Str) -> CommandResult {
+  write_file(
+    "source",
+    "aircraft X\nenvelope e {heading}\nvertex {vertices.replace(", ", "\nvertex ")}\nend",
+  )
+  run_command("pack source -o packed")
+}
+
+test "an ordinary envelope packs, with the origin that it states" with scenarios {
+  with_tool(() => {
+    expect packed_envelope(
+      "origin 57600 0",
+      "37230 18430, 37230 19520, 78000 19520, 78000 18530, 38270 18432.6, 38250 18432.5",
+    ).exit_code == 0
+    expect run_command("unpack packed").stdout.contains("envelope e origin 57573.376 0\n")
+
+    expect packed_envelope(
+      "origin 0 0",
+      "32703 18138, 32703 18722, 45855 18826, 46182 18824, 46509 18823, 54380 18722, 54620 18144",
+    ).exit_code == 0
+    expect run_command("unpack packed").stdout.contains("envelope e origin 0 0\n")
+    expect run_command("compare packed source").exit_code == 0
+
+    write_file(
+      "plan",
+      "aircraft X\nload 46182 at 18770\ncheck e\nunload 46182 at 18770\nload 46182 at 18825\ncheck e\nend",
+    )
+    expect run_command("check packed plan") == CommandResult {
+      exit_code: 1,
+      stdout: """
+        envelope  weight kg  CG mm from         to  packed
+        e         46182.000   18770.000  18770.000  accepted
+        e         46182.000   18825.000  18825.000  REJECTED
+
+        """,
+    }
+  })
+}
