@@ -18,10 +18,10 @@ cut_up() {
   }'
 }
 
-# Expects a file or a refusal within some seconds.
+# Expects a file within some seconds.
 expect_quick() {
   cut_up "$2" "$3" "$4" > source
-  timeout "$1" "$PROGRAM" pack source -o packed 2> err || grep 'too fine' err
+  timeout "$1" "$PROGRAM" pack source -o packed 2> err || { cat err; exit 1; }
 }
 
 triangle='37230 19500, 78000 19000, 37230 18430'
