@@ -31,6 +31,8 @@ None.
     the same answers.
 15. `pack` never replaces a file that has something in it, unless it begins as a packed one does.
 16. An `unload` gets a warning just if it takes weight from a position and leaves it short.
+17. A source that packed before a far origin got a second way of rounding packs to the same bytes,
+    and every plan gets the same rows and exit code.
 
 ## Other rules
 - A packed file is for one aircraft type, and has at least one envelope. Sources and plans that
@@ -56,6 +58,8 @@ None.
   from the same first vertex.
 - A sharp corner moves as far as it takes to find a float inside it. If a spike, a slit or a neck is
   too fine for that, the envelope is refused, and no vertex is ever dropped.
+- With a stated origin, the vertices of a tip that's narrower than the gap between two floats may
+  all pack to one point, and move far to reach it.
 - A vertex moves far if its shift in weight or in arm is more than 1/100 of the source envelope's
   span, which is its greatest value less its least. Exactly 1/100 isn't far. `pack` still writes
   the file and exits with 0, but warns of each row of `compare` that moved far, in the same order,

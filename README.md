@@ -243,7 +243,8 @@ that refused every source, file or load would satisfy them too.
   given, and that the reports, messages and exit codes come out right.
 - That a source or a plan that was cut short is refused. The examples are cut at every byte.
 - That a number is read exactly or refused, however it's spelled.
-- That an ordinary envelope, with no spike, slit or neck, does pack, each vertex and index value
-  moves little, and a load that's clear of the limits is accepted.
+- That an ordinary envelope, with no spike, slit or neck, does pack, even with an origin arm of 0,
+  that each vertex and index value moves little, and that a load that's clear of the limits is
+  accepted.
 - That `unpack` accepts whatever `pack` writes, and that a flipped bit is caught.
 - That a crash or a failing disk leaves the old packed file or the new one.

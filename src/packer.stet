@@ -68,13 +68,24 @@ fn put_envelope(edit bytes: List<u8>, name: Str, envelope: Envelope) fails Unpac
   put_section_header(edit bytes, :envelope, name, 4, original.size)
   put_floats(edit bytes, [grid.weights.origin, grid.arms.origin])
 
-  for place in round_envelope(name, original, grid) {
+  for place in round_envelope(name, envelope, grid) {
     put_floats(edit bytes, [place.weight, place.arm])
   }
 }
 
-fn round_envelope(name: Str, original: [Point], grid: Grid) -> List<GridPoint> fails Unpackable {
-  outline = Outline(original)
+// A stated origin can make one axis's floats much coarser than the other's, which takes another way
+// of rounding. That's only tried second, so that the files which are in use keep their bytes.
+fn round_envelope(name: Str, envelope: Envelope, grid: Grid) -> List<GridPoint> fails Unpackable {
+  outline = Outline(envelope.vertices)
+  round_vertices(name, outline, grid, [grid.reach()]) catch reason {
+    if envelope.origin is none { fail reason }
+    round_vertices(name, outline, grid.by_gaps(), grid.growing_reaches())
+  }
+}
+
+fn round_vertices(name: Str, outline: Outline, grid: Grid, reaches: [Point]) -> List<GridPoint>
+    fails Unpackable {
+  original = outline.vertices
   var separate = List<GridPoint>()
   for at, vertex in original {
     separate.push(grid.round_inward(outline, at) else fail :too_narrow(name, vertex))
@@ -82,7 +93,7 @@ fn round_envelope(name: Str, original: [Point], grid: Grid) -> List<GridPoint> f
 
   if is_inward(original, separate.map(place => grid.point(place))) { return separate }
 
-  joined = untangle(grid, outline, separate)
+  joined = untangle(grid, outline, separate, reaches)
   packed = joined.map(place => grid.point(place))
   if is_inward(original, packed) { return joined }
   for at, vertex in original {

@@ -131,3 +131,27 @@ test "the largest file is 65,534 bytes" {
     expect packed(triangle.replace("X", "X".repeat(size))) fails :too_large
   }
 }
+
+// Each has a tip that's far thinner than the arms' floats, and so few vertices that any of its
+// edges could be taken for part of the tangle there.
+test "a tangle at a tip is mended without joining the other corners" {
+  (origin, corners) = each(
+    (
+      "0 0",
+      "195186 36065,197184 36084,232053 36308,312605 36130,274118 35746,189160 36027,190866 36035,192361 36048,193983 36060",
+    ),
+    (
+      "333902.89 0",
+      "222056.814 18684.294,222056.814 18876.164,253922.216 18810.201,333902.89 18639.783,331017.148 18639.43,327170.881 18643.575,323713.963 18648.194,320527.303 18648.413,317775.227 18647.923",
+    ),
+  )
+
+  aircraft = source.parse(
+    "aircraft X\nenvelope e origin {origin}\nvertex {corners.replace(",", "\nvertex ")}\nend"
+  )
+  bytes = pack(aircraft)
+  envelope = image.open(bytes).find(:envelope, "e") else panic("it's there")
+  for at, vertex in aircraft.envelopes["e"].vertices {
+    expect (envelope.vertex(at).arm - vertex.arm).abs() < 50_000
+  }
+}

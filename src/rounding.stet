@@ -24,6 +24,8 @@ pub fn Axis.round_down(self, value: Amount) -> Rank { round_down(value - value_o
 
 pub fn Axis.round_up(self, value: Amount) -> Rank { round_up(value - value_of(@origin)) }
 
+fn Axis.span(self) -> Int { @high - @low }
+
 // The widest gap between two floats that are in use.
 fn Axis.gap(self) -> Int {
   (first, last) = (@round_down(@low), @round_up(@high))
@@ -31,19 +33,23 @@ fn Axis.gap(self) -> Int {
 }
 
 // A row is one of the weights' floats, and a column is one of the arms'. No row before the first or
-// after the last has a point inside the envelope.
-pub data Grid { weights: Axis, arms: Axis, first_row: Rank, last_row: Rank }
+// after the last has a point inside the envelope. `unit` has a weight and an arm that count as the
+// same distance.
+pub data Grid { weights: Axis, arms: Axis, first_row: Rank, last_row: Rank, unit: Point }
 
 pub data GridPoint { weight: Rank, arm: Rank }
 
+// Kilograms and millimeters are compared as shares of the envelope's height and width.
 pub fn Grid.of(vertices: [Point], origin: Point?) -> Grid {
   weights =
     Axis.of(vertices.map(vertex => vertex.weight), origin.map(point => Amount(point.weight)))
+  arms = Axis.of(vertices.map(vertex => vertex.arm), origin.map(point => Amount(point.arm)))
   var grid = Grid {
     weights,
-    arms: Axis.of(vertices.map(vertex => vertex.arm), origin.map(point => Amount(point.arm))),
+    arms,
     first_row: weights.round_up(weights.low),
     last_row: weights.round_down(weights.high),
+    unit: Point { weight: weights.span(), arm: arms.span() },
   }
 
   // A tip can span thousands of empty rows, which each of its vertices would otherwise search.
@@ -70,10 +76,15 @@ pub fn Grid.point(self, at: GridPoint) -> Point {
   Point { weight: @weights.value(at.weight), arm: @arms.value(at.arm) }
 }
 
-// Kilograms and millimeters are compared as shares of the envelope's height and width.
+// The same floats, with distances counted in the gaps between them. If one axis is much coarser
+// than the other, shares let a vertex slide along its edge and past its neighbors, to save part of
+// a gap.
+pub fn Grid.by_gaps(self) -> Grid {
+  Grid { ..self, unit: Point { weight: @weights.gap(), arm: @arms.gap() } }
+}
+
 fn Grid.distance(self, a: Point, b: Point) -> i128 {
-  i128((a.weight - b.weight).abs()) * (@arms.high - @arms.low)
-    + i128((a.arm - b.arm).abs()) * (@weights.high - @weights.low)
+  i128((a.weight - b.weight).abs()) * @unit.arm + i128((a.arm - b.arm).abs()) * @unit.weight
 }
 
 // One or more vertices in a row that are to become one point, and all the edges that they're on.
@@ -125,12 +136,40 @@ pub fn Grid.round_inward(self, outline: Outline, at: Int) -> GridPoint? {
   @closest_inside(outline, corner_at(outline.vertices, at), i128.max_value())
 }
 
-// How far a vertex may move in order to share a point, in the widest gaps between floats.
 const reach_in_gaps = 8
 
-// Returns one point for `count` vertices in a row, or none unless it's close to all of them.
-pub fn Grid.round_together(self, outline: Outline, first: Int, count: Int) -> GridPoint? {
-  reach = Point { weight: reach_in_gaps * @weights.gap(), arm: reach_in_gaps * @arms.gap() }
+// How far a vertex may move in order to share a point.
+pub fn Grid.reach(self) -> Point {
+  Point { weight: reach_in_gaps * @weights.gap(), arm: reach_in_gaps * @arms.gap() }
+}
+
+// Starts at one gap, so that the smallest joins are made first, and doubles whichever axis has the
+// lesser share of its span until both have their `reach`. That takes the finer one much further,
+// as a tip that's narrower than the other's gaps needs.
+pub fn Grid.growing_reaches(self) -> List<Point> {
+  (height, width, last) = (@weights.span(), @arms.span(), @reach())
+  var reach = Point { weight: @weights.gap(), arm: @arms.gap() }, reaches: List<Point> = [reach]
+  while reach.weight < min(last.weight, height) or reach.arm < min(last.arm, width) {
+    if i128(reach.weight) * width < i128(reach.arm) * height {
+      reach.weight *= 2
+    } else {
+      reach.arm *= 2
+    }
+
+    reaches.push(reach)
+  }
+
+  reaches
+}
+
+// Returns one point for `count` vertices in a row, or none unless it's within reach of them all.
+pub fn Grid.round_together(
+  self,
+  outline: Outline,
+  first: Int,
+  count: Int,
+  reach: Point,
+) -> GridPoint? {
   corner = corner_at(outline.vertices, first, count)
   found = try @closest_inside(outline, corner, @distance(Point { weight: 0, arm: 0 }, reach))
   point = @point(found)

@@ -13,10 +13,26 @@ data Run { first: Int, count: Int, place: GridPoint }
 // apart is a neck, which joining vertices wouldn't mend.
 const nearby_edges = 4
 
-// `places` has a point for each vertex, and so does the result.
-pub fn untangle(grid: Grid, outline: Outline, places: [GridPoint]) -> List<GridPoint> {
+// `places` has a point for each vertex, and so does the result. Each reach is tried on the tangles
+// that those before it have left.
+pub fn untangle(
+  grid: Grid,
+  outline: Outline,
+  places: [GridPoint],
+  reaches: [Point],
+) -> List<GridPoint> {
   var runs = List.filled_by(places.size, at => Run { first: at, count: 1, place: places[at] })
+  for reach in reaches { join_tangles(edit runs, grid, outline, reach) }
 
+  var joined = copy places
+  for run in runs {
+    for step in 0..run.count { joined[(run.first + step) % places.size] = run.place }
+  }
+
+  joined
+}
+
+fn join_tangles(edit runs: List<Run>, grid: Grid, outline: Outline, reach: Point) {
   // A join can make or mend a tangle beside it, so this goes around until a whole lap has none.
   var at = 0, since_join = 0
   while since_join < runs.size and runs.size > 3 {
@@ -25,7 +41,7 @@ pub fn untangle(grid: Grid, outline: Outline, places: [GridPoint]) -> List<GridP
     common: GridPoint? = if runs[at].place == runs[next].place {
       runs[at].place
     } else if is_tangled(grid, outline.vertices, runs, at) {
-      grid.round_together(outline, first, count)
+      grid.round_together(outline, first, count, reach)
     } else {
       none
     }
@@ -40,13 +56,6 @@ pub fn untangle(grid: Grid, outline: Outline, places: [GridPoint]) -> List<GridP
       since_join += 1
     }
   }
-
-  var joined = copy places
-  for run in runs {
-    for step in 0..run.count { joined[(run.first + step) % places.size] = run.place }
-  }
-
-  joined
 }
 
 // Whether the edge from this run to the next didn't move inward, or is in a loop.
