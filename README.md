@@ -67,6 +67,11 @@ Floats are stored as offsets from an origin, which is the middle of the values. 
 end an envelope's heading with `origin KG MM`, or a table's or a tank's with `origin MM`. The floats
 are then spaced at about 1/1,000 of the distance from the origin, or closer.
 
+So a far origin limits how fine an envelope can be. With an origin arm of 0, an airliner's floats are
+16 mm apart. An ordinary envelope still packs, though its vertices move further. But one that's only
+a few floats across, or has a spike, a slit or a neck that is, may be refused as too fine. The
+message then suggests leaving out its `origin`, which usually gives much closer floats.
+
 The top of src/image.stet describes the packed file, which holds up to 65,534 bytes. The onboard
 unit's part is `image.open`, `onboard.check` and `onboard.check_burn`, which read it in place and
 use only integers.

@@ -80,7 +80,7 @@ test "pack says what's wrong, and writes nothing" with scenarios {
       "aircraft X\nenvelope e origin 0 0\nvertex 50000 9\nvertex 50001 8\nvertex 50001 9\nend",
     )
     expect run_command("pack bad -o out") == refusal(
-      "envelope e has detail near 50000 kg, 9 mm that's too fine to round inward in 16 bits"
+      "envelope e has detail near 50000 kg, 9 mm that's too fine to round inward in 16 bits: try leaving out its `origin`"
     )
 
     expect run_command("pack missing -o out") == refusal("missing: no such file or folder")
@@ -1150,5 +1150,20 @@ test "an ordinary envelope packs, with the origin that it states" with scenarios
 
         """,
     }
+  })
+}
+
+test "a refusal suggests leaving out the origin, just if one is stated" with scenarios {
+  with_tool(() => {
+    too_fine = "that's too fine to round inward in 16 bits"
+    advice = "try leaving out its `origin`"
+    narrow = "680 889, 1157 889, 1157 890, 680 890"
+    expect packed_envelope("origin 0 100000", narrow)
+      == refusal("envelope e has detail near 680 kg, 889 mm {too_fine}: {advice}")
+    expect packed_envelope("", narrow).exit_code == 0
+
+    barbed = "74590 19309, 74690 19309, 74700 19320, 74690 18496, 31490 18605"
+    expect packed_envelope("", barbed).stderr.ends_with("{too_fine}\n")
+    expect packed_envelope("origin 53095 18908", barbed).stderr.ends_with("{too_fine}: {advice}\n")
   })
 }

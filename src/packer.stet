@@ -14,7 +14,7 @@ import ./source { Aircraft, Envelope, Table, Tank, Tolerance }
 pub type Unpackable =
   | no_envelope
   | too_large
-  | too_narrow(envelope: Text, vertex: Point?)
+  | too_narrow(envelope: Text, vertex: Point?, has_origin: Bool)
   | out_of_tolerance(table: Text, position: Text, needed: Int)
   | level_out_of_tolerance(tank: Text, weight: Int, needed: Int)
 
@@ -23,9 +23,10 @@ Unpackable is Shown {
     match self {
       :no_envelope => "the sources have no envelope"
       :too_large => "the packed file would be larger than {max_file_size} bytes"
-      :too_narrow(name, vertex) => {
+      :too_narrow(name, vertex, has_origin) => {
         place = vertex.map(at => " near {short(at.weight)} kg, {short(at.arm)} mm") else ""
-        "envelope {name} has detail{place} that's too fine to round inward in 16 bits"
+        advice = if has_origin { ": try leaving out its `origin`" } else { "" }
+        "envelope {name} has detail{place} that's too fine to round inward in 16 bits{advice}"
       }
       :out_of_tolerance(name, position, needed) => "table {name} needs a tolerance of {short(needed)} mm for position {position}: raise it, or split the table"
       :level_out_of_tolerance(name, weight, needed) =>
@@ -77,18 +78,21 @@ fn put_envelope(edit bytes: List<u8>, name: Str, envelope: Envelope) fails Unpac
 // of rounding. That's only tried second, so that the files which are in use keep their bytes.
 fn round_envelope(name: Str, envelope: Envelope, grid: Grid) -> List<GridPoint> fails Unpackable {
   outline = Outline(envelope.vertices)
-  round_vertices(name, outline, grid, [grid.reach()]) catch reason {
-    if envelope.origin is none { fail reason }
-    round_vertices(name, outline, grid.by_gaps(), grid.growing_reaches())
+  round_vertices(outline, grid, [grid.reach()]) catch first {
+    if envelope.origin is none { fail :too_narrow(name, first.near, false) }
+    round_vertices(outline, grid.by_gaps(), grid.growing_reaches()) catch second {
+      fail :too_narrow(name, second.near, true)
+    }
   }
 }
 
-fn round_vertices(name: Str, outline: Outline, grid: Grid, reaches: [Point]) -> List<GridPoint>
-    fails Unpackable {
+type TooFine { near: Point? }
+
+fn round_vertices(outline: Outline, grid: Grid, reaches: [Point]) -> List<GridPoint> fails TooFine {
   original = outline.vertices
   var separate = List<GridPoint>()
   for at, vertex in original {
-    separate.push(grid.round_inward(outline, at) else fail :too_narrow(name, vertex))
+    separate.push(grid.round_inward(outline, at) else fail TooFine { near: vertex })
   }
 
   if is_inward(original, separate.map(place => grid.point(place))) { return separate }
@@ -97,10 +101,10 @@ fn round_vertices(name: Str, outline: Outline, grid: Grid, reaches: [Point]) -> 
   packed = joined.map(place => grid.point(place))
   if is_inward(original, packed) { return joined }
   for at, vertex in original {
-    if not moved_inward(original, packed, at) { fail :too_narrow(name, vertex) }
+    if not moved_inward(original, packed, at) { fail TooFine { near: vertex } }
   }
 
-  fail :too_narrow(name, none)
+  fail TooFine { near: none }
 }
 
 fn put_table(edit bytes: List<u8>, name: Str, table: Table) fails Unpackable {

@@ -65,7 +65,7 @@ test "the vertices of a barb share a point if there's one close to both, and not
   bytes = packed(barbed)
   envelope = image.open(bytes).find(:envelope, "e") else panic("it's there")
   expect envelope.vertex(1) == envelope.vertex(2)
-  expect packed(barbed.replace("19310", "19320")) fails :too_narrow("e", _)
+  expect packed(barbed.replace("19310", "19320")) fails :too_narrow("e", _, false)
 }
 
 test "every arm is within the recorded tolerance" (
@@ -122,7 +122,7 @@ test "what can't be packed safely is refused" {
   expect packed("aircraft X") fails :no_envelope
   expect packed(
     "aircraft X\nenvelope e origin 0 0\nvertex 50000 9\nvertex 50001 9\nvertex 50001 8"
-  ) fails :too_narrow("e", some(_))
+  ) fails :too_narrow("e", some(_), true)
 }
 
 test "the largest file is 65,534 bytes" {
