@@ -32,6 +32,7 @@ pub proof fn visit_leaves_no_trace(
     file, envelope, with_visit, totals_with, without, totals_without, fuel, burn,
   )
 
+  // The visit leaves the weight at every place as it was.
   prove is_same_load(with_visit, without)
 
   only_totals_count(file, with_visit, without)
@@ -57,7 +58,6 @@ pub proof fn unit_agrees_with_plan(
   only_totals_count(file, net, listed)
   moments_follow_totals(file, net)
   prove net.sum(item => least_moment(file, item)) == least_net_moment(file, net)
-  prove net.sum(item => greatest_moment(file, item)) == greatest_net_moment(file, net)
   prove if onboard.weigh(file, net, Totals {}) returns one
       and onboard.weigh(file, listed, totals) returns other {
     one == other
