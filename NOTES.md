@@ -31,8 +31,8 @@ None.
     the same answers.
 15. `pack` never replaces a file that has something in it, unless it begins as a packed one does.
 16. An `unload` gets a warning just if it takes weight from a position and leaves it short.
-17. A source that packed before a far origin got a second way of rounding packs to the same bytes,
-    and every plan gets the same rows and exit code.
+17. A change to how envelopes are rounded, or how stages are weighed, leaves a source that packed
+    with the same bytes, and every plan with the same rows and exit code.
 
 ## Other rules
 - A packed file is for one aircraft type, and has at least one envelope. Sources and plans that

@@ -67,9 +67,9 @@ Floats are stored as offsets from an origin, which is the middle of the values. 
 end an envelope's heading with `origin KG MM`, or a table's or a tank's with `origin MM`. The floats
 are then spaced at about 1/1,000 of the distance from the origin, or closer.
 
-So a far origin limits how fine an envelope can be. With an origin arm of 0, an airliner's floats are
-16 mm apart. An ordinary envelope still packs, though its vertices move further. But one that's only
-a few floats across, or has a spike, a slit or a neck that is, may be refused as too fine. The
+So a far origin limits how fine an envelope can be. With an origin arm of 0, an airliner's floats
+are 16 mm apart. An ordinary envelope still packs, though its vertices move further. But one that's
+only a few floats across, or has a spike, a slit or a neck that is, may be refused as too fine. The
 message then suggests leaving out its `origin`, which usually gives much closer floats.
 
 The top of src/image.stet describes the packed file, which holds up to 65,534 bytes. The onboard
@@ -240,8 +240,8 @@ that refused every source, file or load would satisfy them too.
 - The original's verdict on a whole burn, which is only shown. It's compared with trying every gram.
 - That a burn of 50,000,000 kg is quick, along a limit or through the largest files. test/burns.sh
   allows each 10 seconds, and each takes under half of one.
-- That an envelope of 16,000 vertices is packed or refused in seconds, even if its origin is at a
-  tip or a limit.
+- That an ordinary envelope of 16,000 vertices packs in seconds, even if its origin is at a tip or a
+  limit. One with dozens of spikes that are finer than its floats can take much longer to refuse.
 - That a plan's time only grows with its length. test/flights.sh allows 20 seconds for 100,000
   stages, which take about one.
 - That sources and plans are read correctly, that each command works on the files that it was
