@@ -1167,3 +1167,150 @@ test "a refusal suggests leaving out the origin, just if one is stated" with sce
     expect packed_envelope("origin 53095 18908", barbed).stderr.ends_with("{too_fine}: {advice}\n")
   })
 }
+
+const trainer_limits = """
+  aircraft Trainer
+  envelope normal
+    vertex 680 889
+    vertex 885 889
+    vertex 1157 1041
+    vertex 1157 1201
+    vertex 680 1201
+  end
+
+  """
+
+// Its lines end with CR LF, and its tank comes before the table whose name it shares.
+const trainer_arms: Text = """
+  aircraft Trainer
+  tank aux tolerance 0.5
+    level 60 1180
+    level 144 1219
+  table aux tolerance 0.5
+    position front 940
+    position rear 1854
+  end
+
+  """.replace("\n", "\r\n")
+
+fn with_two_sources(scene: fn()) {
+  with_tool(() => {
+    write_file("limits", trainer_limits)
+    write_file("arms", trainer_arms)
+    expect run_command("pack arms limits -o packed")
+      == CommandResult { stderr: "Trainer: 1 envelope, 1 table and 1 tank in 126 bytes\n" }
+    scene()
+  })
+}
+
+const trainer_shifts = """
+  envelope normal: inside the original
+  original kg  packed kg  shift kg  original mm  packed mm  shift mm
+      680.000    680.064    +0.064      889.000    889.088    +0.088
+      680.000    680.064    +0.064     1201.000   1200.896    -0.104
+     1157.000   1156.992    -0.008     1201.000   1200.896    -0.104
+     1157.000   1156.992    -0.008     1041.000   1041.000     0.000
+      885.000    884.992    -0.008      889.000    889.088    +0.088
+
+  table aux: within the recorded tolerance of 0.5 mm
+  position  original mm  packed mm  shift mm
+  front         940.000    940.032    +0.032
+  rear         1854.000   1853.952    -0.048
+
+  tank aux: within the recorded tolerance of 0.5 mm
+  level kg  original mm  packed mm  shift mm
+    60.000     1180.000   1180.000     0.000
+   144.000     1219.000   1218.992    -0.008
+
+  """
+
+test "compare shows envelopes, tables and then tanks, and says which have changed" with scenarios {
+  with_two_sources(() => {
+    expect run_command("compare packed limits arms") == CommandResult { stdout: trainer_shifts }
+
+    write_file("lighter", trainer_limits.replace("1157", "1150"))
+    write_file("moved", trainer_arms.replace("1854", "1855"))
+    expect run_command("compare packed lighter moved") == CommandResult {
+      exit_code: 1,
+      stdout: trainer_shifts
+        .replace("inside the original", "NOT an inward rounding of the original")
+        .replace("1157.000   1156.992    -0.008", "1150.000   1156.992    +6.992")
+        .replace("table aux: within", "table aux: NOT within")
+        .replace("1854.000   1853.952    -0.048", "1855.000   1853.952    -1.048"),
+    }
+  })
+}
+
+test "the packed maximum weight is accepted, and the original's isn't" with scenarios {
+  with_two_sources(() => {
+    steps = "load 1156.992 at 1100\ncheck normal\nload 0.008 at 1100\ncheck normal"
+    expect checked_trainer(steps, "limits arms") == CommandResult {
+      exit_code: 1,
+      stdout: """
+        {trainer_shifts}
+        envelope  weight kg  CG mm from        to  packed    original CG mm  original
+        normal     1156.992    1100.000  1100.000  accepted        1100.000  accepted
+        normal     1157.000    1100.000  1100.000  REJECTED        1100.000  accepted
+
+        """,
+    }
+  })
+}
+
+test "a moment that's too large for a band still counts its tolerances and fuel" with scenarios {
+  with_two_sources(() => {
+    moved = "load 1e8 at 1e8\nunload 1e8 at 0\n".repeat(31)
+    rest = "load 2 in aux front\nfuel 100 in aux\ncheck normal\nburn 50 from aux within normal"
+    expect checked_trainer("{moved}{rest}") == CommandResult {
+      exit_code: 1,
+      stdout: """
+        envelope       weight kg            CG mm from                    to  packed
+        normal           102.000  3039215686275710.811  3039215686275711.812  REJECTED
+        normal (burn)    102.000  3039215686275710.811  3039215686275711.812  REJECTED
+
+        """,
+    }
+  })
+}
+
+test "a stage with no weight says whether any was taken off above it" with scenarios {
+  with_two_sources(() => {
+    (on, off) = ("load 770 at 1000\ncheck normal\n", "unload 770 at 1000\ncheck normal")
+    for (steps, reason) in [
+      ("{on}{off}", "line 5: nothing is left on board"),
+      ("check normal\n{on}{off}", "line 2: nothing has been loaded"),
+      ("unload 0 at 1000\ncheck normal", "line 3: nothing has been loaded"),
+    ] {
+      expect checked_trainer(steps) == refusal("plan: {reason}")
+    }
+  })
+}
+
+test "of a stage's mistakes, the same one is always reported" with scenarios {
+  sources = each("", "limits arms")
+  with_two_sources(() => {
+    heavy = "load 100000000 at 1000\nload 1 in aux front\nload 1 in aux roof\n"
+    for (steps, reason) in [
+      ("{heavy}check normal", "line 5: the load is over 100000000 kg"),
+      ("{heavy}check normal\nunload 1 at 1\ncheck normal", "line 5: the load is over 100000000 kg"),
+      ("{heavy}unload 1 at 1\ncheck normal", "line 4: there's no such table or position"),
+      ("{heavy}check landing", "line 5: there's no such envelope"),
+    ] {
+      expect checked_trainer(steps, sources) == refusal("plan: {reason}")
+    }
+  })
+}
+
+test "a pack that fails leaves the packed file as it was" with scenarios {
+  with_two_sources(() => {
+    before = read_file_bytes("packed")
+    write_file(
+      "hold",
+      "aircraft Trainer\ntable hold tolerance 0.5 origin 0\nposition fwd 1024\nposition aft 24380\nend",
+    )
+    expect run_command("pack limits hold -o packed") == refusal(
+      "table hold needs a tolerance of 0.608 mm for position aft: raise it, or split the table"
+    )
+    expect read_file_bytes("packed") == before
+  })
+}

@@ -93,6 +93,16 @@ test "a load that can't be weighed gets no verdict" {
   expect not check(file, "e", [at_arm(max_amount, -max_amount)]).is_accepted
 }
 
+test "a load that's too heavy before its unknown position is refused for that, unless some leaves" {
+  bytes = packer.pack(source.parse(box))
+  file = image.open(bytes)
+  (most, more, unknown) = (at_arm(max_amount, 1), at_arm(1, 1), at_position(1, "roof"))
+  expect check(file, "e", [most, more, unknown]) fails :too_heavy
+  expect check(file, "e", [most, unknown, more]) fails :unknown_position(1)
+  expect check(file, "e", [most, more, unknown, at_arm(-1, 1)]) fails :unknown_position(2)
+  expect check(file, "f", [most, more, unknown]) fails :unknown_envelope
+}
+
 fn in_tank(weight: Weight, tank: Str) -> Fuel { Fuel { tank, weight } }
 
 test "each tank adds the moment of what it holds" {
