@@ -1,50 +1,53 @@
 // A position has one arm, whatever its error is. So what's loaded and unloaded there has to cancel
 // before the table's tolerance is allowed for, or a load that had left would still widen the range.
 import ./image { Image }
-import ./load { Item, Place }
-import ./onboard { Totals, arms_at }
+import ./load { Item, Place, Uncheckable }
+import ./weighing { Totals, arms_at, first_mistake, nothing }
 
-// The totals before any item, and after each. They stop counting at an unknown position, which
-// `onboard.check` then finds.
-pub fn running_totals(file: Image, items: [Item]) -> List<Totals> {
-  claim result.size == items.size + 1
-  claim every count, totals in result { is_running_total(file, totals, items[..count]) }
+// The totals before any item, and after each, as far as the first unknown position.
+pub type Ledger { pub readonly file: Image, pub readonly items: [Item], running: List<Totals> }
+  claim 1 <= @running.size <= @items.size + 1
+  claim every count, totals in @running { are_net_totals(@file, totals, @items[..count]) }
+  claim @running.size > @items.size or arms_at(@file, @items[@running.size - 1].place) is none
 
+pub fn Ledger.new(file: Image, items: [Item]) -> Ledger {
   weights = running_weights(items)
-  var totals = Totals {}, all: List<Totals> = [totals]
+  var totals = nothing, running: List<Totals> = [totals]
   for at, item in items {
-    invariant all.size == at + 1 and all[at] == totals
-    invariant every count, earlier in all { is_running_total(file, earlier, items[..count]) }
+    invariant running.size == at + 1 and running[at] == totals
+    invariant every count, earlier in running { are_net_totals(file, earlier, items[..count]) }
 
-    if totals.count == at and arms_at(file, item.place) is some(arms) {
-      // What's at this place now counts in place of what was there.
-      (before, after) = (arms.moments(weights[at] - item.weight), arms.moments(weights[at]))
-      proof one_place_changes(file, items[..at], item)
-      prove items[..at + 1] == items[..at] + [item]
-      totals.count += 1
-      totals.weight += item.weight
-      totals.low += after.0 - before.0
-      totals.high += after.1 - before.1
-    }
-
-    all.push(totals)
+    // What's at this place now counts in place of what was there.
+    arms = arms_at(file, item.place) else break
+    (before, after) = (arms.carrying(weights[at] - item.weight), arms.carrying(weights[at]))
+    proof one_place_changes(file, items[..at], item)
+    prove items[..at + 1] == items[..at] + [item]
+    totals.weight += item.weight
+    totals.low += after.low - before.low
+    totals.high += after.high - before.high
+    running.push(totals)
   }
 
-  all
+  Ledger { file, items, running }
 }
 
-pub spec fn is_running_total(file: Image, totals: Totals, items: [Item]) -> Bool {
-  are_net_totals(file, totals, items)
-    and (totals.count == items.size or arms_at(file, items[totals.count].place) is none)
+// The totals of the first `count` items.
+pub fn Ledger.totals(self, count: Size) -> Totals fails Uncheckable {
+  require count <= @items.size
+  claim if succeeds { are_net_totals(@file, result, @items[..count]) }
+  claim if fails {
+    any item in @items[..count] { arms_at(@file, item.place) is none }
+  }
+
+  @running.get(count) else fail first_mistake(@items[..count], @running.size - 1)
 }
 
-// Whether these are the totals of as many items as they count, with each table's tolerance on just
-// the difference between what's been loaded and unloaded at each position.
+// Whether these are the items' totals, with each table's tolerance on just the difference between
+// what's been loaded and unloaded at each position.
 pub spec fn are_net_totals(file: Image, totals: Totals, items: [Item]) -> Bool {
-  totals.count <= items.size
-    and totals.weight == items[..totals.count].sum(item => item.weight)
-    and totals.low == least_net_moment(file, items[..totals.count])
-    and totals.high == greatest_net_moment(file, items[..totals.count])
+  totals.weight == items.sum(item => item.weight)
+    and totals.low == least_net_moment(file, items)
+    and totals.high == greatest_net_moment(file, items)
 }
 
 pub spec fn least_net_moment(file: Image, items: [Item]) -> Int {

@@ -1,5 +1,6 @@
 import ./files { small_file }
 import ./image
+import ./onboard
 
 fn in_table(weight: Int, table: Str, name: Str) -> Item {
   Item { weight, place: :position(table, name) }
@@ -26,13 +27,17 @@ test "the tolerance counts on what's at a position, and the totals stop at an un
     in_table(0, "t", "roof"),
     in_table(5, "t", "1"),
   ]
-  expect running_totals(image.open(bytes), items).map(totals => {
-    (Int(totals.count), Int(totals.weight), Int(totals.low), Int(totals.high))
-  }) == [(0, 0, 0, 0), (1, 10, 30, 50), (2, 6, -6, 22)] + List.filled(3, (3, -6, -46, -34))
+  ledger = Ledger(image.open(bytes), items)
+  expect ledger.totals(0) == nothing
+  expect ledger.totals(1) == Totals { weight: 10, low: 30, high: 50 }
+  expect ledger.totals(2) == Totals { weight: 6, low: -6, high: 22 }
+  expect ledger.totals(3) == Totals { weight: -6, low: -46, high: -34 }
+  expect ledger.totals(each(4, 5)) fails :unknown_position(3)
 }
 
 test "a total that's too large for an item is refused" {
   bytes = small_file()
   (file, items) = (image.open(bytes), [in_table(Int.max_value(), "t", "1"), in_table(1, "t", "1")])
-  expect onboard.check(file, "e", items, [], running_totals(file, items)[2]) fails :too_heavy
+  totals = Ledger(file, items).totals(2)
+  expect onboard.judge(file, onboard.find_envelope(file, "e"), totals, []) fails :too_heavy
 }

@@ -1,4 +1,4 @@
-import ./amount { max_amount }
+import ./amount { Weight }
 import ./exact { Exact }
 import ./original
 import ./packer
@@ -66,7 +66,7 @@ test "a moment that's too large for a band is kept beside it, and is rejected" {
   verdict = Verdict {
     band: check(file, "e", [], [in_tank(400, "t")]).band,
     is_accepted: false,
-    excess: Excess { low: moment, high: moment },
+    excess: Totals { low: moment, high: moment },
   }
 
   expect check(file, "e", items, [in_tank(400, "t")]) == verdict

@@ -4,11 +4,12 @@ import ./amount { fixed }
 import ./band { Band, parts }
 import ./fueling { Tanks }
 import ./image { Image }
-import ./netting { is_running_total }
-import ./onboard { Excess }
+import ./netting { Ledger, are_net_totals }
+import ./onboard
 import ./original
 import ./plan { Plan, Stage }
 import ./source { Aircraft }
+import ./weighing { Totals }
 
 pub data Report { text: Text, is_good: Bool }
 
@@ -16,8 +17,11 @@ pub data Report { text: Text, is_good: Bool }
 pub fn check(file: Image, planned: Plan, aircraft: read Aircraft?) -> Report {
   claim if succeeds {
     result.is_good == every at, stage in planned.stages {
-      totals = netting.running_totals(file, planned.items)[stage.item_count]
-      packed_verdict(file, planned, stage, totals, fueling.follow(file, planned)[at]).is_accepted
+      packed_verdict(
+        Ledger(file, planned.items),
+        stage,
+        fueling.follow(file, planned)[at],
+      ).is_accepted
     }
   }
 
@@ -25,13 +29,13 @@ pub fn check(file: Image, planned: Plan, aircraft: read Aircraft?) -> Report {
   if aircraft is not none { rows[0].append(["original CG mm", "original"]) }
 
   tanks = fueling.follow(file, planned)
-  totals = netting.running_totals(file, planned.items)
+  ledger = Ledger(file, planned.items)
   exact_totals = aircraft.map(given => original.running_totals(given, planned.items)) else []
   var is_good = true
   for at, stage in planned.stages {
     // Both verdicts are on the same items and fuel.
     verdicts = {
-      packed = packed_verdict(file, planned, stage, totals[stage.item_count], tanks[at])
+      packed = packed_verdict(ledger, stage, tanks[at])
       exact = aircraft.map(given => {
         exact_verdict(
           given,
@@ -61,19 +65,12 @@ pub fn check(file: Image, planned: Plan, aircraft: read Aircraft?) -> Report {
 
 data Verdicts { packed: onboard.Verdict, exact: original.Verdict? }
 
-fn packed_verdict(
-  file: Image,
-  planned: Plan,
-  stage: Stage,
-  totals: onboard.Totals,
-  tanks: Tanks,
-) -> onboard.Verdict {
-  proved require stage.item_count <= planned.items.size
-    and is_running_total(file, totals, planned.items[..stage.item_count])
-
-  items = planned.items_at(stage)
-  burn = tanks.burn else return onboard.check(file, stage.envelope, items, tanks.fuel, totals)
-  onboard.check_burn(file, stage.envelope, items, tanks.fuel, burn, totals)
+fn packed_verdict(ledger: Ledger, stage: Stage, tanks: Tanks) -> onboard.Verdict {
+  envelope = onboard.find_envelope(ledger.file, stage.envelope)
+  totals = ledger.totals(stage.item_count)
+  prove are_net_totals(ledger.file, totals, ledger.items[..stage.item_count])
+  burn = tanks.burn else return onboard.judge(ledger.file, envelope, totals, tanks.fuel)
+  onboard.judge_burn(ledger.file, envelope, totals, tanks.fuel, burn)
 }
 
 // For a burn, the load is the one at the row's weight, but the verdict is on all of the burn.
@@ -115,7 +112,7 @@ fn Verdicts.cells(self) -> List<Text> {
 
 // The narrowest range of whole micrometers that holds every center of gravity in the band, once
 // the excess is added to it.
-fn arm_range(band: Band, excess: Excess) -> (i128, i128) {
+fn arm_range(band: Band, excess: Totals) -> (i128, i128) {
   require band.weight > 0
   claim result.0 * band.weight * parts
     <= band.low + excess.low * parts

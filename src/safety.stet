@@ -10,15 +10,15 @@ import ./netting {
   totals_agree, totals_keep_order,
 }
 import ./nudge { Nudge, nudge_keeps_winding }
-import ./onboard { can_weigh, fuel_band, greatest_moment, least_moment }
+import ./onboard { can_weigh, find_envelope, fuel_band, judge, judge_burn }
 import ./original as exact
 import ./polygon { Balance, Point, denominator_is_ignored, encloses, touches }
 import ./ramp { is_close_around, levels_around, rounding_only_widens, scaled_moment }
 import ./source { Aircraft }
+import ./weighing { Totals, greatest_moment, least_moment, nothing, weigh }
 
-// A load that the packed file accepts is accepted by its source too. The source is given the items
-// as they're `listed`, and the packed file may be given them netted. Either may be given the totals
-// of some of its items.
+// A load that the onboard unit accepts is accepted by its source too. The source is given the items
+// as they're `listed`, and the unit may be given them netted.
 pub proof fn accepted_load_is_safe(
   aircraft: Aircraft,
   file: Image,
@@ -26,58 +26,23 @@ pub proof fn accepted_load_is_safe(
   items: [Item],
   listed: [Item],
   fuel: [Fuel],
-  known: onboard.Totals,
   exact_known: exact.Totals,
 ) {
   require is_faithful(aircraft, file), is_netting_of(items, listed)
-  require are_net_totals(file, known, items), exact_known.are_of(aircraft, listed)
-  claim if onboard.check(file, envelope, items, fuel, known) returns packed
+  require exact_known.are_of(aircraft, listed)
+  claim if onboard.check(file, envelope, items, fuel) returns packed
       and exact.check(aircraft, envelope, listed, fuel, exact_known) returns truth {
-    truth.is_accepted or not packed.is_accepted
+    is_safe(packed, truth)
   }
 
-  // The weight is the true one, and the true center of gravity is in the range that's reported.
-  claim if onboard.check(file, envelope, items, fuel, known) returns packed
-      and exact.check(aircraft, envelope, listed, fuel, exact_known) returns truth {
-    packed.holds(truth.load.balance())
-  }
-
-  if onboard.weigh(file, items, known) returns (band, excess)
-      and exact.weigh(aircraft, listed, exact_known) returns (weight, moment) {
+  if weigh(file, items) returns totals and exact.weigh(aircraft, listed, exact_known) returns _ {
     netting_keeps_totals(aircraft, items, listed)
-    net_moment_is_bracketed(aircraft, file, items[..known.count])
-    prove every item in items[known.count..] {
-      least_moment(file, item) <= exact.moment_of(aircraft, item) <= greatest_moment(file, item)
-    } by {
-      moment_is_bracketed(aircraft, file, item)
-    }
-
-    (counted, rest) = (items[..known.count], items[known.count..])
-    prove moment
-      == counted.sum(item => exact.moment_of(aircraft, item))
-        + rest.sum(item => exact.moment_of(aircraft, item))
-    prove rest.sum(item => least_moment(file, item))
-      <= rest.sum(item => exact.moment_of(aircraft, item))
-      <= rest.sum(item => greatest_moment(file, item))
-
-    dry = Balance { weight, numerator: moment, denominator: 1 }
-    (low, high) = (band.low + excess.low * parts, band.high + excess.high * parts)
-    prove is_between(low, dry, high)
-    if onboard.add_fuel(file, band, fuel) returns total
-        and exact.fueled(aircraft, dry, fuel) is some(load) {
-      fuel_adds_up(aircraft, file, low, dry, high, fuel)
-      prove onboard.Verdict { band: total, is_accepted: false, excess }.holds(load)
-      if load.weight > 0
-          and excess == onboard.no_excess
-          and aircraft.envelopes.get(envelope) is some(limits)
-          and file.find(:envelope, envelope) is some(section) {
-        admitted_point_is_in_original(limits.vertices, section, total, load)
-      }
-    }
+    weighing_is_bracketed(aircraft, file, totals, items)
+    verdict_is_safe(aircraft, file, envelope, totals, listed, fuel, exact_known)
   }
 }
 
-// Every gram of a burn that the packed file accepts is accepted by its source too.
+// Every gram of a burn that the onboard unit accepts is accepted by its source too.
 pub proof fn accepted_burn_is_safe(
   aircraft: Aircraft,
   file: Image,
@@ -88,19 +53,76 @@ pub proof fn accepted_burn_is_safe(
   burn: Burn,
   held: Weight,
   fuel: [Fuel],
-  known: onboard.Totals,
   exact_known: exact.Totals,
 ) {
   require is_faithful(aircraft, file), is_netting_of(items, listed), burn.end <= held <= burn.start
-  require are_net_totals(file, known, items), exact_known.are_of(aircraft, listed)
+  require exact_known.are_of(aircraft, listed)
   require fuel == others + [burn.at(held)]
-  claim if onboard.check_burn(file, envelope, items, others, burn, known) returns packed
+  claim if onboard.check_burn(file, envelope, items, others, burn) returns packed
       and exact.check(aircraft, envelope, listed, fuel, exact_known) returns truth {
     truth.is_accepted or not packed.is_accepted
   }
 
-  burn_is_checked_at_every_gram(file, envelope, items, others, burn, held, fuel, known)
-  accepted_load_is_safe(aircraft, file, envelope, items, listed, fuel, known, exact_known)
+  burn_is_checked_at_every_gram(file, envelope, items, others, burn, held, fuel)
+  accepted_load_is_safe(aircraft, file, envelope, items, listed, fuel, exact_known)
+}
+
+// The same goes for a plan's `check`, which is judged from a ledger's totals.
+pub proof fn planned_load_is_safe(
+  aircraft: Aircraft,
+  file: Image,
+  envelope: Str,
+  totals: Totals,
+  items: [Item],
+  fuel: [Fuel],
+  exact_known: exact.Totals,
+) {
+  require is_faithful(aircraft, file), are_net_totals(file, totals, items)
+  require exact_known.are_of(aircraft, items)
+  claim if find_envelope(file, envelope) returns section
+      and judge(file, section, totals, fuel) returns packed
+      and exact.check(aircraft, envelope, items, fuel, exact_known) returns truth {
+    is_safe(packed, truth)
+  }
+
+  if exact.weigh(aircraft, items, exact_known) returns _ {
+    net_moment_is_bracketed(aircraft, file, items)
+    verdict_is_safe(aircraft, file, envelope, totals, items, fuel, exact_known)
+  }
+}
+
+// And it goes for every gram of a plan's `burn`.
+pub proof fn planned_burn_is_safe(
+  aircraft: Aircraft,
+  file: Image,
+  envelope: Str,
+  totals: Totals,
+  items: [Item],
+  others: [Fuel],
+  burn: Burn,
+  held: Weight,
+  fuel: [Fuel],
+  exact_known: exact.Totals,
+) {
+  require is_faithful(aircraft, file), are_net_totals(file, totals, items)
+  require exact_known.are_of(aircraft, items)
+  require burn.end <= held <= burn.start, fuel == others + [burn.at(held)]
+  claim if find_envelope(file, envelope) returns section
+      and judge_burn(file, section, totals, others, burn) returns packed
+      and exact.check(aircraft, envelope, items, fuel, exact_known) returns truth {
+    truth.is_accepted or not packed.is_accepted
+  }
+
+  if find_envelope(file, envelope) returns section {
+    burn_is_judged_at_every_gram(file, section, totals, others, burn, held, fuel)
+    planned_load_is_safe(aircraft, file, envelope, totals, items, fuel, exact_known)
+  }
+}
+
+// The packed file accepts the load only if the source does. The weight is the true one, and the
+// true center of gravity is in the range that's reported.
+spec fn is_safe(packed: onboard.Verdict, truth: exact.Verdict) -> Bool {
+  (truth.is_accepted or not packed.is_accepted) and packed.holds(truth.load.balance())
 }
 
 // A burn gets `check`'s verdict on one of its grams, and `check` accepts every gram before that
@@ -113,26 +135,49 @@ pub proof fn burn_is_checked_at_every_gram(
   burn: Burn,
   held: Weight,
   fuel: [Fuel],
-  known: onboard.Totals,
 ) {
   require burn.end <= held <= burn.start, fuel == others + [burn.at(held)]
-  require are_net_totals(file, known, items)
-  claim if onboard.check_burn(file, envelope, items, others, burn, known) returns verdict {
+  claim if onboard.check_burn(file, envelope, items, others, burn) returns verdict {
     shown = verdict.band.weight - items.sum(item => item.weight) - others.sum(other => other.weight)
     burn.end <= shown <= burn.start
       and (shown == burn.end or not verdict.is_accepted)
       and if held >= shown {
-        onboard.check(file, envelope, items, fuel, known) returns gram
+        onboard.check(file, envelope, items, fuel) returns gram
           and if held == shown { gram == verdict } else { gram.is_accepted }
       }
   }
 
-  if onboard.check_burn(file, envelope, items, others, burn, known) returns _
-      and file.find(:envelope, envelope) is some(section)
-      and onboard.weigh(file, items, known) returns (dry, excess)
+  if find_envelope(file, envelope) returns section and weigh(file, items) returns totals {
+    burn_is_judged_at_every_gram(file, section, totals, others, burn, held, fuel)
+  }
+}
+
+// The same for any totals, such as a plan's.
+pub proof fn burn_is_judged_at_every_gram(
+  file: Image,
+  envelope: Section,
+  totals: Totals,
+  others: [Fuel],
+  burn: Burn,
+  held: Weight,
+  fuel: [Fuel],
+) {
+  require burn.end <= held <= burn.start, fuel == others + [burn.at(held)]
+  claim if judge_burn(file, envelope, totals, others, burn) returns verdict {
+    shown = verdict.band.weight - totals.weight - others.sum(other => other.weight)
+    burn.end <= shown <= burn.start
+      and (shown == burn.end or not verdict.is_accepted)
+      and if held >= shown {
+        judge(file, envelope, totals, fuel) returns gram
+          and if held == shown { gram == verdict } else { gram.is_accepted }
+      }
+  }
+
+  if judge_burn(file, envelope, totals, others, burn) returns _
+      and totals.split() returns (dry, excess)
       and onboard.add_fuel(file, dry, others) returns rest
-      and (excess == onboard.no_excess or held == burn.start)
-      and onboard.verdict_on(file, section, rest, burn.at(held)) is some(gram) {
+      and (excess == nothing or held == burn.start)
+      and onboard.verdict_on(file, envelope, rest, burn.at(held)) is some(gram) {
     prove can_weigh(file, fuel)
     prove rest.plus(fuel_band(file, burn.at(held))) == gram.band
     prove fuel[..others.size] == others and fuel[others.size] == burn.at(held)
@@ -141,10 +186,10 @@ pub proof fn burn_is_checked_at_every_gram(
     prove fuel.sum(each => fuel_band(file, each).high)
       == others.sum(each => fuel_band(file, each).high) + fuel_band(file, burn.at(held)).high
     prove onboard.add_fuel(file, dry, fuel) returns band and band == gram.band
-    prove onboard.check(file, envelope, items, fuel, known) returns found
+    prove judge(file, envelope, totals, fuel) returns found
       and found == onboard.Verdict {
         band: gram.band,
-        is_accepted: gram.is_accepted and excess == onboard.no_excess,
+        is_accepted: gram.is_accepted and excess == nothing,
         excess,
       }
   }
@@ -176,6 +221,60 @@ pub proof fn level_is_within_tolerance(aircraft: Aircraft, file: Image, name: St
       and level.arm - section.tolerance() <= section.arm(at) <= level.arm + section.tolerance()
       and section.tolerance() <= tank.tolerance
   }
+}
+
+// However the items were added up, a verdict is safe if the true moment is within their totals.
+proof fn verdict_is_safe(
+  aircraft: Aircraft,
+  file: Image,
+  envelope: Str,
+  totals: Totals,
+  items: [Item],
+  fuel: [Fuel],
+  exact_known: exact.Totals,
+) {
+  require is_faithful(aircraft, file), exact_known.are_of(aircraft, items)
+  require totals.weight == items.sum(item => item.weight),
+    totals.low <= items.sum(item => exact.moment_of(aircraft, item)) <= totals.high
+  claim if find_envelope(file, envelope) returns section
+      and judge(file, section, totals, fuel) returns packed
+      and exact.check(aircraft, envelope, items, fuel, exact_known) returns truth {
+    is_safe(packed, truth)
+  }
+
+  if totals.split() returns (band, excess)
+      and exact.weigh(aircraft, items, exact_known) returns (weight, moment) {
+    dry = Balance { weight, numerator: moment, denominator: 1 }
+    (low, high) = (band.low + excess.low * parts, band.high + excess.high * parts)
+    prove is_between(low, dry, high)
+    if onboard.add_fuel(file, band, fuel) returns total
+        and exact.fueled(aircraft, dry, fuel) is some(load) {
+      fuel_adds_up(aircraft, file, low, dry, high, fuel)
+      prove onboard.Verdict { band: total, is_accepted: false, excess }.holds(load)
+      if load.weight > 0
+          and excess == nothing
+          and aircraft.envelopes.get(envelope) is some(limits)
+          and file.find(:envelope, envelope) is some(section) {
+        admitted_point_is_in_original(limits.vertices, section, total, load)
+      }
+    }
+  }
+}
+
+proof fn weighing_is_bracketed(aircraft: Aircraft, file: Image, totals: Totals, items: [Item]) {
+  require is_faithful(aircraft, file), weigh(file, items) returns weighed and weighed == totals
+  require every item in items { exact.arm_at(aircraft, item.place) is not none }
+  claim totals.low <= items.sum(item => exact.moment_of(aircraft, item)) <= totals.high
+
+  prove every item in items {
+    least_moment(file, item) <= exact.moment_of(aircraft, item) <= greatest_moment(file, item)
+  } by {
+    moment_is_bracketed(aircraft, file, item)
+  }
+
+  prove items.sum(item => least_moment(file, item))
+    <= items.sum(item => exact.moment_of(aircraft, item))
+    <= items.sum(item => greatest_moment(file, item))
 }
 
 proof fn netting_keeps_totals(aircraft: Aircraft, items: [Item], listed: [Item]) {
