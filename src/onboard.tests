@@ -49,12 +49,12 @@ test "only the items' total has to be a weight" {
   (most, less) = (at_arm(max_amount, 1500), at_arm(-max_amount, 1500))
   items = [less, most, most, at_arm(9, 1500), less]
   expect check(file, "e", items) == check(file, "e", [at_arm(9, 1500)])
-  expect original.check(aircraft, "e", items) == original.check(aircraft, "e", [at_arm(9, 1500)])
+  expect original.check_items(aircraft, items) == original.check_items(aircraft, [at_arm(9, 1500)])
 
   fuel = [in_tank(9, "t")]
   expect check(file, "e", [at_arm(-1, 1)], fuel) fails :negative_weight
-  expect original.check(aircraft, "e", [at_arm(-1, 1)], fuel) fails :negative_weight
-  expect original.check(aircraft, "e", items + [most]) fails :too_heavy
+  expect original.check_items(aircraft, [at_arm(-1, 1)], fuel) fails :negative_weight
+  expect original.check_items(aircraft, items + [most]) fails :too_heavy
 }
 
 test "a moment that's too large for a band is kept beside it, and is rejected" {
@@ -80,7 +80,7 @@ test "a load that's only inside because its arm was rounded is rejected" {
   expect file.find(:table, "t")?.find_arm("back") == 2048
   expect check(file, "e", [at_arm(500, 2048)]).is_accepted
   expect not check(file, "e", [at_position(500, "back")]).is_accepted
-  expect not original.check(aircraft, "e", [at_position(500, "back")]).is_accepted
+  expect not original.check_items(aircraft, [at_position(500, "back")]).is_accepted
 }
 
 test "a load that can't be weighed gets no verdict" {
@@ -139,7 +139,7 @@ test "a load is accepted when it's clear of the limits, and never outside them" 
   weight = loose + 1 + front + back
   moment = (loose + 1) * 990 + front * 1001 + back * 2049
   is_inside = weight <= 1000 and 1000 * weight <= moment <= 2048 * weight
-  expect original.check(aircraft, "e", items)
+  expect original.check_items(aircraft, items)
     == original.Verdict { load: Exact(weight, moment), is_accepted: is_inside }
 
   is_accepted = check(image.open(bytes), "e", items).is_accepted

@@ -7,48 +7,56 @@ import ./source { Aircraft, Level }
 
 pub data Verdict { load: Exact, is_accepted: Bool }
 
-// The weight and the moment of the first `count` items.
-pub data Totals { count: Size = 0, weight: ItemsWeight = 0, moment: ItemsMoment = 0 }
+// Some items' weight and their moment, in gram-micrometers.
+pub data Totals { weight: ItemsWeight = 0, moment: ItemsMoment = 0 }
 
 pub spec fn Totals.are_of(self, aircraft: Aircraft, items: [Item]) -> Bool {
-  @count <= items.size
-    and @weight == items[..@count].sum(item => item.weight)
-    and @moment == items[..@count].sum(item => moment_of(aircraft, item))
-    and every item in items[..@count] { arm_at(aircraft, item.place) is not none }
+  @weight == items.sum(item => item.weight)
+    and @moment == items.sum(item => moment_of(aircraft, item))
+    and every item in items { arm_at(aircraft, item.place) is not none }
 }
 
-// The totals before any item, and after each. They stop counting at an unknown position.
-pub fn running_totals(aircraft: Aircraft, items: [Item]) -> List<Totals> {
-  claim result.size == items.size + 1
-  claim every count, totals in result { totals.are_of(aircraft, items[..count]) }
+fn Totals.load(self) -> Exact fails Uncheckable {
+  if @weight < 0 { fail :negative_weight }
+  Exact(Weight.of(@weight) else fail :too_heavy, @moment)
+}
 
-  var totals = Totals {}, all: List<Totals> = [totals]
+// The totals before any item, and after each, as far as the first unknown position.
+pub type Ledger {
+  pub readonly aircraft: read Aircraft,
+  pub readonly items: [Item],
+  running: List<Totals>,
+}
+  claim 1 <= @running.size <= @items.size + 1
+  claim every count, totals in @running { totals.are_of(@aircraft, @items[..count]) }
+
+pub fn Ledger.new(aircraft: Aircraft, items: [Item]) -> Ledger {
+  var totals = Totals {}, running: List<Totals> = [totals]
   for at, item in items {
-    if totals.count == at and arm_at(aircraft, item.place) is some(arm) {
-      totals.count += 1
-      totals.weight += item.weight
-      totals.moment += i128(item.weight) * arm
-    }
+    invariant running.size == at + 1 and running[at] == totals
+    invariant every count, earlier in running { earlier.are_of(aircraft, items[..count]) }
 
-    all.push(totals)
+    arm = arm_at(aircraft, item.place) else break
+    totals.weight += item.weight
+    totals.moment += i128(item.weight) * arm
+    running.push(totals)
   }
 
-  all
+  Ledger { aircraft, items, running }
 }
 
-// The items that `known` counts aren't weighed again.
-pub fn check(
-  aircraft: Aircraft,
-  envelope: Str,
-  items: [Item],
-  fuel: [Fuel] = [],
-  known: Totals = Totals {},
-) -> Verdict fails Uncheckable {
-  proved require known.are_of(aircraft, items)
+// The totals of the first `count` items.
+pub fn Ledger.totals(self, count: Size) -> Totals fails Uncheckable {
+  require count <= @items.size
+  claim if succeeds { result.are_of(@aircraft, @items[..count]) }
 
+  @running.get(count) else fail :unknown_position(@running.size - 1)
+}
+
+pub fn check(aircraft: Aircraft, envelope: Str, totals: Totals, fuel: [Fuel]) -> Verdict
+    fails Uncheckable {
   limits = aircraft.envelopes.get(envelope) else fail :unknown_envelope
-  (weight, moment) = weigh(aircraft, items, known)
-  load = add_fuel(aircraft, Exact(weight, moment), fuel)
+  load = add_fuel(aircraft, totals.load(), fuel)
   if load.weight == 0 { fail :no_weight }
   Verdict { is_accepted: load.is_within(limits.vertices), load }
 }
@@ -57,16 +65,12 @@ pub fn check(
 pub fn accepts_burn(
   aircraft: Aircraft,
   envelope: Str,
-  items: [Item],
+  totals: Totals,
   others: [Fuel],
   burn: Burn,
-  known: Totals = Totals {},
 ) -> Bool fails Uncheckable {
-  proved require known.are_of(aircraft, items)
-
   limits = aircraft.envelopes.get(envelope) else fail :unknown_envelope
-  (weight, moment) = weigh(aircraft, items, known)
-  rest = add_fuel(aircraft, Exact(weight, moment), others)
+  rest = add_fuel(aircraft, totals.load(), others)
   if rest.weight + burn.end == 0 { fail :no_weight }
 
   var held = burn.start
@@ -112,28 +116,6 @@ fn Descent.steady_drop(self, vertices: [Point], most: Int) -> Int {
 
 fn Descent.after(self, drop: Int) -> Exact {
   @rest.plus(@stretch.at(@held - drop)) else panic("the burn's start wasn't too heavy")
-}
-
-pub fn weigh(aircraft: Aircraft, items: [Item], known: Totals) -> (Weight, ItemsMoment)
-    fails Uncheckable {
-  proved require known.are_of(aircraft, items)
-  claim if succeeds {
-    result.0 == items.sum(item => item.weight)
-      and result.1 == items.sum(item => moment_of(aircraft, item))
-      and every item in items { arm_at(aircraft, item.place) is not none }
-  }
-
-  var weight = i128(known.weight), moment = known.moment
-  for at in known.count..items.size {
-    item = items[at]
-    arm = arm_at(aircraft, item.place) else fail :unknown_position(at)
-    weight += item.weight
-    moment = ItemsMoment.of(moment + i128(item.weight) * arm) else fail :too_heavy
-  }
-
-  if weight < 0 { fail :negative_weight }
-  total = Weight.of(weight) else fail :too_heavy
-  (total, moment)
 }
 
 pub fn arm_at(aircraft: Aircraft, place: Place) -> Amount? {

@@ -22,12 +22,14 @@ const box = """
   end
   """
 
+pub fn check_items(aircraft: Aircraft, items: [Item], fuel: [Fuel] = []) -> Verdict {
+  check(aircraft, "e", Ledger(aircraft, items).totals(items.size), fuel)
+}
+
 fn is_accepted(gram_at: Int, fuel: [(Str, Weight)]) -> Bool {
   items = [Item { weight: 1, place: :arm(gram_at) }]
-  check(source.parse(box), "e", items, fuel.map(((tank, weight)) => Fuel {
-    tank,
-    weight,
-  })).is_accepted
+  tanks = fuel.map(((tank, weight)) => Fuel { tank, weight })
+  check_items(source.parse(box), items, tanks).is_accepted
 }
 
 test "the tanks' fractions are added exactly" {
@@ -71,14 +73,15 @@ test "a burn is accepted just if each of its grams is" (
     (tank, other) = (random_tank(edit rng, scale), random_tank(edit rng, scale))
     aircraft = Aircraft { name: "X", envelopes, tanks: Map.of_pairs([("t", tank), ("u", other)]) }
     items = [Item { weight: 1 + rng.below(2 * scale), place: :arm(rng.below(10 * scale)) }]
+    totals = Ledger(aircraft, items).totals(1)
     others = [Fuel { tank: "u", weight: rng.below(2) * rng.below(capacity(other) + 1) }]
     verdicts = List.filled_by(capacity(tank) + 1, weight => {
-      check(aircraft, "e", items, [others[0], Fuel { tank: "t", weight }]).is_accepted
+      check(aircraft, "e", totals, [others[0], Fuel { tank: "t", weight }]).is_accepted
     })
 
     for start in 0..verdicts.size {
       for end in 0..=start {
-        expect accepts_burn(aircraft, "e", items, others, Burn { tank: "t", start, end })
+        expect accepts_burn(aircraft, "e", totals, others, Burn { tank: "t", start, end })
           == not verdicts[end..start + 1].has(false)
       }
     }

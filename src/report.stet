@@ -30,23 +30,13 @@ pub fn check(file: Image, planned: Plan, aircraft: read Aircraft?) -> Report {
 
   tanks = fueling.follow(file, planned)
   ledger = Ledger(file, planned.items)
-  exact_totals = aircraft.map(given => original.running_totals(given, planned.items)) else []
+  exact_ledger = aircraft.map(given => original.Ledger(given, planned.items))
   var is_good = true
   for at, stage in planned.stages {
     // Both verdicts are on the same items and fuel.
     verdicts = {
       packed = packed_verdict(ledger, stage, tanks[at])
-      exact = aircraft.map(given => {
-        exact_verdict(
-          given,
-          planned,
-          stage,
-          exact_totals[stage.item_count],
-          tanks[at],
-          packed.band.weight,
-        )
-      })
-
+      exact = exact_ledger.map(given => exact_verdict(given, stage, tanks[at], packed.band.weight))
       Verdicts { packed, exact }
     } catch reason {
       fail planned.explain(stage, reason)
@@ -75,23 +65,17 @@ fn packed_verdict(ledger: Ledger, stage: Stage, tanks: Tanks) -> onboard.Verdict
 
 // For a burn, the load is the one at the row's weight, but the verdict is on all of the burn.
 fn exact_verdict(
-  aircraft: Aircraft,
-  planned: Plan,
+  ledger: original.Ledger,
   stage: Stage,
-  totals: original.Totals,
   tanks: Tanks,
   row_weight: Int,
 ) -> original.Verdict {
-  proved require stage.item_count <= planned.items.size
-    and totals.are_of(aircraft, planned.items[..stage.item_count])
-
-  (envelope, items) = (stage.envelope, planned.items_at(stage))
-  burn = tanks.burn else return original.check(aircraft, envelope, items, tanks.fuel, totals)
-  (dry_weight, _) = original.weigh(aircraft, items, totals)
-  held = row_weight - dry_weight - tanks.fuel.sum(other => Int(other.weight))
+  (aircraft, totals) = (ledger.aircraft, ledger.totals(stage.item_count))
+  burn = tanks.burn else return original.check(aircraft, stage.envelope, totals, tanks.fuel)
+  held = row_weight - Int(totals.weight) - tanks.fuel.sum(other => Int(other.weight))
   original.Verdict {
-    load: original.check(aircraft, envelope, items, tanks.fuel + [burn.at(held)], totals).load,
-    is_accepted: original.accepts_burn(aircraft, envelope, items, tanks.fuel, burn, totals),
+    load: original.check(aircraft, stage.envelope, totals, tanks.fuel + [burn.at(held)]).load,
+    is_accepted: original.accepts_burn(aircraft, stage.envelope, totals, tanks.fuel, burn),
   }
 }
 

@@ -26,19 +26,19 @@ pub proof fn accepted_load_is_safe(
   items: [Item],
   listed: [Item],
   fuel: [Fuel],
-  exact_known: exact.Totals,
+  true_totals: exact.Totals,
 ) {
   require is_faithful(aircraft, file), is_netting_of(items, listed)
-  require exact_known.are_of(aircraft, listed)
+  require true_totals.are_of(aircraft, listed)
   claim if onboard.check(file, envelope, items, fuel) returns packed
-      and exact.check(aircraft, envelope, listed, fuel, exact_known) returns truth {
+      and exact.check(aircraft, envelope, true_totals, fuel) returns truth {
     is_safe(packed, truth)
   }
 
-  if weigh(file, items) returns totals and exact.weigh(aircraft, listed, exact_known) returns _ {
+  if weigh(file, items) returns totals {
     netting_keeps_totals(aircraft, items, listed)
     weighing_is_bracketed(aircraft, file, totals, items)
-    verdict_is_safe(aircraft, file, envelope, totals, listed, fuel, exact_known)
+    verdict_is_safe(aircraft, file, envelope, totals, fuel, true_totals)
   }
 }
 
@@ -53,18 +53,18 @@ pub proof fn accepted_burn_is_safe(
   burn: Burn,
   held: Weight,
   fuel: [Fuel],
-  exact_known: exact.Totals,
+  true_totals: exact.Totals,
 ) {
   require is_faithful(aircraft, file), is_netting_of(items, listed), burn.end <= held <= burn.start
-  require exact_known.are_of(aircraft, listed)
+  require true_totals.are_of(aircraft, listed)
   require fuel == others + [burn.at(held)]
   claim if onboard.check_burn(file, envelope, items, others, burn) returns packed
-      and exact.check(aircraft, envelope, listed, fuel, exact_known) returns truth {
+      and exact.check(aircraft, envelope, true_totals, fuel) returns truth {
     truth.is_accepted or not packed.is_accepted
   }
 
   burn_is_checked_at_every_gram(file, envelope, items, others, burn, held, fuel)
-  accepted_load_is_safe(aircraft, file, envelope, items, listed, fuel, exact_known)
+  accepted_load_is_safe(aircraft, file, envelope, items, listed, fuel, true_totals)
 }
 
 // The same goes for a plan's `check`, which is judged from a ledger's totals.
@@ -75,20 +75,18 @@ pub proof fn planned_load_is_safe(
   totals: Totals,
   items: [Item],
   fuel: [Fuel],
-  exact_known: exact.Totals,
+  true_totals: exact.Totals,
 ) {
   require is_faithful(aircraft, file), are_net_totals(file, totals, items)
-  require exact_known.are_of(aircraft, items)
+  require true_totals.are_of(aircraft, items)
   claim if find_envelope(file, envelope) returns section
       and judge(file, section, totals, fuel) returns packed
-      and exact.check(aircraft, envelope, items, fuel, exact_known) returns truth {
+      and exact.check(aircraft, envelope, true_totals, fuel) returns truth {
     is_safe(packed, truth)
   }
 
-  if exact.weigh(aircraft, items, exact_known) returns _ {
-    net_moment_is_bracketed(aircraft, file, items)
-    verdict_is_safe(aircraft, file, envelope, totals, items, fuel, exact_known)
-  }
+  net_moment_is_bracketed(aircraft, file, items)
+  verdict_is_safe(aircraft, file, envelope, totals, fuel, true_totals)
 }
 
 // And it goes for every gram of a plan's `burn`.
@@ -102,20 +100,20 @@ pub proof fn planned_burn_is_safe(
   burn: Burn,
   held: Weight,
   fuel: [Fuel],
-  exact_known: exact.Totals,
+  true_totals: exact.Totals,
 ) {
   require is_faithful(aircraft, file), are_net_totals(file, totals, items)
-  require exact_known.are_of(aircraft, items)
+  require true_totals.are_of(aircraft, items)
   require burn.end <= held <= burn.start, fuel == others + [burn.at(held)]
   claim if find_envelope(file, envelope) returns section
       and judge_burn(file, section, totals, others, burn) returns packed
-      and exact.check(aircraft, envelope, items, fuel, exact_known) returns truth {
+      and exact.check(aircraft, envelope, true_totals, fuel) returns truth {
     truth.is_accepted or not packed.is_accepted
   }
 
   if find_envelope(file, envelope) returns section {
     burn_is_judged_at_every_gram(file, section, totals, others, burn, held, fuel)
-    planned_load_is_safe(aircraft, file, envelope, totals, items, fuel, exact_known)
+    planned_load_is_safe(aircraft, file, envelope, totals, items, fuel, true_totals)
   }
 }
 
@@ -229,22 +227,19 @@ proof fn verdict_is_safe(
   file: Image,
   envelope: Str,
   totals: Totals,
-  items: [Item],
   fuel: [Fuel],
-  exact_known: exact.Totals,
+  true_totals: exact.Totals,
 ) {
-  require is_faithful(aircraft, file), exact_known.are_of(aircraft, items)
-  require totals.weight == items.sum(item => item.weight),
-    totals.low <= items.sum(item => exact.moment_of(aircraft, item)) <= totals.high
+  require is_faithful(aircraft, file)
+  require totals.weight == true_totals.weight, totals.low <= true_totals.moment <= totals.high
   claim if find_envelope(file, envelope) returns section
       and judge(file, section, totals, fuel) returns packed
-      and exact.check(aircraft, envelope, items, fuel, exact_known) returns truth {
+      and exact.check(aircraft, envelope, true_totals, fuel) returns truth {
     is_safe(packed, truth)
   }
 
-  if totals.split() returns (band, excess)
-      and exact.weigh(aircraft, items, exact_known) returns (weight, moment) {
-    dry = Balance { weight, numerator: moment, denominator: 1 }
+  if totals.split() returns (band, excess) {
+    dry = Balance { weight: band.weight, numerator: true_totals.moment, denominator: 1 }
     (low, high) = (band.low + excess.low * parts, band.high + excess.high * parts)
     prove is_between(low, dry, high)
     if onboard.add_fuel(file, band, fuel) returns total
