@@ -3,17 +3,19 @@ import ./amount { Weight, short }
 import ./image { Image, Section }
 import ./lines { Mistake }
 import ./load { Burn, Fuel }
-import ./plan { Plan, Transfer }
+import ./plan { Plan, Stage, Transfer }
 
-// What's in the tanks at one stage. For a burn, `fuel` is what's in the other tanks.
-pub data Tanks { fuel: List<Fuel>, burn: Burn? }
+// A stage, and what's in the tanks by then. For a burn, `fuel` is what's in the other tanks.
+pub data FueledStage { stage: read Stage, fuel: List<Fuel>, burn: Burn? }
 
-// Returns the tanks at each of the plan's stages.
-pub fn follow(file: Image, planned: Plan) -> List<Tanks> fails Mistake {
-  claim if succeeds { result.size == planned.stages.size }
+pub fn follow(file: Image, planned: Plan) -> List<FueledStage> fails Mistake {
+  claim if succeeds {
+    result.size == planned.stages.size
+      and every at, stage in planned.stages { result[at].stage == stage }
+  }
 
   // A tank that isn't in `held` is empty.
-  var stages = List<Tanks>(), held = Map<Str, Weight>(), fill_count = 0
+  var stages = List<FueledStage>(), held = Map<Str, Weight>(), fill_count = 0
   for stage in planned.stages {
     for added in planned.fills[fill_count..stage.fill_count] {
       held[added.tank] = filled(file, held.get(added.tank) else 0, added)
@@ -29,7 +31,7 @@ pub fn follow(file: Image, planned: Plan) -> List<Tanks> fails Mistake {
     }
 
     fuel = held.map((tank, weight) => Fuel { tank, weight })
-    stages.push(Tanks { fuel: fuel.filter(other => other.tank != burn?.tank), burn })
+    stages.push(FueledStage { stage, fuel: fuel.filter(other => other.tank != burn?.tank), burn })
   }
 
   stages

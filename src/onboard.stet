@@ -12,9 +12,26 @@ import ./weighing { Totals, nothing, weigh }
 // of gravity beyond any source's envelope, whatever the fuel.
 pub data Verdict { band: Band, is_accepted: Bool, excess: Totals = nothing }
 
+// These are the whole load's moments, in parts.
+spec fn Verdict.least_moment(self) -> Int { @band.low + @excess.low * parts }
+spec fn Verdict.greatest_moment(self) -> Int { @band.high + @excess.high * parts }
+
 pub spec fn Verdict.holds(self, load: Balance) -> Bool {
-  load.weight == @band.weight
-    and is_between(@band.low + @excess.low * parts, load, @band.high + @excess.high * parts)
+  load.weight == @band.weight and is_between(@least_moment(), load, @greatest_moment())
+}
+
+// The narrowest range of whole micrometers that holds every center of gravity that the load may
+// have.
+pub fn Verdict.arm_range(self) -> (i128, i128) {
+  require @band.weight > 0
+  claim result.0 * @band.weight * parts <= @least_moment() < (result.0 + 1) * @band.weight * parts
+  claim (result.1 - 1) * @band.weight * parts
+    < @greatest_moment()
+    <= result.1 * @band.weight * parts
+
+  low = @excess.low + @band.low.floor_div(parts)
+  high = @excess.high - (-@band.high).floor_div(parts)
+  (low.floor_div(@band.weight), -(-high).floor_div(@band.weight))
 }
 
 // Each arm may be off by its table's or its tank's tolerance, so the load is accepted only if it's
