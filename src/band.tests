@@ -1,10 +1,6 @@
-import ./files { packed_polygon }
+import ./files { packed_polygon, section_in }
 import ./polygon { contains }
 import ./shapes { Cell, grown_polygon, points }
-
-fn envelope_in(bytes: [u8]) -> Section {
-  image.open(bytes).find(:envelope, "e") else panic("it's there")
-}
 
 fn whole(weight: Weight, low: Int, high: Int) -> Band {
   Band { weight, low: i128(low) * parts, high: i128(high) * parts }
@@ -16,7 +12,7 @@ test "an exact load is within just when the polygon holds it, even on a limit" (
 ) {
   vertices = grown_polygon(cells)
   bytes = packed_polygon(vertices)
-  envelope = envelope_in(bytes)
+  envelope = section_in(bytes, :envelope, "e")
   for weight in 1..=10 {
     for moment in 0..=10 * weight {
       expect whole(weight, moment, moment).is_within(envelope) == contains(vertices, weight, moment)
@@ -31,7 +27,7 @@ test "a band is within if it's clear of every limit, and only if it's all inside
 ) {
   vertices = grown_polygon(cells)
   bytes = packed_polygon(vertices)
-  envelope = envelope_in(bytes)
+  envelope = section_in(bytes, :envelope, "e")
   for low in 0..=10 * weight {
     high = low + width
     is_inside = every moment in low..=high { contains(vertices, weight, moment) }
@@ -52,7 +48,7 @@ fn meets(from: Point, to: Point, weight: Weight, low: Int, high: Int) -> Bool {
 
 test "a band that bridges a notch is refused, though both its ends are inside" {
   bytes = packed_polygon(points([(1, 1), (1, 9), (9, 9), (5, 5), (9, 1)]))
-  envelope = envelope_in(bytes)
+  envelope = section_in(bytes, :envelope, "e")
   expect whole(7, 7, 14).is_within(envelope)
   expect whole(7, 56, 63).is_within(envelope)
   expect not whole(7, 14, 56).is_within(envelope)
@@ -68,7 +64,7 @@ test "an airliner's packed envelope admits nothing just outside its original" (
   })
 
   bytes = packed_polygon(vertices)
-  envelope = envelope_in(bytes)
+  envelope = section_in(bytes, :envelope, "e")
   for at, from in vertices {
     to = vertices[(at + 1) % vertices.size]
     for step in 0..20 {
@@ -86,7 +82,7 @@ test "an airliner's packed envelope admits nothing just outside its original" (
 // At a weight of 3, the limits are at moments of 6 and 23.25.
 test "one part beyond a limit is outside" {
   bytes = packed_polygon(points([(1, 1), (1, 9), (9, 4), (5, 3)]))
-  envelope = envelope_in(bytes)
+  envelope = section_in(bytes, :envelope, "e")
   (low, high) = (6 * parts, 23 * parts + parts / 4)
   expect Band { weight: 3, low, high: high - 1 }.is_within(envelope)
   expect Band { weight: 3, low: low + 1, high }.is_within(envelope)

@@ -1,5 +1,5 @@
 import random
-import ./files { packed_polygon, sealed }
+import ./files { packed_polygon, sealed, section_in }
 import ./packer
 import ./shapes { Cell, grown_polygon }
 import ./source
@@ -11,10 +11,6 @@ fn first_rejected_gram(ramp: Ramp, envelope: Section) -> Weight? {
   }
 
   none
-}
-
-fn section_in(bytes: [u8], kind: image.Kind) -> Section {
-  image.open(bytes).find(kind, "e") else panic("it's there")
 }
 
 // Starts from every weight, so that there are leaps on both sides of each rejection.
@@ -33,7 +29,7 @@ fn expect_same_as_model(edit rng: random.Rng, envelope: Section, scale: Int) {
     end
     """))
 
-  stretch = Ramp.of_tank(section_in(tank, :tank), upper) else panic("the tank holds it")
+  stretch = Ramp.of_tank(section_in(tank, :tank, "e"), upper) else panic("the tank holds it")
   weight = rng.below(2) * rng.below(2 * scale)
   couple = rng.below(2) * (rng.below(20 * scale * scale) - 10 * scale * scale)
   moment = (i128(weight) * rng.below(10 * scale) + couple) * parts
@@ -56,7 +52,7 @@ test "leaping finds the gram that trying each one does" (
   bytes = packed_polygon(grown_polygon(cells)
     .map(cell => Point { weight: cell.weight * scale, arm: cell.arm * scale }))
   for _ in 0..20 {
-    expect_same_as_model(edit rng, section_in(bytes, :envelope), scale)
+    expect_same_as_model(edit rng, section_in(bytes, :envelope, "e"), scale)
   }
 }
 
@@ -71,6 +67,6 @@ test "so it does in a forged envelope, which crosses itself" (scale: Scale, seed
 
   forged = sealed(bytes)
   for _ in 0..20 {
-    expect_same_as_model(edit rng, section_in(forged, :envelope), scale)
+    expect_same_as_model(edit rng, section_in(forged, :envelope, "e"), scale)
   }
 }

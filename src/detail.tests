@@ -1,6 +1,6 @@
 // Envelopes with edges that are shorter than the gap between two floats.
 import random
-import ./files { packed_polygon }
+import ./files { packed_polygon, section_in }
 import ./image
 import ./packer
 import ./polygon { Point }
@@ -42,8 +42,7 @@ test "small steps never stop an envelope from packing, or move a vertex far" (se
   for _ in 0..10 {
     vertices = envelope_with_steps(edit rng)
     bytes = packed_polygon(vertices)
-    file = image.open(bytes)
-    envelope = file.find(:envelope, "e") else panic("it's there")
+    envelope = section_in(bytes, :envelope, "e")
 
     // The floats are up to 1/2,000 of the envelope apart.
     height = extent(vertices.map(vertex => vertex.weight))
@@ -53,6 +52,6 @@ test "small steps never stop an envelope from packing, or move a vertex far" (se
       expect (envelope.vertex(at).arm - vertex.arm).abs() <= width / 400
     }
 
-    expect packer.pack(source.parse(unpacker.unpack(file))) == bytes
+    expect packer.pack(source.parse(unpacker.unpack(image.open(bytes)))) == bytes
   }
 }

@@ -1,5 +1,6 @@
 // Packed files for the tests of several modules.
 import crc
+import ./image { Kind, Section }
 import ./packer
 import ./polygon { Point }
 import ./source { Aircraft, Envelope }
@@ -84,6 +85,10 @@ pub const tank_source: Text = small_source.replace(
 
     """,
 )
+
+pub fn section_in(bytes: [u8], kind: Kind, name: Str) -> Section {
+  image.open(bytes).find(kind, name) else panic("the file has no {kind.name} {name}")
+}
 
 // A file whose only envelope is named e.
 pub fn packed_polygon(vertices: [Point]) -> List<u8> {

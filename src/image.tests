@@ -1,4 +1,4 @@
-import ./files { small_file, small_file_with, tank_file, tank_file_with }
+import ./files { section_in, small_file, small_file_with, tank_file, tank_file_with }
 import ./shapes { points }
 
 test "a file that was written by hand" {
@@ -6,10 +6,10 @@ test "a file that was written by hand" {
   image = open(bytes)
   expect image.aircraft() == "X".bytes and image.sections().size == 2
 
-  envelope = image.find(:envelope, "e") else panic("it's there")
+  envelope = section_in(bytes, :envelope, "e")
   expect envelope.vertices() == points([(1, 1), (1, 9), (9, 5)])
 
-  table = image.find(:table, "t") else panic("it's there")
+  table = section_in(bytes, :table, "t")
   expect table.tolerance() == 1 and table.find_arm("1") == 4 and table.find_arm("aft") == 8
   expect table.find_arm("af") is none and table.find_arm("") is none
   expect image.find(:table, "e") is none and image.find(:envelope, "ee") is none
@@ -21,7 +21,7 @@ test "a name is found only as it's spelled" {
   expect image.find(:envelope, "e2") is not none
   for name in ["", "e", "E2", "e2\0"] { expect image.find(:envelope, name) is none }
 
-  table = image.find(:table, "t") else panic("it's there")
+  table = section_in(bytes, :table, "t")
   for name in ["AFT", "aft\0", "12"] { expect table.find_arm(name) is none }
 }
 
@@ -68,7 +68,7 @@ test "infinities, NaNs, -0, negative tolerances and unprintable names are refuse
 
 test "a tank that was written by hand" {
   bytes = tank_file()
-  tank = open(bytes).find(:tank, "t") else panic("it's there")
+  tank = section_in(bytes, :tank, "t")
   expect tank.row_count == 2 and tank.tolerance() == 1
   expect tank.level_weight(0) == 4 and tank.arm(0) == 3
   expect tank.level_weight(1) == max_amount - 1 and tank.arm(1) == 7

@@ -1,4 +1,4 @@
-import ./files { small_file }
+import ./files { section_in, small_file }
 import ./image
 import ./onboard
 
@@ -39,5 +39,5 @@ test "a total that's too large for an item is refused" {
   bytes = small_file()
   (file, items) = (image.open(bytes), [in_table(Int.max_value(), "t", "1"), in_table(1, "t", "1")])
   totals = Ledger(file, items).totals(2)
-  expect onboard.judge(file, onboard.find_envelope(file, "e"), totals, []) fails :too_heavy
+  expect onboard.judge(file, section_in(bytes, :envelope, "e"), totals, []) fails :too_heavy
 }

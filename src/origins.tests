@@ -1,6 +1,7 @@
 // Ordinary envelopes, from an origin whose arm is so far away that its floats are 16 mm apart.
 import crc
 import random
+import ./files { section_in }
 import ./image
 import ./packer
 import ./polygon { Point }
@@ -59,9 +60,7 @@ test "an ordinary envelope packs from a far origin, and keeps it" (seed: u32, is
   for _ in 0..5 {
     aircraft = random_aircraft(edit rng, is_pointed)
     bytes = packer.pack(aircraft)
-    file = image.open(bytes)
-    (envelope, packed) =
-      (aircraft.envelopes["e"], file.find(:envelope, "e") else panic("it's there"))
+    (envelope, packed) = (aircraft.envelopes["e"], section_in(bytes, :envelope, "e"))
     stated = envelope.origin else panic("it's stated")
     expect packed.origin().arm == 0
     expect 0 <= stated.weight - packed.origin().weight <= stated.weight / 1024
@@ -71,7 +70,7 @@ test "an ordinary envelope packs from a far origin, and keeps it" (seed: u32, is
       expect (packed.vertex(at).arm - vertex.arm).abs() <= 49_152
     }
 
-    expect packer.pack(source.parse(unpacker.unpack(file))) == bytes
+    expect packer.pack(source.parse(unpacker.unpack(image.open(bytes)))) == bytes
   }
 }
 

@@ -1,4 +1,6 @@
-import ./files { small_file, small_file_with, small_source, tank_file, tank_file_with, tank_source }
+import ./files {
+  section_in, small_file, small_file_with, small_source, tank_file, tank_file_with, tank_source,
+}
 import ./source
 
 const triangle = "aircraft X\nenvelope e\nvertex 1 1\nvertex 1 9\nvertex 9 5\n"
@@ -43,7 +45,7 @@ test "weights far beyond 65,504 are packed" {
   bytes = packed(
     "aircraft A380\nenvelope e\nvertex 270000 36000\nvertex 270000 38000\nvertex 575000 37500"
   )
-  top = (image.open(bytes).find(:envelope, "e") else panic("it's there")).vertex(2)
+  top = section_in(bytes, :envelope, "e").vertex(2)
   expect 574_500_000 <= top.weight <= 575_000_000
 }
 
@@ -63,7 +65,7 @@ test "the vertices of a barb share a point if there's one close to both, and not
   barbed = "aircraft X\nenvelope e\nvertex 74590 19309\nvertex 74690 19309\nvertex 74700 19310"
     + "\nvertex 74690 18496\nvertex 31490 18605"
   bytes = packed(barbed)
-  envelope = image.open(bytes).find(:envelope, "e") else panic("it's there")
+  envelope = section_in(bytes, :envelope, "e")
   expect envelope.vertex(1) == envelope.vertex(2)
   expect packed(barbed.replace("19310", "19320")) fails :too_narrow("e", _, false)
 }
@@ -81,14 +83,14 @@ test "every arm is within the recorded tolerance" (
   for at, arm in arms { text.add("\nposition {at} {short(arm)}") }
 
   bytes = packed(text)
-  table = image.open(bytes).find(:table, "t") else panic("it's there")
+  table = section_in(bytes, :table, "t")
   expect table.tolerance() == 134_217_728
   for at, arm in arms { expect (table.arm(at) - arm).abs() <= table.tolerance() }
 }
 
 test "a tolerance of zero is met by arms that are floats" {
   bytes = packed("{triangle}table t tolerance 0 origin 0\nposition a -2.048")
-  table = image.open(bytes).find(:table, "t") else panic("it's there")
+  table = section_in(bytes, :table, "t")
   expect table.tolerance() == 0 and table.find_arm("a") == -2048
 }
 
@@ -150,7 +152,7 @@ test "a tangle at a tip is mended without joining the other corners" {
     "aircraft X\nenvelope e origin {origin}\nvertex {corners.replace(",", "\nvertex ")}\nend"
   )
   bytes = pack(aircraft)
-  envelope = image.open(bytes).find(:envelope, "e") else panic("it's there")
+  envelope = section_in(bytes, :envelope, "e")
   for at, vertex in aircraft.envelopes["e"].vertices {
     expect (envelope.vertex(at).arm - vertex.arm).abs() < 50_000
   }

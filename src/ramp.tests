@@ -1,4 +1,5 @@
 import ./amount { Amount, max_amount, short }
+import ./files { section_in }
 import ./packer
 import ./source
 
@@ -6,8 +7,6 @@ fn packed_tank(rest: Str) -> List<u8> {
   triangle = "envelope e\nvertex 1 1\nvertex 1 9\nvertex 9 5"
   packer.pack(source.parse("aircraft X\n{triangle}\ntank t tolerance {rest}\nend"))
 }
-
-fn tank_in(bytes: [u8]) -> Section { image.open(bytes).find(:tank, "t") else panic("it's there") }
 
 fn band_of(tank: Section, held: Weight) -> Band? { Ramp.of_tank(tank, held)?.at(held) }
 
@@ -21,7 +20,7 @@ fn around(weight: Weight, moment: i128, tolerance: Int) -> Band {
 
 test "the moment runs straight between levels, with a tolerance on just the fuel that's there" {
   bytes = packed_tank("0.002\nlevel 0.004 0.1\nlevel 0.008 0.06\nlevel 0.012 -0.02")
-  tank = tank_in(bytes)
+  tank = section_in(bytes, :tank, "t")
   for held, moment in [0, 100, 200, 300, 400, 420, 440, 460, 480, 300, 120, -60, -240] {
     expect band_of(tank, held) == around(held, moment, 2)
   }
@@ -31,7 +30,7 @@ test "the moment runs straight between levels, with a tolerance on just the fuel
 
 test "a tank can sit on a moment that has no weight" {
   bytes = packed_tank("0\nlevel 0.004 0.1")
-  ramp = Ramp.of_tank(tank_in(bytes), 4) else panic("the tank holds it")
+  ramp = Ramp.of_tank(section_in(bytes, :tank, "t"), 4) else panic("the tank holds it")
   rest = Band { weight: 0, low: -max_couple, high: max_couple }
   raised = ramp.above(rest, 4, 0) else panic("it's light")
   expect raised.at(0) == rest
@@ -48,7 +47,7 @@ test "rounding never narrows the range, and widens it by at most a gram-micromet
   bytes = packed_tank(
     "134217.728\nlevel {short(light)} {short(arms.0)}\nlevel {short(heavy)} {short(arms.1)}"
   )
-  tank = tank_in(bytes)
+  tank = section_in(bytes, :tank, "t")
   (lower, upper) = (i128(light) * tank.arm(0), i128(heavy) * tank.arm(1))
   expect band_of(tank, light) == around(light, lower, tank.tolerance())
   expect band_of(tank, heavy) == around(heavy, upper, tank.tolerance())

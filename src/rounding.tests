@@ -33,38 +33,11 @@ test "an envelope that fits between the floats has no answer" {
   expect Grid.of(speck, zero).round_inward(Outline(speck), 0) is none
 }
 
-test "the search agrees with trying every float" (cells: List<(Cell, Cell)>) {
-  vertices = grown_polygon(cells)
-    .map(cell => Point { weight: 5000 + 13 * cell.weight, arm: 5000 + 7 * cell.arm })
-  grid = Grid.of(vertices, zero)
-  for at, vertex in vertices {
-    corner = corner_at(vertices, at)
-    var candidates = List<Point>()
-    for weight in 5000..5120 by 4 {
-      for arm in 5000..5068 by 4 { candidates.push(Point { weight, arm }) }
-    }
-
-    candidates.retain(point => corner.has_inside(point) and contains_point(vertices, point))
-    found = grid.round_inward(Outline(vertices), at).map(place => grid.point(place))
-    if found is some(point) { expect candidates.has(point) }
-    expect found.map(point => grid.distance(vertex, point))
-      == candidates.map(point => grid.distance(vertex, point)).min()
-  }
-}
-
-// From this origin the weights' floats are 1 apart, and the arms' are 64 apart, so
-// most rows have no point for a corner, and many have none at all.
-test "so does a long search, in a polygon of many edges" (cells: List<(Cell, Cell)>) {
-  vertices = cut_edges(grown_polygon(cells), 4)
-    .map(cell => Point { weight: 5000 + 3 * cell.weight, arm: 70_000 + 7 * cell.arm })
-
-  var floats = List<Point>()
-  for weight in 5000..5120 {
-    for arm in 70_016..70_300 by 64 { floats.push(Point { weight, arm }) }
-  }
-
+// The slow model, which tries all of the floats at these weights and arms.
+fn expect_closest_floats(vertices: [Point], origin: Point, weights: [Int], arms: [Int]) {
+  var floats = weights.flat_map(weight => arms.map(arm => Point { weight, arm }))
   floats.retain(point => contains_point(vertices, point))
-  grid = Grid.of(vertices, Point { weight: 5000, arm: 0 })
+  grid = Grid.of(vertices, origin)
   for at, vertex in vertices {
     corner = corner_at(vertices, at)
     candidates = floats.filter(point => corner.has_inside(point))
@@ -73,6 +46,25 @@ test "so does a long search, in a polygon of many edges" (cells: List<(Cell, Cel
     expect found.map(point => grid.distance(vertex, point))
       == candidates.map(point => grid.distance(vertex, point)).min()
   }
+}
+
+fn spaced(first: Int, gap: Int, count: Size) -> List<Int> {
+  List.filled_by(count, at => first + gap * at)
+}
+
+test "the search agrees with trying every float" (cells: List<(Cell, Cell)>) {
+  vertices = grown_polygon(cells)
+    .map(cell => Point { weight: 5000 + 13 * cell.weight, arm: 5000 + 7 * cell.arm })
+  expect_closest_floats(vertices, zero, spaced(5000, 4, 30), spaced(5000, 4, 17))
+}
+
+// From this origin the weights' floats are 1 apart, and the arms' are 64 apart, so
+// most rows have no point for a corner, and many have none at all.
+test "so does a long search, in a polygon of many edges" (cells: List<(Cell, Cell)>) {
+  vertices = cut_edges(grown_polygon(cells), 4)
+    .map(cell => Point { weight: 5000 + 3 * cell.weight, arm: 70_000 + 7 * cell.arm })
+  origin = Point { weight: 5000, arm: 0 }
+  expect_closest_floats(vertices, origin, spaced(5000, 1, 120), spaced(70_016, 64, 5))
 }
 
 test "an airliner-sized polygon rounds inward, and then stays put" (
