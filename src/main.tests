@@ -5,26 +5,30 @@ import server/scenarios {
   write_file,
 }
 import ./files { small_file, small_file_with, small_source }
-
-const envelopes: Str = embed "../examples/envelopes.txt"
-const tables: Str = embed "../examples/tables.txt"
-const flight: Str = embed "../examples/flight.txt"
-const tanks: Str = embed "../examples/tanks.txt"
-const trip: Str = embed "../examples/trip.txt"
-const stop: Str = embed "../examples/stop.txt"
+import ./samples {
+  envelopes, flight, stop, tables, tanked, tanks, trainer, trainer_arms, trainer_limits,
+  trainer_shifts, trip,
+}
 
 fn with_tool(scene: fn()) {
-  scenarios.run(
-    main,
-    autostart: false,
-    files: [
-      ("envelopes", envelopes),
-      ("tables", tables),
-      ("flight", flight),
-      ("small", small_source),
-    ],
-    scene,
-  )
+  scenarios.run(main, autostart: false, files: samples.all(), scene)
+}
+
+// Packs some of the samples into the file `packed`, before the scene.
+fn with_packed(sources: Str, scene: fn()) {
+  with_tool(() => {
+    packing = run_command("pack {sources} -o packed")
+    expect packing.exit_code == 0 and packing.stdout == ""
+    scene()
+  })
+}
+
+// Checks a plan against `packed`. Its steps begin on line 2, below the name of that file's
+// aircraft.
+fn checked(steps: Str, sources: Str = "") -> CommandResult {
+  bytes = read_file_bytes("packed") else panic("something has been packed")
+  write_file("plan", "aircraft {image.open(bytes).aircraft().utf8_lossy()}\n{steps}\nend\n")
+  run_command("check packed plan {sources}".trim())
 }
 
 fn refusal(message: Str) -> CommandResult {
@@ -43,6 +47,18 @@ test "pack writes one file from its sources" with scenarios {
   })
 }
 
+test "pack's summary counts each kind of thing, and the bytes" with scenarios {
+  (sources, summary) = each(
+    ("trainer", "Trainer: 1 envelope and 1 table in 86 bytes"),
+    ("tanked", "NB-180: 1 envelope, 1 table and 2 tanks in 158 bytes"),
+    ("arms limits", "Trainer: 1 envelope, 1 table and 1 tank in 126 bytes"),
+  )
+
+  with_tool(() => {
+    expect run_command("pack {sources} -o out") == CommandResult { stderr: "{summary}\n" }
+  })
+}
+
 // What the examples packed to before sources had an `end`.
 const packed_examples = """
   50454e5601000401050006004e422d31383001000a00040006007a65726f2d6675656c00f141873c03bac4a7
@@ -54,7 +70,7 @@ const packed_examples = """
   """
 
 test "the examples pack to the bytes that they always have" with scenarios {
-  with_packed(() => {
+  with_packed("envelopes tables", () => {
     expect read_file_bytes("packed") == codec.from_hex(packed_examples.replace("\n", ""))
   })
 }
@@ -216,29 +232,12 @@ test "a damaged file is refused, and none of it is printed" with scenarios {
   })
 }
 
-fn with_packed(scene: fn()) {
-  with_tool(() => {
-    expect run_command("pack envelopes tables -o packed").exit_code == 0
-    scene()
-  })
-}
-
 test "check gives a verdict for each stage, and one rejection fails the plan" with scenarios {
-  with_packed(() => {
+  with_packed("envelopes tables", () => {
     expect run_command("check packed flight").exit_code == 0
 
-    write_file(
-      "plan",
-      """
-        aircraft NB-180
-        load 63000 at 19000
-        check zero-fuel
-        load 1000.5 at 18000
-        check takeoff
-        end
-        """,
-    )
-    expect run_command("check packed plan") == CommandResult {
+    steps = "load 63000 at 19000\ncheck zero-fuel\nload 1000.5 at 18000\ncheck takeoff"
+    expect checked(steps) == CommandResult {
       exit_code: 1,
       stdout: """
         envelope   weight kg  CG mm from         to  packed
@@ -255,8 +254,8 @@ const unknown_line = "expected `load KG at MM`, `load KG in TABLE POSITION`, `un
 const unchecked = "a plan has to end with a `check` or a `burn`, and then `end`"
 
 test "a plan with a mistake gets no verdict" with scenarios {
-  with_packed(() => {
-    for (rest, reason) in [
+  with_packed("envelopes tables", () => {
+    for (steps, reason) in [
       ("", "line 1: {unchecked}"),
       ("load 1 at 1\ncheck takeoff\nload 1 at 1", "line 4: {unchecked}"),
       ("load 1 in cabin", "line 2: {unknown_line}"),
@@ -281,8 +280,7 @@ test "a plan with a mistake gets no verdict" with scenarios {
         "line 5: the load is over 100000000 kg",
       ),
     ] {
-      write_file("plan", "aircraft NB-180\n{rest}\nend")
-      expect run_command("check packed plan") == refusal("plan: {reason}")
+      expect checked(steps) == refusal("plan: {reason}")
     }
 
     write_file("other", small_file())
@@ -295,12 +293,8 @@ test "a plan with a mistake gets no verdict" with scenarios {
 }
 
 test "a comment that ends in a lone CR doesn't hide the load below it" with scenarios {
-  with_packed(() => {
-    write_file(
-      "plan",
-      "aircraft NB-180\nload 60000 at 19000\n# Cargo\rload 30000 at 19000\ncheck takeoff\nend",
-    )
-    expect run_command("check packed plan")
+  with_packed("envelopes tables", () => {
+    expect checked("load 60000 at 19000\n# Cargo\rload 30000 at 19000\ncheck takeoff")
       == refusal("plan: line 3: a line has to end with LF or CR LF")
   })
 }
@@ -316,7 +310,7 @@ test "a source that's cut in its last number isn't packed" with scenarios {
 }
 
 test "a plan that's cut after a check gets no verdict" with scenarios {
-  with_packed(() => {
+  with_packed("envelopes tables", () => {
     write_file("cut", flight.cut_text("load 12000").0)
     expect run_command("check packed cut") == refusal("cut: line 11: {cut_short}")
   })
@@ -324,17 +318,20 @@ test "a plan that's cut after a check gets no verdict" with scenarios {
 
 test "wherever a file is cut, every command that reads it says so and does nothing" with scenarios {
   set_time_limit(120s)
-  (example, arguments) = each(
-    (envelopes, "pack tables cut -o out"),
-    (tables, "pack cut envelopes -o out"),
-    (envelopes, "compare packed cut tables"),
-    (envelopes, "check packed flight tables cut"),
-    (flight, "check packed cut"),
+  (example, sources, arguments) = each(
+    (envelopes, "envelopes tables", "pack tables cut -o out"),
+    (tables, "envelopes tables", "pack cut envelopes -o out"),
+    (tanks, "envelopes tables", "pack envelopes cut -o out"),
+    (envelopes, "envelopes tables", "compare packed cut tables"),
+    (envelopes, "envelopes tables", "check packed flight tables cut"),
+    (flight, "envelopes tables", "check packed cut"),
+    (trip, "envelopes tables tanks", "check packed cut"),
+    (stop, "envelopes tables tanks", "check packed cut"),
   )
 
   // Some cuts fall inside a character or a CR LF, and each loses at least part of the last word.
   whole = "# Révision 3\r\n{example.trim()}"
-  with_packed(() => {
+  with_packed(sources, () => {
     for size in reverse 0..whole.size {
       write_file("cut", whole.bytes[..size])
       result = run_command(arguments)
@@ -354,33 +351,8 @@ test "a file in another encoding isn't taken for one that was cut" with scenario
   })
 }
 
-fn with_trainer(scene: fn()) {
-  with_tool(() => {
-    write_file(
-      "trainer",
-      """
-        aircraft Trainer
-        envelope normal
-        vertex 680 889
-        vertex 680 1201
-        vertex 1157 1201
-        vertex 1157 1041
-        vertex 885 889
-        table seats tolerance 0.5
-        position end 1854
-          end  # of revision 4
-
-        # checked against the manual
-        """,
-    )
-    expect run_command("pack trainer -o packed")
-      == CommandResult { stderr: "Trainer: 1 envelope and 1 table in 86 bytes\n" }
-    scene()
-  })
-}
-
 test "unpack prints the end directly under the last row" with scenarios {
-  with_trainer(() => {
+  with_packed("trainer", () => {
     expect run_command("unpack packed") == CommandResult {
       stdout: """
         aircraft Trainer
@@ -402,11 +374,9 @@ test "unpack prints the end directly under the last row" with scenarios {
 }
 
 test "a plan's numbers may be padded, but are never rounded" with scenarios {
-  with_trainer(() => {
-    plan_text =
-      "aircraft Trainer\nload 770.00000 at 1.0005e3\nload 30 in seats end\ncheck normal\nend"
-    write_file("plan", plan_text)
-    expect run_command("check packed plan") == CommandResult {
+  with_packed("trainer", () => {
+    steps = "load 770.00000 at 1.0005e3\nload 30 in seats end\ncheck normal"
+    expect checked(steps) == CommandResult {
       stdout: """
         envelope  weight kg  CG mm from        to  packed
         normal      800.000    1032.487  1032.525  accepted
@@ -414,17 +384,15 @@ test "a plan's numbers may be padded, but are never rounded" with scenarios {
         """,
     }
 
-    write_file("plan", plan_text.replace("load 30", "load 1.234567e2"))
-    expect run_command("check packed plan") == refusal(
+    expect checked(steps.replace("load 30", "load 1.234567e2")) == refusal(
       "plan: line 3: expected a number from -100000000 to 100000000 with at most 3 decimal places, not 1.234567e2"
     )
   })
 }
 
 test "a file without its end is refused, even if nothing else is wrong with it" with scenarios {
-  with_trainer(() => {
+  with_packed("trainer", () => {
     before = read_file_bytes("packed")
-    trainer = read_file("trainer") else panic("it was written")
     write_file("cut", trainer.cut_text("9\ntable").0)
     expect run_command("pack cut -o packed") == refusal("cut: line 7: {cut_short}")
     expect read_file_bytes("packed") == before
@@ -435,7 +403,7 @@ test "a file without its end is refused, even if nothing else is wrong with it" 
 }
 
 test "a plan that goes on after its end gets no verdict" with scenarios {
-  with_trainer(() => {
+  with_packed("trainer", () => {
     first = "aircraft Trainer\nload 770 at 1000\ncheck normal\nend\n"
     write_file("plan", "{first}load 900 at 1000\ncheck normal\nend\n")
     expect run_command("check packed plan")
@@ -444,7 +412,7 @@ test "a plan that goes on after its end gets no verdict" with scenarios {
 }
 
 test "a plan for a variant of the aircraft gets no verdict" with scenarios {
-  with_packed(() => {
+  with_packed("envelopes tables", () => {
     for name in ["NB-18", "NB-180F", "nb-180"] {
       write_file("plan", flight.replace("NB-180", name))
       expect run_command("check packed plan")
@@ -454,7 +422,7 @@ test "a plan for a variant of the aircraft gets no verdict" with scenarios {
 }
 
 test "compare's exit code says whether the file still agrees with its sources" with scenarios {
-  with_packed(() => {
+  with_packed("envelopes tables", () => {
     expect run_command("compare packed tables envelopes").exit_code == 0
     write_file("lighter", envelopes.replace("78000", "77000"))
     expect run_command("compare packed tables lighter").exit_code == 1
@@ -465,11 +433,10 @@ test "compare's exit code says whether the file still agrees with its sources" w
 }
 
 test "with the sources, check prints the comparison and both verdicts" with scenarios {
-  with_packed(() => {
+  with_packed("envelopes tables", () => {
     // The original's maximum weight is just above the packed envelope's.
-    write_file("plan", "aircraft NB-180\nload 78000 at 19100\ncheck takeoff\nend")
     shifts = run_command("compare packed envelopes tables").stdout
-    expect run_command("check packed plan envelopes tables") == CommandResult {
+    expect checked("load 78000 at 19100\ncheck takeoff", "envelopes tables") == CommandResult {
       exit_code: 1,
       stdout: """
         {shifts}
@@ -505,38 +472,8 @@ test "two commands at once act as if one ran after the other" (
   with_tool(() => check_concurrent(first.arguments, second.arguments))
 }
 
-const tanked = """
-  aircraft NB-180
-  envelope flight
-  vertex 37230 18430
-  vertex 37230 19180
-  vertex 57900 19520
-  vertex 78000 19310
-  vertex 78000 18950
-  vertex 53000 18430
-  tank wings tolerance 0.5
-  level 4000 18900
-  level 8000 18300.5
-  level 12480.5 18720
-  table hold tolerance 5
-  position fwd 10650
-  position aft 24380
-  tank aux tolerance 1 origin 20000
-  level 6500 20130.3
-  end
-  """
-
-fn with_tanks(scene: fn()) {
-  with_tool(() => {
-    write_file("tanked", tanked)
-    expect run_command("pack tanked -o packed")
-      == CommandResult { stderr: "NB-180: 1 envelope, 1 table and 2 tanks in 158 bytes\n" }
-    scene()
-  })
-}
-
 test "unpack prints the tanks after the tables" with scenarios {
-  with_tanks(() => {
+  with_packed("tanked", () => {
     expect run_command("unpack packed") == CommandResult {
       stdout: """
         aircraft NB-180
@@ -568,7 +505,7 @@ test "unpack prints the tanks after the tables" with scenarios {
 }
 
 test "pack says what's wrong with a tank" with scenarios {
-  with_tanks(() => {
+  with_packed("tanked", () => {
     write_file("bad", tanked.replace("level 8000 18300.5", "level 4000.0 18300"))
     expect run_command("pack bad -o out")
       == refusal("bad: line 11: a level's weight has to be above the one before it")
@@ -582,7 +519,7 @@ test "pack says what's wrong with a tank" with scenarios {
 }
 
 test "compare shows the tanks in the sources' order, and needs the same levels" with scenarios {
-  with_tanks(() => {
+  with_packed("tanked", () => {
     shifts = run_command("compare packed tanked")
     expect shifts.exit_code == 0 and shifts.stdout.ends_with("""
       aft         24380.000  24379.392    -0.608
@@ -607,14 +544,9 @@ test "compare shows the tanks in the sources' order, and needs the same levels" 
   })
 }
 
-fn checked_flight(steps: Str, sources: Str = "") -> CommandResult {
-  write_file("plan", "aircraft NB-180\n{steps}\nend\n")
-  run_command("check packed plan {sources}".trim())
-}
-
 test "fuel adds to what a tank holds, and is weighed as a whole" with scenarios {
-  with_tanks(() => {
-    result = checked_flight(
+  with_packed("tanked", () => {
+    result = checked(
       """
         load 42000 at 18440
         fuel 3000 in wings
@@ -635,7 +567,7 @@ test "fuel adds to what a tank holds, and is weighed as a whole" with scenarios 
 }
 
 test "a plan with a mistake in its fuel gets no verdict" with scenarios {
-  with_tanks(() => {
+  with_packed("tanked", () => {
     for (steps, reason) in [
       ("fuel 0 in hold\ncheck flight", "line 2: there's no such tank"),
       ("load 1 in wings 1\ncheck flight", "line 2: there's no such table or position"),
@@ -652,14 +584,14 @@ test "a plan with a mistake in its fuel gets no verdict" with scenarios {
         "line 4: the load is over 100000000 kg",
       ),
     ] {
-      expect checked_flight(steps) == refusal("plan: {reason}")
+      expect checked(steps) == refusal("plan: {reason}")
     }
   })
 }
 
 test "a burn shows its end, and the plan goes on from there" with scenarios {
-  with_tanks(() => {
-    expect checked_flight("""
+  with_packed("tanked", () => {
+    expect checked("""
       load 50550 at 18650
       load 2400 in hold aft
       fuel 9000 in wings
@@ -688,9 +620,9 @@ test "a burn shows its end, and the plan goes on from there" with scenarios {
 }
 
 test "a burn that dips outside at a level shows its first rejected gram" with scenarios {
-  with_tanks(() => {
+  with_packed("tanked", () => {
     shifts = run_command("compare packed tanked").stdout
-    expect checked_flight(
+    expect checked(
       """
         load 42000 at 18440
         fuel 12480.5 in wings
@@ -717,8 +649,8 @@ test "a burn that dips outside at a level shows its first rejected gram" with sc
 }
 
 test "so does one that curves across a limit between two levels" with scenarios {
-  with_tanks(() => {
-    expect checked_flight("""
+  with_packed("tanked", () => {
+    expect checked("""
       load 44000 at 19289
       fuel 6500 in aux
       check flight
@@ -739,7 +671,7 @@ test "so does one that curves across a limit between two levels" with scenarios 
 }
 
 test "a plan with a mistake in a burn gets no verdict" with scenarios {
-  with_tanks(() => {
+  with_packed("tanked", () => {
     loaded = "load 50000 at 18900\n"
     for (steps, reason) in [
       ("{loaded}burn 0 from hold within flight", "line 3: there's no such tank"),
@@ -766,25 +698,21 @@ test "a plan with a mistake in a burn gets no verdict" with scenarios {
         "line 4: the load is over 100000000 kg",
       ),
     ] {
-      expect checked_flight(steps) == refusal("plan: {reason}")
+      expect checked(steps) == refusal("plan: {reason}")
     }
   })
 }
 
 test "fuel that's been burned doesn't count toward the limit on a plan's total" with scenarios {
-  with_tanks(() => {
+  with_packed("tanked", () => {
     round = "fuel 6000 in aux\nburn 6000 from aux within flight\n"
-    result = checked_flight("load 99994000 at 1\n{round}{round}load 6000 at 1\ncheck flight")
+    result = checked("load 99994000 at 1\n{round}{round}load 6000 at 1\ncheck flight")
     expect result.exit_code == 1 and result.stdout.count("100000000.000") == 3
   })
 }
 
-test "the README's whole flight is accepted, unless a file was cut short" with scenarios {
-  set_time_limit(120s)
-  with_tool(() => {
-    write_file("tanks", tanks)
-    write_file("trip", trip)
-    expect run_command("pack envelopes tables tanks -o packed").exit_code == 0
+test "the README's whole flight is accepted" with scenarios {
+  with_packed("envelopes tables tanks", () => {
     expect run_command("check packed trip") == CommandResult {
       stdout: """
         envelope        weight kg  CG mm from         to  packed
@@ -795,55 +723,12 @@ test "the README's whole flight is accepted, unless a file was cut short" with s
 
         """,
     }
-
-    for (whole, arguments) in [(tanks, "pack envelopes cut -o out"), (trip, "check packed cut")] {
-      for size in 0..whole.trim().size {
-        write_file("cut", whole.bytes[..size])
-        result = run_command(arguments)
-        expect result.exit_code == 2 and result.stdout == "" and result.stderr.contains("cut short")
-      }
-    }
   })
-}
-
-const seated = """
-  aircraft Trainer
-  envelope normal
-    vertex 680 889
-    vertex 885 889
-    vertex 1157 1041
-    vertex 1157 1201
-    vertex 680 1201
-  table seats tolerance 0.5
-    position front 940
-    position rear 1854
-  table hold tolerance 0.5
-    position aft 2413
-  table kit tolerance 0
-    position raft 2400
-  tank wings tolerance 0.5
-    level 60 1180
-    level 144 1219
-  end
-  """
-
-fn with_seats(scene: fn()) {
-  with_tool(() => {
-    write_file("seated", seated)
-    packing = run_command("pack seated -o packed")
-    expect packing.exit_code == 0 and packing.stdout == ""
-    scene()
-  })
-}
-
-fn checked_trainer(steps: Str, sources: Str = "") -> CommandResult {
-  write_file("plan", "aircraft Trainer\n{steps}\nend\n")
-  run_command("check packed plan {sources}".trim())
 }
 
 test "an unload counts for the stages below it, and may take off part of a load" with scenarios {
-  with_seats(() => {
-    expect checked_trainer("""
+  with_packed("seated", () => {
+    expect checked("""
       load 770 at 1000
       load 80 in seats front
       load 160 in seats rear
@@ -866,9 +751,9 @@ test "an unload counts for the stages below it, and may take off part of a load"
 }
 
 test "a flight with a stop keeps its fuel, and the original counts the unloads too" with scenarios {
-  with_seats(() => {
+  with_packed("seated", () => {
     shifts = run_command("compare packed seated").stdout
-    expect checked_trainer(
+    expect checked(
       """
         load 770 at 1000
         load 80 in seats front
@@ -897,8 +782,8 @@ test "a flight with a stop keeps its fuel, and the original counts the unloads t
 }
 
 test "loads that have left leave no trace in the range" with scenarios {
-  with_seats(() => {
-    expect checked_trainer("""
+  with_packed("seated", () => {
+    expect checked("""
       load 770 at 1000
       load 160 in seats front
       check normal
@@ -924,8 +809,8 @@ test "loads that have left leave no trace in the range" with scenarios {
 }
 
 test "an unload needn't match a load" with scenarios {
-  with_seats(() => {
-    expect checked_trainer("""
+  with_packed("seated", () => {
+    expect checked("""
       load 770 at 1000
       load 160 in seats front
       unload 14 in kit raft
@@ -947,7 +832,7 @@ test "an unload needn't match a load" with scenarios {
 
 test "a plan with a mistake in an unload gets no verdict" with scenarios {
   sources = each("", "seated")
-  with_seats(() => {
+  with_packed("seated", () => {
     (empty, crew) = ("load 770 at 1000\n", "load 160 in seats front\n")
     unknown = "there's no such table or position"
     for (steps, reason) in [
@@ -982,17 +867,13 @@ test "a plan with a mistake in an unload gets no verdict" with scenarios {
         "line 5: the load is over 100000000 kg",
       ),
     ] {
-      expect checked_trainer(steps, sources) == refusal("plan: {reason}")
+      expect checked(steps, sources) == refusal("plan: {reason}")
     }
   })
 }
 
-test "the README's flight with a stop is accepted, unless its plan was cut short" with scenarios {
-  set_time_limit(120s)
-  with_tool(() => {
-    write_file("tanks", tanks)
-    write_file("stop", stop)
-    expect run_command("pack envelopes tables tanks -o packed").exit_code == 0
+test "the README's flight with a stop is accepted" with scenarios {
+  with_packed("envelopes tables tanks", () => {
     expect run_command("check packed stop") == CommandResult {
       stdout: """
         envelope        weight kg  CG mm from         to  packed
@@ -1002,18 +883,12 @@ test "the README's flight with a stop is accepted, unless its plan was cut short
 
         """,
     }
-
-    for size in 0..stop.trim().size {
-      write_file("cut", stop.bytes[..size])
-      result = run_command("check packed cut")
-      expect result.exit_code == 2 and result.stdout == "" and result.stderr.contains("cut short")
-    }
   })
 }
 
 test "an unload from a position where nothing was loaded gets a warning" with scenarios {
-  with_packed(() => {
-    expect checked_flight("""
+  with_packed("envelopes tables", () => {
+    expect checked("""
       load 42600 at 18850
       load 2200 in hold fwd
       load 500 in cabin 11
@@ -1032,8 +907,8 @@ test "an unload from a position where nothing was loaded gets a warning" with sc
 }
 
 test "a warning has the whole shortfall at its line, even if it's made up later" with scenarios {
-  with_packed(() => {
-    expect checked_flight("""
+  with_packed("envelopes tables", () => {
+    expect checked("""
       load 42600 at 18850
       load 300 in hold aft
       unload 320 in hold aft
@@ -1058,21 +933,6 @@ test "a warning has the whole shortfall at its line, even if it's made up later"
   })
 }
 
-// Positions that share a table, a name or an arm are still different positions.
-const twins = """
-  aircraft X
-  envelope e
-  vertex 1 0
-  vertex 1 9
-  vertex 9 5
-  table t tolerance 0
-  position a 5
-  position b 5
-  table u tolerance 0
-  position a 5
-  end
-  """
-
 table Spot | words: Str {
   t_a      | "in t a"
   t_b      | "in t b"
@@ -1087,30 +947,26 @@ test "an unload gets a warning just if it takes weight from a position and leave
   moves: List<Move>,
   has_source: Bool,
 ) with scenarios {
-  var steps: List<Text> = ["aircraft X", "load 1e6 at 0"], expected = "", held = [0; 4]
+  var steps: List<Text> = ["load 1e6 at 0"], expected = "", held = [0; 4]
   for move in moves {
     steps.push("{if move.is_unload { "unload" } else { "load" }} {move.weight} {move.spot.words}")
     held[Int(move.spot)] += if move.is_unload { -move.weight } else { move.weight }
     missing = -held[Int(move.spot)]
     if move.is_unload and move.weight > 0 and move.spot is not :arm and missing > 0 {
-      expected.add("warning: line {steps.size}: {missing}.000 kg more has left ")
+      expected.add("warning: line {steps.size + 1}: {missing}.000 kg more has left ")
       expected.add("{move.spot.words.trim_prefix("in ")} than was loaded there\n")
     }
 
     if move.is_checked { steps.append(["", "check e"]) }
   }
 
-  arguments = if has_source { "check packed plan twins" } else { "check packed plan" }
-  with_tool(() => {
-    write_file("twins", twins)
-    expect run_command("pack twins -o packed").exit_code == 0
-    write_file("plan", "{steps.join("\n")}\ncheck e\nend")
-    expect run_command(arguments).stderr == expected
+  sources = if has_source { "twins" } else { "" }
+  with_packed("twins", () => {
+    expect checked("{steps.join("\n")}\ncheck e", sources).stderr == expected
 
     // A plan that's refused gets none, even at its last line.
-    write_file("plan", "{steps.join("\n")}\ncheck f\nend")
-    expect run_command(arguments)
-      == refusal("plan: line {steps.size + 1}: there's no such envelope")
+    expect checked("{steps.join("\n")}\ncheck f", sources)
+      == refusal("plan: line {steps.size + 2}: there's no such envelope")
   })
 }
 
@@ -1137,11 +993,8 @@ test "an ordinary envelope packs, with the origin that it states" with scenarios
     expect run_command("unpack packed").stdout.contains("envelope e origin 0 0\n")
     expect run_command("compare packed source").exit_code == 0
 
-    write_file(
-      "plan",
-      "aircraft X\nload 46182 at 18770\ncheck e\nunload 46182 at 18770\nload 46182 at 18825\ncheck e\nend",
-    )
-    expect run_command("check packed plan") == CommandResult {
+    steps = "load 46182 at 18770\ncheck e\nunload 46182 at 18770\nload 46182 at 18825\ncheck e"
+    expect checked(steps) == CommandResult {
       exit_code: 1,
       stdout: """
         envelope  weight kg  CG mm from         to  packed
@@ -1168,64 +1021,8 @@ test "a refusal suggests leaving out the origin, just if one is stated" with sce
   })
 }
 
-const trainer_limits = """
-  aircraft Trainer
-  envelope normal
-    vertex 680 889
-    vertex 885 889
-    vertex 1157 1041
-    vertex 1157 1201
-    vertex 680 1201
-  end
-
-  """
-
-// Its lines end with CR LF, and its tank comes before the table whose name it shares.
-const trainer_arms: Text = """
-  aircraft Trainer
-  tank aux tolerance 0.5
-    level 60 1180
-    level 144 1219
-  table aux tolerance 0.5
-    position front 940
-    position rear 1854
-  end
-
-  """.replace("\n", "\r\n")
-
-fn with_two_sources(scene: fn()) {
-  with_tool(() => {
-    write_file("limits", trainer_limits)
-    write_file("arms", trainer_arms)
-    expect run_command("pack arms limits -o packed")
-      == CommandResult { stderr: "Trainer: 1 envelope, 1 table and 1 tank in 126 bytes\n" }
-    scene()
-  })
-}
-
-const trainer_shifts = """
-  envelope normal: inside the original
-  original kg  packed kg  shift kg  original mm  packed mm  shift mm
-      680.000    680.064    +0.064      889.000    889.088    +0.088
-      680.000    680.064    +0.064     1201.000   1200.896    -0.104
-     1157.000   1156.992    -0.008     1201.000   1200.896    -0.104
-     1157.000   1156.992    -0.008     1041.000   1041.000     0.000
-      885.000    884.992    -0.008      889.000    889.088    +0.088
-
-  table aux: within the recorded tolerance of 0.5 mm
-  position  original mm  packed mm  shift mm
-  front         940.000    940.032    +0.032
-  rear         1854.000   1853.952    -0.048
-
-  tank aux: within the recorded tolerance of 0.5 mm
-  level kg  original mm  packed mm  shift mm
-    60.000     1180.000   1180.000     0.000
-   144.000     1219.000   1218.992    -0.008
-
-  """
-
 test "compare shows envelopes, tables and then tanks, and says which have changed" with scenarios {
-  with_two_sources(() => {
+  with_packed("arms limits", () => {
     expect run_command("compare packed limits arms") == CommandResult { stdout: trainer_shifts }
 
     write_file("lighter", trainer_limits.replace("1157", "1150"))
@@ -1242,9 +1039,9 @@ test "compare shows envelopes, tables and then tanks, and says which have change
 }
 
 test "the packed maximum weight is accepted, and the original's isn't" with scenarios {
-  with_two_sources(() => {
+  with_packed("arms limits", () => {
     steps = "load 1156.992 at 1100\ncheck normal\nload 0.008 at 1100\ncheck normal"
-    expect checked_trainer(steps, "limits arms") == CommandResult {
+    expect checked(steps, "limits arms") == CommandResult {
       exit_code: 1,
       stdout: """
         {trainer_shifts}
@@ -1258,10 +1055,10 @@ test "the packed maximum weight is accepted, and the original's isn't" with scen
 }
 
 test "a moment that's too large for a band still counts its tolerances and fuel" with scenarios {
-  with_two_sources(() => {
+  with_packed("arms limits", () => {
     moved = "load 1e8 at 1e8\nunload 1e8 at 0\n".repeat(31)
     rest = "load 2 in aux front\nfuel 100 in aux\ncheck normal\nburn 50 from aux within normal"
-    expect checked_trainer("{moved}{rest}") == CommandResult {
+    expect checked("{moved}{rest}") == CommandResult {
       exit_code: 1,
       stdout: """
         envelope       weight kg            CG mm from                    to  packed
@@ -1274,21 +1071,21 @@ test "a moment that's too large for a band still counts its tolerances and fuel"
 }
 
 test "a stage with no weight says whether any was taken off above it" with scenarios {
-  with_two_sources(() => {
+  with_packed("arms limits", () => {
     (on, off) = ("load 770 at 1000\ncheck normal\n", "unload 770 at 1000\ncheck normal")
     for (steps, reason) in [
       ("{on}{off}", "line 5: nothing is left on board"),
       ("check normal\n{on}{off}", "line 2: nothing has been loaded"),
       ("unload 0 at 1000\ncheck normal", "line 3: nothing has been loaded"),
     ] {
-      expect checked_trainer(steps) == refusal("plan: {reason}")
+      expect checked(steps) == refusal("plan: {reason}")
     }
   })
 }
 
 test "of a stage's mistakes, the same one is always reported" with scenarios {
   sources = each("", "limits arms")
-  with_two_sources(() => {
+  with_packed("arms limits", () => {
     heavy = "load 100000000 at 1000\nload 1 in aux front\nload 1 in aux roof\n"
     for (steps, reason) in [
       ("{heavy}check normal", "line 5: the load is over 100000000 kg"),
@@ -1296,13 +1093,13 @@ test "of a stage's mistakes, the same one is always reported" with scenarios {
       ("{heavy}unload 1 at 1\ncheck normal", "line 4: there's no such table or position"),
       ("{heavy}check landing", "line 5: there's no such envelope"),
     ] {
-      expect checked_trainer(steps, sources) == refusal("plan: {reason}")
+      expect checked(steps, sources) == refusal("plan: {reason}")
     }
   })
 }
 
 test "a pack that fails leaves the packed file as it was" with scenarios {
-  with_two_sources(() => {
+  with_packed("arms limits", () => {
     before = read_file_bytes("packed")
     write_file(
       "hold",
