@@ -1,3 +1,4 @@
+import ./amount { Amount, short }
 import ./files {
   section_in, small_file, small_file_with, small_source, tank_file, tank_file_with, tank_source,
 }
@@ -67,7 +68,7 @@ test "the vertices of a barb share a point if there's one close to both, and not
   bytes = packed(barbed)
   envelope = section_in(bytes, :envelope, "e")
   expect envelope.vertex(1) == envelope.vertex(2)
-  expect packed(barbed.replace("19310", "19320")) fails :too_narrow("e", _, false)
+  expect packed(barbed.replace("19310", "19320")) fails :too_fine("e", _, false)
 }
 
 test "every arm is within the recorded tolerance" (
@@ -124,7 +125,7 @@ test "what can't be packed safely is refused" {
   expect packed("aircraft X") fails :no_envelope
   expect packed(
     "aircraft X\nenvelope e origin 0 0\nvertex 50000 9\nvertex 50001 9\nvertex 50001 8"
-  ) fails :too_narrow("e", some(_), true)
+  ) fails :too_fine("e", some(_), true)
 }
 
 test "the largest file is 65,534 bytes" {

@@ -1,10 +1,10 @@
 // Mends the tangles that come of rounding each vertex by itself. Where an edge is no longer than a
 // few floats, its ends can pass each other, so that the edges around them cross. Such vertices are
-// given one point between them. Like rounding.stet, this only proposes.
+// given one point between them. Like grid.stet, this only proposes.
 import ./inward { edge_moved_inward }
 import ./outline { Outline }
 import ./polygon { Point, edges_meet, index_before }
-import ./rounding { Grid, GridPoint }
+import ./grid { Grid, GridPoint }
 
 // Vertices in a row that share a point. They may wrap around from the last to the first.
 data Run { first: Int, count: Int, place: GridPoint }

@@ -53,13 +53,13 @@ test "so can a tiny envelope, unless it's refused" (
 ) {
   for (weight_scale, arm_scale) in [(Int(tiny), Int(large)), (large, tiny), (tiny, other_tiny)] {
     aircraft = source.parse("aircraft X\n{scaled_envelope(cells, weight_scale, arm_scale)}\nend")
-    expect_round_trip(packer.pack(aircraft) catch :too_narrow(_, _, _) { continue })
+    expect_round_trip(packer.pack(aircraft) catch :too_fine(_, _, _) { continue })
   }
 }
 
 test "an envelope that's a few grams high may have no whole gram for a corner to move to" {
   aircraft = source.parse("aircraft X\n{scaled_envelope([(3, 8), (6, 6)], 1, 8185)}\nend")
-  expect packer.pack(aircraft) fails :too_narrow("e", none, false)
+  expect packer.pack(aircraft) fails :too_fine("e", none, false)
 }
 
 // From this origin the floats are 16 apart, so some of these pack, with vertices that merge or line
@@ -71,7 +71,7 @@ test "so can a polygon that's only a few floats across" (cells: List<(Cell, Cell
       text.add("\nvertex {short(20_000 + cell.weight * scale)} {short(20_000 + cell.arm * scale)}")
     }
 
-    bytes = packer.pack(source.parse("{text}\nend")) catch :too_narrow(_, _, _) {
+    bytes = packer.pack(source.parse("{text}\nend")) catch :too_fine(_, _, _) {
       expect scale % 16 != 0  // Every vertex would be on a float.
       continue
     }
@@ -87,7 +87,7 @@ test "so can any triangle that packs, from any origin" (
   var text = "aircraft X\nenvelope e origin {short(origin.0)} {short(origin.1)}"
   for (weight, arm) in corners { text.add("\nvertex {short(weight)} {short(arm)}") }
   aircraft = source.parse("{text}\nend") catch _ { return }
-  expect_round_trip(packer.pack(aircraft) catch :too_narrow(_, _, _) { return })
+  expect_round_trip(packer.pack(aircraft) catch :too_fine(_, _, _) { return })
 }
 
 test "so can the ends of the range" {
