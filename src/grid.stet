@@ -3,7 +3,7 @@
 // No direction is inward for both coordinates at every corner: at a sharp one, all four of the
 // surrounding floats can be outside. So each vertex goes to the closest point that floats can
 // express, among those on the inner side of both of its edges.
-import ./amount { Amount }
+import ./amount { Amount, Coordinate }
 import ./float16 { Rank, round_down, round_toward_zero, round_up, value_of }
 import ./outline { Outline }
 import ./polygon { Point, contains_point, index_before, turn }
@@ -24,49 +24,43 @@ pub fn Axis.round_down(self, value: Amount) -> Rank { round_down(value - value_o
 
 pub fn Axis.round_up(self, value: Amount) -> Rank { round_up(value - value_of(@origin)) }
 
-fn Axis.span(self) -> Int { @high - @low }
+pub fn Axis.span(self) -> Int { @high - @low }
 
 // The widest gap between two floats that are in use.
-fn Axis.gap(self) -> Int {
+pub fn Axis.gap(self) -> Int {
   (first, last) = (@round_down(@low), @round_up(@high))
   max(@value(first + 1) - @value(first), @value(last) - @value(last - 1))
 }
 
-// A row is one of the weights' floats, and a column is one of the arms'. No row before the first or
-// after the last has a point inside the envelope. `unit` has a weight and an arm that count as the
-// same distance.
-pub data Grid { weights: Axis, arms: Axis, first_row: Rank, last_row: Rank, unit: Point }
+// The floats around one envelope. A row is one of the weights' floats, and a column is one of the
+// arms'. No row before the first or after the last has a point inside the envelope.
+pub data Grid { outline: Outline, weights: Axis, arms: Axis, first_row: Rank, last_row: Rank }
 
 pub data GridPoint { weight: Rank, arm: Rank }
 
-// Kilograms and millimeters are compared as shares of the envelope's height and width.
+// `vertices` is a simple polygon, counterclockwise.
 pub fn Grid.of(vertices: [Point], origin: Point?) -> Grid {
   weights =
     Axis.of(vertices.map(vertex => vertex.weight), origin.map(point => Amount(point.weight)))
   arms = Axis.of(vertices.map(vertex => vertex.arm), origin.map(point => Amount(point.arm)))
   var grid = Grid {
+    outline: Outline(vertices),
     weights,
     arms,
     first_row: weights.round_up(weights.low),
     last_row: weights.round_down(weights.high),
-    unit: Point { weight: weights.span(), arm: arms.span() },
   }
 
   // A tip can span thousands of empty rows, which each of its vertices would otherwise search.
-  outline = Outline(vertices)
-  while grid.first_row <= grid.last_row and grid.is_empty_at(outline, grid.first_row) {
-    grid.first_row += 1
-  }
+  while grid.first_row <= grid.last_row and grid.is_empty_at(grid.first_row) { grid.first_row += 1 }
 
-  while grid.first_row <= grid.last_row and grid.is_empty_at(outline, grid.last_row) {
-    grid.last_row -= 1
-  }
+  while grid.first_row <= grid.last_row and grid.is_empty_at(grid.last_row) { grid.last_row -= 1 }
 
   grid
 }
 
-fn Grid.is_empty_at(self, outline: Outline, row: Rank) -> Bool {
-  vertices = outline.around(@weights.value(row))
+fn Grid.is_empty_at(self, row: Rank) -> Bool {
+  vertices = @outline.around(@weights.value(row))
   not @columns_at_limits(vertices, @weights.value(row)).any(column => {
     contains_point(vertices, @point(GridPoint { weight: row, arm: column }))
   })
@@ -76,15 +70,20 @@ pub fn Grid.point(self, at: GridPoint) -> Point {
   Point { weight: @weights.value(at.weight), arm: @arms.value(at.arm) }
 }
 
-// The same floats, with distances counted in the gaps between them. If one axis is much coarser
-// than the other, shares let a vertex slide along its edge and past its neighbors, to save part of
-// a gap.
-pub fn Grid.by_gaps(self) -> Grid {
-  Grid { ..self, unit: Point { weight: @weights.gap(), arm: @arms.gap() } }
+// A change in weight and a change in arm that count as the same distance.
+pub data Scale { weight: Coordinate, arm: Coordinate }
+
+fn Scale.length(self, up: Int, across: Int) -> i128 {
+  i128(up.abs()) * @arm + i128(across.abs()) * @weight
 }
 
-fn Grid.distance(self, a: Point, b: Point) -> i128 {
-  i128((a.weight - b.weight).abs()) * @unit.arm + i128((a.arm - b.arm).abs()) * @unit.weight
+fn Scale.distance(self, a: Point, b: Point) -> i128 { @length(a.weight - b.weight, a.arm - b.arm) }
+
+// How far a vertex may move, in weight and in arm, in order to share a point.
+pub data Reach { weight: Coordinate, arm: Coordinate }
+
+fn Reach.allows(self, from: Point, to: Point) -> Bool {
+  (to.weight - from.weight).abs() <= @weight and (to.arm - from.arm).abs() <= @arm
 }
 
 // One or more vertices in a row that are to become one point, and all the edges that they're on.
@@ -131,58 +130,21 @@ fn limit_at(from: Point, to: Point, weight: Int) -> i128 {
   if rise > 0 { from.arm + run.floor_div(rise) } else { from.arm - run.floor_div(-rise) }
 }
 
-// Returns none if there's no such point. `outline` is a simple polygon, counterclockwise.
-pub fn Grid.round_inward(self, outline: Outline, at: Int) -> GridPoint? {
-  @closest_inside(outline, corner_at(outline.vertices, at), i128.max_value())
-}
-
-const reach_in_gaps = 8
-
-// How far a vertex may move in order to share a point.
-pub fn Grid.reach(self) -> Point {
-  Point { weight: reach_in_gaps * @weights.gap(), arm: reach_in_gaps * @arms.gap() }
-}
-
-// Starts at one gap, so that the smallest joins are made first, and doubles whichever axis has the
-// lesser share of its span until both have their `reach`. That takes the finer one much further,
-// as a tip that's narrower than the other's gaps needs.
-pub fn Grid.growing_reaches(self) -> List<Point> {
-  (height, width, last) = (@weights.span(), @arms.span(), @reach())
-  var reach = Point { weight: @weights.gap(), arm: @arms.gap() }, reaches: List<Point> = [reach]
-  while reach.weight < min(last.weight, height) or reach.arm < min(last.arm, width) {
-    if i128(reach.weight) * width < i128(reach.arm) * height {
-      reach.weight *= 2
-    } else {
-      reach.arm *= 2
-    }
-
-    reaches.push(reach)
-  }
-
-  reaches
+// Returns none if there's no such point.
+pub fn Grid.round_inward(self, scale: Scale, at: Int) -> GridPoint? {
+  @closest_inside(scale, corner_at(@outline.vertices, at), i128.max_value())
 }
 
 // Returns one point for `count` vertices in a row, or none unless it's within reach of them all.
-pub fn Grid.round_together(
-  self,
-  outline: Outline,
-  first: Int,
-  count: Int,
-  reach: Point,
-) -> GridPoint? {
-  corner = corner_at(outline.vertices, first, count)
-  found = try @closest_inside(outline, corner, @distance(Point { weight: 0, arm: 0 }, reach))
+pub fn Grid.round_together(self, scale: Scale, first: Int, count: Int, reach: Reach) -> GridPoint? {
+  corner = corner_at(@outline.vertices, first, count)
+  found = try @closest_inside(scale, corner, scale.length(reach.weight, reach.arm))
   point = @point(found)
-  is_close = corner.edges[1..].all(((vertex, _)) => {
-    (vertex.weight - point.weight).abs() <= reach.weight
-      and (vertex.arm - point.arm).abs() <= reach.arm
-  })
-
-  if is_close { found } else { none }
+  if corner.edges[1..].all(((vertex, _)) => reach.allows(vertex, point)) { found } else { none }
 }
 
 // Looks only at points whose distance is less than `limit`.
-fn Grid.closest_inside(self, outline: Outline, corner: Corner, limit: i128) -> GridPoint? {
+fn Grid.closest_inside(self, scale: Scale, corner: Corner, limit: i128) -> GridPoint? {
   middle = corner.middle
   var best: GridPoint? = none, best_distance = limit
 
@@ -196,11 +158,11 @@ fn Grid.closest_inside(self, outline: Outline, corner: Corner, limit: i128) -> G
 
     goes_down = has_below and (not has_above or middle.weight - below <= above - middle.weight)
     (row, weight) = if goes_down { (lighter, below) } else { (heavier, above) }
-    if @distance(middle, Point { weight, arm: middle.arm }) >= best_distance { return best }
+    if scale.distance(middle, Point { weight, arm: middle.arm }) >= best_distance { return best }
     if goes_down {
-      lighter = @next_row(corner, row, -1, best_distance)
+      lighter = @next_row(scale, corner, row, -1, best_distance)
     } else {
-      heavier = @next_row(corner, row, 1, best_distance)
+      heavier = @next_row(scale, corner, row, 1, best_distance)
     }
 
     (low, high) = corner.allowed_arms(weight, weight, @arms) else continue
@@ -210,9 +172,9 @@ fn Grid.closest_inside(self, outline: Outline, corner: Corner, limit: i128) -> G
       column = columns[tried]
       tried += 1
       point = Point { weight, arm: @arms.value(column) }
-      distance = @distance(middle, point)
+      distance = scale.distance(middle, point)
       if distance >= best_distance or not corner.has_inside(point) { continue }
-      vertices = outline.around(weight)
+      vertices = @outline.around(weight)
       if contains_point(vertices, point) {
         best = GridPoint { weight: row, arm: column }
         best_distance = distance
@@ -226,12 +188,19 @@ fn Grid.closest_inside(self, outline: Outline, corner: Corner, limit: i128) -> G
 
 // The next row in a direction that may have a point inside the corner and closer than `limit`, or
 // else the one past them all. Near the origin there are thousands to pass, so it takes strides.
-fn Grid.next_row(self, corner: Corner, from: Rank, direction: Int, limit: i128) -> Rank {
+fn Grid.next_row(
+  self,
+  scale: Scale,
+  corner: Corner,
+  from: Rank,
+  direction: Int,
+  limit: i128,
+) -> Rank {
   last = if direction < 0 { @first_row } else { @last_row }
   var row = from + direction, stride = 1
   while row != last + direction {
     end = row + direction * min(stride - 1, (last - row).abs())
-    if not @may_have_point(corner, @weights.value(row), @weights.value(end), limit) {
+    if not @may_have_point(scale, corner, @weights.value(row), @weights.value(end), limit) {
       row = end + direction
       stride *= 2
     } else if stride == 1 {
@@ -245,12 +214,19 @@ fn Grid.next_row(self, corner: Corner, from: Rank, direction: Int, limit: i128) 
 }
 
 // False only if no point between two weights is inside the corner and closer than `limit`.
-fn Grid.may_have_point(self, corner: Corner, near: Int, far: Int, limit: i128) -> Bool {
+fn Grid.may_have_point(
+  self,
+  scale: Scale,
+  corner: Corner,
+  near: Int,
+  far: Int,
+  limit: i128,
+) -> Bool {
   (low, high) = corner.allowed_arms(near, far, @arms) else return false
   arm = corner.middle.arm.clamp(low, high)
   [@arms.round_down(arm), @arms.round_up(arm)].any(column => {
     point = Point { weight: near, arm: @arms.value(column) }
-    low <= point.arm <= high and @distance(corner.middle, point) < limit
+    low <= point.arm <= high and scale.distance(corner.middle, point) < limit
   })
 }
 

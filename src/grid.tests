@@ -1,10 +1,12 @@
 import ./inward { is_inward }
 import ./shapes { Cell, cut_edges, grown_polygon, points }
 
-fn rounded(vertices: [Point], grid: Grid) -> List<Point> {
+fn shares(grid: Grid) -> Scale { Scale { weight: grid.weights.span(), arm: grid.arms.span() } }
+
+fn rounded(grid: Grid) -> List<Point> {
   List.filled_by(
-    vertices.size,
-    at => grid.point(grid.round_inward(Outline(vertices), at) else panic("no room")),
+    grid.outline.vertices.size,
+    at => grid.point(grid.round_inward(shares(grid), at) else panic("no room")),
   )
 }
 
@@ -13,13 +15,13 @@ const zero = Point { weight: 0, arm: 0 }
 test "a rectangle's corners each round toward its middle" {
   // From 4,096 to 8,192, the floats are 4 apart.
   box = points([(5001, 5001), (5001, 6003), (6003, 6003), (6003, 5001)])
-  expect rounded(box, Grid.of(box, zero))
+  expect rounded(Grid.of(box, zero))
     == points([(5004, 5004), (5004, 6000), (6000, 6000), (6000, 5004)])
 }
 
 test "a needle's tip moves as far as it has to" {
   needle = points([(5002, 5001), (4952, 7000), (5052, 7000)])
-  expect rounded(needle, Grid.of(needle, zero))[0] == Point { weight: 5000, arm: 5084 }
+  expect rounded(Grid.of(needle, zero))[0] == Point { weight: 5000, arm: 5084 }
 }
 
 test "the rows start and end where there's room for a float" {
@@ -30,7 +32,8 @@ test "the rows start and end where there's room for a float" {
 
 test "an envelope that fits between the floats has no answer" {
   speck = points([(5001, 5001), (5001, 5003), (5003, 5002)])
-  expect Grid.of(speck, zero).round_inward(Outline(speck), 0) is none
+  grid = Grid.of(speck, zero)
+  expect grid.round_inward(shares(grid), 0) is none
 }
 
 // The slow model, which tries all of the floats at these weights and arms.
@@ -38,13 +41,14 @@ fn expect_closest_floats(vertices: [Point], origin: Point, weights: [Int], arms:
   var floats = weights.flat_map(weight => arms.map(arm => Point { weight, arm }))
   floats.retain(point => contains_point(vertices, point))
   grid = Grid.of(vertices, origin)
+  scale = shares(grid)
   for at, vertex in vertices {
     corner = corner_at(vertices, at)
     candidates = floats.filter(point => corner.has_inside(point))
-    found = grid.round_inward(Outline(vertices), at).map(place => grid.point(place))
+    found = grid.round_inward(scale, at).map(place => grid.point(place))
     if found is some(point) { expect candidates.has(point) }
-    expect found.map(point => grid.distance(vertex, point))
-      == candidates.map(point => grid.distance(vertex, point)).min()
+    expect found.map(point => scale.distance(vertex, point))
+      == candidates.map(point => scale.distance(vertex, point)).min()
   }
 }
 
@@ -77,13 +81,13 @@ test "an airliner-sized polygon rounds inward, and then stays put" (
   })
 
   grid = Grid.of(vertices, none)
-  packed = rounded(vertices, grid)
+  packed = rounded(grid)
   expect is_inward(vertices, packed)
-  expect rounded(packed, Grid.of(packed, grid.point(GridPoint { weight: 0, arm: 0 }))) == packed
+  expect rounded(Grid.of(packed, grid.point(GridPoint { weight: 0, arm: 0 }))) == packed
 }
 
 test "a corner that's cut off by less than one float becomes one point" {
   cut = points([(5001, 5001), (5001, 6003), (6002, 6003), (6003, 6002), (6003, 5001)])
-  packed = rounded(cut, Grid.of(cut, zero))
+  packed = rounded(Grid.of(cut, zero))
   expect packed[2] == packed[3] and is_inward(cut, packed)
 }

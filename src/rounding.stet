@@ -1,24 +1,22 @@
 // Decides which floats stand for a source's envelopes, tables and tanks.
 import ./amount { Amount, max_amount }
 import ./float16 { Rank, round_down, round_up, value_of }
-import ./grid { Axis, Grid, GridPoint }
+import ./grid { Axis, Grid, GridPoint, Reach, Scale }
 import ./inward { is_inward, moved_inward }
-import ./outline { Outline }
-import ./polygon { Point }
 import ./source { Envelope, Table, Tank, Tolerance }
 import ./tangles { untangle }
 import ./unpackable { Unpackable }
 
 pub data RoundedEnvelope { origin: GridPoint, vertices: List<GridPoint> }
 
-// A stated origin can make one axis's floats much coarser than the other's, which takes another way
-// of rounding. That's only tried second, so that the files which are in use keep their bytes.
+// A stated origin can make one axis's floats much coarser than the other's, which takes rounding by
+// gaps. That's only tried second, so that the files which are in use keep their bytes.
 pub fn round_envelope(name: Str, envelope: Envelope) -> RoundedEnvelope fails Unpackable {
   grid = Grid.of(envelope.vertices, envelope.origin)
-  outline = Outline(envelope.vertices)
-  vertices = round_vertices(name, envelope, outline, grid, [grid.reach()]) catch refusal {
-    if envelope.origin is none { fail refusal }
-    round_vertices(name, envelope, outline, grid.by_gaps(), grid.growing_reaches())
+  has_origin = envelope.origin is not none
+  vertices = round_vertices(grid, by_shares(grid), name, has_origin) catch refusal {
+    if not has_origin { fail refusal }
+    round_vertices(grid, by_gaps(grid), name, has_origin)
   }
 
   RoundedEnvelope {
@@ -27,22 +25,59 @@ pub fn round_envelope(name: Str, envelope: Envelope) -> RoundedEnvelope fails Un
   }
 }
 
-fn round_vertices(
-  name: Str,
-  envelope: Envelope,
-  outline: Outline,
-  grid: Grid,
-  reaches: [Point],
-) -> List<GridPoint> fails Unpackable {
-  (original, has_origin) = (envelope.vertices, envelope.origin is not none)
+// A way of rounding: how it measures a vertex's move, and the reaches that it tries in turn on any
+// tangles.
+data Method { scale: Scale, reaches: List<Reach> }
+
+// Compares kilograms and millimeters as shares of the envelope's height and width.
+fn by_shares(grid: Grid) -> Method {
+  Method {
+    scale: Scale { weight: grid.weights.span(), arm: grid.arms.span() },
+    reaches: [full_reach(grid)],
+  }
+}
+
+// Counts distances in the gaps between floats. If one axis is much coarser than the other, shares
+// let a vertex slide along its edge and past its neighbors, to save part of a gap.
+fn by_gaps(grid: Grid) -> Method {
+  scale = Scale { weight: grid.weights.gap(), arm: grid.arms.gap() }
+  (height, width, full) = (grid.weights.span(), grid.arms.span(), full_reach(grid))
+
+  // The reach starts at one gap, so that the smallest joins are made first, and doubles on
+  // whichever axis has the lesser share of its span until both are full. That takes the finer one
+  // much further, as a tip that's narrower than the other's gaps needs.
+  var reach = Reach { weight: scale.weight, arm: scale.arm }, reaches: List<Reach> = [reach]
+  while reach.weight < min(full.weight, height) or reach.arm < min(full.arm, width) {
+    if i128(reach.weight) * width < i128(reach.arm) * height {
+      reach.weight *= 2
+    } else {
+      reach.arm *= 2
+    }
+
+    reaches.push(reach)
+  }
+
+  Method { scale, reaches }
+}
+
+const reach_in_gaps = 8
+
+fn full_reach(grid: Grid) -> Reach {
+  Reach { weight: reach_in_gaps * grid.weights.gap(), arm: reach_in_gaps * grid.arms.gap() }
+}
+
+// Rounds each vertex by itself, and mends any tangles. `name` and `has_origin` are for a refusal.
+fn round_vertices(grid: Grid, method: Method, name: Str, has_origin: Bool) -> List<GridPoint>
+    fails Unpackable {
+  original = grid.outline.vertices
   var separate = List<GridPoint>()
   for at, vertex in original {
-    separate.push(grid.round_inward(outline, at) else fail :too_fine(name, vertex, has_origin))
+    separate.push(grid.round_inward(method.scale, at) else fail :too_fine(name, vertex, has_origin))
   }
 
   if is_inward(original, separate.map(place => grid.point(place))) { return separate }
 
-  joined = untangle(grid, outline, separate, reaches)
+  joined = untangle(grid, method.scale, separate, method.reaches)
   packed = joined.map(place => grid.point(place))
   if is_inward(original, packed) { return joined }
   for at, vertex in original {

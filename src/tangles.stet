@@ -1,10 +1,9 @@
 // Mends the tangles that come of rounding each vertex by itself. Where an edge is no longer than a
 // few floats, its ends can pass each other, so that the edges around them cross. Such vertices are
 // given one point between them. Like grid.stet, this only proposes.
+import ./grid { Grid, GridPoint, Reach, Scale }
 import ./inward { edge_moved_inward }
-import ./outline { Outline }
 import ./polygon { Point, edges_meet, index_before }
-import ./grid { Grid, GridPoint }
 
 // Vertices in a row that share a point. They may wrap around from the last to the first.
 data Run { first: Int, count: Int, place: GridPoint }
@@ -17,12 +16,12 @@ const nearby_edges = 4
 // that those before it have left.
 pub fn untangle(
   grid: Grid,
-  outline: Outline,
+  scale: Scale,
   places: [GridPoint],
-  reaches: [Point],
+  reaches: [Reach],
 ) -> List<GridPoint> {
   var runs = List.filled_by(places.size, at => Run { first: at, count: 1, place: places[at] })
-  for reach in reaches { join_tangles(edit runs, grid, outline, reach) }
+  for reach in reaches { join_tangles(edit runs, grid, scale, reach) }
 
   var joined = copy places
   for run in runs {
@@ -32,7 +31,7 @@ pub fn untangle(
   joined
 }
 
-fn join_tangles(edit runs: List<Run>, grid: Grid, outline: Outline, reach: Point) {
+fn join_tangles(edit runs: List<Run>, grid: Grid, scale: Scale, reach: Reach) {
   // A join can make or mend a tangle beside it, so this goes around until a whole lap has none.
   var at = 0, since_join = 0
   while since_join < runs.size and runs.size > 3 {
@@ -40,8 +39,8 @@ fn join_tangles(edit runs: List<Run>, grid: Grid, outline: Outline, reach: Point
     (first, count) = (runs[at].first, runs[at].count + runs[next].count)
     common: GridPoint? = if runs[at].place == runs[next].place {
       runs[at].place
-    } else if is_tangled(grid, outline.vertices, runs, at) {
-      grid.round_together(outline, first, count, reach)
+    } else if is_tangled(grid, runs, at) {
+      grid.round_together(scale, first, count, reach)
     } else {
       none
     }
@@ -59,7 +58,8 @@ fn join_tangles(edit runs: List<Run>, grid: Grid, outline: Outline, reach: Point
 }
 
 // Whether the edge from this run to the next didn't move inward, or is in a loop.
-fn is_tangled(grid: Grid, vertices: [Point], runs: [Run], at: Int) -> Bool {
+fn is_tangled(grid: Grid, runs: [Run], at: Int) -> Bool {
+  vertices = grid.outline.vertices
   (from, to) = packed_edge(grid, runs, at)
   end = runs[(at + 1) % runs.size].first
   if not edge_moved_inward(vertices[index_before(end, vertices.size)], vertices[end], from, to) {
