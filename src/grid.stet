@@ -24,6 +24,10 @@ pub fn Axis.round_down(self, value: Amount) -> Rank { round_down(value - value_o
 
 pub fn Axis.round_up(self, value: Amount) -> Rank { round_up(value - value_of(@origin)) }
 
+pub fn Axis.floats_around(self, value: Amount) -> [Rank; 2] {
+  [@round_down(value), @round_up(value)]
+}
+
 pub fn Axis.span(self) -> Int { @high - @low }
 
 // The widest gap between two floats that are in use.
@@ -145,62 +149,88 @@ pub fn Grid.round_together(self, scale: Scale, first: Int, count: Int, reach: Re
 
 // Looks only at points whose distance is less than `limit`.
 fn Grid.closest_inside(self, scale: Scale, corner: Corner, limit: i128) -> GridPoint? {
-  middle = corner.middle
-  var best: GridPoint? = none, best_distance = limit
+  var search = Search { grid: self, scale, corner, limit }
+  search.walk_rows()
+  search.best
+}
 
-  // Takes the grid's weights in order of their distance, until none can do better.
-  start = @weights.round_down(middle.weight)
-  var lighter = min(start, @last_row), heavier = max(start + 1, @first_row)
+// A point is better than the `best` so far if it's inside the corner and closer than `limit`.
+data Search {
+  grid: read Grid,
+  scale: Scale,
+  corner: read Corner,
+  limit: i128,
+  best: GridPoint? = none,
+}
+
+fn Search.distance(self, point: Point) -> i128 { @scale.distance(@corner.middle, point) }
+
+fn Search.is_better(self, place: GridPoint) -> Bool {
+  point = @grid.point(place)
+  @distance(point) < @limit and @corner.has_inside(point)
+}
+
+// Tries the rows in order of their distance, until none can do better.
+fn Search.walk_rows(edit self) {
+  middle = @corner.middle
+  start = @grid.weights.round_down(middle.weight)
+  var lighter = min(start, @grid.last_row), heavier = max(start + 1, @grid.first_row)
   loop {
-    (below, above) = (@weights.value(lighter), @weights.value(heavier))
-    (has_below, has_above) = (lighter >= @first_row, heavier <= @last_row)
-    if not has_below and not has_above { return best }
+    (below, above) = (@grid.weights.value(lighter), @grid.weights.value(heavier))
+    (has_below, has_above) = (lighter >= @grid.first_row, heavier <= @grid.last_row)
+    if not has_below and not has_above { return }
 
     goes_down = has_below and (not has_above or middle.weight - below <= above - middle.weight)
     (row, weight) = if goes_down { (lighter, below) } else { (heavier, above) }
-    if scale.distance(middle, Point { weight, arm: middle.arm }) >= best_distance { return best }
-    if goes_down {
-      lighter = @next_row(scale, corner, row, -1, best_distance)
-    } else {
-      heavier = @next_row(scale, corner, row, 1, best_distance)
-    }
-
-    (low, high) = corner.allowed_arms(weight, weight, @arms) else continue
-    arm = middle.arm.clamp(low, high)
-    var columns: List<Rank> = [@arms.round_down(arm), @arms.round_up(arm)], tried = 0
-    while tried < columns.size {
-      column = columns[tried]
-      tried += 1
-      point = Point { weight, arm: @arms.value(column) }
-      distance = scale.distance(middle, point)
-      if distance >= best_distance or not corner.has_inside(point) { continue }
-      vertices = @outline.around(weight)
-      if contains_point(vertices, point) {
-        best = GridPoint { weight: row, arm: column }
-        best_distance = distance
-      } else if columns.size == 2 {
-        // Another edge cuts this point off, as the one after a short edge often does.
-        columns.append(@columns_at_limits(vertices, weight))
-      }
-    }
+    if @distance(Point { weight, arm: middle.arm }) >= @limit { return }
+    if goes_down { lighter = @next_row(row, -1) } else { heavier = @next_row(row, 1) }
+    @try_row(row)
   }
 }
 
-// The next row in a direction that may have a point inside the corner and closer than `limit`, or
-// else the one past them all. Near the origin there are thousands to pass, so it takes strides.
-fn Grid.next_row(
-  self,
-  scale: Scale,
-  corner: Corner,
-  from: Rank,
-  direction: Int,
-  limit: i128,
-) -> Rank {
-  last = if direction < 0 { @first_row } else { @last_row }
+// Tries the floats on either side of the closest arm that the corner allows. Another edge may cut
+// one of those off, as the one after a short edge often does, and then the row's best point is
+// beside one of the envelope's limits.
+fn Search.try_row(edit self, row: Rank) {
+  weight = @grid.weights.value(row)
+  (low, high) = @corner.allowed_arms(weight, weight, @grid.arms) else return
+  nearest = @grid.arms.floats_around(@corner.middle.arm.clamp(low, high))
+  if not nearest.any(column => @is_better(GridPoint { weight: row, arm: column })) { return }
+
+  vertices = @grid.outline.around(weight)
+  is_cut_off = @try_columns(row, nearest, vertices)
+  if is_cut_off {
+    _ = @try_columns(row, @grid.columns_at_limits(vertices, weight), vertices)
+  }
+}
+
+// Keeps each better point that the envelope holds, and returns whether there was one that it
+// doesn't. `vertices` is the envelope around this row.
+fn Search.try_columns(edit self, row: Rank, columns: [Rank], vertices: [Point]) -> Bool {
+  var is_cut_off = false
+  for column in columns {
+    place = GridPoint { weight: row, arm: column }
+    if not @is_better(place) { continue }
+    point = @grid.point(place)
+    if contains_point(vertices, point) {
+      @best = place
+      @limit = @distance(point)
+    } else {
+      is_cut_off = true
+    }
+  }
+
+  is_cut_off
+}
+
+// The next row in a direction that may have a better point, or else the one past them all. Near the
+// origin there are thousands to pass, so it takes strides.
+fn Search.next_row(self, from: Rank, direction: Int) -> Rank {
+  last = if direction < 0 { @grid.first_row } else { @grid.last_row }
   var row = from + direction, stride = 1
   while row != last + direction {
     end = row + direction * min(stride - 1, (last - row).abs())
-    if not @may_have_point(scale, corner, @weights.value(row), @weights.value(end), limit) {
+    if not @may_have_better(@grid.weights.value(row), @grid.weights.value(end)) {
       row = end + direction
       stride *= 2
     } else if stride == 1 {
@@ -213,20 +243,12 @@ fn Grid.next_row(
   row
 }
 
-// False only if no point between two weights is inside the corner and closer than `limit`.
-fn Grid.may_have_point(
-  self,
-  scale: Scale,
-  corner: Corner,
-  near: Int,
-  far: Int,
-  limit: i128,
-) -> Bool {
-  (low, high) = corner.allowed_arms(near, far, @arms) else return false
-  arm = corner.middle.arm.clamp(low, high)
-  [@arms.round_down(arm), @arms.round_up(arm)].any(column => {
-    point = Point { weight: near, arm: @arms.value(column) }
-    low <= point.arm <= high and scale.distance(corner.middle, point) < limit
+// False only if there's no better point between two weights.
+fn Search.may_have_better(self, near: Int, far: Int) -> Bool {
+  (low, high) = @corner.allowed_arms(near, far, @grid.arms) else return false
+  @grid.arms.floats_around(@corner.middle.arm.clamp(low, high)).any(column => {
+    point = Point { weight: near, arm: @grid.arms.value(column) }
+    low <= point.arm <= high and @distance(point) < @limit
   })
 }
 

@@ -124,7 +124,7 @@ fn round_arms(arms: [Int], tolerance: Tolerance, origin: Amount?) -> RoundedArms
 
 // An arm beyond `max_amount` couldn't be read again after unpacking, so it's never chosen.
 fn closest_arm(axis: Axis, arm: Amount) -> Rank {
-  [axis.round_down(arm), axis.round_up(arm)]
+  axis.floats_around(arm)
       .filter(rank => axis.value(rank).abs() <= max_amount)
       .min_by(rank => (axis.value(rank) - arm).abs())
     else panic("the float on the origin's side is in range")
