@@ -93,12 +93,6 @@ pub spec fn is_same_load(first: [Item], second: [Item]) -> Bool {
   every place: Place { weight_at(first, place) == weight_at(second, place) }
 }
 
-pub spec fn is_netting_of(net: [Item], items: [Item]) -> Bool {
-  is_same_load(net, items)
-    and net.size == items.size
-    and every at, item in items { net[at].place == item.place }
-}
-
 // Whether no position has weight both put on and taken off.
 pub spec fn is_netted(items: [Item]) -> Bool {
   every on in items {

@@ -13,7 +13,11 @@ pub data Totals { weight: ItemsWeight = 0, moment: ItemsMoment = 0 }
 pub spec fn Totals.are_of(self, aircraft: Aircraft, items: [Item]) -> Bool {
   @weight == items.sum(item => item.weight)
     and @moment == items.sum(item => moment_of(aircraft, item))
-    and every item in items { arm_at(aircraft, item.place) is not none }
+    and knows_places(aircraft, items)
+}
+
+pub spec fn knows_places(aircraft: Aircraft, items: [Item]) -> Bool {
+  every item in items { arm_at(aircraft, item.place) is not none }
 }
 
 fn Totals.load(self) -> Exact fails Uncheckable {
@@ -80,18 +84,18 @@ pub fn accepts_burn(
     if not load.is_within(limits.vertices) { return false }
 
     least = max(stretch.lower.weight, burn.end)
-    held -= Descent { rest, stretch, held }.steady_drop(limits.vertices, held - least)
+    held -= BurnInStretch { rest, stretch, held }.steady_drop(limits.vertices, held - least)
     if held == burn.end { return true }
     held -= 1
   }
 }
 
 // A burn within one stretch of a tank, from where the tank holds `held`.
-data Descent { rest: read Exact, stretch: Stretch, held: Weight }
+data BurnInStretch { rest: read Exact, stretch: Stretch, held: Weight }
 
 // How much can be burned, up to `most`, while the load passes no vertex's weight and stays on the
 // same side of every edge. That leaves its verdict as it is.
-fn Descent.steady_drop(self, vertices: [Point], most: Int) -> Int {
+fn BurnInStretch.steady_drop(self, vertices: [Point], most: Int) -> Int {
   start = @after(0)
   var drop = most
   for vertex in vertices {
@@ -114,7 +118,7 @@ fn Descent.steady_drop(self, vertices: [Point], most: Int) -> Int {
   drop
 }
 
-fn Descent.after(self, drop: Int) -> Exact {
+fn BurnInStretch.after(self, drop: Int) -> Exact {
   @rest.plus(@stretch.at(@held - drop)) else panic("the burn's start wasn't too heavy")
 }
 

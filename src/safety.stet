@@ -6,19 +6,20 @@ import ./image { Image, Section }
 import ./inward { is_inward, moved_inward, packing_only_shrinks }
 import ./load { Burn, Fuel, Item }
 import ./netting {
-  are_net_totals, greatest_net_moment, high_arm, is_netting_of, least_net_moment, low_arm,
+  are_net_totals, greatest_net_moment, high_arm, is_same_load, least_net_moment, low_arm,
   totals_agree, totals_keep_order,
 }
 import ./nudge { Nudge, nudge_keeps_winding }
 import ./onboard { can_weigh, find_envelope, fuel_band, judge, judge_burn }
-import ./original as exact
+import ./original { knows_places }
 import ./polygon { Balance, Point, denominator_is_ignored, encloses, touches }
 import ./ramp { is_close_around, levels_around, rounding_only_widens, scaled_moment }
 import ./source { Aircraft }
 import ./weighing { Totals, greatest_moment, least_moment, nothing, weigh }
 
 // A load that the onboard unit accepts is accepted by its source too. The source is given the items
-// as they're `listed`, and the unit may be given them netted.
+// as they're `listed`. The unit may be given any that leave the same weight at each place, such as
+// one item for each position's total.
 pub proof fn accepted_load_is_safe(
   aircraft: Aircraft,
   file: Image,
@@ -26,17 +27,17 @@ pub proof fn accepted_load_is_safe(
   items: [Item],
   listed: [Item],
   fuel: [Fuel],
-  true_totals: exact.Totals,
+  true_totals: original.Totals,
 ) {
-  require is_faithful(aircraft, file), is_netting_of(items, listed)
-  require true_totals.are_of(aircraft, listed)
+  require is_faithful(aircraft, file), true_totals.are_of(aircraft, listed)
+  require is_same_load(items, listed), knows_places(aircraft, items)
   claim if onboard.check(file, envelope, items, fuel) returns packed
-      and exact.check(aircraft, envelope, true_totals, fuel) returns truth {
+      and original.check(aircraft, envelope, true_totals, fuel) returns truth {
     is_safe(packed, truth)
   }
 
   if weigh(file, items) returns totals {
-    netting_keeps_totals(aircraft, items, listed)
+    same_load_has_same_totals(aircraft, items, listed)
     weighing_is_bracketed(aircraft, file, totals, items)
     verdict_is_safe(aircraft, file, envelope, totals, fuel, true_totals)
   }
@@ -53,13 +54,13 @@ pub proof fn accepted_burn_is_safe(
   burn: Burn,
   held: Weight,
   fuel: [Fuel],
-  true_totals: exact.Totals,
+  true_totals: original.Totals,
 ) {
-  require is_faithful(aircraft, file), is_netting_of(items, listed), burn.end <= held <= burn.start
-  require true_totals.are_of(aircraft, listed)
-  require fuel == others + [burn.at(held)]
+  require is_faithful(aircraft, file), true_totals.are_of(aircraft, listed)
+  require is_same_load(items, listed), knows_places(aircraft, items)
+  require burn.end <= held <= burn.start, fuel == others + [burn.at(held)]
   claim if onboard.check_burn(file, envelope, items, others, burn) returns packed
-      and exact.check(aircraft, envelope, true_totals, fuel) returns truth {
+      and original.check(aircraft, envelope, true_totals, fuel) returns truth {
     truth.is_accepted or not packed.is_accepted
   }
 
@@ -75,13 +76,13 @@ pub proof fn planned_load_is_safe(
   totals: Totals,
   items: [Item],
   fuel: [Fuel],
-  true_totals: exact.Totals,
+  true_totals: original.Totals,
 ) {
   require is_faithful(aircraft, file), are_net_totals(file, totals, items)
   require true_totals.are_of(aircraft, items)
   claim if find_envelope(file, envelope) returns section
       and judge(file, section, totals, fuel) returns packed
-      and exact.check(aircraft, envelope, true_totals, fuel) returns truth {
+      and original.check(aircraft, envelope, true_totals, fuel) returns truth {
     is_safe(packed, truth)
   }
 
@@ -100,14 +101,14 @@ pub proof fn planned_burn_is_safe(
   burn: Burn,
   held: Weight,
   fuel: [Fuel],
-  true_totals: exact.Totals,
+  true_totals: original.Totals,
 ) {
   require is_faithful(aircraft, file), are_net_totals(file, totals, items)
   require true_totals.are_of(aircraft, items)
   require burn.end <= held <= burn.start, fuel == others + [burn.at(held)]
   claim if find_envelope(file, envelope) returns section
       and judge_burn(file, section, totals, others, burn) returns packed
-      and exact.check(aircraft, envelope, true_totals, fuel) returns truth {
+      and original.check(aircraft, envelope, true_totals, fuel) returns truth {
     truth.is_accepted or not packed.is_accepted
   }
 
@@ -119,7 +120,7 @@ pub proof fn planned_burn_is_safe(
 
 // The packed file accepts the load only if the source does. The weight is the true one, and the
 // true center of gravity is in the range that's reported.
-spec fn is_safe(packed: onboard.Verdict, truth: exact.Verdict) -> Bool {
+spec fn is_safe(packed: onboard.Verdict, truth: original.Verdict) -> Bool {
   (truth.is_accepted or not packed.is_accepted) and packed.holds(truth.load.balance())
 }
 
@@ -228,13 +229,13 @@ proof fn verdict_is_safe(
   envelope: Str,
   totals: Totals,
   fuel: [Fuel],
-  true_totals: exact.Totals,
+  true_totals: original.Totals,
 ) {
   require is_faithful(aircraft, file)
   require totals.weight == true_totals.weight, totals.low <= true_totals.moment <= totals.high
   claim if find_envelope(file, envelope) returns section
       and judge(file, section, totals, fuel) returns packed
-      and exact.check(aircraft, envelope, true_totals, fuel) returns truth {
+      and original.check(aircraft, envelope, true_totals, fuel) returns truth {
     is_safe(packed, truth)
   }
 
@@ -243,7 +244,7 @@ proof fn verdict_is_safe(
     (low, high) = (band.low + excess.low * parts, band.high + excess.high * parts)
     prove is_between(low, dry, high)
     if onboard.add_fuel(file, band, fuel) returns total
-        and exact.fueled(aircraft, dry, fuel) is some(load) {
+        and original.fueled(aircraft, dry, fuel) is some(load) {
       fuel_adds_up(aircraft, file, low, dry, high, fuel)
       prove onboard.Verdict { band: total, is_accepted: false, excess }.holds(load)
       if load.weight > 0
@@ -258,52 +259,54 @@ proof fn verdict_is_safe(
 
 proof fn weighing_is_bracketed(aircraft: Aircraft, file: Image, totals: Totals, items: [Item]) {
   require is_faithful(aircraft, file), weigh(file, items) returns weighed and weighed == totals
-  require every item in items { exact.arm_at(aircraft, item.place) is not none }
-  claim totals.low <= items.sum(item => exact.moment_of(aircraft, item)) <= totals.high
+  require knows_places(aircraft, items)
+  claim totals.low <= items.sum(item => original.moment_of(aircraft, item)) <= totals.high
 
   prove every item in items {
-    least_moment(file, item) <= exact.moment_of(aircraft, item) <= greatest_moment(file, item)
+    least_moment(file, item) <= original.moment_of(aircraft, item) <= greatest_moment(file, item)
   } by {
     moment_is_bracketed(aircraft, file, item)
   }
 
   prove items.sum(item => least_moment(file, item))
-    <= items.sum(item => exact.moment_of(aircraft, item))
+    <= items.sum(item => original.moment_of(aircraft, item))
     <= items.sum(item => greatest_moment(file, item))
 }
 
-proof fn netting_keeps_totals(aircraft: Aircraft, items: [Item], listed: [Item]) {
-  require is_netting_of(items, listed)
+proof fn same_load_has_same_totals(aircraft: Aircraft, items: [Item], listed: [Item]) {
+  require is_same_load(items, listed)
   claim items.sum(item => item.weight) == listed.sum(item => item.weight)
-  claim items.sum(item => exact.moment_of(aircraft, item))
-    == listed.sum(item => exact.moment_of(aircraft, item))
+  claim items.sum(item => original.moment_of(aircraft, item))
+    == listed.sum(item => original.moment_of(aircraft, item))
 
   totals_agree(items, listed, _ => 1)
-  totals_agree(items, listed, place => exact.arm_at(aircraft, place) else 0)
+  totals_agree(items, listed, place => original.arm_at(aircraft, place) else 0)
 }
 
 proof fn net_moment_is_bracketed(aircraft: Aircraft, file: Image, items: [Item]) {
   require is_faithful(aircraft, file)
-  require every item in items { exact.arm_at(aircraft, item.place) is not none }
+  require knows_places(aircraft, items)
   claim least_net_moment(file, items)
-    <= items.sum(item => exact.moment_of(aircraft, item))
+    <= items.sum(item => original.moment_of(aircraft, item))
     <= greatest_net_moment(file, items)
 
   totals_keep_order(
     items,
     place => low_arm(file, items, place),
-    place => exact.arm_at(aircraft, place) else 0,
+    place => original.arm_at(aircraft, place) else 0,
   )
   totals_keep_order(
     items,
-    place => exact.arm_at(aircraft, place) else 0,
+    place => original.arm_at(aircraft, place) else 0,
     place => high_arm(file, items, place),
   )
 }
 
 proof fn moment_is_bracketed(aircraft: Aircraft, file: Image, item: Item) {
-  require is_faithful(aircraft, file), exact.arm_at(aircraft, item.place) is not none
-  claim least_moment(file, item) <= exact.moment_of(aircraft, item) <= greatest_moment(file, item)
+  require is_faithful(aircraft, file), original.arm_at(aircraft, item.place) is not none
+  claim least_moment(file, item)
+    <= original.moment_of(aircraft, item)
+    <= greatest_moment(file, item)
 }
 
 proof fn fuel_adds_up(
@@ -315,7 +318,7 @@ proof fn fuel_adds_up(
   fuel: [Fuel],
 ) {
   require is_faithful(aircraft, file), is_between(low, dry, high), can_weigh(file, fuel)
-  claim if exact.fueled(aircraft, dry, fuel) is some(load) {
+  claim if original.fueled(aircraft, dry, fuel) is some(load) {
     load.weight == dry.weight + fuel.sum(held => held.weight)
       and is_between(
         low + fuel.sum(held => fuel_band(file, held).low),
@@ -328,8 +331,8 @@ proof fn fuel_adds_up(
   others = fuel[..fuel.size - 1]
   fuel_adds_up(aircraft, file, low, dry, high, others)
   fuel_is_bracketed(aircraft, file, last)
-  if exact.fueled(aircraft, dry, others) is some(earlier)
-      and exact.stretch_of(aircraft, last) returns stretch {
+  if original.fueled(aircraft, dry, others) is some(earlier)
+      and original.stretch_of(aircraft, last) returns stretch {
     brackets_add(
       low + others.sum(held => fuel_band(file, held).low),
       earlier,
@@ -347,24 +350,24 @@ proof fn brackets_add(low: Int, first: Balance, high: Int, band: Band, second: B
 
 proof fn fuel_is_bracketed(aircraft: Aircraft, file: Image, held: Fuel) {
   require is_faithful(aircraft, file), onboard.ramp_of(file, held) returns _
-  claim if exact.stretch_of(aircraft, held) returns stretch {
+  claim if original.stretch_of(aircraft, held) returns stretch {
     fuel_band(file, held).holds(stretch.balance(held.weight))
   }
 
-  if exact.stretch_of(aircraft, held) returns stretch
+  if original.stretch_of(aircraft, held) returns stretch
       and aircraft.tanks.get(held.tank) is some(tank)
       and file.find(:tank, held.tank) is some(section)
       and levels_around(section, held.weight) is some((lower, upper)) {
     prove keeps_tank(tank, section)
     prove ramp.first_level_holding(section, held.weight)
-      == exact.first_level_holding(tank.levels, held.weight)
+      == original.first_level_holding(tank.levels, held.weight)
     rounding_only_widens(section, held.weight)
     stretch_is_bracketed(stretch, lower, upper, section.tolerance(), fuel_band(file, held))
   }
 }
 
 proof fn stretch_is_bracketed(
-  stretch: exact.Stretch,
+  stretch: original.Stretch,
   lower: ramp.Level,
   upper: ramp.Level,
   tolerance: Int,
@@ -387,35 +390,30 @@ proof fn stretch_is_bracketed(
 
 // A packed envelope never admits a point that its original rejects.
 pub proof fn admitted_point_is_in_original(
-  original: [Point],
+  limits: [Point],
   packed: Section,
   band: Band,
   load: Balance,
 ) {
-  require is_inward(original, packed.vertices()), band.weight > 0, band.holds(load)
-  claim if band.is_within(packed) { encloses(original, load) }
+  require is_inward(limits, packed.vertices()), band.weight > 0, band.holds(load)
+  claim if band.is_within(packed) { encloses(limits, load) }
 
-  covered_point_is_in_original(original, packed.vertices(), band, load)
+  covered_point_is_in_original(limits, packed.vertices(), band, load)
 }
 
-proof fn covered_point_is_in_original(
-  original: [Point],
-  packed: [Point],
-  band: Band,
-  load: Balance,
-) {
-  require is_inward(original, packed), band.weight > 0, band.holds(load)
-  claim if band.is_covered_by(packed) { encloses(original, load) }
+proof fn covered_point_is_in_original(limits: [Point], packed: [Point], band: Band, load: Balance) {
+  require is_inward(limits, packed), band.weight > 0, band.holds(load)
+  claim if band.is_covered_by(packed) { encloses(limits, load) }
 
-  if touches(original, original.size, load) { return }
+  if touches(limits, limits.size, load) { return }
   if Nudge.all.first_where(each => band.least_sum(packed, packed.size, each) > 0) is some(nudge) {
     least_is_least(band, packed, packed.size, load, nudge)
-    packing_only_shrinks(original, packed, load, nudge)
-    nudge_keeps_winding(original, load, nudge)
+    packing_only_shrinks(limits, packed, load, nudge)
+    nudge_keeps_winding(limits, load, nudge)
   } else if packed.find_where(vertex => band.is_exactly(vertex)) is some(at) {
     // The load is on a packed vertex, and each of those was checked against the original.
-    prove moved_inward(original, packed, at)
+    prove moved_inward(limits, packed, at)
     whole = Balance { weight: load.weight, numerator: packed[at].arm * load.weight, denominator: 1 }
-    denominator_is_ignored(original, original.size, load, whole)
+    denominator_is_ignored(limits, limits.size, load, whole)
   }
 }
