@@ -5,13 +5,11 @@ import ./faithful { is_faithful, keeps_tank }
 import ./image { Image, Section }
 import ./inward { is_inward, moved_inward, packing_only_shrinks }
 import ./load { Burn, Fuel, Item }
-import ./netting {
-  are_net_totals, greatest_net_moment, high_arm, is_same_load, least_net_moment, low_arm,
-  totals_agree, totals_keep_order,
-}
+import ./netting { are_net_totals, greatest_net_moment, high_arm, least_net_moment, low_arm }
 import ./nudge { Nudge, nudge_keeps_winding }
 import ./onboard { can_weigh, find_envelope, fuel_band, judge, judge_burn }
 import ./original { knows_places }
+import ./places { is_same_load, totals_agree, totals_keep_order }
 import ./polygon { Balance, Point, denominator_is_ignored, encloses, touches }
 import ./ramp { is_close_around, levels_around, rounding_only_widens, scaled_moment }
 import ./source { Aircraft }

@@ -1,11 +1,10 @@
-// Proves that a load which has been taken off again leaves no trace in the packed file's verdicts.
+// Proves that a load which has been taken off again leaves no trace in the packed file's verdicts,
+// and that the onboard unit can get a plan's verdicts without a ledger.
 import ./image { Image }
 import ./load { Burn, Fuel, Item }
-import ./netting {
-  are_net_totals, greatest_net_moment, high_arm, is_netted, is_same_load, least_net_moment, low_arm,
-  totals_agree,
-}
+import ./netting { are_net_totals, greatest_net_moment, high_arm, least_net_moment, low_arm }
 import ./onboard { find_envelope, judge, judge_burn }
+import ./places { is_same_load, totals_agree }
 import ./weighing { Totals, greatest_moment, least_moment }
 
 // `with_visit` is `without`, but that one more item comes on and goes off, anywhere in the list.
@@ -62,6 +61,15 @@ pub proof fn unit_agrees_with_plan(
   moments_follow_totals(file, net)
   prove net.sum(item => least_moment(file, item)) == least_net_moment(file, net)
   prove if weighing.weigh(file, net) returns weighed { weighed == totals }
+}
+
+// Whether no position has weight both put on and taken off.
+spec fn is_netted(items: [Item]) -> Bool {
+  every on in items {
+    every off in items {
+      on.place is :arm(_) or on.place != off.place or on.weight <= 0 or off.weight >= 0
+    }
+  }
 }
 
 proof fn only_totals_count(file: Image, first: [Item], second: [Item]) {

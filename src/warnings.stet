@@ -3,7 +3,8 @@
 import ./amount { fixed, signed }
 import ./image { Image }
 import ./load { Item }
-import ./netting { running_weights, weight_at }
+import ./netting { running_weights }
+import ./places { weight_at }
 import ./plan { Plan }
 import ./polygon { Point }
 import ./source { Aircraft }
