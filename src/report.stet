@@ -15,15 +15,16 @@ pub data Report { text: Text, is_good: Bool }
 pub fn check(file: Image, planned: Plan, aircraft: read Aircraft?) -> Report {
   claim if succeeds {
     result.is_good == every fueled in fueling.follow(file, planned) {
-      packed_verdict(netting.Ledger(file, planned.items), fueled).is_accepted
+      packed_verdict(netting.Ledger(file, planned.items()), fueled).is_accepted
     }
   }
 
   var rows: List<List<Text>> = [["envelope", "weight kg", "CG mm from", "to", "packed"]]
   if aircraft is not none { rows[0].append(["original CG mm", "original"]) }
 
-  packed_ledger = netting.Ledger(file, planned.items)
-  original_ledger = aircraft.map(given => original.Ledger(given, planned.items))
+  items = planned.items()
+  packed_ledger = netting.Ledger(file, items)
+  original_ledger = aircraft.map(given => original.Ledger(given, items))
   var is_good = true
   for fueled in fueling.follow(file, planned) {
     row = {

@@ -63,10 +63,11 @@ fn warning(envelope: Str, from: Point, to: Point) -> Text {
 
 // One line for each unload that leaves its position short, in the plan's order.
 pub fn short_unloads(planned: Plan) -> List<Text> {
-  shortfalls(planned.items).map(found => {
-    :position(table, name) = planned.items[found.at].place else panic("only a position is short")
+  shortfalls(planned.items()).map(found => {
+    entry = planned.entries[found.at]
+    :position(table, name) = entry.item.place else panic("only a position is short")
     excess = "{fixed(found.weight)} kg more has left {table} {name} than was loaded there"
-    "warning: line {planned.item_lines[found.at]}: {excess}"
+    "warning: line {entry.line}: {excess}"
   })
 }
 
