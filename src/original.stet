@@ -38,6 +38,8 @@ pub fn Ledger.new(aircraft: Aircraft, items: [Item]) -> Ledger {
   var totals = Totals {}, running: List<Totals> = [totals]
   for at, item in items {
     invariant running.size == at + 1 and running[at] == totals
+
+    // Each entry has the totals of the items before it.
     invariant every count, earlier in running { earlier.are_of(aircraft, items[..count]) }
 
     arm = arm_at(aircraft, item.place) else break

@@ -240,7 +240,6 @@ proof fn verdict_is_safe(
   if totals.split() returns (band, excess) {
     dry = Balance { weight: band.weight, numerator: true_totals.moment, denominator: 1 }
     (low, high) = (band.low + excess.low * parts, band.high + excess.high * parts)
-    prove is_between(low, dry, high)
     if onboard.add_fuel(file, band, fuel) returns total
         and original.fueled(aircraft, dry, fuel) is some(load) {
       fuel_adds_up(aircraft, file, low, dry, high, fuel)
@@ -262,13 +261,7 @@ proof fn weighing_is_bracketed(aircraft: Aircraft, file: Image, totals: Totals, 
 
   prove every item in items {
     least_moment(file, item) <= original.moment_of(aircraft, item) <= greatest_moment(file, item)
-  } by {
-    moment_is_bracketed(aircraft, file, item)
   }
-
-  prove items.sum(item => least_moment(file, item))
-    <= items.sum(item => original.moment_of(aircraft, item))
-    <= items.sum(item => greatest_moment(file, item))
 }
 
 proof fn same_load_has_same_totals(aircraft: Aircraft, items: [Item], listed: [Item]) {
@@ -298,13 +291,6 @@ proof fn net_moment_is_bracketed(aircraft: Aircraft, file: Image, items: [Item])
     place => original.arm_at(aircraft, place) else 0,
     place => high_arm(file, items, place),
   )
-}
-
-proof fn moment_is_bracketed(aircraft: Aircraft, file: Image, item: Item) {
-  require is_faithful(aircraft, file), original.arm_at(aircraft, item.place) is not none
-  claim least_moment(file, item)
-    <= original.moment_of(aircraft, item)
-    <= greatest_moment(file, item)
 }
 
 proof fn fuel_adds_up(

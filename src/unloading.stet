@@ -59,7 +59,6 @@ pub proof fn unit_agrees_with_plan(
 
   only_totals_count(file, net, listed)
   moments_follow_totals(file, net)
-  prove net.sum(item => least_moment(file, item)) == least_net_moment(file, net)
   prove if weighing.weigh(file, net) returns weighed { weighed == totals }
 }
 

@@ -47,6 +47,7 @@ pub fn weigh(file: Image, items: [Item]) -> Totals fails Uncheckable {
 
   var weight = i128(0), low: ItemsMoment = 0, high: ItemsMoment = 0
   for at, item in items {
+    // Each end of the range is the sum of that end for the items so far.
     invariant low == items[..at].sum(done => least_moment(file, done))
     invariant high == items[..at].sum(done => greatest_moment(file, done))
 
