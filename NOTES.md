@@ -64,10 +64,6 @@ None.
 ### Checking a plan
 - A load on a limit is inside, for the original and for the packed envelope. A range of CG that
   touches two different limits at once may be rejected.
-- A load at exactly the original's maximum weight is usually rejected, since that limit moves
-  inward.
-- A plan needs a `check` or a `burn` after its last load, unload or fuel, so that none goes
-  unchecked.
 - The weight on board at each stage is above zero, and has the same limit as any other number. For a
   burn, that holds at both ends. Between stages it may be more.
 - A plan is refused if it names an unknown table, position or tank, even for 0 kg, overfills a tank,

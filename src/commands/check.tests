@@ -184,7 +184,7 @@ test "fuel that's been burned doesn't count toward the limit on a plan's total" 
   })
 }
 
-test "the README's whole flight is accepted" with scenarios {
+test "the README's flight is accepted" with scenarios {
   with_packed("envelopes tables tanks", () => {
     expect run_command("check packed trip") == CommandResult {
       stdout: """
@@ -319,7 +319,7 @@ test "a moment that's too large for a band still counts its tolerances and fuel"
   })
 }
 
-test "the README's flight with a stop is accepted" with scenarios {
+test "the example of a flight with a stop is accepted" with scenarios {
   with_packed("envelopes tables tanks", () => {
     expect run_command("check packed stop") == CommandResult {
       stdout: """

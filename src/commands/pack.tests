@@ -21,6 +21,7 @@ test "pack writes one file from its sources" with scenarios {
 
 test "pack's summary counts each kind of thing, and the bytes" with scenarios {
   (sources, summary) = each(
+    ("envelopes tables tanks", "NB-180: 2 envelopes, 3 tables and 2 tanks in 328 bytes"),
     ("trainer", "Trainer: 1 envelope and 1 table in 86 bytes"),
     ("tanked", "NB-180: 1 envelope, 1 table and 2 tanks in 158 bytes"),
     ("arms limits", "Trainer: 1 envelope, 1 table and 1 tank in 126 bytes"),
