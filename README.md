@@ -177,8 +177,8 @@ These are proved too:
 
 5. **No load goes unchecked at the end of a plan.** A plan is refused unless its last stage comes
    after all of its loads, unloads and fuel.
-6. **The exit code can be trusted.** When `check` gives verdicts, it succeeds just if the packed
-   file accepts every stage, and passes `pack`'s check against any sources that were named.
+6. **One rejected stage fails the plan.** When `check` gives verdicts, it succeeds just if the
+   packed file accepts every stage, and passes `pack`'s check against any sources that were named.
 7. **A file whose length, version or counts disagree is refused** before its checksum, names or
    values are looked at.
 8. **The onboard unit's calls never allocate, free or crash, and always finish,** whatever the bytes
